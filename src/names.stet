@@ -1,0 +1,12 @@
+// Tells a finished batch from the hub's temporary and rotated files, by its name alone.
+
+// The largest Int is left out, so that there's always a number after a batch's.
+pub type Number = Int where 0 <= it < Int.max_value()
+
+// A batch's final name is the prefix, its number in decimal, and the suffix.
+pub data Naming { prefix: Text, suffix: Text }
+
+pub fn Naming.number_of(self, name: Str) -> Number? {
+  digits = try (try name.strip_prefix(@prefix)).strip_suffix(@suffix)
+  Number.of(try digits.parse_digits(10))
+}
