@@ -1,0 +1,99 @@
+// What has become of each number. This is all that the state file holds.
+import json { Json }
+import ./names { Number }
+
+// The numbers from first to last, including both.
+pub data Gap { first: Number, last: Number } where first <= last
+
+pub fn Gap.has(self, number: Int) -> Bool { @first <= number <= @last }
+
+Gap is Json
+
+Gap is Shown {
+  fn text(self) -> LogLine {
+    if @first == @last { "batch {@first}" } else { "batches {@first} to {@last}" }
+  }
+}
+
+// How far the delivery of the next batch has got. `started` is saved before its command runs, so
+// it means that billing may have the batch.
+pub type Attempt = untried | started | failed
+
+pub type Fate = before_first | delivered | skipped | awaited
+
+pub type Ledger {
+  pub readonly first: Number,
+  pub readonly next: Int,
+  pub readonly attempt: Attempt,
+  pub readonly skipped: List<Gap>,
+  // How many of the skipped gaps have been reported. A crash can come between the two.
+  pub readonly reported: Size,
+}
+  claim @first <= @next and @reported <= @skipped.size
+  claim every gap in @skipped { gap.last < @next }
+  claim every method { moves_on(old self, self) }
+
+pub Ledger is Json { is_saved = true }
+
+// The sequence never goes back, and what became of a number never changes.
+pub spec fn moves_on(before: Ledger, after: Ledger) -> Bool {
+  after.next >= before.next and every number: Number {
+    if number < before.next { after.fate(number) == before.fate(number) }
+  }
+}
+
+pub fn Ledger.new(first: Number) -> Ledger {
+  Ledger { first, next: first, attempt: :untried, skipped: [], reported: 0 }
+}
+
+pub fn Ledger.fate(self, number: Number) -> Fate {
+  claim (result is :awaited) == (number >= @next)
+
+  if number >= @next { return :awaited }
+  if number < @first { return :before_first }
+  if @skipped.any(gap => gap.has(number)) { :skipped } else { :delivered }
+}
+
+pub fn Ledger.start(edit self, number: Number) {
+  require number == @next and @attempt is not :started
+  claim @next == number and @attempt is :started
+
+  @attempt = :started
+}
+
+pub fn Ledger.record_failure(edit self) {
+  require @attempt is not :untried
+  claim @next == old @next and @attempt is :failed
+
+  @attempt = :failed
+}
+
+pub fn Ledger.record_delivery(edit self, number: Number) {
+  require number == @next and @attempt is not :untried
+  claim @next == number + 1 and @fate(number) is :delivered
+
+  @next = number + 1
+  @attempt = :untried
+}
+
+// A batch that has been tried can't be skipped, even if its file has since been lost.
+pub fn Ledger.skip(edit self, gap: Gap) {
+  require gap.first == @next and @attempt is :untried
+  claim @next == gap.last + 1
+  claim every number: Number {
+    if gap.first <= number <= gap.last { @fate(number) is :skipped }
+  }
+
+  claim @skipped == old @skipped + [gap] and @reported == old @reported
+
+  @skipped.push(gap)
+  @next = gap.last + 1
+}
+
+pub fn Ledger.unreported(self) -> Gap? { @skipped.get(@reported) }
+
+pub fn Ledger.record_report(edit self) {
+  require @reported < @skipped.size
+
+  @reported += 1
+}

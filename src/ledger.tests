@@ -1,0 +1,37 @@
+import json
+
+// It has delivered 5, skipped 6 to 8, and failed to deliver 9.
+fn sample() -> Ledger {
+  var ledger = Ledger.new(5)
+  ledger.start(5)
+  ledger.record_delivery(5)
+  ledger.skip(Gap { first: 6, last: 8 })
+  ledger.start(9)
+  ledger.record_failure()
+  ledger
+}
+
+test "each number has its fate" {
+  numbers: [Number] = [4, 5, 6, 8, 9, 10]
+  expect numbers.map(number => sample().fate(number))
+    == [:before_first, :delivered, :skipped, :skipped, :awaited, :awaited]
+}
+
+test "a skip is owed a report until one is recorded" {
+  var ledger = sample()
+  expect ledger.unreported() == Gap { first: 6, last: 8 }
+  ledger.record_report()
+  expect ledger.unreported() is none
+}
+
+const saved =
+  `{"first":5,"next":9,"attempt":"failed","skipped":[{"first":6,"last":8}],"reported":0}`
+
+expect json.encode(sample()) == saved
+expect json.decode_saved<Ledger>(saved) == sample()
+
+test "a ledger that contradicts itself can't be read" {
+  damaged =
+    each(saved.replace(`"next":9`, `"next":7`), saved.replace(`"reported":0`, `"reported":2`))
+  expect json.decode_saved<Ledger>(damaged) fails json.Error { .. }
+}
