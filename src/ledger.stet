@@ -2,6 +2,9 @@
 import json { Json }
 import ./names { Number }
 
+// A batch's number, or the one after the largest.
+pub type Position = Int where it >= 0
+
 // The numbers from first to last, including both.
 pub data Gap { first: Number, last: Number } where first <= last
 
@@ -23,7 +26,7 @@ pub type Fate = before_first | delivered | skipped | awaited
 
 pub type Ledger {
   pub readonly first: Number,
-  pub readonly next: Int,
+  pub readonly next: Position,
   pub readonly attempt: Attempt,
   pub readonly skipped: List<Gap>,
   // How many of the skipped gaps have been reported. A crash can come between the two.
