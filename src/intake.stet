@@ -1,0 +1,112 @@
+// Copies finished batches out of the spool at once, so that the hub may rotate them away while they
+// wait for their turn. The spool itself is never changed.
+import io
+import system
+import tasks
+import unix
+import ./ledger { Ledger }
+import ./names { Naming, Number }
+import ./store { Store }
+
+pub type Intake {
+  spool: Path,
+  naming: Naming,
+  // The awaited numbers that mustn't be skipped: those in the queue, and those in the spool that
+  // couldn't be copied yet.
+  pub readonly arrived: Set<Number> = Set(),
+  // The files in the spool that have been dealt with, and those that have to be tried again.
+  examined: Set<Text> = Set(),
+  unread: Set<Text> = Set(),
+}
+
+pub fn Intake.new(spool: Path, naming: Naming) -> Intake { Intake { spool, naming } }
+
+pub fn Intake.has_unread(self) -> Bool { not @unread.is_empty() }
+
+pub fn Intake.forget(edit self, delivered: Number) { @arrived.swap_remove(delivered) }
+
+// Works out afresh what has arrived, from the queue and the spool.
+pub fn Intake.scan(edit self, state: Store, record: Ledger) {
+  listed = Set.of(io.list_names(@spool))
+  queued = state.queued_numbers()
+  @arrived = Set.of(queued.filter(number => number >= record.next))
+  @examined = @examined.intersection(listed)
+  @unread = @unread.intersection(listed)
+
+  // A crash can come between recording a delivery and removing its copy.
+  for number in queued {
+    if record.fate(number) is :delivered { state.dequeue(number) }
+  }
+
+  // The oldest go first, since they're the next to be rotated away.
+  batches = listed.keys().filter_map(name => (try @naming.number_of(name), copy name)).sorted()
+  for (number, name) in batches {
+    // Delivered batches stay in the spool until they're rotated, so it's no news to find one.
+    is_needed = match record.fate(number) {
+      :awaited => not @examined.has(name) or not @arrived.has(number)
+      :skipped | :before_first => not @examined.has(name)
+      :delivered => @unread.has(name)
+    }
+
+    if is_needed { @collect(name, number, state, record) }
+  }
+}
+
+// Acts on a change in the spool.
+pub fn Intake.notice(edit self, change: unix.Change, state: Store, record: Ledger) {
+  if change.kind is :events_lost {
+    @examined.clear()
+    return @scan(state, record)
+  }
+
+  name = system.decode_file_name(change.name)
+  number = @naming.number_of(name) else return
+  if change.kind is :moved_here or (change.kind is :closed_after_write and @unread.has(name)) {
+    @collect(name, number, state, record)
+  }
+}
+
+// One file that can't be read mustn't keep the others from being copied, so this never fails.
+fn Intake.collect(edit self, name: Str, number: Number, state: Store, record: Ledger) {
+  @examined.swap_remove(name)
+  @unread.swap_remove(name)
+  @copy_out(name, number, state, record) catch e {
+    if e.reason is :is_folder | :not_file | :link {
+      return Log.line("{name} isn't a regular file, so it's ignored")
+    }
+
+    if e.reason is :missing and @is_gone(name) {
+      return Log.line("{name} was rotated away before it could be read")
+    }
+
+    if not tasks.is_canceled() { Log.line("{name} can't be collected yet: {e}") }
+    @unread.add(name)
+  }
+
+  if not @unread.has(name) { @examined.add(name) }
+  if record.fate(number) is :awaited { @arrived.add(number) }
+}
+
+fn Intake.is_gone(self, name: Str) -> Bool {
+  not (io.exists("{@spool}/{name}") catch _ { true })
+}
+
+fn Intake.copy_out(self, name: Str, number: Number, state: Store, record: Ledger) {
+  folder = io.Folder.open_to_read(@spool)
+  batch = folder.open(name)
+  if folder.is_open_for_writing(name) == true { fail batch.error(:busy) }
+
+  reason: LogLine = match record.fate(number) {
+    :awaited => {
+      if state.enqueue(number, batch) is not :different { return }
+      "differs from the one that's queued"
+    }
+    :skipped => "arrived after it was skipped"
+    :delivered => "arrived again after it was delivered"
+    :before_first => "is before the first, which is {record.first}"
+  }
+
+  if state.set_aside(number, batch) is some(path) {
+    state.report("batch {number} {reason}, and is set aside as {path.display()}")
+  }
+}

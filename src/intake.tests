@@ -1,0 +1,107 @@
+import file_details
+import io
+import system { FakeDisk, FakeLog }
+import unix
+import ./ledger { Gap }
+
+with Fs, Disk, FileInfo, FileControl = FakeDisk.new(), Log = FakeLog.new()
+
+type Rig { intake: Intake, state: Store, record: Ledger }
+
+// The sequence began at 2, which was delivered. 3 was skipped, and 4 is next.
+fn Rig.new(names: [Str]) -> Rig {
+  io.make_folders("spool")
+  io.make_folders("state")
+  for name in names { io.save("spool/{name}", name) }
+
+  var record = Ledger.new(2)
+  record.start(2)
+  record.record_delivery(2)
+  record.skip(Gap { first: 3, last: 3 })
+  state = Store.open("state")
+  state.prepare_folders()
+  Rig { intake: Intake.new("spool", Naming { prefix: "b", suffix: "" }), state, record }
+}
+
+fn Rig.scan(edit self) { @intake.scan(@state, @record) }
+fn Rig.arrived(self) -> List<Number> { @intake.arrived.keys().sorted() }
+
+fn Rig.tell(edit self, kind: unix.ChangeKind, name: Str) {
+  @intake.notice(unix.Change { id: 0, kind, name: copy name.bytes }, @state, @record)
+}
+
+fn files_in(folder: Str) -> Text { io.list_names("state/{folder}").join(" ") }
+
+test "a scan queues awaited batches, sets late ones aside, and leaves the rest" {
+  var rig = Rig(["b1", "b2", "b3", "b4", "b5.tmp", "b6"])
+  rig.scan()
+  rig.scan()
+  expect rig.arrived() == [4, 6] and files_in("queue") == "4 6" and files_in("aside") == "1 3"
+  expect Log.lines.size == 2 and io.list_names("spool").size == 6
+}
+
+test "a file is copied at its rename, and the copy outlasts its rotation" {
+  var rig = Rig(["b4"])
+  rig.tell(each(:created, :written, :closed_after_write), "b4")
+  expect files_in("queue") == ""
+  rig.tell(:moved_here, "b4")
+  io.remove("spool/b4")
+  rig.scan()
+  expect rig.arrived() == [4] and io.read_text("state/queue/4") == "b4"
+}
+
+test "lost events are made up for" {
+  var rig = Rig(["b4"])
+  rig.tell(:events_lost, "")
+  expect rig.arrived() == [4]
+}
+
+test "a file that's rotated away before it's read hasn't arrived" {
+  var rig = Rig([])
+  rig.tell(:moved_here, "b4")
+  expect rig.arrived() == [] and Log.lines == [`"b4" was rotated away before it could be read`]
+}
+
+test "a second batch with a used number is set aside" {
+  var rig = Rig(["b2", "b4", "b04"])
+  for name in ["b2", "b4", "b04"] { rig.tell(:moved_here, name) }
+  expect io.read_text("state/queue/4") == "b4" and io.read_text("state/aside/4") == "b04"
+  expect files_in("aside") == "2 4" and rig.arrived() == [4]
+}
+
+test "a file that can't be read has still arrived, and is tried again" {
+  var rig = Rig(["b4", "b5"])
+  Fs.denied = ["spool/b4"]
+  rig.scan()
+  expect rig.arrived() == [4, 5] and files_in("queue") == "5" and rig.intake.has_unread()
+  Fs.denied = []
+  rig.scan()
+  expect files_in("queue") == "4 5" and not rig.intake.has_unread()
+}
+
+test "a file that's still open for writing is read once it's closed" {
+  var rig = Rig(["b4"])
+  writer = io.open_to_write("spool/b4")
+  rig.tell(:moved_here, "b4")
+  expect rig.arrived() == [4] and files_in("queue") == ""
+  writer.add(" and the rest")
+  writer.close()
+  rig.tell(:closed_after_write, "b4")
+  expect io.read_text("state/queue/4") == "b4 and the rest"
+}
+
+test "a folder or a link isn't a batch" {
+  var rig = Rig(["secret"])
+  io.make_folders("spool/b4")
+  file_details.make_symlink("secret", "spool/b5")
+  rig.scan()
+  expect rig.arrived() == [] and files_in("queue") == ""
+}
+
+test "a scan removes a delivered batch's copy, and makes a lost one again" {
+  var rig = Rig(["b4"])
+  rig.scan()
+  io.rename("state/queue/4", "state/queue/2")
+  rig.scan()
+  expect files_in("queue") == "4"
+}

@@ -1,0 +1,116 @@
+// The state folder: the ledger, the copies of batches, and the reports. Every change is durable
+// when its call returns.
+import error
+import file_changes
+import io
+import json
+import ./ledger { Ledger }
+import ./names { Number }
+
+// After a kill, the lock is held until the commands that were running have died too.
+const lock_wait = 5s
+
+// Copies leave this much of the disk free. If they filled it, the ledger couldn't be saved, so no
+// batch could be delivered to make room.
+const spare_bytes = 1 << 20
+
+const chunk_bytes = 1 << 16
+
+pub type Store { top: Path, pub readonly lock: io.Lock }
+
+// Whether a file was copied, or else how it compares with the copy that was there already.
+pub type Kept = copied | same | different
+
+// Locks the folder until the Store is dropped.
+pub fn Store.open(top: Path) -> Store {
+  lock = io.lock("{top}/lock", lock_wait) catch io.Error { reason: :busy, .. } {
+    fail error.other("another collector is using {top.display()}")
+  }
+
+  Store { top, lock }
+}
+
+fn Store.state_file(self) -> Path { "{@top}/state.json" }
+fn Store.queue(self) -> Path { "{@top}/queue" }
+fn Store.aside(self) -> Path { "{@top}/aside" }
+pub fn Store.queued_file(self, number: Number) -> Path { "{@queue()}/{number}" }
+
+// Returns none for a new folder. Starting afresh in a used one would deliver its batches again.
+pub fn Store.load(self) -> Ledger? {
+  file = @state_file()
+  saved = io.read(file) catch io.Error { reason: :missing, .. } {
+    if io.exists(@queue()) { fail error.other("{file.display()} has been lost") }
+    return none
+  }
+
+  json.decode_saved<Ledger>(saved) catch e { fail error.other("{file.display()} is damaged: {e}") }
+}
+
+pub fn Store.save(self, ledger: Ledger) { io.save(@state_file(), "{json.encode(ledger)}\n") }
+
+// Call this only once a ledger has been saved, since `load` takes the queue as a sign of one.
+pub fn Store.prepare_folders(self) {
+  for folder in [@queue(), @aside()] {
+    io.make_folders(folder)
+    _ = file_changes.remove_temps(folder)
+  }
+}
+
+pub fn Store.queued_numbers(self) -> List<Number> {
+  io.list_names(@queue()).filter_map(name => Number.of(try name.parse_digits(10)))
+}
+
+// Never replaces a copy, so every attempt at a batch delivers the same bytes.
+pub fn Store.enqueue(self, number: Number, batch: io.File) -> Kept {
+  @keep(batch, @queued_file(number))
+}
+
+pub fn Store.dequeue(self, number: Number) { io.remove(@queued_file(number)) }
+
+// Returns the new copy's path, or none if these bytes have been set aside under this number before.
+pub fn Store.set_aside(self, number: Number, batch: io.File) -> Path? {
+  io.make_folders(@aside())  // Someone may have removed it after dealing with its files.
+  var version = 1
+  loop {
+    name = if version == 1 { "{number}" } else { "{number}.{version}" }
+    path: Path = "{@aside()}/{name}"
+    match @keep(batch, path) {
+      :copied => return path
+      :same => return none
+      :different => version += 1
+    }
+  }
+}
+
+// Logs a line, and adds it to reports.log, which lasts even if nobody keeps the log.
+pub fn Store.report(self, line: LogLine) {
+  Log.line(line)
+  now = Moment.from_seconds(Clock.now().seconds())
+  io.append_lines("{@top}/reports.log", "{now} {line}\n")
+}
+
+fn Store.keep(self, batch: io.File, path: Path) -> Kept {
+  if io.exists(path) {
+    io.sync_parent(path)  // The run that made the copy may have been killed before it did this.
+    return if has_same_bytes(batch, io.open(path)) { :same } else { :different }
+  }
+
+  // A disk that can't say how much is free is left to fail the write.
+  if Disk.free_space(@lock.file) is :ok(free) and free - spare_bytes < batch.size() {
+    fail io.error(path, :full)
+  }
+
+  io.save_with(path, add => batch.fail_if_changed(() => batch.read_with(chunk => add(chunk))))
+  :copied
+}
+
+fn has_same_bytes(first: io.File, second: io.File) -> Bool {
+  size = first.size()
+  if second.size() != size { return false }
+  for at in 0..size by chunk_bytes {
+    count = min(chunk_bytes, size - at)
+    if first.read_exact(at, count) != second.read_exact(at, count) { return false }
+  }
+
+  true
+}

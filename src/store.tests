@@ -1,0 +1,71 @@
+import io
+import system { FakeDisk, FakeLog }
+
+with Fs, Disk, FileInfo, FileControl = FakeDisk.new(), Log = FakeLog.new()
+
+fn used_store() -> Store {
+  io.make_folders("state")
+  opened = Store.open("state")
+  opened.save(Ledger.new(7))
+  opened.prepare_folders()
+  opened
+}
+
+fn file_of(contents: Str) -> io.File {
+  io.save("batch", contents)
+  io.open("batch")
+}
+
+test "a new folder has no ledger, and a saved one outlasts a power cut" {
+  io.make_folders("state")
+  expect Store.open("state").load() is none
+  _ = used_store()
+  Disk.restart(each(0..5))
+  expect Store.open("state").load() == Ledger.new(7)
+}
+
+test "a lost or damaged ledger isn't taken for a new one" {
+  used = used_store()
+  io.save("state/state.json", "")
+  expect used.load() fails e and "{e}".contains("is damaged")
+  io.remove("state/state.json")
+  expect used.load() fails e and "{e}".contains("has been lost")
+}
+
+test "only one store is open at a time" {
+  _first = used_store()
+  expect Store.open("state") fails e and "{e}".contains("another collector")
+}
+
+test "the first copy of a batch stays until it's dequeued" {
+  used = used_store()
+  long = "x".repeat(chunk_bytes)
+  expect used.enqueue(7, file_of("{long}a")) == :copied
+  expect used.enqueue(7, file_of("{long}a")) == :same
+  expect used.enqueue(7, file_of("{long}b")) == :different
+  expect used.enqueue(7, file_of(long)) == :different
+  expect io.read_text(used.queued_file(7)) == "{long}a" and used.queued_numbers() == [7]
+  used.dequeue(7)
+  expect used.queued_numbers().is_empty()
+}
+
+test "each version of a batch is set aside once" {
+  used = used_store()
+  expect ["a", "b", "a", "b"].map(text => used.set_aside(3, file_of(text)) is not none)
+    == [true, true, false, false]
+  expect io.read_text("state/aside/3") == "a" and io.read_text("state/aside/3.2") == "b"
+}
+
+test "copies leave room for the ledger" {
+  used = used_store()
+  batch = file_of("readings")
+  Fs.free_bytes = spare_bytes
+  expect used.enqueue(7, batch) fails io.Error { reason: :full, .. }
+  used.save(Ledger.new(8))
+}
+
+test "a report goes to the log and to a file" {
+  used_store().report("skipped batch 2")
+  expect Log.lines == ["skipped batch 2"]
+  expect io.read_text("state/reports.log") == "2027-03-01T09:00:00.000Z skipped batch 2\n"
+}
