@@ -1,0 +1,189 @@
+// The event loop. It waits for the spool, the command and its own timers at the same time.
+import error
+import file_watch
+import io
+import tasks
+import unix
+import ./commands { Commands, Ending, Programs }
+import ./intake { Intake }
+import ./ledger { Ledger }
+import ./names { Naming, Number }
+import ./store { Store }
+
+pub data Settings {
+  spool: Path,
+  state: Path,
+  naming: Naming,
+  first: Number,
+  programs: Programs,
+  retry_delay: Duration,
+}
+
+// The watch misses some changes, such as those that another machine makes on a network disk.
+const scan_interval = 1m
+
+const reminder_interval = 10m
+
+type Collector {
+  settings: Settings,
+  store: Store,
+  ledger: Ledger,
+  intake: Intake,
+  commands: Commands,
+  scanned_at: MonotonicTime = MonotonicTime.distant_past(),
+  // No command starts before this.
+  paused_until: MonotonicTime? = none,
+}
+
+// Collects and delivers batches until the task is canceled.
+pub fn run(settings: Settings) {
+  // The watch begins before the first scan, so that no batch can arrive unseen between the two.
+  var watch = file_watch.watch_tree_filtered(settings.spool, [], is_subfolder)
+  var collector = Collector.open(settings)
+  collector.serve(edit watch) catch e {
+    collector.finish_command()
+    fail e
+  }
+
+  collector.finish_command()
+}
+
+fn is_subfolder(_path: [u8], is_folder: Bool) -> Bool { is_folder }
+
+fn Collector.open(settings: Settings) -> Collector {
+  io.make_folders(settings.state)
+  opened = Store.open(settings.state)
+  loaded = opened.load() else Ledger.new(settings.first)
+
+  // Even an old ledger is saved, since the run that wrote it may have died before it was durable.
+  opened.save(loaded)
+  opened.prepare_folders()
+  Collector {
+    settings,
+    store: opened,
+    ledger: loaded,
+    intake: Intake.new(settings.spool, settings.naming),
+    commands: Commands.new(settings.programs),
+  }
+}
+
+fn Collector.serve(edit self, edit watch: file_watch.TreeWatch) {
+  Log.line("watching {@settings.spool.display()} for batch {@ledger.next}")
+  while not tasks.is_canceled() {
+    if Clock.monotonic() >= @next_scan() { @scan() }
+    if @commands.is_idle() and not tasks.is_canceled() { @advance() }
+
+    time = @time_to_wait(Clock.monotonic())
+    var changes = List<unix.Change>()
+    tasks.cancel_when_with(
+      edit @commands,
+      () => {
+        changes = tasks.limit_waits(time, () => watch.next_skipping(is_subfolder)) else []
+      },
+      (edit running) => running.wait(),
+    )
+
+    // This comes before any copying, so that a kill has the least time to leave a batch in doubt.
+    if @commands.next_ending() is some(ending) { @record(ending) }
+    for change in changes {
+      if change.kind is :watch_ended { fail error.other("the spool folder was moved or removed") }
+      @intake.notice(change, @store, @ledger)
+    }
+  }
+}
+
+fn Collector.scan(edit self) {
+  @intake.scan(@store, @ledger)
+  @scanned_at = Clock.monotonic()
+}
+
+fn Collector.next_scan(self) -> MonotonicTime {
+  if @intake.has_unread() {
+    return @scanned_at + min(@settings.retry_delay, scan_interval)
+  }
+
+  @scanned_at + scan_interval
+}
+
+fn Collector.time_to_wait(self, now: MonotonicTime) -> Duration {
+  var time = @next_scan() - now
+  if @paused_until is some(end) { time = min(time, end - now) }
+  max(time, 0s)
+}
+
+fn Collector.pause(edit self, time: Duration) { @paused_until = Clock.monotonic() + time }
+
+// Takes the next step in the sequence, if one is due.
+fn Collector.advance(edit self) {
+  if @paused_until is some(end) and Clock.monotonic() < end { return }
+  @paused_until = none
+
+  number = Number.of(@ledger.next) else return
+  match @ledger.attempt {
+    :untried => if @intake.arrived.has(number) { @deliver(number) }
+    :failed => @deliver(number)
+    :started => @resolve_doubt(number)
+  }
+}
+
+fn Collector.deliver(edit self, number: Number) {
+  file = @store.queued_file(number)
+  if not io.exists(file) {
+    Log.line("batch {number} can't be delivered until there's a copy of it in {file.display()}")
+    return @pause(@settings.retry_delay)
+  }
+
+  // If this run dies from here on, the next one knows that billing may have the batch.
+  @ledger.start(number)
+  @save()
+  @commands.start_delivery(number, file, @store.lock)
+}
+
+fn Collector.resolve_doubt(edit self, number: Number) {
+  Log.line("batch {number} is in doubt: it may have been delivered, so deliveries are on hold")
+  @pause(reminder_interval)
+}
+
+fn Collector.record(edit self, ending: Ending) {
+  number = ending.number
+  match ending.outcome {
+    :delivered => {
+      @ledger.record_delivery(number)
+      @save()
+      Log.line("batch {number} was delivered")
+      @intake.forget(number)
+      tasks.uncanceled(forever, () => @store.dequeue(number))
+    }
+    :failed => {
+      Log.line("batch {number} will be retried: {ending.description}")
+      @ledger.record_failure()
+      @save()
+      @pause(@settings.retry_delay)
+    }
+    :unknown => Log.line("batch {number} has no result: {ending.description}")
+  }
+}
+
+// Lets a running command end, or time out, so that stopping leaves no batch in doubt.
+fn Collector.finish_command(edit self) {
+  if not @commands.is_idle() { Log.line("stopping once the command has ended") }
+  while not @commands.is_idle() {
+    tasks.uncanceled(forever, () => @commands.wait())
+    if @commands.next_ending() is some(ending) { @record(ending) }
+  }
+}
+
+// Exiting would forget what a command did, so a save is tried until it works or the task is
+// canceled.
+fn Collector.save(self) {
+  loop {
+    tasks.uncanceled(forever, () => @store.save(@ledger)) catch e {
+      if tasks.is_canceled() { fail e }
+      Log.line("the state can't be saved yet: {e}")
+      _ = tasks.sleep(@settings.retry_delay)
+      continue
+    }
+
+    return
+  }
+}
