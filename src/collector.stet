@@ -5,8 +5,9 @@ import io
 import tasks
 import unix
 import ./commands { Commands, Ending, Programs }
+import ./gaps { GapTimer }
 import ./intake { Intake }
-import ./ledger { Ledger }
+import ./ledger { Gap, Ledger }
 import ./names { Naming, Number }
 import ./store { Store }
 
@@ -16,6 +17,7 @@ pub data Settings {
   naming: Naming,
   first: Number,
   programs: Programs,
+  gap_timeout: Duration,
   retry_delay: Duration,
 }
 
@@ -29,6 +31,7 @@ type Collector {
   store: Store,
   ledger: Ledger,
   intake: Intake,
+  timer: GapTimer,
   commands: Commands,
   scanned_at: MonotonicTime = MonotonicTime.distant_past(),
   // No command starts before this.
@@ -63,12 +66,14 @@ fn Collector.open(settings: Settings) -> Collector {
     store: opened,
     ledger: loaded,
     intake: Intake.new(settings.spool, settings.naming),
+    timer: GapTimer.new(settings.gap_timeout),
     commands: Commands.new(settings.programs),
   }
 }
 
 fn Collector.serve(edit self, edit watch: file_watch.TreeWatch) {
   Log.line("watching {@settings.spool.display()} for batch {@ledger.next}")
+  @report_skips()
   while not tasks.is_canceled() {
     if Clock.monotonic() >= @next_scan() { @scan() }
     if @commands.is_idle() and not tasks.is_canceled() { @advance() }
@@ -108,6 +113,7 @@ fn Collector.next_scan(self) -> MonotonicTime {
 fn Collector.time_to_wait(self, now: MonotonicTime) -> Duration {
   var time = @next_scan() - now
   if @paused_until is some(end) { time = min(time, end - now) }
+  if @timer.time_left(now) is some(left) { time = min(time, left) }
   max(time, 0s)
 }
 
@@ -117,12 +123,41 @@ fn Collector.pause(edit self, time: Duration) { @paused_until = Clock.monotonic(
 fn Collector.advance(edit self) {
   if @paused_until is some(end) and Clock.monotonic() < end { return }
   @paused_until = none
+  if @ledger.attempt is :untried { @skip_expired_gap() }
 
   number = Number.of(@ledger.next) else return
   match @ledger.attempt {
     :untried => if @intake.arrived.has(number) { @deliver(number) }
     :failed => @deliver(number)
     :started => @resolve_doubt(number)
+  }
+}
+
+fn Collector.expired_gap(edit self) -> Gap? {
+  now = Clock.monotonic()
+  @timer.observe(@ledger.next, @intake.arrived, now)
+  @timer.expired_gap(@intake.arrived, now)
+}
+
+fn Collector.skip_expired_gap(edit self) {
+  if @expired_gap() is none { return }
+
+  // A skip can't be undone, so look once more for a batch that the watch has missed.
+  @scan()
+  gap = @expired_gap() else return
+  @ledger.skip(gap)
+  @timer = GapTimer.new(@settings.gap_timeout)
+  @save()
+  @report_skips()
+}
+
+// A skip is saved before it's reported, so a crash may repeat a report, but can't lose one or leave
+// a false one.
+fn Collector.report_skips(edit self) {
+  while @ledger.unreported() is some(gap) {
+    @persist(() => @store.report("skipped {gap}, still missing after the gap timeout"))
+    @ledger.record_report()
+    @save()
   }
 }
 
@@ -173,11 +208,13 @@ fn Collector.finish_command(edit self) {
   }
 }
 
-// Exiting would forget what a command did, so a save is tried until it works or the task is
-// canceled.
-fn Collector.save(self) {
+fn Collector.save(self) { @persist(() => @store.save(@ledger)) }
+
+// Exiting on a full disk could forget what a command did, so a write is tried until it works or the
+// task is canceled.
+fn Collector.persist(self, write: fn() fails io.Error) {
   loop {
-    tasks.uncanceled(forever, () => @store.save(@ledger)) catch e {
+    tasks.uncanceled(forever, () => write()) catch e {
       if tasks.is_canceled() { fail e }
       Log.line("the state can't be saved yet: {e}")
       _ = tasks.sleep(@settings.retry_delay)

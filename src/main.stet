@@ -17,6 +17,7 @@ data Run {
   prefix: NamePart = "batch-",  // what comes before the number in a batch's final name
   suffix: NamePart = ".dat",    // what comes after it
   first: Number = 1,            // where the sequence begins, if the state folder is new
+  gap_timeout: Period = 10m,    // how long to hold later batches for a missing one
   timeout: Period = 5m,         // the time limit for a command
   retry_delay: Period = 10s,    // the wait after a failure
 }
@@ -42,6 +43,7 @@ fn run(options: Run) -> u8 {
     naming: Naming { prefix: options.prefix, suffix: options.suffix },
     first: options.first,
     programs: Programs { deliver: options.deliver, timeout: options.timeout },
+    gap_timeout: options.gap_timeout,
     retry_delay: options.retry_delay,
   }
 

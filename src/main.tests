@@ -1,5 +1,7 @@
-import server/scenarios { read_file, remove_file, run_command, set_disk_fault, wait, write_file }
-import ./site { at_site, billed, hub_rotates, hub_writes, start_collector, stop }
+import server/scenarios {
+  main_host, move_clock, read_file, remove_file, run_command, set_disk_fault, wait, write_file,
+}
+import ./site { at_site, billed, hub_rotates, hub_writes, reports, start_collector, stop }
 
 with scenarios
 
@@ -98,5 +100,110 @@ test "a missing spool or a bad option is refused" {
     expect run_command("run --spool nowhere --state state --deliver import").exit_code == 1
     option = each("--timeout 0s", "--first -1", "--prefix a/b")
     expect start_collector(option).wait_for_exit(1s) == 2
+  })
+}
+
+test "later batches are held until the gap timeout, and then the gap is skipped and reported" {
+  at_site(() => {
+    _ = start_collector("--gap-timeout 30s")
+    hub_writes([1])
+    wait(2m)  // Nothing is missing until a later batch comes.
+    hub_writes([4, 6])
+    wait(29s)
+    expect billed() == [1] and reports().is_empty()
+    wait(3s)
+    expect billed() == [1, 4]
+    wait(33s)
+    expect billed() == [1, 4, 6]
+    expect reports() == [
+      "skipped batches 2 to 3, still missing after the gap timeout",
+      "skipped batch 5, still missing after the gap timeout",
+    ]
+  })
+}
+
+test "a batch that comes in time is delivered, even if the watch misses it" {
+  at_site(() => {
+    hub_writes([2])
+    _ = start_collector("--gap-timeout 30s")
+    wait(29s)
+    main_host().edit_disk(disk => disk.files["spool/batch-1.dat"] = copy "readings 1".bytes)
+    wait(10s)
+    expect billed() == [1, 2] and reports().is_empty()
+  })
+}
+
+test "a batch that can't be read isn't skipped" {
+  at_site(() => {
+    hub_writes([1, 2])
+    main_host().edit_disk(disk => disk.denied = ["spool/batch-1.dat"])
+    _ = start_collector("--gap-timeout 5s")
+    wait(1m)
+    expect billed() == [] and reports().is_empty()
+    main_host().edit_disk(disk => disk.denied = [])
+    wait(30s)
+    expect billed() == [1, 2]
+  })
+}
+
+test "a failing batch isn't skipped, even if every copy of it is lost" {
+  at_site(() => {
+    write_file("down", "")
+    hub_writes([1, 2])
+    first = start_collector("--gap-timeout 5s")
+    wait(5s)
+    stop(first)
+    for path in ["down", "spool/batch-1.dat", "state/queue/1"] { remove_file(path) }
+    _ = start_collector("--gap-timeout 5s")
+    wait(1m)
+    expect billed() == [] and reports().is_empty()
+  })
+}
+
+test "a late batch is set aside once, whether or not the collector is running when it comes" {
+  at_site(() => {
+    hub_writes([3])
+    first = start_collector("--gap-timeout 5s")
+    wait(10s)
+    hub_writes([1])
+    wait(1s)
+    stop(first)
+    hub_writes([2, 4])
+    _ = start_collector()
+    wait(10s)
+    expect billed() == [3, 4]
+    expect read_file("state/aside/1") == "readings 1" and read_file("state/aside/2") == "readings 2"
+    expect reports()[1..] == [
+      "batch 1 arrived after it was skipped, and is set aside as state/aside/1",
+      "batch 2 arrived after it was skipped, and is set aside as state/aside/2",
+    ]
+  })
+}
+
+test "neither a restart nor a jump in the date shortens the gap timeout" {
+  at_site(() => {
+    hub_writes([2])
+    first = start_collector("--gap-timeout 30s")
+    wait(20s)
+    stop(first)
+    _ = start_collector("--gap-timeout 30s")
+    wait(1s)
+    move_clock(24h)
+    wait(28s)
+    expect reports().is_empty()
+    wait(5s)
+    expect billed() == [2]
+  })
+}
+
+test "the first number only matters to a new state folder" {
+  at_site(() => {
+    hub_writes([7, 8])
+    first = start_collector("--first 8")
+    wait(5s)
+    stop(first)
+    _ = start_collector("--first 7")
+    wait(5s)
+    expect billed() == [8] and read_file("state/aside/7") == "readings 7"
   })
 }

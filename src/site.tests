@@ -61,3 +61,8 @@ pub fn stop(collector: HostProcess) {
   collector.signal(:term)
   expect collector.wait_for_exit(10s) == 0
 }
+
+// The lines of reports.log, without their times.
+pub fn reports() -> List<Text> {
+  (read_file("state/reports.log") else "").lines().filter_map(line => copy line.cut(' ').1)
+}
