@@ -176,6 +176,7 @@ fn Collector.deliver(edit self, number: Number) {
 
 fn Collector.resolve_doubt(edit self, number: Number) {
   Log.line("batch {number} is in doubt: it may have been delivered, so deliveries are on hold")
+  Log.line("ask billing, stop the collector, and run `settle {number} delivered` or `undelivered`")
   @pause(reminder_interval)
 }
 

@@ -4,11 +4,13 @@ import sockets
 import tasks
 import ./collector
 import ./commands { Programs }
+import ./doubts { Verdict }
 import ./names { Naming, Number }
 
 // Delivers the batches in a spool folder, once each and in order.
 type Action =
-  | run(Run)  // watch the spool, and deliver its batches
+  | run(Run)                                          // watch the spool, and deliver its batches
+  | settle(number: Number, verdict: Verdict, Settle)  // say whether billing has a batch in doubt
 
 data Run {
   spool: cli.File,              // the folder that the hub writes to
@@ -22,6 +24,10 @@ data Run {
   retry_delay: Period = 10s,    // the wait after a failure
 }
 
+data Settle {
+  state: cli.File,  // the folder of a collector that has been stopped
+}
+
 type NamePart = Text where not it.contains("/"), "can't have a slash"
 type Period = Duration where it > 0s, "has to be more than 0s"
 
@@ -32,6 +38,8 @@ Run is cli.Cli {
   state as "--state FOLDER"
   deliver as "--deliver PROGRAM"
 }
+
+Settle is cli.Cli { state as "--state FOLDER" }
 
 // The time that a stopping collector has for its own work, once its command has ended.
 const time_to_record = 1m
@@ -65,5 +73,12 @@ fn main() -> u8 {
   action = cli.read<Action>("spool-collector") catch e { return cli.report(e) }
   match action {
     :run(options) => run(options)
+    :settle(number, verdict, options) => {
+      doubts.settle(options.state.path(), number, verdict) catch e {
+        return io.report(1, "spool-collector: {e}")
+      }
+
+      0
+    }
   }
 }

@@ -1,0 +1,51 @@
+import server/scenarios { remove_file, run_command, wait, write_file }
+import ./site { at_site, billed, hub_writes, reports, start_collector, stop }
+
+with scenarios
+
+// Billing imports batch 1 a second after its command starts.
+fn kill_during_first_delivery(after: Duration) {
+  hub_writes([1, 2])
+  collector = start_collector()
+  wait(after)
+  collector.signal(:kill)
+}
+
+fn run_settle(arguments: Str) -> Int { run_command("settle {arguments} --state state").exit_code }
+
+test "the operator's answer ends a doubt, and each batch is billed once" {
+  at_site(() => {
+    (time, verdict) = each((500ms, "undelivered"), (1500ms, "delivered"))
+    kill_during_first_delivery(time)
+    expect run_settle("1 {verdict}") == 0
+    _ = start_collector()
+    wait(5s)
+    expect billed() == [1, 2] and reports() == ["the operator settled batch 1 as {verdict}"]
+  })
+}
+
+test "only the batch in doubt can be settled, and only once" {
+  at_site(() => {
+    expect run_settle("1 delivered") == 1
+    kill_during_first_delivery(1500ms)
+    expect run_settle("2 delivered") == 1 and run_settle("1 maybe") == 2
+    expect run_settle("1 delivered") == 0
+    expect run_settle("1 undelivered") == 1 and run_settle("2 delivered") == 1
+  })
+}
+
+test "a failing batch can be settled, but not while the collector runs" {
+  at_site(() => {
+    write_file("down", "")
+    hub_writes([1, 2])
+    collector = start_collector()
+    wait(1s)
+    expect run_settle("1 delivered") == 1
+    stop(collector)
+    expect run_settle("1 delivered") == 0
+    remove_file("down")
+    _ = start_collector()
+    wait(5s)
+    expect billed() == [2]
+  })
+}
