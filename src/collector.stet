@@ -175,6 +175,8 @@ fn Collector.deliver(edit self, number: Number) {
 }
 
 fn Collector.resolve_doubt(edit self, number: Number) {
+  if @commands.can_check() { return @commands.start_check(number, @store.lock) }
+
   Log.line("batch {number} is in doubt: it may have been delivered, so deliveries are on hold")
   Log.line("ask billing, stop the collector, and run `settle {number} delivered` or `undelivered`")
   @pause(reminder_interval)
@@ -182,22 +184,22 @@ fn Collector.resolve_doubt(edit self, number: Number) {
 
 fn Collector.record(edit self, ending: Ending) {
   number = ending.number
-  match ending.outcome {
-    :delivered => {
+  match ending.verdict {
+    some(:delivered) => {
       @ledger.record_delivery(number)
       @save()
-      Log.line("batch {number} was delivered")
       @intake.forget(number)
       tasks.uncanceled(forever, () => @store.dequeue(number))
     }
-    :failed => {
-      Log.line("batch {number} will be retried: {ending.description}")
+    some(:undelivered) => {
       @ledger.record_failure()
       @save()
-      @pause(@settings.retry_delay)
+      if ending.job is :deliver { @pause(@settings.retry_delay) }
     }
-    :unknown => Log.line("batch {number} has no result: {ending.description}")
+    none => @pause(@settings.retry_delay)
   }
+
+  Log.line("{ending}")
 }
 
 // Lets a running command end, or time out, so that stopping leaves no batch in doubt.

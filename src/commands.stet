@@ -4,24 +4,49 @@ import cli
 import exec
 import io
 import tasks
+import ./doubts { Verdict }
 import ./names { Number }
 
-pub data Programs { deliver: cli.Setting, timeout: Duration }
+pub data Programs { deliver: cli.Setting, check: cli.Setting?, timeout: Duration }
 
 // How long a command that has timed out gets between SIGTERM and SIGKILL.
 pub const grace = 5s
 
-// What a command's end says about its batch.
-pub type Outcome = delivered | failed | unknown
+// A check's answer is one word, so there's no need to keep more of its output than this.
+const max_answer_bytes = 64
 
-pub data Ending { number: Number, outcome: Outcome, description: LogLine }
+// A delivery command sends a batch to billing, and a check asks billing whether it has one.
+pub type Job = deliver | check
 
-pub type Commands { programs: Programs, running: children.Children<Number> }
+// The verdict is none if the command's end doesn't say whether billing has the batch.
+pub data Ending { job: Job, number: Number, verdict: Verdict?, status: exec.ExitStatus }
 
-pub fn Commands.new(programs: Programs) -> Commands {
-  Commands { programs, running: children.Children<Number>.new(max_queued_bytes: 0) }
+Ending is Shown {
+  fn text(self) -> LogLine {
+    news: LogLine = match (@job, @verdict) {
+      (:deliver, some(:delivered)) => "was delivered"
+      (:deliver, some(:undelivered)) => "will be retried: the command {describe(@status)}"
+      (:deliver, none) => "is in doubt: the command {describe(@status)}"
+      (:check, some(:delivered)) => "was delivered, according to the check"
+      (:check, some(:undelivered)) => "will be retried: the check says that billing doesn't have it"
+      (:check, none) => "is still in doubt: the check {describe(@status)}, and gave no answer"
+    }
+
+    "batch {@number} {news}"
+  }
 }
 
+pub type Commands {
+  programs: Programs,
+  running: children.Children<(Job, Number)>,
+  answer: List<u8> = [],
+}
+
+pub fn Commands.new(programs: Programs) -> Commands {
+  Commands { programs, running: children.Children<(Job, Number)>.new(max_queued_bytes: 0) }
+}
+
+pub fn Commands.can_check(self) -> Bool { @programs.check is not none }
 pub fn Commands.is_idle(self) -> Bool { @running.is_empty() }
 
 // A command that can't be started ends like any other, by way of `next_ending`.
@@ -29,11 +54,20 @@ pub fn Commands.start_delivery(edit self, number: Number, file: Path, lock: io.L
   require @is_idle()
 
   program = @programs.deliver.setting()
-  started = start("{program} {exec.any_argument(file)} {number}", lock)
-  _ = @running.add(number, started, @programs.timeout, exec.StopOptions { grace })
+  started = start("{program} {exec.any_argument(file)} {number}", :inherit, lock)
+  _ = @running.add((:deliver, number), started, @programs.timeout, exec.StopOptions { grace })
 }
 
-fn start(command: Command, lock: io.Lock) -> exec.StartResult {
+pub fn Commands.start_check(edit self, number: Number, lock: io.Lock) {
+  require @is_idle() and @can_check()
+
+  program = @programs.check?.setting() else panic("`can_check` says that there's a program")
+  started = start("{program} {number}", :pipe, lock)
+  @answer.clear()
+  _ = @running.add((:check, number), started, @programs.timeout, exec.StopOptions { grace })
+}
+
+fn start(command: Command, output: exec.Stdio, lock: io.Lock) -> exec.StartResult {
   // The command shares the lock, so a collector that replaces a killed one can't run beside it.
   shared_lock = match Exec.from_file(lock.file, 0) {
     :ok(conn) => conn
@@ -41,7 +75,7 @@ fn start(command: Command, lock: io.Lock) -> exec.StartResult {
   }
 
   options = exec.Start {
-    output: :inherit,
+    output,
     error: :inherit,
     extra_fds: [shared_lock.id()],
     input_permit: exec.any_input(),
@@ -58,32 +92,47 @@ pub fn Commands.wait(edit self) { @running.wait() }
 
 pub fn Commands.next_ending(edit self) -> Ending? {
   while @running.next() is some(event) {
-    if event is :exited(number, ended) {
-      return Ending {
-        number,
-        outcome: outcome_of(ended),
-        description: "the command {describe(ended.status)}",
+    match event {
+      :output(_, bytes) => if @answer.size <= max_answer_bytes { @answer.extend(bytes) }
+      :exited((job, number), ended) => {
+        verdict = match job {
+          :deliver => delivery_verdict(ended, @can_check())
+          :check => check_verdict(ended.status, @answer)
+        }
+
+        return Ending { job, number, verdict, status: ended.status }
       }
+      :error(_, _) | :writable(_) => {}
     }
   }
 
   none
 }
 
-fn outcome_of(ended: exec.RunResult) -> Outcome {
-  claim (result is :delivered) == (ended.status is :exited(0))
-  claim if ended.status is :exited(code) and code != 0 { result is :failed }
+fn delivery_verdict(ended: exec.RunResult, can_check: Bool) -> Verdict? {
+  claim (result == :delivered) == (ended.status is :exited(0))
+  claim if can_check { result != :undelivered }
+  claim if not can_check and ended.status is :exited(code) and code != 0 { result == :undelivered }
 
+  if ended.status is :exited(0) { return :delivered }
+
+  // Even a command that failed may have reached billing, as when only the reply was lost.
+  if can_check { return none }
   match ended.status {
-    :exited(0) => :delivered
-    :failed(:busy | :canceled | :other) => :unknown  // It may have started anyway.
-    :exited(_) | :killed(_) | :not_runnable | :failed(_) => :failed
+    :failed(:busy | :canceled | :other) => none  // It may have started anyway.
+    :exited(_) | :killed(_) | :not_runnable | :failed(_) => :undelivered
     // One that exits with 0 when it's told to stop may have finished, or may have given up.
     :timed_out | :needs_terminal | :too_large | :canceled => match ended.stop_result {
-      some(:exited(0) | :gone | :timed_out) => :unknown
-      else => :failed
+      some(:exited(0) | :gone | :timed_out) => none
+      else => :undelivered
     }
   }
+}
+
+// The answer is a word and not an exit code, so that a check that crashes can't give one.
+fn check_verdict(status: exec.ExitStatus, answer: [u8]) -> Verdict? {
+  if status is not :exited(0) or answer.size > max_answer_bytes { return none }
+  Verdict.from_name(try answer.trim().utf8())
 }
 
 fn describe(status: exec.ExitStatus) -> LogLine {

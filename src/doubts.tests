@@ -49,3 +49,38 @@ test "a failing batch can be settled, but not while the collector runs" {
     expect billed() == [2]
   })
 }
+
+test "a check ends a doubt with no help, once billing can answer" {
+  at_site(() => {
+    kill_during_first_delivery(each(500ms, 1500ms))
+    write_file("down", "")
+    collector = start_collector("--check ask")
+    wait(25s)
+    expect collector.stderr().count("batch 1 is still in doubt") == 3
+    remove_file("down")
+    wait(15s)
+    expect billed() == [1, 2]
+  })
+}
+
+test "with a check, a command that reached billing and then failed isn't repeated" {
+  at_site(() => {
+    write_file("lossy", "")
+    hub_writes([1, 2])
+    _ = start_collector("--check ask")
+    wait(1m)
+    expect billed() == [1, 2]
+  })
+}
+
+test "with a check, a command that timed out before it reached billing is retried" {
+  at_site(() => {
+    write_file("stuck", "")
+    hub_writes([1, 2])
+    _ = start_collector("--check ask --timeout 5s")
+    wait(1s)
+    remove_file("stuck")
+    wait(30s)
+    expect billed() == [1, 2]
+  })
+}

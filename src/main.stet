@@ -16,6 +16,7 @@ data Run {
   spool: cli.File,              // the folder that the hub writes to
   state: cli.File,              // the collector's own folder
   deliver: cli.Setting,         // run as PROGRAM FILE NUMBER, and exits with 0 for success
+  check: cli.Setting?,          // run as PROGRAM NUMBER, and prints delivered or undelivered
   prefix: NamePart = "batch-",  // what comes before the number in a batch's final name
   suffix: NamePart = ".dat",    // what comes after it
   first: Number = 1,            // where the sequence begins, if the state folder is new
@@ -37,6 +38,7 @@ Run is cli.Cli {
   spool as "--spool FOLDER"
   state as "--state FOLDER"
   deliver as "--deliver PROGRAM"
+  check as "--check PROGRAM"
 }
 
 Settle is cli.Cli { state as "--state FOLDER" }
@@ -50,7 +52,7 @@ fn run(options: Run) -> u8 {
     state: options.state.path(),
     naming: Naming { prefix: options.prefix, suffix: options.suffix },
     first: options.first,
-    programs: Programs { deliver: options.deliver, timeout: options.timeout },
+    programs: Programs { deliver: options.deliver, check: options.check, timeout: options.timeout },
     gap_timeout: options.gap_timeout,
     retry_delay: options.retry_delay,
   }

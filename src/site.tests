@@ -15,19 +15,30 @@ pub fn at_site(scene: fn()) {
   )
 }
 
-// Imports a batch as a line of the file "billed", and takes a second before and after that. It
-// fails while there's a file "down", and never ends while there's a file "stuck".
-fn billing(_program: Str) -> u8 {
-  import_batch() catch _ { 1 }
+fn billing(program: Str) -> u8 {
+  (if program == "ask" { answer_check() } else { import_batch() }) catch _ { 1 }
 }
 
+// Says whether a batch is in the file "billed". It fails while there's a file "down".
+fn answer_check() -> u8 {
+  [number] = Env.args() else panic("the check gets a number")
+  if io.exists("down") { return 1 }
+  imported = io.read_text("billed") catch io.Error { reason: :missing, .. } { "" }
+  has_batch = imported.lines().any(line => line.starts_with("{number}="))
+  Console.print(if has_batch { "delivered" } else { "undelivered" })
+  0
+}
+
+// Imports a batch as a line of the file "billed", and takes a second before and after that. It
+// fails while there's a file "down", never ends while there's one named "stuck", and imports the
+// batch but fails anyway while there's one named "lossy".
 fn import_batch() -> u8 {
   [file, number] = Env.args() else panic("the command gets a file and a number")
   _ = tasks.sleep(if io.exists("stuck") { 24h } else { 1s })
   if io.exists("down") { return 1 }
   io.append_lines("billed", "{number}={io.read_text("{file}")}\n")
   _ = tasks.sleep(1s)
-  0
+  if io.exists("lossy") { 1 } else { 0 }
 }
 
 // The numbers that billing has imported, in order. Each has to have come with its own readings.
