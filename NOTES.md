@@ -6,9 +6,10 @@
    here can know whether billing took the batch, so "exactly once" can't be kept without help.
    The collector never guesses: the batch is *in doubt*, and it holds that one and all later ones
    until a `--check` command or the operator says what happened. It goes on collecting meanwhile.
-2. **Is a command that timed out, or died of a signal, a failure?** It's taken as one and retried,
-   so a command that's cut short has to leave nothing in billing. With `--check`, the batch is in
-   doubt instead, and billing is asked first.
+2. **Is a command that timed out a failure?** It's taken as one and retried, like one that exits
+   with an error or crashes. So with no `--check`, such a command has to leave nothing in billing.
+   One that someone else stopped (SIGHUP, SIGINT, SIGKILL or SIGTERM) leaves its batch in doubt, and
+   so does one that exits with 0 after its timeout.
 3. **When does a gap's timeout begin?** When the missing number is the next to deliver and a later
    batch is waiting. It begins again after a restart. A skip can't be undone, so this errs toward
    waiting too long.

@@ -120,6 +120,8 @@ fn delivery_verdict(ended: exec.RunResult, can_check: Bool) -> Verdict? {
   if can_check { return none }
   match ended.status {
     :failed(:busy | :canceled | :other) => none  // It may have started anyway.
+    // SIGHUP, SIGINT, SIGKILL and SIGTERM come from outside, as when a whole service is restarted.
+    :killed(1 | 2 | 9 | 15) => none
     :exited(_) | :killed(_) | :not_runnable | :failed(_) => :undelivered
     // One that exits with 0 when it's told to stop may have finished, or may have given up.
     :timed_out | :needs_terminal | :too_large | :canceled => match ended.stop_result {

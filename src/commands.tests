@@ -6,7 +6,8 @@ fn verdict(status: exec.ExitStatus, stop_result: exec.StopResult? = none) -> Ver
 
 expect verdict(:exited(0)) == :delivered
 expect verdict(:exited(3)) == :undelivered
-expect verdict(:killed(9)) == :undelivered
+expect verdict(:killed(11)) == :undelivered
+expect verdict(:killed(each(9, 15))) is none
 expect verdict(:failed(:missing)) == :undelivered
 expect verdict(:failed(:other)) is none
 expect verdict(:timed_out, :killed(15)) == :undelivered

@@ -1,7 +1,7 @@
 import server/scenarios { remove_file, run_command, wait, write_file }
-import ./site { at_site, billed, hub_writes, reports, start_collector, stop }
+import ./site { Billing, FakeBilling, at_site, billed, hub_writes, reports, start_collector, stop }
 
-with scenarios
+with scenarios, Billing = FakeBilling {}
 
 // Billing imports batch 1 a second after its command starts.
 fn kill_during_first_delivery(after: Duration) {

@@ -1,9 +1,11 @@
 import server/scenarios {
   main_host, move_clock, read_file, remove_file, run_command, set_disk_fault, wait, write_file,
 }
-import ./site { at_site, billed, hub_rotates, hub_writes, reports, start_collector, stop }
+import ./site {
+  Billing, FakeBilling, at_site, billed, hub_rotates, hub_writes, reports, start_collector, stop,
+}
 
-with scenarios
+with scenarios, Billing = FakeBilling {}
 
 test "batches are delivered in order, however they arrive" {
   at_site(() => {

@@ -5,6 +5,23 @@ import tasks
 import server/scenarios { HostProcess, main_host, read_file, start_command }
 import ./main
 
+// Billing is on another machine, so no fault at the site makes it forget a batch.
+pub port Billing {
+  add(number: Int)
+  numbers() readonly -> List<Int>
+}
+
+pub shared type FakeBilling { pub imported: List<Int> = [] }
+
+pub FakeBilling is Billing {
+  fn add(edit self, number: Int) {
+    expect @imported.all(earlier => earlier < number)
+    @imported.push(number)
+  }
+
+  fn numbers(self) -> List<Int> { @imported }
+}
+
 pub fn at_site(scene: fn()) {
   scenarios.run(
     main.main,
@@ -19,36 +36,31 @@ fn billing(program: Str) -> u8 {
   (if program == "ask" { answer_check() } else { import_batch() }) catch _ { 1 }
 }
 
-// Says whether a batch is in the file "billed". It fails while there's a file "down".
+// Says whether billing has a batch. It fails while there's a file "down".
 fn answer_check() -> u8 {
   [number] = Env.args() else panic("the check gets a number")
   if io.exists("down") { return 1 }
-  imported = io.read_text("billed") catch io.Error { reason: :missing, .. } { "" }
-  has_batch = imported.lines().any(line => line.starts_with("{number}="))
+  has_batch = billed().has(number.to_int() else panic("the check gets a number"))
   Console.print(if has_batch { "delivered" } else { "undelivered" })
   0
 }
 
-// Imports a batch as a line of the file "billed", and takes a second before and after that. It
-// fails while there's a file "down", never ends while there's one named "stuck", and imports the
-// batch but fails anyway while there's one named "lossy".
+// Imports a batch, and takes a second before and after that. It fails while there's a file "down",
+// never ends while there's one named "stuck", and imports the batch but fails anyway while there's
+// one named "lossy".
 fn import_batch() -> u8 {
   [file, number] = Env.args() else panic("the command gets a file and a number")
   _ = tasks.sleep(if io.exists("stuck") { 24h } else { 1s })
   if io.exists("down") { return 1 }
-  io.append_lines("billed", "{number}={io.read_text("{file}")}\n")
+  readings = io.read_text("{file}")
+  is_lossy = io.exists("lossy")
+  expect readings == "readings {number}"
+  Billing.add(number.to_int() else panic("the command gets a number"))
   _ = tasks.sleep(1s)
-  if io.exists("lossy") { 1 } else { 0 }
+  if is_lossy { 1 } else { 0 }
 }
 
-// The numbers that billing has imported, in order. Each has to have come with its own readings.
-pub fn billed() -> List<Int> {
-  (read_file("billed") else "").lines().map(line => {
-    (number, contents) = line.cut('=')
-    expect contents == "readings {number}"
-    number.to_int() else panic("billing writes a number")
-  })
-}
+pub fn billed() -> List<Int> { Billing.numbers() }
 
 pub fn start_collector(options: Str = "") -> HostProcess {
   start_command("run --spool spool --state state --deliver import {options}")

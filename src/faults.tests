@@ -1,0 +1,53 @@
+// The whole program under kills, power cuts and a failing disk.
+import json
+import server/scenarios { power_loss, read_file, run_command, wait }
+import ./site { Billing, FakeBilling, at_site, billed, hub_writes, reports, start_collector }
+
+with scenarios, Billing = FakeBilling {}
+
+// Starts a new collector in place of any that's left, and gives it the time to catch up.
+fn recover(options: Str) {
+  power_loss()
+  _ = start_collector(options)
+  wait(40s)
+}
+
+test "whatever fails, with a check, each batch is billed once or else skipped and reported" {
+  options = "--check ask --gap-timeout 2s --retry-delay 1s"
+  at_site(() => {
+    hub_writes([1, 3])
+    simulate(() => {
+      _ = start_collector(options)
+      wait(7s)
+    })
+
+    recover(options)
+    hub_writes([2, 4])
+    wait(5s)
+    expect billed() == [1, 3, 4] and read_file("state/aside/2") == "readings 2"
+    expect reports().has("skipped batch 2, still missing after the gap timeout")
+  })
+}
+
+test "whatever fails, with no check, each batch is billed once when the operator settles a doubt" {
+  options = "--gap-timeout 2s --retry-delay 1s"
+  at_site(() => {
+    hub_writes([1, 3])
+    simulate(() => {
+      _ = start_collector(options)
+      wait(7s)
+    })
+
+    recover(options)
+    power_loss()
+    if read_file("state/state.json") is some(saved) and saved.contains("started") {
+      number = json.parse(saved).at("next").int()
+      verdict = if billed().has(number) { "delivered" } else { "undelivered" }
+      expect run_command("settle {number} {verdict} --state state").exit_code == 0
+    }
+
+    recover(options)
+    expect billed() == [1, 3]
+    expect reports().has("skipped batch 2, still missing after the gap timeout")
+  })
+}
