@@ -14,8 +14,9 @@ pub type Intake {
   // The awaited numbers that mustn't be skipped: those in the queue, and those in the spool that
   // couldn't be copied yet.
   pub readonly arrived: Set<Number> = Set(),
-  // The files in the spool that have been dealt with, and those that have to be tried again.
-  examined: Set<Text> = Set(),
+  // The files in the spool that have been dealt with, as they were then.
+  examined: Map<Text, io.Stat> = Map(),
+  // Those that have to be tried again.
   unread: Set<Text> = Set(),
 }
 
@@ -30,7 +31,7 @@ pub fn Intake.scan(edit self, state: Store, record: Ledger) {
   listed = Set.of(io.list_names(@spool))
   queued = state.queued_numbers()
   @arrived = Set.of(queued.filter(number => number >= record.next))
-  @examined = @examined.intersection(listed)
+  @examined.retain((name, _) => listed.has(name))
   @unread = @unread.intersection(listed)
 
   // A crash can come between recording a delivery and removing its copy.
@@ -45,17 +46,17 @@ pub fn Intake.scan(edit self, state: Store, record: Ledger) {
     is_needed = match record.fate(number) {
       :awaited => not @examined.has(name) or not @arrived.has(number)
       :skipped | :before_first => not @examined.has(name)
-      :delivered => @unread.has(name)
+      :delivered => false
     }
 
-    if is_needed { @collect(name, number, state, record) }
+    if is_needed or @unread.has(name) { @collect(name, number, state, record) }
   }
 }
 
 // Acts on a change in the spool.
 pub fn Intake.notice(edit self, change: unix.Change, state: Store, record: Ledger) {
   if change.kind is :events_lost {
-    @examined.clear()
+    @unread.extend(@examined.keys())  // Any of them may have been replaced.
     return @scan(state, record)
   }
 
@@ -68,9 +69,8 @@ pub fn Intake.notice(edit self, change: unix.Change, state: Store, record: Ledge
 
 // One file that can't be read mustn't keep the others from being copied, so this never fails.
 fn Intake.collect(edit self, name: Str, number: Number, state: Store, record: Ledger) {
-  @examined.swap_remove(name)
   @unread.swap_remove(name)
-  @copy_out(name, number, state, record) catch e {
+  @examine(name, number, state, record) catch e {
     if e.reason is :is_folder | :not_file | :link {
       return Log.line("{name} isn't a regular file, so it's ignored")
     }
@@ -83,7 +83,6 @@ fn Intake.collect(edit self, name: Str, number: Number, state: Store, record: Le
     @unread.add(name)
   }
 
-  if not @unread.has(name) { @examined.add(name) }
   if record.fate(number) is :awaited { @arrived.add(number) }
 }
 
@@ -91,11 +90,19 @@ fn Intake.is_gone(self, name: Str) -> Bool {
   not (io.exists("{@spool}/{name}") catch _ { true })
 }
 
-fn Intake.copy_out(self, name: Str, number: Number, state: Store, record: Ledger) {
+fn Intake.examine(edit self, name: Str, number: Number, state: Store, record: Ledger) {
   folder = io.Folder.open_to_read(@spool)
   batch = folder.open(name)
   if folder.is_open_for_writing(name) == true { fail batch.error(:busy) }
 
+  // A scan may find a file before its rename is reported. That isn't a second arrival.
+  stat = batch.stat()
+  if record.fate(number) is not :awaited and @examined.get(name) == stat { return }
+  copy_out(batch, number, state, record)
+  @examined[name] = stat
+}
+
+fn copy_out(batch: io.File, number: Number, state: Store, record: Ledger) {
   reason: LogLine = match record.fate(number) {
     :awaited => {
       if state.enqueue(number, batch) is not :different { return }

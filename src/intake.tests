@@ -105,3 +105,16 @@ test "a scan removes a delivered batch's copy, and makes a lost one again" {
   rig.scan()
   expect files_in("queue") == "4"
 }
+
+test "late news of a delivered batch's rename isn't a second arrival, but a new file is" {
+  var rig = Rig(["b4"])
+  rig.scan()
+  rig.record.start(4)
+  rig.record.record_delivery(4)
+  kind: unix.ChangeKind = each(:moved_here, :events_lost)
+  rig.tell(kind, "b4")
+  expect files_in("aside") == ""
+  io.save("spool/b4", "again")
+  rig.tell(kind, "b4")
+  expect files_in("aside") == "4"
+}
