@@ -1,0 +1,86 @@
+// The order of the collector's calls to the system, and its results beside a plain model's.
+import clock { FakeRandom }
+import exec { FakeExec, FakeStreams, Script, Scripts }
+import io
+import sockets { FakeSignals }
+import system { Disks, FakeDisk, FakeEnv, FakeLog }
+import tasks
+import unix { FakeWatch }
+import ./main
+
+with Env = FakeEnv {
+  vars: Map(),
+  arguments: ["run", "--spool=spool", "--state=state", "--deliver=import", "--gap-timeout=23s"],
+},
+  Fs, Disk, Disks, FileInfo, FileControl = FakeDisk.new(),
+  Watch = FakeWatch.new(),
+  Exec, Scripts = FakeExec.new(),
+  Net = FakeStreams.new(),
+  Signals = FakeSignals.new(),
+  Random = FakeRandom.new(),
+  Log = FakeLog.new()
+
+fn run_for(time: Duration) -> u8 {
+  tasks.cancel_when(() => main.main(), () => { _ = tasks.sleep(time) })
+}
+
+test "a batch's command succeeds before its delivery is recorded" {
+  Fs.files["spool/batch-1.dat"] = []
+  Exec.register("import", Script { steps: [:sleep(1s)] })
+  Exec.register_once("import", Script { code: 1 })
+  expect run_for(1m) == 0
+  expect Exec.calls.size == 2 and Fs.files["state/state.json"].contains(`"next":2`)
+  expect Disk.write_at.calls.any(call => call.args.data.contains(`"next":2`))
+  expect before Disk.write_at(_, _, data) {
+    not data.contains(`"next":2`) or Exec.wait returned :exited(0)
+  }
+
+  // And billing isn't called until there's a record that it may have been.
+  expect before Exec.spawn(_, _) {
+    Disk.write_at.calls.last() is some(call) and call.args.data.contains(`"started"`)
+  }
+}
+
+type Small = Int where 1 <= it <= 8
+type Arrivals = List<Small> where it.size <= 12
+
+// One batch arrives every 10 s, and the timeout is 23 s, so no skip falls in the second of an
+// arrival. Returns the numbers that are delivered, and those that are set aside.
+fn model(arrivals: [Small]) -> (List<Int>, Set<Int>) {
+  var delivered = List<Int>(), aside = Set<Int>(), held = Set<Int>(), next = 1, waited = 0
+  for second in 0..400 {
+    if second % 10 == 0 and arrivals.get(second / 10) is some(number) {
+      if number < next { aside.add(number) } else { held.add(number) }
+    }
+
+    if waited == 23 {
+      next = held.keys().min() else panic("only a held batch waits")
+    }
+
+    while held.swap_remove(next) {
+      delivered.push(next)
+      next += 1
+      waited = 0
+    }
+
+    if not held.is_empty() { waited += 1 }
+  }
+
+  (delivered, aside)
+}
+
+test "whatever order batches arrive in, the result is the model's" (arrivals: Arrivals) {
+  io.make_folders("spool")
+  Exec.register("import", Script {})
+  _ = tasks.all(
+    () => run_for(400s),
+    () => for number in arrivals {
+      _ = tasks.sleep(10s)
+      io.save("spool/batch-{number}.dat", "readings") catch e { panic("the hub failed: {e}") }
+    },
+  )
+
+  (delivered, aside) = model(arrivals)
+  expect Exec.calls.filter_map(words => words[2].to_int()) == delivered
+  expect Set.of(io.list_names("state/aside").filter_map(name => name.to_int())) == aside
+}
