@@ -1,0 +1,112 @@
+#!/bin/bash
+# Runs the built program with real renames, commands and signals.
+set -e
+trap 'kill -KILL $collector 2>/dev/null || true' EXIT
+trap 'echo "failed at line $LINENO"; cat log' ERR
+
+mkdir spool
+touch billed
+cat > import <<'END'
+#!/bin/sh
+if [ -e stuck ]; then sleep 30 & echo $! > helper; wait; fi
+if [ -e down ]; then exit 1; fi
+[ "$(cat "$1")" = "readings $2" ] && echo "$2" >> billed
+while [ -e slow ]; do sleep 0.05; done
+END
+cat > ask <<'END'
+#!/bin/sh
+if grep -qx "$1" billed; then echo delivered; else echo undelivered; fi
+END
+chmod +x import ask
+
+start() {
+  "$PROGRAM" run --spool spool --state state --deliver ./import --retry-delay 100ms "$@" 2> log &
+  collector=$!
+  await logged watching
+}
+stop() { kill -TERM $collector; wait $collector; }
+crash() { kill -KILL $collector; wait $collector 2>/dev/null || true; }
+hub() { for n; do echo "readings $n" > spool/part; mv spool/part "spool/batch-$n.dat"; done; }
+billed() { [ "$(xargs < billed)" = "$*" ]; }
+logged() { grep -qs "$1" log; }
+await() { for _ in $(seq 600); do "$@" && return; sleep 0.05; done; echo "never: $*"; false; }
+
+# Batches are held for a missing one, even once they've been rotated away.
+start
+echo "read" > spool/batch-1.dat.tmp
+hub 3 2
+await test -e state/queue/2
+rm spool/batch-[23].dat
+billed
+hub 1
+await billed 1 2 3
+stop
+
+# A gap is skipped, and its batch is set aside when it comes.
+start --gap-timeout 300ms
+hub 5
+await billed 1 2 3 5
+grep -q "skipped batch 4," state/reports.log
+hub 4
+await test -e state/aside/4
+stop
+
+# A command that hangs is stopped with all that it started, and one that fails is retried.
+touch stuck down
+start --timeout 500ms
+hub 6 7
+await logged "timed out"
+helper=$(cat helper)
+rm stuck
+await logged "exited with 1"
+test ! -e "/proc/$helper"
+stop
+billed 1 2 3 5
+rm down
+
+# SIGTERM lets the command finish, and starts no other.
+touch slow
+start
+await billed 1 2 3 5 6
+kill -TERM $collector
+await logged stopping
+rm slow
+wait $collector
+logged "batch 6 was delivered"
+billed 1 2 3 5 6
+
+# SIGKILL during a command leaves a doubt, which the operator or a check ends.
+touch slow
+start
+await billed 1 2 3 5 6 7
+crash
+hub 8
+start
+await logged "batch 7 is in doubt"
+stop
+"$PROGRAM" settle 7 delivered --state state
+start
+await billed 1 2 3 5 6 7 8
+crash
+rm slow
+hub 9
+start --check ./ask
+await billed 1 2 3 5 6 7 8 9
+
+# A batch isn't read while it's open for writing, and a named pipe isn't read at all.
+mkfifo spool/pipe
+mv spool/pipe spool/batch-11.dat
+await logged "isn't a regular file"
+exec 3> spool/part
+printf "read" >&3
+mv spool/part spool/batch-10.dat
+await logged "can't be collected yet"
+echo "ings 10" >&3
+exec 3>&-
+await billed 1 2 3 5 6 7 8 9 10
+
+# Losing the spool is an error.
+mv spool gone
+status=0
+wait $collector || status=$?
+[ $status = 1 ]
