@@ -40,6 +40,25 @@ type Collector {
 
 // Collects and delivers batches until the task is canceled.
 pub fn run(settings: Settings) {
+  // A batch is sent only while the state file says that it's next, and that it may have been sent.
+  claim before Commands.start_delivery(_, number, _, _) {
+    last Store.save(_, saved) returned _ and saved.next == number and saved.attempt is :started
+  }
+
+  // No batch is sent once it, or a later one, has been delivered or skipped.
+  claim before Commands.start_delivery(_, number, _, _) {
+    every Ledger.record_delivery(_, done) returned _ { done < number }
+      and every Ledger.skip(_, gap) returned _ { gap.last < number }
+  }
+
+  claim before Ledger.record_delivery(_, number) {
+    last Commands.next_ending returned some(ending)
+      and ending.number == number
+      and ending.verdict == :delivered
+  }
+
+  claim before Ledger.skip(_, gap) { last GapTimer.expired_gap returned some(due) and due == gap }
+
   // The watch begins before the first scan, so that no batch can arrive unseen between the two.
   var watch = file_watch.watch_tree_filtered(settings.spool, [], is_subfolder)
   var collector = Collector.open(settings)
@@ -154,6 +173,9 @@ fn Collector.skip_expired_gap(edit self) {
 // A skip is saved before it's reported, so a crash may repeat a report, but can't lose one or leave
 // a false one.
 fn Collector.report_skips(edit self) {
+  claim if succeeds { @ledger.reported == @ledger.skipped.size }
+  claim before Ledger.record_report(_) { last Store.report returned _ }
+
   while @ledger.unreported() is some(gap) {
     @persist(() => @store.report("skipped {gap}, still missing after the gap timeout"))
     @ledger.record_report()

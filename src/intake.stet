@@ -103,6 +103,10 @@ fn Intake.examine(edit self, name: Str, number: Number, state: Store, record: Le
 }
 
 fn copy_out(batch: io.File, number: Number, state: Store, record: Ledger) {
+  // A batch whose turn has passed is set aside, and never queued.
+  claim before Store.enqueue(_, queued, _) { queued == number and number >= record.next }
+  claim if succeeds and number < record.next { Store.set_aside returned _ }
+
   reason: LogLine = match record.fate(number) {
     :awaited => {
       if state.enqueue(number, batch) is not :different { return }

@@ -7,6 +7,9 @@ import ./commands { Programs }
 import ./doubts { Verdict }
 import ./names { Naming, Number }
 
+// So the claims of `collector.run` cover every delivery.
+claim never uses programs except [collector.run]
+
 // Delivers the batches in a spool folder, once each and in order.
 type Action =
   | run(Run)                                          // watch the spool, and deliver its batches
