@@ -24,3 +24,27 @@
 5. A batch that arrives after its number was skipped is set aside, and is never delivered.
 6. A file is read only after its final rename.
 7. A batch that has been collected isn't lost when the hub rotates it away.
+
+## Other rules that a user would notice
+
+- A batch's number is decimal, may have leading zeros, and is below 2^63 - 1. It never wraps around.
+  Other names, rotated ones included, and subfolders are ignored. A link or a pipe isn't a batch.
+- A batch that's rotated away before it's copied, as when the collector is down, is a missing one.
+- The spool is also listed every minute and just before a skip, which finds a file that got its final
+  name without a rename. A file that's open for writing isn't read, where Linux can tell.
+- A batch that's in the spool but can't be read or copied is tried again, and isn't skipped.
+- Numbers that are missing in a row share one timeout and one report. So a stray batch with a far
+  higher number causes all those below it to be skipped, if the hub is then quiet for that long.
+- A crash may repeat a skip's report.
+- The first copy of a batch is the one that's delivered. A different file with its number is set
+  aside, and so is a batch below `--first`.
+- A file that's renamed in with a delivered number is set aside, but only while the collector runs.
+  One that's found at startup is taken for the batch that was delivered.
+- A batch is set aside as `aside/N`, and other contents as `N.2` and so on. The collector never
+  removes these, and a restart makes one again if its file is still in the spool.
+- Retries never end, even if the command can't be started. A command that times out gets SIGTERM, and
+  SIGKILL 5 s later. Whatever a command leaves running is killed.
+- Copies leave 1 MiB of the state folder's disk free. A save that fails while running is retried.
+- One collector uses a state folder at a time, and a second gives up after 5 s.
+- It exits with 0 when it's told to stop, with 2 for a bad option, and with 1 for an error, such as a
+  spool that's missing or moved, or a state file that's lost or damaged.
