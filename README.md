@@ -54,8 +54,9 @@ The batch is then *in doubt*. Deliveries stop, and collecting goes on, until one
 Proved:
 - Within a run, no batch is sent once it or a later one has been recorded as delivered, or skipped.
 - A batch is sent only after saving that it's the next, and that billing may have it.
-- A running collector records a delivery only on that batch's verdict, and a delivery command gives
-  that verdict only by exiting with 0. Reading a check's answer is only tested.
+- A running collector records a delivery only when the verdict on that batch is `delivered`. The
+  rule for a delivery command gives that verdict only for an exit with 0. Passing it the command's
+  status, and reading a check's answer, are only tested.
 - Only a gap that the timer gives is skipped. The timer gives one only after the whole timeout, and
   never with a batch in it that's known to have arrived. Finding what has arrived, and giving the
   timer the right time and timeout, are only tested.

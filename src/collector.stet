@@ -58,6 +58,7 @@ pub fn run(settings: Settings) {
   }
 
   claim before Ledger.skip(_, gap) { last GapTimer.expired_gap returned some(due) and due == gap }
+  claim never uses Ledger.record_report except [Collector.report_skips]
 
   // The watch begins before the first scan, so that no batch can arrive unseen between the two.
   var watch = file_watch.watch_tree_filtered(settings.spool, [], is_subfolder)
