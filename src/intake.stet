@@ -118,6 +118,6 @@ fn copy_out(batch: io.File, number: Number, state: Store, record: Ledger) {
   }
 
   if state.set_aside(number, batch) is some(path) {
-    state.report("batch {number} {reason}, and is set aside as {path.display()}")
+    state.note("batch {number} {reason}, and is set aside as {path.display()}")
   }
 }

@@ -31,6 +31,7 @@ pub fn Store.open(top: Path) -> Store {
 }
 
 fn Store.state_file(self) -> Path { "{@top}/state.json" }
+fn Store.reports_file(self) -> Path { "{@top}/reports.log" }
 fn Store.queue(self) -> Path { "{@top}/queue" }
 fn Store.aside(self) -> Path { "{@top}/aside" }
 pub fn Store.queued_file(self, number: Number) -> Path { "{@queue()}/{number}" }
@@ -82,12 +83,25 @@ pub fn Store.set_aside(self, number: Number, batch: io.File) -> Path? {
   }
 }
 
-// Logs a line, and adds it to reports.log, which lasts even if nobody keeps the log.
+// Logs a line, and adds it to reports.log, which lasts even if nobody keeps the log. This writes a
+// new copy of the file, since after a failed sync even a successful append may not be durable.
 pub fn Store.report(self, line: LogLine) {
   Log.line(line)
-  now = Moment.from_seconds(Clock.now().seconds())
-  io.append_lines("{@top}/reports.log", "{now} {line}\n")
+  entry = with_time(line)
+  io.update(@reports_file(), contents => {
+    earlier = contents else []
+    is_torn = earlier.last() is some(byte) and byte != '\n'
+    concat([earlier, if is_torn { "\n" } else { "" }, entry])
+  })
 }
+
+// A cheaper `report`, for news that can come in bulk, and that has its own record on the disk.
+pub fn Store.note(self, line: LogLine) {
+  Log.line(line)
+  io.append_lines(@reports_file(), with_time(line))
+}
+
+fn with_time(line: LogLine) -> Text { "{Moment.from_seconds(Clock.now().seconds())} {line}\n" }
 
 fn Store.keep(self, batch: io.File, path: Path) -> Kept {
   if io.exists(path) {
