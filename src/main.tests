@@ -61,6 +61,50 @@ test "stopping at any moment repeats nothing and loses nothing" {
   })
 }
 
+test "each signal to stop lets the command finish, records it, and starts no other" {
+  at_site(() => {
+    hub_writes([1, 2])
+    first = start_collector()
+    wait(500ms)
+    first.signal(each(:term, :int, :hup))
+    expect first.wait_for_exit(10s) == 0 and billed() == [1]
+    _ = start_collector()
+    wait(5s)
+    expect billed() == [1, 2]
+  })
+}
+
+test "stopping waits for a command for as long as its timeout allows" {
+  at_site(() => {
+    write_file("stuck", "")
+    hub_writes([1])
+    first = start_collector("--timeout 10m")
+    wait(1s)
+    first.signal(:term)
+    expect first.wait_for_exit(9m) is none
+    expect first.wait_for_exit(2m) == 0
+    remove_file("stuck")
+    _ = start_collector()
+    wait(5s)
+    expect billed() == [1]
+  })
+}
+
+test "stopping on a full disk is an error, and the unrecorded batch isn't sent again" {
+  at_site(() => {
+    hub_writes([1, 2])
+    first = start_collector()
+    wait(1500ms)
+    set_disk_fault(:full)
+    first.signal(:term)
+    expect first.wait_for_exit(10s) == 1
+    set_disk_fault(:ok)
+    second = start_collector()
+    wait(1m)
+    expect billed() == [1] and second.stderr().contains("batch 1 is in doubt")
+  })
+}
+
 test "a batch whose command was running at a kill isn't sent again, and collecting goes on" {
   at_site(() => {
     hub_writes([1, 2])
@@ -132,6 +176,19 @@ test "a batch that comes in time is delivered, even if the watch misses it" {
     main_host().edit_disk(disk => disk.files["spool/batch-1.dat"] = copy "readings 1".bytes)
     wait(10s)
     expect billed() == [1, 2] and reports().is_empty()
+  })
+}
+
+test "a batch that the watch misses is found within a minute, even with no gap to time" {
+  at_site(() => {
+    _ = start_collector()
+    wait(1s)
+    for number in 1..=2 {
+      readings = "readings {number}"
+      main_host().edit_disk(disk => disk.files["spool/batch-{number}.dat"] = copy readings.bytes)
+      wait(61s)
+      expect billed().size == number
+    }
   })
 }
 
