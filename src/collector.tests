@@ -41,6 +41,31 @@ test "a batch's command succeeds before its delivery is recorded" {
   }
 }
 
+fn programs_run() -> Text { Exec.calls.map(words => copy words[0]).join(" ") }
+
+test "each check's answer is read by itself" {
+  Env.arguments.push("--check=ask")
+  Fs.files["spool/batch-1.dat"] = []
+  Exec.register("import", Script { code: 1 })
+  Exec.register("ask", Script { steps: [:stdout("delivered")] })
+
+  // Together with the last answer, what the crashed check printed would be the opposite one.
+  Exec.register_once("ask", Script { steps: [:stdout("un")], code: 1 })
+  expect run_for(1m) == 0
+  expect programs_run() == "import ask ask" and Fs.files["state/state.json"].contains(`"next":2`)
+}
+
+test "a check that prints nothing doesn't repeat the answer about an earlier batch" {
+  Env.arguments.push("--check=ask")
+  for number in 1..=2 { Fs.files["spool/batch-{number}.dat"] = [] }
+  Exec.register("import", Script { code: 1 })
+  Exec.register("ask", Script {})
+  Exec.register_once("ask", Script { steps: [:stdout("delivered")] })
+  expect run_for(35s) == 0
+  expect programs_run() == "import ask import ask ask"
+  expect Fs.files["state/state.json"].contains(`"next":2,"attempt":"started"`)
+}
+
 type Small = Int where 1 <= it <= 8
 type Arrivals = List<Small> where it.size <= 12
 
