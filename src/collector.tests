@@ -41,6 +41,24 @@ test "a batch's command succeeds before its delivery is recorded" {
   }
 }
 
+// The folders of a run that had copied batch 1, and had started its command.
+fn make_used_folders() {
+  io.make_folders("spool")
+  io.make_folders("state/queue")
+  io.make_folders("state/aside")
+  io.save("state/queue/1", "readings 1")
+  io.save("state/state.json", `{"first":1,"next":1,"attempt":"started","skipped":[],"reported":0}`)
+}
+
+test "the ledger that a run finds outlasts a power cut, even if its writer never synced it" {
+  make_used_folders()
+  delivered = `{"first":1,"next":2,"attempt":"untried","skipped":[],"reported":0}`
+  io.save("state/state.json", delivered, durable: false)
+  expect run_for(1s) == 0 and not io.exists("state/queue/1")
+  Disk.restart(each(0..5))
+  expect io.read_text("state/state.json").trim() == delivered
+}
+
 fn programs_run() -> Text { Exec.calls.map(words => copy words[0]).join(" ") }
 
 test "each check's answer is read by itself" {

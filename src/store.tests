@@ -49,6 +49,42 @@ test "the first copy of a batch stays until it's dequeued" {
   expect used.queued_numbers().is_empty()
 }
 
+// A disk on which the hub adds to a file whenever anything is read.
+type BusyHub { file: io.File }
+
+BusyHub is Disk {
+  fn read_at_yielding(self, f: system.OpenFile, at: Int, edit into: [u8]) -> Disk.read_at_yielding {
+    @file.add(" and more") catch e { panic("the hub failed: {e}") }
+    Disk.read_at_yielding(f, at, edit into)
+  }
+
+  forward open, open_like, open_to_change, open_above, save_target, draft, draft_in_turn, draft_like
+  forward create_to_replace, publish, copy_range, read_at, write_at, sync, sync_yielding
+  forward resize, reserve, truncate_and_reopen, size, stat_file, lock, is_locked, sync_parent
+  forward unlink, keep_open, free_space, close, real_path
+}
+
+test "a file that changes while it's copied leaves no copy" {
+  used = used_store()
+  batch = file_of("readings")
+  with Disk = BusyHub { file: io.open_to_write("batch") } {
+    expect used.enqueue(7, batch) fails io.Error { reason: :changed, .. }
+    expect used.set_aside(3, batch) fails io.Error { reason: :changed, .. }
+  }
+
+  expect io.list_names("state/queue").is_empty() and io.list_names("state/aside").is_empty()
+}
+
+test "a copy that's retried outlasts a power cut, whichever write failed" {
+  used = used_store()
+  batch = file_of("readings")
+  Fs.failing_changes = [each(0..8)]
+  _ = used.enqueue(7, batch) catch _ { used.enqueue(7, batch) }
+  Fs.failing_changes = []
+  Disk.restart(each(0..3))
+  expect io.read_text(used.queued_file(7)) == "readings"
+}
+
 test "each version of a batch is set aside once" {
   used = used_store()
   expect ["a", "b", "a", "b"].map(text => used.set_aside(3, file_of(text)) is not none)
