@@ -59,6 +59,18 @@ test "the ledger that a run finds outlasts a power cut, even if its writer never
   expect io.read_text("state/state.json").trim() == delivered
 }
 
+test "a copy that a run finds outlasts a power cut, even if the hub has rotated its batch away" {
+  make_used_folders()
+
+  // This is what a save leaves if it's killed just before its last sync.
+  path: Path = each("state/queue/2", "state/aside/0")
+  io.save("{path}.new", "readings")
+  io.rename("{path}.new", path, durable: false)
+  expect run_for(1s) == 0
+  Disk.restart(each(0..5))
+  expect io.read_text(path) == "readings"
+}
+
 fn programs_run() -> Text { Exec.calls.map(words => copy words[0]).join(" ") }
 
 test "each check's answer is read by itself" {

@@ -54,6 +54,10 @@ pub fn Store.prepare_folders(self) {
   for folder in [@queue(), @aside()] {
     io.make_folders(folder)
     _ = file_changes.remove_temps(folder)
+
+    // A killed run may have left a copy unsynced, and the hub may have rotated its batch away
+    // since.
+    io.sync(folder)
   }
 }
 
