@@ -9,9 +9,10 @@ import ./main
 pub port Billing {
   add(number: Int)
   numbers() readonly -> List<Int>
+  delay() readonly -> Duration
 }
 
-pub shared type FakeBilling { pub imported: List<Int> = [] }
+pub shared type FakeBilling { pub imported: List<Int> = [], pub latency: Duration = 1s }
 
 pub FakeBilling is Billing {
   fn add(edit self, number: Int) {
@@ -20,6 +21,7 @@ pub FakeBilling is Billing {
   }
 
   fn numbers(self) -> List<Int> { @imported }
+  fn delay(self) -> Duration { @latency }
 }
 
 pub fn at_site(scene: fn()) {
@@ -45,18 +47,18 @@ fn answer_check() -> u8 {
   0
 }
 
-// Imports a batch, and takes a second before and after that. It fails while there's a file "down",
-// never ends while there's one named "stuck", and imports the batch but fails anyway while there's
-// one named "lossy".
+// Imports a batch, and waits for billing's latency before and after that. It fails while there's a
+// file "down", never ends while there's one named "stuck", and imports the batch but fails anyway
+// while there's one named "lossy".
 fn import_batch() -> u8 {
   [file, number] = Env.args() else panic("the command gets a file and a number")
-  _ = tasks.sleep(if io.exists("stuck") { 24h } else { 1s })
+  _ = tasks.sleep(if io.exists("stuck") { 24h } else { Billing.delay() })
   if io.exists("down") { return 1 }
   readings = io.read_text("{file}")
   is_lossy = io.exists("lossy")
   expect readings == "readings {number}"
   Billing.add(number.to_int() else panic("the command gets a number"))
-  _ = tasks.sleep(1s)
+  _ = tasks.sleep(Billing.delay())
   if is_lossy { 1 } else { 0 }
 }
 

@@ -1,0 +1,247 @@
+// The whole program beside a plain model, through failing commands, rotations and restarts.
+import io
+import server/scenarios {
+  HostProcess, main_host, power_loss, remove_file, run_command, wait, write_file,
+}
+import ./site {
+  Billing, FakeBilling, at_site, billed, hub_rotates, hub_writes, reports, start_collector,
+}
+
+// The model counts in minutes, beside which the collector's own work takes no time.
+with scenarios, Billing = FakeBilling { latency: 1m }
+
+const gap_minutes = 5
+const retry_minutes = 3
+
+type Small = Int where 1 <= it <= 6
+type Stop = signal | kill | power_cut
+
+// `run` starts the collector if it's down, and lets that many minutes pass.
+type Step =
+  | write(Small)
+  | write_two(Small, Small)
+  | rotate(Small)
+  | toggle_billing
+  | stop(Stop)
+  | run(Small)
+
+type Steps = List<Step> where it.size <= 30
+
+// The site's import reaches billing after one minute, and exits after another.
+type Activity = idle | holding(minutes: Int) | importing | exiting | pausing(minutes: Int)
+
+data Model {
+  has_check: Bool,
+  is_running: Bool = false,
+  is_billing_down: Bool = false,
+  is_in_doubt: Bool = false,
+  activity: Activity = :idle,
+  next: Int = 1,
+  spool: Set<Int> = Set(),
+  held: Set<Int> = Set(),
+  billed: List<Int> = [],
+  skipped: List<Int> = [],
+  aside: Set<Int> = Set(),
+}
+
+fn Model.write(edit self, number: Int) {
+  @spool.add(number)
+  if not @is_running { return }
+  if number < @next { @aside.add(number) } else { @held.add(number) }
+  if @activity is :idle or (@activity is :holding(_) and number == @next) { @go_on() }
+}
+
+fn Model.start(edit self) {
+  @is_running = true
+  for number in @spool {
+    if @skipped.has(number) { @aside.add(number) }
+    if number >= @next { @held.add(number) }
+  }
+
+  @go_on()
+}
+
+// A signal lets the command run on, but a crash ends it.
+fn Model.stop(edit self, how: Stop) {
+  @is_running = false
+  has_command = @activity is :importing | :exiting
+  if has_command and how is :signal { return }
+  if has_command { @is_in_doubt = true }
+  @activity = :idle
+}
+
+fn Model.count_as_delivered(edit self) {
+  @held.swap_remove(@next)
+  @next += 1
+}
+
+// This is the check's answer, or the operator's.
+fn Model.ask_billing(edit self) {
+  @is_in_doubt = false
+  if @billed.has(@next) { @count_as_delivered() }
+}
+
+fn Model.go_on(edit self) {
+  @activity = :idle
+  if not @is_running { return }
+  if @is_in_doubt and @is_billing_down {
+    @activity = :pausing(retry_minutes)
+    return
+  }
+
+  if @is_in_doubt { @ask_billing() }
+  if @held.has(@next) {
+    @activity = :importing
+  } else if not @held.is_empty() {
+    @activity = :holding(gap_minutes)
+  }
+}
+
+fn Model.pass_minute(edit self) {
+  match @activity {
+    :idle => {}
+    :importing if @is_billing_down => {
+      @is_in_doubt = @has_check
+      @activity = :pausing(retry_minutes)
+    }
+    :importing => {
+      @billed.push(@next)
+      @activity = :exiting
+    }
+    :exiting => {
+      @count_as_delivered()
+      @go_on()
+    }
+    :holding(1) => {
+      while not @held.has(@next) {
+        @skipped.push(@next)
+        @next += 1
+      }
+
+      @go_on()
+    }
+    :pausing(1) => @go_on()
+    :holding(minutes) => @activity = :holding(minutes - 1)
+    :pausing(minutes) => @activity = :pausing(minutes - 1)
+  }
+}
+
+// Every number that reports.log says was skipped.
+fn reported_skips() -> List<Int> {
+  reports().filter(line => line.starts_with("skipped")).flat_map(line => {
+    ends = line.cut(',').0.words().filter_map(word => word.to_int())
+    List.filled_by(ends[ends.size - 1] - ends[0] + 1, offset => ends[0] + offset)
+  })
+}
+
+fn numbers_in(folder: Path) -> Set<Int> {
+  Set.of(main_host().run_function(() => io.list_names(folder)).filter_map(name => name.to_int()))
+}
+
+// The site and its model, which take each step together.
+type Pair { model: Model, collector: HostProcess? = none }
+
+// The real wait is a little longer, so that no step ties with a timer that an earlier one began.
+fn Pair.pass(edit self, minutes: Int) {
+  wait(1m * minutes + 500ms)
+  for _ in 0..minutes { @model.pass_minute() }
+  expect billed() == @model.billed and reported_skips() == @model.skipped
+  expect numbers_in("state/aside") == @model.aside
+    and numbers_in("state/queue").has_all(@model.held)
+}
+
+fn Pair.start(edit self) {
+  if @model.is_in_doubt and not @model.has_check {
+    verdict = if billed().has(@model.next) { "delivered" } else { "undelivered" }
+    expect run_command("settle {@model.next} {verdict} --state state").exit_code == 0
+    @model.ask_billing()
+  }
+
+  check = if @model.has_check { "--check ask" } else { "" }
+  @collector =
+    start_collector("--gap-timeout {gap_minutes}m --retry-delay {retry_minutes}m {check}")
+  @model.start()
+}
+
+fn Pair.stop(edit self, how: Stop) {
+  running = @collector.take() else return
+  match how {
+    :signal => running.signal(:term)
+    :kill => running.signal(:kill)
+    :power_cut => power_loss()
+  }
+
+  @model.stop(how)
+  @pass(2)
+  if how is :signal { expect running.exit_code() == 0 }
+}
+
+fn Pair.write(edit self, number: Int) {
+  hub_writes([number])
+  @model.write(number)
+  @pass(0)
+}
+
+fn Pair.take_step(edit self, step: Step) {
+  match step {
+    :write(number) => @write(number)
+    :write_two(first, second) => for number in [first, second] { @write(number) }
+    :rotate(number) => if @model.spool.swap_remove(number) { hub_rotates([number]) }
+    :toggle_billing => {
+      @model.is_billing_down = not @model.is_billing_down
+      if @model.is_billing_down { write_file("down", "") } else { remove_file("down") }
+    }
+    :stop(how) => @stop(how)
+    :run(minutes) => {
+      if @collector is none { @start() }
+      @pass(minutes)
+    }
+  }
+}
+
+fn compare(has_check: Bool, steps: [Step]) {
+  at_site(() => {
+    var pair = Pair { model: Model { has_check } }
+    pair.take_step(:run(1))
+    for step in steps { pair.take_step(step) }
+
+    // Once billing is back, nothing stays held.
+    if pair.model.is_billing_down { pair.take_step(:toggle_billing) }
+    pair.take_step(:run(1))
+    pair.pass(40)
+    expect numbers_in("state/queue").is_empty()
+  })
+}
+
+test "whatever the hub, billing and the operator do, the result is the model's" (
+  has_check: Bool,
+  steps: Steps,
+) {
+  compare(has_check, steps)
+}
+
+test "a failing batch, a gap and a late batch match the model through each kind of stop" {
+  stop: Step = :stop(each(Stop.all))
+  compare(each(false, true), [
+    :toggle_billing,
+    :write_two(1, 4),
+    :rotate(1),
+    :run(2),
+    stop,
+    :run(2),
+    :toggle_billing,
+    :run(each(2, 3, 4)),
+    stop,
+    :write(2),
+    :rotate(4),
+    :run(6),
+    :run(4),
+    stop,
+    :write(3),
+    :run(6),
+    stop,
+    :write_two(3, 5),
+    :run(1),
+    stop,
+  ])
+}
