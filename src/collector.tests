@@ -71,7 +71,7 @@ test "a copy that a run finds outlasts a power cut, even if the hub has rotated 
   expect io.read_text(path) == "readings"
 }
 
-fn programs_run() -> Text { Exec.calls.map(words => copy words[0]).join(" ") }
+fn commands_run() -> List<Text> { Exec.calls.map(words => words.join(" ")) }
 
 test "each check's answer is read by itself" {
   Env.arguments.push("--check=ask")
@@ -82,7 +82,8 @@ test "each check's answer is read by itself" {
   // Together with the last answer, what the crashed check printed would be the opposite one.
   Exec.register_once("ask", Script { steps: [:stdout("un")], code: 1 })
   expect run_for(1m) == 0
-  expect programs_run() == "import ask ask" and Fs.files["state/state.json"].contains(`"next":2`)
+  expect commands_run() == ["import ./state/queue/1 1", "ask 1", "ask 1"]
+  expect Fs.files["state/state.json"].contains(`"next":2`)
 }
 
 test "a check that prints nothing doesn't repeat the answer about an earlier batch" {
@@ -92,7 +93,8 @@ test "a check that prints nothing doesn't repeat the answer about an earlier bat
   Exec.register("ask", Script {})
   Exec.register_once("ask", Script { steps: [:stdout("delivered")] })
   expect run_for(35s) == 0
-  expect programs_run() == "import ask import ask ask"
+  expect commands_run()
+    == ["import ./state/queue/1 1", "ask 1", "import ./state/queue/2 2", "ask 2", "ask 2"]
   expect Fs.files["state/state.json"].contains(`"next":2,"attempt":"started"`)
 }
 

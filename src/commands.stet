@@ -61,6 +61,9 @@ pub fn Commands.start_delivery(edit self, number: Number, file: Path, lock: io.L
 pub fn Commands.start_check(edit self, number: Number, lock: io.Lock) {
   require @is_idle() and @can_check()
 
+  // Nothing that an earlier check printed is taken for this one's answer.
+  claim @answer.is_empty()
+
   program = @programs.check?.setting() else panic("`can_check` says that there's a program")
   started = start("{program} {number}", :pipe, lock)
   @answer.clear()
@@ -69,6 +72,12 @@ pub fn Commands.start_check(edit self, number: Number, lock: io.Lock) {
 
 fn start(command: Command, output: exec.Stdio, lock: io.Lock) -> exec.StartResult {
   // The command shares the lock, so a collector that replaces a killed one can't run beside it.
+  claim before exec.start(_, options) {
+    last Exec.from_file(file, _) returned :ok(conn)
+      and file == lock.file
+      and options.extra_fds == [conn.id()]
+  }
+
   shared_lock = match Exec.from_file(lock.file, 0) {
     :ok(conn) => conn
     :failed(reason) => return :failed(reason)
@@ -91,6 +100,27 @@ fn start(command: Command, output: exec.Stdio, lock: io.Lock) -> exec.StartResul
 pub fn Commands.wait(edit self) { @running.wait() }
 
 pub fn Commands.next_ending(edit self) -> Ending? {
+  // An ending is about the command that has just exited.
+  claim if result is some(ending) {
+    last children.Children<(Job, Number)>.next returned some(:exited(key, ended))
+      and key == (ending.job, ending.number)
+      and ended.status == ending.status
+  }
+
+  // A batch counts as delivered only if its command succeeded, or a check succeeded and said so.
+  claim if result is some(ending) {
+    (ending.verdict == :delivered) == match ending.job {
+      :deliver => ending.status is :exited(0)
+      :check => answered(ending.status, @answer, "delivered")
+    }
+  }
+
+  // If there's a check, only its word lets a batch be sent again.
+  claim if result is some(ending) and (ending.job is :check or @can_check()) {
+    (ending.verdict == :undelivered)
+      == (ending.job is :check and answered(ending.status, @answer, "undelivered"))
+  }
+
   while @running.next() is some(event) {
     match event {
       :output(_, bytes) => if @answer.size <= max_answer_bytes { @answer.extend(bytes) }
@@ -129,6 +159,11 @@ fn delivery_verdict(ended: exec.RunResult, can_check: Bool) -> Verdict? {
       else => :undelivered
     }
   }
+}
+
+// The check succeeded, and printed only this word.
+spec fn answered(status: exec.ExitStatus, output: [u8], word: Str) -> Bool {
+  status is :exited(0) and output.size <= max_answer_bytes and output.trim() == word.bytes
 }
 
 // The answer is a word and not an exit code, so that a check that crashes can't give one.
