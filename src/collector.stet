@@ -1,5 +1,6 @@
 // The event loop. It waits for the spool, the command and its own timers at the same time.
 import error
+import exec
 import file_watch
 import io
 import tasks
@@ -37,19 +38,26 @@ type Collector {
   // No command starts before this.
   paused_until: MonotonicTime? = none,
 }
+  // The ledger never forgets a batch that billing may have, whichever run sent it.
+  claim @ledger.sent_up_to() >= @commands.sent_up_to
+  claim every method { @ledger.next >= old @ledger.next }
+
+spec fn is_saved_as_started(number: Int) -> Bool {
+  last Store.save(_, saved) returned _ and saved.next == number and saved.attempt is :started
+}
+
+spec fn all_done_are_below(number: Int) -> Bool {
+  every Ledger.record_delivery(_, done) returned _ { done < number }
+    and every Ledger.skip(_, gap) returned _ { gap.last < number }
+}
 
 // Collects and delivers batches until the task is canceled.
 pub fn run(settings: Settings) {
   // A batch is sent only while the state file says that it's next, and that it may have been sent.
-  claim before Commands.start_delivery(_, number, _, _) {
-    last Store.save(_, saved) returned _ and saved.next == number and saved.attempt is :started
-  }
+  claim before Commands.start_delivery(_, number, _, _) { is_saved_as_started(number) }
 
   // No batch is sent once it, or a later one, has been delivered or skipped.
-  claim before Commands.start_delivery(_, number, _, _) {
-    every Ledger.record_delivery(_, done) returned _ { done < number }
-      and every Ledger.skip(_, gap) returned _ { gap.last < number }
-  }
+  claim before Commands.start_delivery(_, number, _, _) { all_done_are_below(number) }
 
   claim before Ledger.record_delivery(_, number) {
     last Commands.next_ending returned some(ending)
@@ -57,8 +65,19 @@ pub fn run(settings: Settings) {
       and ending.verdict == :delivered
   }
 
+  claim before Ledger.record_failure(_, number) {
+    last Commands.next_ending returned some(ending)
+      and ending.number == number
+      and ending.verdict == :undelivered
+  }
+
   claim before Ledger.skip(_, gap) { last GapTimer.expired_gap returned some(due) and due == gap }
   claim never uses Ledger.record_report except [Collector.report_skips]
+
+  // A run never starts afresh partway through, and starts no command that Commands doesn't know of.
+  claim Collector.open.calls.size <= 1
+  claim never uses Commands.new except [Collector.open]
+  claim never uses exec.start except [Commands.start_delivery, Commands.start_check]
 
   // The watch begins before the first scan, so that no batch can arrive unseen between the two.
   var watch = file_watch.watch_tree_filtered(settings.spool, [], is_subfolder)
@@ -74,6 +93,19 @@ pub fn run(settings: Settings) {
 fn is_subfolder(_path: [u8], is_folder: Bool) -> Bool { is_folder }
 
 fn Collector.open(settings: Settings) -> Collector {
+  // A run takes over all that the state file says about earlier ones.
+  claim if succeeds {
+    last Store.load returned found
+      and result.ledger == (found else Ledger.new(settings.first))
+      and result.commands.sent_up_to == result.ledger.sent_up_to()
+  }
+
+  claim before Store.save(_, saved) {
+    last Store.load returned found and saved == (found else Ledger.new(settings.first))
+  }
+
+  claim if succeeds { Store.save returned _ }
+
   io.make_folders(settings.state)
   opened = Store.open(settings.state)
   loaded = opened.load() else Ledger.new(settings.first)
@@ -87,14 +119,19 @@ fn Collector.open(settings: Settings) -> Collector {
     ledger: loaded,
     intake: Intake.new(settings.spool, settings.naming),
     timer: GapTimer.new(settings.gap_timeout),
-    commands: Commands.new(settings.programs),
+    commands: Commands.new(settings.programs, proof_only(loaded.sent_up_to())),
   }
 }
 
 fn Collector.serve(edit self, edit watch: file_watch.TreeWatch) {
+  claim before Commands.start_delivery(_, number, _, _) { is_saved_as_started(number) }
+  claim before Commands.start_delivery(_, number, _, _) { all_done_are_below(number) }
+
   Log.line("watching {@settings.spool.display()} for batch {@ledger.next}")
   @report_skips()
   while not tasks.is_canceled() {
+    invariant all_done_are_below(@ledger.next)
+
     if Clock.monotonic() >= @next_scan() { @scan() }
     if @commands.is_idle() and not tasks.is_canceled() { @advance() }
 
@@ -141,6 +178,12 @@ fn Collector.pause(edit self, time: Duration) { @paused_until = Clock.monotonic(
 
 // Takes the next step in the sequence, if one is due.
 fn Collector.advance(edit self) {
+  claim before Commands.start_delivery(_, number, _, _) {
+    is_saved_as_started(number) and number >= old @ledger.next and all_done_are_below(number)
+  }
+
+  claim if succeeds { all_done_are_below(@ledger.next) }
+
   if @paused_until is some(end) and Clock.monotonic() < end { return }
   @paused_until = none
   if @ledger.attempt is :untried { @skip_expired_gap() }
@@ -160,6 +203,8 @@ fn Collector.expired_gap(edit self) -> Gap? {
 }
 
 fn Collector.skip_expired_gap(edit self) {
+  claim if succeeds { all_done_are_below(@ledger.next) }
+
   if @expired_gap() is none { return }
 
   // A skip can't be undone, so look once more for a batch that the watch has missed.
@@ -185,6 +230,10 @@ fn Collector.report_skips(edit self) {
 }
 
 fn Collector.deliver(edit self, number: Number) {
+  claim before Commands.start_delivery(_, sent, _, _) {
+    sent == number and sent == old @ledger.next and is_saved_as_started(sent)
+  }
+
   file = @store.queued_file(number)
   if not io.exists(file) {
     Log.line("batch {number} can't be delivered until there's a copy of it in {file.display()}")
@@ -206,6 +255,9 @@ fn Collector.resolve_doubt(edit self, number: Number) {
 }
 
 fn Collector.record(edit self, ending: Ending) {
+  proved require if ending.verdict == :undelivered { @commands.sent_up_to != ending.number }
+  claim if succeeds { all_done_are_below(@ledger.next) }
+
   number = ending.number
   match ending.verdict {
     some(:delivered) => {
@@ -215,7 +267,7 @@ fn Collector.record(edit self, ending: Ending) {
       tasks.uncanceled(forever, () => @store.dequeue(number))
     }
     some(:undelivered) => {
-      @ledger.record_failure()
+      @ledger.record_failure(number)
       @save()
       if ending.job is :deliver { @pause(@settings.retry_delay) }
     }
@@ -234,7 +286,12 @@ fn Collector.finish_command(edit self) {
   }
 }
 
-fn Collector.save(self) { @persist(() => @store.save(@ledger)) }
+fn Collector.save(self) {
+  claim before Store.save(_, saved) { saved == @ledger }
+  claim if succeeds { last Store.save(_, saved) returned _ and saved == @ledger }
+
+  @persist(() => @store.save(@ledger))
+}
 
 // Exiting on a full disk could forget what a command did, so a write is tried until it works or the
 // task is canceled.

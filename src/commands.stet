@@ -40,10 +40,17 @@ pub type Commands {
   programs: Programs,
   running: children.Children<(Job, Number)>,
   answer: List<u8> = [],
+  // Billing has no batch above this number, from this run or an earlier one, if verdicts are true.
+  pub readonly sent_up_to: ProofOnly<Int>,
 }
+  claim every method except [next_ending] { @sent_up_to >= old @sent_up_to }
 
-pub fn Commands.new(programs: Programs) -> Commands {
-  Commands { programs, running: children.Children<(Job, Number)>.new(max_queued_bytes: 0) }
+pub fn Commands.new(programs: Programs, sent_up_to: ProofOnly<Int>) -> Commands {
+  Commands {
+    programs,
+    running: children.Children<(Job, Number)>.new(max_queued_bytes: 0),
+    sent_up_to,
+  }
 }
 
 pub fn Commands.can_check(self) -> Bool { @programs.check is not none }
@@ -53,6 +60,11 @@ pub fn Commands.is_idle(self) -> Bool { @running.is_empty() }
 pub fn Commands.start_delivery(edit self, number: Number, file: Path, lock: io.Lock) {
   require @is_idle()
 
+  // No batch is sent if billing may have it, or a later one.
+  proved require number > @sent_up_to
+  claim @sent_up_to == number
+
+  @sent_up_to = proof_only(number)
   program = @programs.deliver.setting()
   started = start("{program} {exec.any_argument(file)} {number}", :inherit, lock)
   _ = @running.add((:deliver, number), started, @programs.timeout, exec.StopOptions { grace })
@@ -121,6 +133,13 @@ pub fn Commands.next_ending(edit self) -> Ending? {
       == (ending.job is :check and answered(ending.status, @answer, "undelivered"))
   }
 
+  // It takes the verdict `undelivered` on the latest batch to let that be sent again.
+  claim @sent_up_to == old @sent_up_to
+    or (result is some(ending)
+      and ending.verdict == :undelivered
+      and ending.number == old @sent_up_to
+      and @sent_up_to == ending.number - 1)
+
   while @running.next() is some(event) {
     match event {
       :output(_, bytes) => if @answer.size <= max_answer_bytes { @answer.extend(bytes) }
@@ -129,6 +148,10 @@ pub fn Commands.next_ending(edit self) -> Ending? {
           :deliver => delivery_verdict(ended, @can_check())
           :check => check_verdict(ended.status, @answer)
         }
+
+        @sent_up_to = proof_only(
+          if verdict == :undelivered and number == @sent_up_to { number - 1 } else { @sent_up_to },
+        )
 
         return Ending { job, number, verdict, status: ended.status }
       }

@@ -57,6 +57,11 @@ pub fn Ledger.fate(self, number: Number) -> Fate {
   if @skipped.any(gap => gap.has(number)) { :skipped } else { :delivered }
 }
 
+// According to this ledger, billing has no batch above this number.
+pub spec fn Ledger.sent_up_to(self) -> Int {
+  if @attempt is :started { @next } else { @next - 1 }
+}
+
 pub fn Ledger.start(edit self, number: Number) {
   require number == @next and @attempt is not :started
   claim @next == number and @attempt is :started
@@ -64,8 +69,8 @@ pub fn Ledger.start(edit self, number: Number) {
   @attempt = :started
 }
 
-pub fn Ledger.record_failure(edit self) {
-  require @attempt is not :untried
+pub fn Ledger.record_failure(edit self, number: Number) {
+  require number == @next and @attempt is not :untried
   claim @next == old @next and @attempt is :failed
 
   @attempt = :failed

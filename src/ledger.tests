@@ -7,7 +7,7 @@ fn sample() -> Ledger {
   ledger.record_delivery(5)
   ledger.skip(Gap { first: 6, last: 8 })
   ledger.start(9)
-  ledger.record_failure()
+  ledger.record_failure(9)
   ledger
 }
 

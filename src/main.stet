@@ -6,9 +6,17 @@ import ./collector
 import ./commands { Programs }
 import ./doubts { Verdict }
 import ./names { Naming, Number }
+import ./store
 
 // So the claims of `collector.run` cover every delivery.
 claim never uses programs except [collector.run]
+
+// And every save of the ledger is covered by the claims of one of these.
+claim never uses store.Store.save except [
+  collector.Collector.open,
+  collector.Collector.save,
+  doubts.settle,
+]
 
 // Delivers the batches in a spool folder, once each and in order.
 type Action =

@@ -38,6 +38,18 @@ pub fn Store.queued_file(self, number: Number) -> Path { "{@queue()}/{number}" }
 
 // Returns none for a new folder. Starting afresh in a used one would deliver its batches again.
 pub fn Store.load(self) -> Ledger? {
+  claim if succeeds and result is none {
+    io.read failed io.Error { reason: :missing, .. } and io.exists returned false
+  }
+
+  // It reads back what `save` wrote.
+  claim every ledger: Ledger {
+    every io.read(path, _) returned contents {
+      path.display() == @state_file().display()
+        and if contents == "{json.encode(ledger)}\n".bytes { succeeds and result == ledger }
+    }
+  }
+
   file = @state_file()
   saved = io.read(file) catch io.Error { reason: :missing, .. } {
     if io.exists(@queue()) { fail error.other("{file.display()} has been lost") }
@@ -47,7 +59,17 @@ pub fn Store.load(self) -> Ledger? {
   json.decode_saved<Ledger>(saved) catch e { fail error.other("{file.display()} is damaged: {e}") }
 }
 
-pub fn Store.save(self, ledger: Ledger) { io.save(@state_file(), "{json.encode(ledger)}\n") }
+pub fn Store.save(self, ledger: Ledger) {
+  claim before io.save(path, contents, durable) {
+    path.display() == @state_file().display()
+      and durable
+      and contents == "{json.encode(ledger)}\n".bytes
+  }
+
+  claim if succeeds { io.save returned _ }
+
+  io.save(@state_file(), "{json.encode(ledger)}\n")
+}
 
 // Call this only once a ledger has been saved, since `load` takes the queue as a sign of one.
 pub fn Store.prepare_folders(self) {
