@@ -8,7 +8,7 @@ import unix
 import ./commands { Commands, Ending, Programs }
 import ./gaps { GapTimer }
 import ./intake { Intake }
-import ./ledger { Gap, Ledger }
+import ./ledger { Gap, Ledger, moves_on }
 import ./names { Naming, Number }
 import ./store { Store }
 
@@ -40,7 +40,14 @@ type Collector {
 }
   // The ledger never forgets a batch that billing may have, whichever run sent it.
   claim @ledger.sent_up_to() >= @commands.sent_up_to
-  claim every method { @ledger.next >= old @ledger.next }
+  claim @timer.timeout == @settings.gap_timeout
+  // So what the state file said had become of a number stays so, and a skip is never forgotten.
+  claim every method {
+    if succeeds and (old @ledger).unreported() is none { @ledger.unreported() is none }
+  }
+  claim every method {
+    moves_on(old @ledger, @ledger) and @settings.gap_timeout == old @settings.gap_timeout
+  }
 
 spec fn is_saved_as_started(number: Int) -> Bool {
   last Store.save(_, saved) returned _ and saved.next == number and saved.attempt is :started
@@ -98,6 +105,8 @@ fn Collector.open(settings: Settings) -> Collector {
     last Store.load returned found
       and result.ledger == (found else Ledger.new(settings.first))
       and result.commands.sent_up_to == result.ledger.sent_up_to()
+      and result.timer.timeout == settings.gap_timeout
+      and result.timer.wait is none
   }
 
   claim before Store.save(_, saved) {
@@ -131,6 +140,10 @@ fn Collector.serve(edit self, edit watch: file_watch.TreeWatch) {
   @report_skips()
   while not tasks.is_canceled() {
     invariant all_done_are_below(@ledger.next)
+    invariant moves_on(old @ledger, @ledger)
+
+    // Every skip has been reported before the loop goes on, even one that an earlier run made.
+    invariant @ledger.unreported() is none
 
     if Clock.monotonic() >= @next_scan() { @scan() }
     if @commands.is_idle() and not tasks.is_canceled() { @advance() }
@@ -197,6 +210,18 @@ fn Collector.advance(edit self) {
 }
 
 fn Collector.expired_gap(edit self) -> Gap? {
+  // The timer is given the present time, and all that's known to have arrived.
+  claim before GapTimer.observe(_, next, arrived, now) {
+    next == old @ledger.next
+      and identical(arrived, old @intake.arrived)
+      and last Clock.monotonic returned time
+      and now == time
+  }
+
+  claim before GapTimer.expired_gap(_, arrived, now) {
+    identical(arrived, old @intake.arrived) and last Clock.monotonic returned time and now == time
+  }
+
   now = Clock.monotonic()
   @timer.observe(@ledger.next, @intake.arrived, now)
   @timer.expired_gap(@intake.arrived, now)
@@ -204,6 +229,18 @@ fn Collector.expired_gap(edit self) -> Gap? {
 
 fn Collector.skip_expired_gap(edit self) {
   claim if succeeds { all_done_are_below(@ledger.next) }
+
+  // The gap is still there after a fresh look at the spool.
+  claim before Ledger.skip(_, gap) {
+    Intake.scan returned _
+      and after Intake.scan returned _ {
+        last GapTimer.expired_gap returned some(due) and due == gap
+      }
+  }
+
+  claim before Collector.report_skips(collector) {
+    last Store.save(_, saved) returned _ and saved == collector.ledger
+  }
 
   if @expired_gap() is none { return }
 
@@ -220,14 +257,22 @@ fn Collector.skip_expired_gap(edit self) {
 // a false one.
 fn Collector.report_skips(edit self) {
   claim if succeeds { @ledger.reported == @ledger.skipped.size }
-  claim before Ledger.record_report(_) { last Store.report returned _ }
+
+  // The gap that's marked as reported is the one that the report has just named.
+  claim before Ledger.record_report(record) {
+    record.unreported() is some(gap)
+      and last Store.report(_, line) returned _
+      and line == skip_report(gap)
+  }
 
   while @ledger.unreported() is some(gap) {
-    @persist(() => @store.report("skipped {gap}, still missing after the gap timeout"))
+    @persist(() => @store.report(skip_report(gap)))
     @ledger.record_report()
     @save()
   }
 }
+
+fn skip_report(gap: Gap) -> LogLine { "skipped {gap}, still missing after the gap timeout" }
 
 fn Collector.deliver(edit self, number: Number) {
   claim before Commands.start_delivery(_, sent, _, _) {

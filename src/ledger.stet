@@ -35,14 +35,17 @@ pub type Ledger {
   claim @first <= @next and @reported <= @skipped.size
   claim every gap in @skipped { gap.last < @next }
   claim every method { moves_on(old self, self) }
+  claim every method except [record_report] { @reported == old @reported }
 
 pub Ledger is Json { is_saved = true }
 
-// The sequence never goes back, and what became of a number never changes.
+// The sequence never goes back, no skip is forgotten, and what became of a number never changes.
 pub spec fn moves_on(before: Ledger, after: Ledger) -> Bool {
-  after.next >= before.next and every number: Number {
-    if number < before.next { after.fate(number) == before.fate(number) }
-  }
+  after.next >= before.next
+    and before.skipped.is_prefix_of(after.skipped)
+    and every number: Number {
+      if number < before.next { after.fate(number) == before.fate(number) }
+    }
 }
 
 pub fn Ledger.new(first: Number) -> Ledger {
@@ -98,10 +101,15 @@ pub fn Ledger.skip(edit self, gap: Gap) {
   @next = gap.last + 1
 }
 
-pub fn Ledger.unreported(self) -> Gap? { @skipped.get(@reported) }
+pub fn Ledger.unreported(self) -> Gap? {
+  claim if @reported < @skipped.size { result == @skipped[@reported] } else { result is none }
+
+  @skipped.get(@reported)
+}
 
 pub fn Ledger.record_report(edit self) {
   require @reported < @skipped.size
+  claim @reported == old @reported + 1 and @skipped == old @skipped
 
   @reported += 1
 }
