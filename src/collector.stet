@@ -81,6 +81,11 @@ pub fn run(settings: Settings) {
   claim before Ledger.skip(_, gap) { last GapTimer.expired_gap returned some(due) and due == gap }
   claim never uses Ledger.record_report except [Collector.report_skips]
 
+  // A copy is made, sent or removed only by a function whose claims say when.
+  claim never uses Store.enqueue except [intake.copy_out]
+  claim never uses Commands.start_delivery except [Collector.deliver]
+  claim never uses Store.dequeue except [Collector.record, Intake.scan]
+
   // A run never starts afresh partway through, and starts no command that Commands doesn't know of.
   claim Collector.open.calls.size <= 1
   claim never uses Commands.new except [Collector.open]
@@ -279,6 +284,11 @@ fn Collector.deliver(edit self, number: Number) {
     sent == number and sent == old @ledger.next and is_saved_as_started(sent)
   }
 
+  // The command gets the copy that was made for its number.
+  claim before Commands.start_delivery(_, sent, file, _) {
+    file.display() == (old @store).queued_file(sent).display()
+  }
+
   file = @store.queued_file(number)
   if not io.exists(file) {
     Log.line("batch {number} can't be delivered until there's a copy of it in {file.display()}")
@@ -302,6 +312,11 @@ fn Collector.resolve_doubt(edit self, number: Number) {
 fn Collector.record(edit self, ending: Ending) {
   proved require if ending.verdict == :undelivered { @commands.sent_up_to != ending.number }
   claim if succeeds { all_done_are_below(@ledger.next) }
+
+  // A copy is kept until its delivery has been saved.
+  claim before Store.dequeue(_, number) {
+    last Store.save(_, saved) returned _ and saved.fate(number) is :delivered
+  }
 
   number = ending.number
   match ending.verdict {

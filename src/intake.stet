@@ -28,6 +28,8 @@ pub fn Intake.forget(edit self, delivered: Number) { @arrived.swap_remove(delive
 
 // Works out afresh what has arrived, from the queue and the spool.
 pub fn Intake.scan(edit self, state: Store, record: Ledger) {
+  claim before Store.dequeue(_, number) { record.fate(number) is :delivered }
+
   listed = Set.of(io.list_names(@spool))
   queued = state.queued_numbers()
   @arrived = Set.of(queued.filter(number => number >= record.next))
@@ -69,6 +71,8 @@ pub fn Intake.notice(edit self, change: unix.Change, state: Store, record: Ledge
 
 // One file that can't be read mustn't keep the others from being copied, so this never fails.
 fn Intake.collect(edit self, name: Str, number: Number, state: Store, record: Ledger) {
+  proved require @naming.number_of(name) == number
+
   @unread.swap_remove(name)
   @examine(name, number, state, record) catch e {
     if e.reason is :is_folder | :not_file | :link {
@@ -91,6 +95,17 @@ fn Intake.is_gone(self, name: Str) -> Bool {
 }
 
 fn Intake.examine(edit self, name: Str, number: Number, state: Store, record: Ledger) {
+  // Only a file with a final name is read, and it's copied under the number in that name.
+  proved require @naming.number_of(name) == number
+  claim before copy_out(batch, copied, _, _) {
+    copied == number
+      and any io.Folder.open(_, path) returned opened { path == name and opened == batch }
+  }
+
+  claim before copy_out(_, _, _, _) {
+    last io.Folder.is_open_for_writing(_, name) returned is_open and is_open != true
+  }
+
   folder = io.Folder.open_to_read(@spool)
   batch = folder.open(name)
   if folder.is_open_for_writing(name) == true { fail batch.error(:busy) }
@@ -104,7 +119,10 @@ fn Intake.examine(edit self, name: Str, number: Number, state: Store, record: Le
 
 fn copy_out(batch: io.File, number: Number, state: Store, record: Ledger) {
   // A batch whose turn has passed is set aside, and never queued.
-  claim before Store.enqueue(_, queued, _) { queued == number and number >= record.next }
+  claim before Store.enqueue(_, queued, source) {
+    queued == number and source == batch and number >= record.next
+  }
+
   claim if succeeds and number < record.next { Store.set_aside returned _ }
 
   reason: LogLine = match record.fate(number) {

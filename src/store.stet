@@ -89,6 +89,10 @@ pub fn Store.queued_numbers(self) -> List<Number> {
 
 // Never replaces a copy, so every attempt at a batch delivers the same bytes.
 pub fn Store.enqueue(self, number: Number, batch: io.File) -> Kept {
+  claim before Store.keep(_, source, path) {
+    source == batch and path.display() == @queued_file(number).display()
+  }
+
   @keep(batch, @queued_file(number))
 }
 
@@ -130,6 +134,16 @@ pub fn Store.note(self, line: LogLine) {
 fn with_time(line: LogLine) -> Text { "{Moment.from_seconds(Clock.now().seconds())} {line}\n" }
 
 fn Store.keep(self, batch: io.File, path: Path) -> Kept {
+  // A copy is never replaced, and it's durable even if it was there already.
+  claim before io.save_with(target, durable, _) {
+    target.display() == path.display()
+      and durable
+      and last io.exists(checked) returned false
+      and checked.display() == path.display()
+  }
+
+  claim if succeeds { io.save_with returned _ or io.sync_parent returned _ }
+
   if io.exists(path) {
     io.sync_parent(path)  // The run that made the copy may have been killed before it did this.
     return if has_same_bytes(batch, io.open(path)) { :same } else { :different }
