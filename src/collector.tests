@@ -98,6 +98,29 @@ test "a check that prints nothing doesn't repeat the answer about an earlier bat
   expect Fs.files["state/state.json"].contains(`"next":2,"attempt":"started"`)
 }
 
+test "a check that hangs is stopped, and asked again" {
+  make_used_folders()
+  Env.arguments.append(["--check=ask", "--timeout=20s"])
+  Exec.register("ask", Script { steps: [:stdout("delivered")] })
+  Exec.register_once("ask", Script { steps: [:stdout("undelivered"), :sleep(1h)] })
+  expect run_for(1m) == 0 and commands_run() == ["ask 1", "ask 1"]
+}
+
+test "a command that times out gets SIGTERM, and SIGKILL 5 s later" {
+  Fs.files["spool/batch-1.dat"] = []
+  Env.arguments.push("--timeout=20s")
+  Exec.register("import", Script { steps: [:sleep(1h)], ignores_signals: true })
+  _ = tasks.all(
+    () => run_for(30s),
+    () => {
+      _ = tasks.sleep(24s)
+      expect Exec.signals.has(:term) and not Exec.signals.has(:kill)
+      _ = tasks.sleep(2s)
+      expect Exec.signals.has(:kill)
+    },
+  )
+}
+
 type Small = Int where 1 <= it <= 8
 type Arrivals = List<Small> where it.size <= 12
 

@@ -167,6 +167,16 @@ fn delivery_verdict(ended: exec.RunResult, can_check: Bool) -> Verdict? {
   claim if can_check { result != :undelivered }
   claim if not can_check and ended.status is :exited(code) and code != 0 { result == :undelivered }
 
+  // A command isn't run again if someone else stopped it, or if it isn't known how it ended.
+  claim if ended.status is :killed(1 | 2 | 9 | 15) | :failed(:busy | :canceled | :other) {
+    result is none
+  }
+
+  claim if ended.status is :timed_out
+      and ended.stop_result is some(:exited(0) | :gone | :timed_out) {
+    result is none
+  }
+
   if ended.status is :exited(0) { return :delivered }
 
   // Even a command that failed may have reached billing, as when only the reply was lost.

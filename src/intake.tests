@@ -118,3 +118,31 @@ test "late news of a delivered batch's rename isn't a second arrival, but a new 
   rig.tell(kind, "b4")
   expect files_in("aside") == "4"
 }
+
+test "a batch isn't taken for rotated when it's the queue that's missing" {
+  var rig = Rig(["b4"])
+  io.remove("state/queue")
+  rig.tell(:moved_here, "b4")
+  expect rig.arrived() == [4] and rig.intake.has_unread()
+}
+
+test "a file that's rotated away is forgotten, so a later one with its name is read" {
+  var rig = Rig(["b3", "b4"])
+  Fs.denied = ["spool/b4"]
+  rig.scan()
+  Fs.denied = []
+  for name in ["b3", "b4"] { io.remove("spool/{name}") }
+  rig.scan()
+  expect rig.arrived() == [] and not rig.intake.has_unread()
+  io.save("spool/b3", "again")
+  rig.scan()
+  expect files_in("aside") == "3 3.2"
+}
+
+test "if there's room for only some copies, the lowest numbers get it" {
+  var rig = Rig([])
+  for number in [10, 9] { io.save("spool/b{number}", "x".repeat(100_000)) }
+  Fs.free_bytes = (1 << 20) + 150_000
+  rig.scan()
+  expect files_in("queue") == "9" and rig.arrived() == [9, 10]
+}

@@ -1,3 +1,4 @@
+import io
 import server/scenarios {
   main_host, move_clock, read_file, remove_file, run_command, set_disk_fault, wait, write_file,
 }
@@ -264,5 +265,122 @@ test "the first number only matters to a new state folder" {
     _ = start_collector("--first 7")
     wait(5s)
     expect billed() == [8] and read_file("state/aside/7") == "readings 7"
+  })
+}
+
+test "a stop at any moment of a slow start is clean, and leaves no doubt" {
+  at_site(() => {
+    hub_writes([1, 2])
+    set_disk_fault(:slow(100ms))
+    first = start_collector()
+    wait(50ms + 100ms * each(0..20))
+    stop(first)
+    _ = start_collector()
+    wait(15s)
+    expect billed() == [1, 2]
+  })
+}
+
+test "a batch that comes at any moment of a slow start is seen at once" {
+  at_site(() => {
+    hub_writes([2, 3])
+    write_file("spool/part", "readings 1")
+    set_disk_fault(:slow(100ms))
+    _ = start_collector()
+    wait(50ms + 100ms * each(0..20))
+    main_host().run_function(() => io.rename("spool/part", "spool/batch-1.dat", durable: false))
+    wait(15s)
+    expect billed() == [1, 2, 3]
+  })
+}
+
+test "a collector waits for one that's stopping, and takes over from it" {
+  at_site(() => {
+    hub_writes([1, 2])
+    first = start_collector()
+    wait(500ms)
+    first.signal(:term)
+    _ = start_collector()
+    wait(5s)
+    expect first.exit_code() == 0 and billed() == [1, 2]
+  })
+}
+
+test "losing the spool is an error, but the running command is still recorded" {
+  at_site(() => {
+    hub_writes([1, 2])
+    first = start_collector()
+    wait(500ms)
+    main_host().run_function(() => io.rename("spool", "gone"))
+    expect first.wait_for_exit(10s) == 1 and billed() == [1]
+    main_host().run_function(() => io.rename("gone", "spool"))
+    _ = start_collector()
+    wait(5s)
+    expect billed() == [1, 2]
+  })
+}
+
+test "a batch that can't be read gets no command, and is tried again after the retry delay" {
+  at_site(() => {
+    hub_writes([1])
+    main_host().edit_disk(disk => disk.denied = ["spool/batch-1.dat"])
+    collector = start_collector("--retry-delay 3s")
+    wait(5s)
+    main_host().edit_disk(disk => disk.denied = [])
+    wait(6s)
+    expect billed() == [1] and not collector.stderr().contains("the command")
+  })
+}
+
+test "the prefix and the suffix say which files are batches" {
+  at_site(() => {
+    write_file("spool/m1.csv", "readings 1")
+    for name in ["batch-2.dat", "m2.dat", "batch-2.csv", "m2.csv.tmp"] {
+      write_file("spool/{name}", "readings 2")
+    }
+
+    _ = start_collector("--prefix m --suffix .csv")
+    wait(10s)
+    expect billed() == [1]
+  })
+}
+
+test "the gap timeout is ten minutes by default" {
+  at_site(() => {
+    hub_writes([2])
+    _ = start_collector()
+    wait(10m - 1s)
+    expect reports().is_empty()
+    wait(5s)
+    expect billed() == [2]
+  })
+}
+
+test "times that are as good as forever don't overflow" {
+  long = "100000000h"  // Ten times this is refused as an option.
+  at_site(() => {
+    hub_writes([1, 3])
+    collector = start_collector("--gap-timeout {long} --timeout {long} --retry-delay {long}")
+    wait(5m)
+    write_file("down", "")
+    hub_writes([2])
+    wait(5m)
+    expect billed() == [1] and reports().is_empty() and collector.stderr().count("retried") == 1
+    stop(collector)
+  })
+}
+
+test "the sequence ends at the largest number, and doesn't wrap around" {
+  last = Int.max_value() - 1
+  at_site(() => {
+    hub_writes([last, last + 1])
+    first = start_collector("--gap-timeout 1s")
+    wait(5s)
+    stop(first)
+    hub_writes([0, 1])
+    second = start_collector("--gap-timeout 1s")
+    wait(5s)
+    expect billed() == [last] and read_file("state/aside/1") == "readings 1"
+    stop(second)
   })
 }

@@ -92,6 +92,27 @@ test "each version of a batch is set aside once" {
   expect io.read_text("state/aside/3") == "a" and io.read_text("state/aside/3.2") == "b"
 }
 
+test "a batch is set aside even if someone has removed the folder" {
+  used = used_store()
+  io.remove("state/aside")
+  _ = used.set_aside(3, file_of("late"))
+  expect io.read_text("state/aside/3") == "late"
+}
+
+test "a copy that a power cut tore is never queued, and the next run clears it away" {
+  {
+    used = used_store()
+    batch = file_of("readings")
+    Disk.power_loss_after = each(0..5)
+    _ = used.enqueue(7, batch) catch _ { :copied }
+  }
+
+  Disk.restart(each(0..5))
+  Store.open("state").prepare_folders()
+  names = io.list_names("state/queue")
+  expect names.is_empty() or (names == ["7"] and io.read_text("state/queue/7") == "readings")
+}
+
 test "copies leave room for the ledger" {
   used = used_store()
   batch = file_of("readings")
