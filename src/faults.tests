@@ -1,7 +1,9 @@
 // The whole program under kills, power cuts and a failing disk.
 import json
-import server/scenarios { power_loss, read_file, run_command, wait }
-import ./site { Billing, FakeBilling, at_site, billed, hub_writes, reports, start_collector }
+import server/scenarios { power_loss, read_file, remove_file, run_command, wait, write_file }
+import ./site {
+  Billing, FakeBilling, at_site, billed, hub_rotates, hub_writes, reports, start_collector, stop,
+}
 
 with scenarios, Billing = FakeBilling {}
 
@@ -49,5 +51,26 @@ test "whatever fails, with no check, each batch is billed once when the operator
     recover(options)
     expect billed() == [1, 3]
     expect reports().has("skipped batch 2, still missing after the gap timeout")
+  })
+}
+
+test "whatever fails, a batch that was rotated away is billed once, even if its command fails" {
+  options = "--check ask --gap-timeout 2s --retry-delay 1s"
+  at_site(() => {
+    write_file("down", "")
+    hub_writes([1, 2])
+    first = start_collector(options)
+    wait(500ms)
+    stop(first)
+    hub_rotates([1, 2])
+    remove_file("down")
+    write_file("lossy", "")
+    simulate(() => {
+      _ = start_collector(options)
+      wait(7s)
+    })
+
+    recover(options)
+    expect billed() == [1, 2] and reports().is_empty()
   })
 }
