@@ -45,6 +45,8 @@
 - Retries never end, even if the command can't be started. A command that times out gets SIGTERM, and
   SIGKILL 5 s later. Whatever a command leaves running is killed.
 - Copies leave 1 MiB of the state folder's disk free. A save that fails while running is retried.
-- One collector uses a state folder at a time, and a second gives up after 5 s.
+  One that fails while stopping is an error, and may leave a batch in doubt.
+- One collector uses a state folder at a time, and a second gives up after 5 s. A command that
+  outlives a killed collector keeps the next one out too, and `settle`, until it ends.
 - It exits with 0 when it's told to stop, with 2 for a bad option, and with 1 for an error, such as a
   spool that's missing or moved, or a state file that's lost or damaged.

@@ -51,21 +51,41 @@ The batch is then *in doubt*. Deliveries stop, and collecting goes on, until one
 
 ## What's proved, and what's tested
 
-Proved:
-- Within a run, no batch is sent once it or a later one has been recorded as delivered, or skipped.
-- A batch is sent only after saving that it's the next, and that billing may have it.
-- A running collector records a delivery only when the verdict on that batch is `delivered`. The
-  rule for a delivery command gives that verdict only for an exit with 0. Passing it the command's
-  status, and reading a check's answer, are only tested.
-- Only a gap that the timer gives is skipped. The timer gives one only after the whole timeout, and
-  never with a batch in it that's known to have arrived. Finding what has arrived, and giving the
-  timer the right time and timeout, are only tested.
-- A skip is marked as reported only after a report has been written. What it says is only tested.
+Proved, for `run` and `settle`:
+- **Billing gets each batch at most once, and in increasing order, even across restarts.** A run
+  takes over from the state file, never sends a batch if billing may have it or a later one, saves
+  that a batch may have been sent before sending it, and never saves a state that forgets one.
+  src/restarts.stet proves that these rules are enough for any series of runs and crashes. It's a
+  small model, and is matched to the code's claims by hand. It assumes that:
+  - `undelivered` is true when a check or the operator says it, and that with no check, a command
+    that fails has left nothing in billing
+  - a start finds the last save that finished, or a later one, and nothing else changes that file
+  - the lock keeps runs, and their commands, apart
+- A running collector records a delivery only when that batch's command has exited with 0, or a
+  check has exited with 0 and printed just `delivered`. With `--check`, it sends a batch again only
+  after an `undelivered`. Each check's answer starts out empty, and each command is given the lock.
+- `settle` changes only the next batch, only if it has been tried, and just as it's told to.
+- What became of a number never changes, and a batch that was delivered or skipped isn't sent.
+- A gap is skipped only after the whole `--gap-timeout` and a fresh look at the spool, and never
+  with a batch in it that's known to have arrived. Finding what has arrived is only tested.
+- Nothing is sent until every skip has been reported, even an earlier run's. A gap is marked as
+  reported only after the report of that gap has been written. Its wording is only tested.
+- A batch is read only from a file with a final name, and not while Linux says that it's open for
+  writing. It's queued under the number that's read from that name, the command is started for that
+  number's copy, and the copy isn't removed until the batch is recorded as delivered.
 - A late batch that's read is set aside, and isn't queued.
 
-Checked on every call: a batch in doubt isn't sent, and a batch that has been tried isn't skipped.
+Checked on every call: one command runs at a time, a verdict is about the next batch, and a batch
+that has been tried isn't skipped.
 
-Only tested: that these rules hold across restarts, that only finished files are read, that rotation
-loses nothing, and that retries happen. The tests run the whole program through simulated kills,
-power cuts and disk faults, compare it with a plain model, and run the built program with real
-renames and signals.
+Only tested:
+- That things happen at all: batches are found, copied before they're rotated away, delivered and
+  retried, and a signal stops the collector cleanly.
+- That copies have the right bytes, that copies and reports outlast a power cut, and that the state
+  folder's files have distinct names.
+- Reading the options and the digits in a name, building a command's arguments, collecting a check's
+  output, and that the lock really keeps a second collector out.
+
+The tests run the whole program through simulated kills, power cuts and disk faults, and compare it
+with a plain model through failing commands, rotations and restarts. The scripts in test/ run the
+built program with real renames, signals and locks.

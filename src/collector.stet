@@ -41,10 +41,11 @@ type Collector {
   // The ledger never forgets a batch that billing may have, whichever run sent it.
   claim @ledger.sent_up_to() >= @commands.sent_up_to
   claim @timer.timeout == @settings.gap_timeout
-  // So what the state file said had become of a number stays so, and a skip is never forgotten.
+  // A step that skips a gap also reports it.
   claim every method {
     if succeeds and (old @ledger).unreported() is none { @ledger.unreported() is none }
   }
+  // What the state file said had become of a number stays so, and no skip is forgotten.
   claim every method {
     moves_on(old @ledger, @ledger) and @settings.gap_timeout == old @settings.gap_timeout
   }
@@ -79,9 +80,15 @@ pub fn run(settings: Settings) {
   }
 
   claim before Ledger.skip(_, gap) { last GapTimer.expired_gap returned some(due) and due == gap }
+
+  // A gap is timed, skipped or marked as reported only by a function whose claims say when.
+  claim never uses GapTimer.observe except [Collector.expired_gap]
+  claim never uses GapTimer.expired_gap except [Collector.expired_gap]
+  claim never uses Ledger.skip except [Collector.skip_expired_gap]
   claim never uses Ledger.record_report except [Collector.report_skips]
 
-  // A copy is made, sent or removed only by a function whose claims say when.
+  // The same goes for making, sending and removing a copy.
+  claim never uses intake.copy_out except [Intake.examine]
   claim never uses Store.enqueue except [intake.copy_out]
   claim never uses Commands.start_delivery except [Collector.deliver]
   claim never uses Store.dequeue except [Collector.record, Intake.scan]
@@ -196,6 +203,7 @@ fn Collector.pause(edit self, time: Duration) { @paused_until = Clock.monotonic(
 
 // Takes the next step in the sequence, if one is due.
 fn Collector.advance(edit self) {
+  proved require @ledger.unreported() is none
   claim before Commands.start_delivery(_, number, _, _) {
     is_saved_as_started(number) and number >= old @ledger.next and all_done_are_below(number)
   }
@@ -280,6 +288,9 @@ fn Collector.report_skips(edit self) {
 fn skip_report(gap: Gap) -> LogLine { "skipped {gap}, still missing after the gap timeout" }
 
 fn Collector.deliver(edit self, number: Number) {
+  // Nothing is sent while a skip is owed its report.
+  proved require @ledger.unreported() is none
+
   claim before Commands.start_delivery(_, sent, _, _) {
     sent == number and sent == old @ledger.next and is_saved_as_started(sent)
   }

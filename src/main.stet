@@ -1,4 +1,5 @@
 import cli
+import exec
 import io
 import sockets
 import tasks
@@ -16,6 +17,21 @@ claim never uses store.Store.save except [
   collector.Collector.open,
   collector.Collector.save,
   doubts.settle,
+]
+
+// Nor can new code write to the state folder in a way of its own.
+claim never uses files except [
+  files.read,
+  io.make_folders,
+  exec.start,
+  store.Store.open,
+  store.Store.save,
+  store.Store.prepare_folders,
+  store.Store.enqueue,
+  store.Store.dequeue,
+  store.Store.set_aside,
+  store.Store.report,
+  store.Store.note,
 ]
 
 // Delivers the batches in a spool folder, once each and in order.
