@@ -1,6 +1,6 @@
 // The order of the collector's calls to the system, and its results beside a plain model's.
 import clock { FakeRandom }
-import exec { FakeExec, FakeStreams, Script, Scripts }
+import exec { FakeExec, FakeStreams, Orphan, Script, Scripts }
 import io
 import sockets { FakeSignals }
 import system { Disks, FakeDisk, FakeEnv, FakeLog }
@@ -119,6 +119,55 @@ test "a command that times out gets SIGTERM, and SIGKILL 5 s later" {
       expect Exec.signals.has(:kill)
     },
   )
+}
+
+type Outcome = success | failure | hang
+type Outcomes = List<Outcome> where it.size <= 4
+
+fn script_of(outcome: Outcome, output: Str) -> Script {
+  time = if outcome is :hang { 1h } else { 1s }
+  Script { steps: [:stdout(output), :sleep(time)], code: if outcome is :failure { 1 } else { 0 } }
+}
+
+fn running_orphans() -> List<Int> {
+  Exec.orphans.filter(orphan => orphan.is_running).map(orphan => orphan.pid)
+}
+
+// Makes each command leave a process behind, until the task is canceled.
+fn leave_orphans(bystander: Int) {
+  var commands = 0
+  while tasks.sleep(100ms) is :woke {
+    if Exec.calls.size == commands { continue }
+    expect running_orphans() == [bystander]
+    commands = Exec.calls.size
+    Exec.orphans.push(Orphan { pid: bystander + commands, is_running: true, ignores_signals: true })
+  }
+}
+
+test "however a command ends, nothing of it runs on beside another, or after a stop" (
+  has_check: Bool,
+  deliveries: Outcomes,
+  checks: Outcomes,
+  is_stopped_early: Bool,
+) {
+  Env.arguments.append(["--timeout=2s", "--retry-delay=1s"])
+  if has_check { Env.arguments.push("--check=ask") }
+  for number in 1..=2 { Fs.files["spool/batch-{number}.dat"] = [] }
+  Exec.register("import", script_of(:success, ""))
+  Exec.register("ask", script_of(:success, "undelivered"))
+  for outcome in deliveries { Exec.register_once("import", script_of(outcome, "")) }
+  for outcome in checks { Exec.register_once("ask", script_of(outcome, "undelivered")) }
+
+  // A child from before the start, like the `tee` in `2> >(tee log)`, belongs to no command.
+  bystander = 9000
+  Exec.orphans.push(Orphan { pid: bystander, is_running: true })
+  exit_code = tasks.race(
+    () => run_for(if is_stopped_early { 500ms } else { 45s }),
+    () => leave_orphans(bystander),
+  ).0
+
+  expect exit_code == 0 and running_orphans() == [bystander]
+  expect is_stopped_early or Fs.files["state/state.json"].contains(`"next":3`)
 }
 
 type Small = Int where 1 <= it <= 8
