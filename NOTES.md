@@ -43,7 +43,8 @@
 - A batch is set aside as `aside/N`, and other contents as `N.2` and so on. The collector never
   removes these, and a restart makes one again if its file is still in the spool.
 - Retries never end, even if the command can't be started. A command that times out gets SIGTERM, and
-  SIGKILL 5 s later. Whatever a command leaves running is killed.
+  SIGKILL 5 s later. Whatever a command leaves running is killed, and no command starts until it has
+  ended. So one that can't be killed, as under sudo, holds up deliveries.
 - Copies leave 1 MiB of the state folder's disk free. A save that fails while running is retried.
   One that fails while stopping is an error, and may leave a batch in doubt.
 - One collector uses a state folder at a time, and a second gives up after 5 s. A command that

@@ -10,6 +10,7 @@ import ./gaps { GapTimer }
 import ./intake { Intake }
 import ./ledger { Gap, Ledger, moves_on }
 import ./names { Naming, Number }
+import ./orphans { Orphans }
 import ./store { Store }
 
 pub data Settings {
@@ -140,7 +141,7 @@ fn Collector.open(settings: Settings) -> Collector {
     ledger: loaded,
     intake: Intake.new(settings.spool, settings.naming),
     timer: GapTimer.new(settings.gap_timeout),
-    commands: Commands.new(settings.programs, proof_only(loaded.sent_up_to())),
+    commands: Commands.new(settings.programs, Orphans.adopt(), proof_only(loaded.sent_up_to())),
   }
 }
 
@@ -212,6 +213,12 @@ fn Collector.advance(edit self) {
 
   if @paused_until is some(end) and Clock.monotonic() < end { return }
   @paused_until = none
+  @commands.clear_up()
+  if not @commands.is_clear {
+    Log.line("deliveries are on hold until all that the last command started has ended")
+    return @pause(@settings.retry_delay)
+  }
+
   if @ledger.attempt is :untried { @skip_expired_gap() }
 
   number = Number.of(@ledger.next) else return
@@ -290,6 +297,7 @@ fn skip_report(gap: Gap) -> LogLine { "skipped {gap}, still missing after the ga
 fn Collector.deliver(edit self, number: Number) {
   // Nothing is sent while a skip is owed its report.
   proved require @ledger.unreported() is none
+  proved require @commands.is_clear
 
   claim before Commands.start_delivery(_, sent, _, _) {
     sent == number and sent == old @ledger.next and is_saved_as_started(sent)
@@ -313,6 +321,8 @@ fn Collector.deliver(edit self, number: Number) {
 }
 
 fn Collector.resolve_doubt(edit self, number: Number) {
+  proved require @commands.is_clear
+
   if @commands.can_check() { return @commands.start_check(number, @store.lock) }
 
   Log.line("batch {number} is in doubt: it may have been delivered, so deliveries are on hold")
@@ -346,6 +356,7 @@ fn Collector.record(edit self, ending: Ending) {
   }
 
   Log.line("{ending}")
+  @commands.clear_up()
 }
 
 // Lets a running command end, or time out, so that stopping leaves no batch in doubt.

@@ -170,6 +170,28 @@ test "however a command ends, nothing of it runs on beside another, or after a s
   expect is_stopped_early or Fs.files["state/state.json"].contains(`"next":3`)
 }
 
+test "no command starts while a process of the last one can't be killed, and collecting goes on" {
+  Env.arguments.push("--check=ask")
+  Fs.files["spool/batch-1.dat"] = []
+  Exec.register("import", Script { steps: [:sleep(1s)], code: 1 })
+  Exec.register("ask", Script { steps: [:stdout("delivered")] })
+  _ = tasks.all(
+    () => run_for(45s),
+    () => {
+      _ = tasks.sleep(500ms)
+
+      // That's enough for three tries to kill it, which take a second each.
+      for _ in 0..300 { Exec.adopted.answer_next(:ok([9000])) }
+      _ = tasks.sleep(20s)
+      io.save("spool/batch-3.dat", "") catch e { panic("the hub failed: {e}") }
+      _ = tasks.sleep(5s)
+      expect commands_run() == ["import ./state/queue/1 1"] and Fs.files.has("state/queue/3")
+    },
+  )
+
+  expect commands_run() == ["import ./state/queue/1 1", "ask 1"]
+}
+
 type Small = Int where 1 <= it <= 8
 type Arrivals = List<Small> where it.size <= 12
 

@@ -6,6 +6,7 @@ import io
 import tasks
 import ./doubts { Verdict }
 import ./names { Number }
+import ./orphans { Orphans }
 
 pub data Programs { deliver: cli.Setting, check: cli.Setting?, timeout: Duration }
 
@@ -40,15 +41,22 @@ pub type Commands {
   programs: Programs,
   running: children.Children<(Job, Number)>,
   answer: List<u8> = [],
+  orphans: Orphans,
+  // Whether every process of the commands so far is known to have ended.
+  pub readonly is_clear: Bool = true,
   // Billing has no batch above this number, from this run or an earlier one, if verdicts are true.
   pub readonly sent_up_to: ProofOnly<Int>,
 }
   claim every method except [next_ending] { @sent_up_to >= old @sent_up_to }
+  claim every method except [clear_up] {
+    if @is_clear { old @is_clear }
+  }
 
-pub fn Commands.new(programs: Programs, sent_up_to: ProofOnly<Int>) -> Commands {
+pub fn Commands.new(programs: Programs, orphans: Orphans, sent_up_to: ProofOnly<Int>) -> Commands {
   Commands {
     programs,
     running: children.Children<(Job, Number)>.new(max_queued_bytes: 0),
+    orphans,
     sent_up_to,
   }
 }
@@ -59,11 +67,13 @@ pub fn Commands.is_idle(self) -> Bool { @running.is_empty() }
 // A command that can't be started ends like any other, by way of `next_ending`.
 pub fn Commands.start_delivery(edit self, number: Number, file: Path, lock: io.Lock) {
   require @is_idle()
+  proved require @is_clear
 
   // No batch is sent if billing may have it, or a later one.
   proved require number > @sent_up_to
-  claim @sent_up_to == number
+  claim @sent_up_to == number and not @is_clear
 
+  @is_clear = false
   @sent_up_to = proof_only(number)
   program = @programs.deliver.setting()
   started = start("{program} {exec.any_argument(file)} {number}", :inherit, lock)
@@ -73,9 +83,13 @@ pub fn Commands.start_delivery(edit self, number: Number, file: Path, lock: io.L
 pub fn Commands.start_check(edit self, number: Number, lock: io.Lock) {
   require @is_idle() and @can_check()
 
-  // Nothing that an earlier check printed is taken for this one's answer.
-  claim @answer.is_empty()
+  // Billing's answer could go out of date if an earlier command were still at work.
+  proved require @is_clear
 
+  // Nothing that an earlier check printed is taken for this one's answer.
+  claim @answer.is_empty() and not @is_clear
+
+  @is_clear = false
   program = @programs.check?.setting() else panic("`can_check` says that there's a program")
   started = start("{program} {number}", :pipe, lock)
   @answer.clear()
@@ -106,6 +120,15 @@ fn start(command: Command, output: exec.Stdio, lock: io.Lock) -> exec.StartResul
 
   // A start that's canceled halfway would leave its batch in doubt.
   tasks.uncanceled(forever, () => exec.start(command, options))
+}
+
+// Kills whatever the last command left running. No other can start until this has worked.
+pub fn Commands.clear_up(edit self) {
+  require @is_idle()
+  claim if @is_clear { old @is_clear or last Orphans.stop returned true }
+  claim @sent_up_to == old @sent_up_to
+
+  if not @is_clear { @is_clear = @orphans.stop() }
 }
 
 // Waits until there may be an ending, or the task is canceled.

@@ -18,7 +18,8 @@ cat > import <<'END'
 #!/bin/sh
 if [ -e supervisor ]; then echo "$2" >> billed; exit; fi
 echo $PPID > supervisor
-./slow-import "$2" &
+# It's as far out of reach as it can be: in its own session, below another shell, and with no lock.
+setsid sh -c './slow-import "$0"; exit' "$2" 3>&- &
 wait
 END
 cat > ask <<'END'
@@ -28,16 +29,15 @@ END
 chmod +x slow-import import ask
 
 await() { for _ in $(seq 600); do "$@" && return; sleep 0.05; done; echo "never: $*"; false; }
-has_ended() { ! grep -qs '^State:.[^Z]' "/proc/$1/status"; }
 
 "$PROGRAM" run --spool spool --state state --deliver ./import --check ./ask --retry-delay 100ms \
-  2> log &
+  2> >(cat > log) &  # This `cat` is the collector's child too, and has to be spared.
 collector=$!
 await test -s importer
 kill -KILL "$(cat supervisor)"
-await grep -q "batch 1 was delivered" log
+await grep -qs "batch 1 was delivered" log
+test ! -e "/proc/$(cat importer)"
 touch release
-await has_ended "$(cat importer)"
 kill -TERM $collector
 wait $collector
 [ "$(cat billed)" = 1 ]
