@@ -73,6 +73,30 @@ test "with a check, a command that reached billing and then failed isn't repeate
   })
 }
 
+test "a check that's added while a batch is failing is asked before the retry" {
+  at_site(() => {
+    write_file("lossy", "")
+    hub_writes([1, 2])
+    first = start_collector()
+    wait(3s)
+    stop(first)
+    _ = start_collector("--check ask")
+    wait(1m)
+    expect billed() == [1, 2]
+  })
+}
+
+test "the operator's `undelivered` is enough for a retry, even if the check can't answer" {
+  at_site(() => {
+    kill_during_first_delivery(500ms)
+    expect run_settle("1 undelivered") == 0
+    write_file("down", "")
+    collector = start_collector("--check ask")
+    wait(2s)
+    expect collector.stderr().contains("batch 1 is in doubt: the command exited with 1")
+  })
+}
+
 test "with a check, a command that timed out before it reached billing is retried" {
   at_site(() => {
     write_file("stuck", "")
