@@ -80,6 +80,13 @@ pub fn run(settings: Settings) {
       and ending.verdict == :undelivered
   }
 
+  claim before Ledger.record_undelivered(_, number) {
+    last Commands.next_ending returned some(ending)
+      and ending.number == number
+      and ending.verdict == :undelivered
+      and ending.job is :check
+  }
+
   claim before Ledger.skip(_, gap) { last GapTimer.expired_gap returned some(due) and due == gap }
 
   // A gap is timed, skipped or marked as reported only by a function whose claims say when.
@@ -224,7 +231,7 @@ fn Collector.advance(edit self) {
   number = Number.of(@ledger.next) else return
   match @ledger.attempt {
     :untried => if @intake.arrived.has(number) { @deliver(number) }
-    :failed => @deliver(number)
+    :failed | :undelivered => @deliver(number)
     :started => @resolve_doubt(number)
   }
 }
@@ -299,6 +306,9 @@ fn Collector.deliver(edit self, number: Number) {
   proved require @ledger.unreported() is none
   proved require @commands.is_clear
 
+  // If billing can be asked, a batch is never sent again on a presumption, whichever run made it.
+  proved require if @commands.can_check() { @ledger.attempt is :untried | :undelivered }
+
   claim before Commands.start_delivery(_, sent, _, _) {
     sent == number and sent == old @ledger.next and is_saved_as_started(sent)
   }
@@ -347,10 +357,14 @@ fn Collector.record(edit self, ending: Ending) {
       @intake.forget(number)
       tasks.uncanceled(forever, () => @store.dequeue(number))
     }
+    some(:undelivered) if ending.job is :check => {
+      @ledger.record_undelivered(number)
+      @save()
+    }
     some(:undelivered) => {
       @ledger.record_failure(number)
       @save()
-      if ending.job is :deliver { @pause(@settings.retry_delay) }
+      @pause(@settings.retry_delay)
     }
     none => @pause(@settings.retry_delay)
   }

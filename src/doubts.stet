@@ -18,7 +18,7 @@ pub fn settle(state_folder: Path, number: Number, verdict: Verdict) {
         :delivered => saved.next == number + 1
           and saved.attempt is :untried
           and saved.fate(number) is :delivered
-        :undelivered => saved.next == number and saved.attempt is :failed
+        :undelivered => saved.next == number and saved.attempt is :undelivered
       }
   }
 
@@ -45,7 +45,7 @@ pub fn settle(state_folder: Path, number: Number, verdict: Verdict) {
 
   match verdict {
     :delivered => record.record_delivery(number)
-    :undelivered => record.record_failure(number)
+    :undelivered => record.record_undelivered(number)
   }
 
   opened.save(record)

@@ -19,8 +19,9 @@ Gap is Shown {
 }
 
 // How far the delivery of the next batch has got. `started` is saved before its command runs, so
-// it means that billing may have the batch.
-pub type Attempt = untried | started | failed
+// it means that billing may have the batch. After `failed`, it's only presumed not to, and after
+// `undelivered`, a check or the operator has said so.
+pub type Attempt = untried | started | failed | undelivered
 
 pub type Fate = before_first | delivered | skipped | awaited
 
@@ -36,6 +37,9 @@ pub type Ledger {
   claim every gap in @skipped { gap.last < @next }
   claim every method { moves_on(old self, self) }
   claim every method except [record_report] { @reported == old @reported }
+  claim every method except [record_undelivered] {
+    if @attempt is :undelivered { old @attempt is :undelivered }
+  }
 
 pub Ledger is Json { is_saved = true }
 
@@ -77,6 +81,13 @@ pub fn Ledger.record_failure(edit self, number: Number) {
   claim @next == old @next and @attempt is :failed
 
   @attempt = :failed
+}
+
+pub fn Ledger.record_undelivered(edit self, number: Number) {
+  require number == @next and @attempt is not :untried
+  claim @next == old @next and @attempt is :undelivered
+
+  @attempt = :undelivered
 }
 
 pub fn Ledger.record_delivery(edit self, number: Number) {
