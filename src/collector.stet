@@ -231,6 +231,7 @@ fn Collector.advance(edit self) {
   number = Number.of(@ledger.next) else return
   match @ledger.attempt {
     :untried => if @intake.arrived.has(number) { @deliver(number) }
+    :failed if @commands.can_check() => @resolve_doubt(number)  // An earlier run had no check.
     :failed | :undelivered => @deliver(number)
     :started => @resolve_doubt(number)
   }
