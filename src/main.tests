@@ -306,6 +306,38 @@ test "a collector waits for one that's stopping, and takes over from it" {
   })
 }
 
+test "a batch that one collector delivers while the next waits to start has arrived only once" {
+  at_site(() => {
+    first = start_collector()
+    wait(1s)
+    _ = start_collector()
+    wait(500ms)
+    hub_writes([1])
+    wait(500ms)
+    stop(first)
+    wait(1m)
+    expect billed() == [1] and reports().is_empty()
+  })
+}
+
+test "a batch that's delivered from its copy while its file can't be read has arrived only once" {
+  at_site(() => {
+    write_file("down", "")
+    hub_writes([1])
+    first = start_collector()
+    wait(2s)
+    stop(first)
+    remove_file("down")
+    main_host().edit_disk(disk => disk.denied = ["spool/batch-1.dat"])
+    _ = start_collector()
+    wait(15s)
+    expect billed() == [1]
+    main_host().edit_disk(disk => disk.denied = [])
+    wait(15s)
+    expect reports().is_empty() and read_file("state/queue/1") is none
+  })
+}
+
 test "losing the spool is an error, but the running command is still recorded" {
   at_site(() => {
     hub_writes([1, 2])
