@@ -146,3 +146,79 @@ test "if there's room for only some copies, the lowest numbers get it" {
   rig.scan()
   expect files_in("queue") == "9" and rig.arrived() == [9, 10]
 }
+
+type Small = Int where 3 <= it <= 5
+type Steps = List<Step> where it.size <= 25
+
+// `hear` handles the renames that have been reported, and `lose_events` drops them.
+type Step =
+  | write(Small)
+  | rotate(Small)
+  | deny_reads
+  | allow_reads
+  | hear
+  | lose_events
+  | scan
+  | deliver
+  | restart
+
+// A hub and a collector, whose steps may come in any order. Each file has contents of its own.
+type Trial { rig: Rig, renames: List<Text> = [], written: Int = 0, billed: List<Text> = [] }
+
+fn Trial.new() -> Trial {
+  var rig = Rig([])
+  rig.scan()
+  Trial { rig }
+}
+
+fn Trial.take_step(edit self, step: Step) {
+  match step {
+    :write(number) => {
+      @written += 1
+      denied = replace(edit Fs.denied, [])
+      io.save("spool/b{number}", "file {@written}")
+      Fs.denied = denied
+      @renames.push("b{number}")
+    }
+    :rotate(number) => _ = Fs.files.swap_remove("spool/b{number}")
+    :deny_reads => Fs.denied = ["spool/b3", "spool/b4", "spool/b5"]
+    :allow_reads => Fs.denied = []
+    :hear => for name in replace(edit @renames, []) { @rig.tell(:moved_here, name) }
+    :lose_events => {
+      @renames.clear()
+      @rig.tell(:events_lost, "")
+    }
+    :scan => @rig.scan()
+    :deliver => @deliver()
+    // The new run's watch may have begun before the old run ended, so the renames stay.
+    :restart => {
+      @rig.intake = Intake.new("spool", Naming { prefix: "b", suffix: "" })
+      @rig.scan()
+    }
+  }
+}
+
+fn Trial.deliver(edit self) {
+  number = @rig.record.next
+  file = @rig.state.queued_file(number)
+  if not io.exists(file) { return }
+  @billed.push(io.read_text(file))
+  @rig.record.start(number)
+  @rig.record.record_delivery(number)
+  @rig.intake.forget(number)
+  @rig.state.dequeue(number)
+}
+
+fn Trial.run(edit self, steps: [Step]) {
+  for step in steps + [:allow_reads, :hear, :scan] { @take_step(step) }
+}
+
+fn contents_in(folder: Path) -> List<Text> {
+  io.list_names(folder).map(name => io.read_text("{folder}/{name}"))
+}
+
+test "a file that's been billed is never set aside too" (steps: Steps) {
+  var trial = Trial()
+  trial.run([:write(4), :scan] + steps + [:deliver])
+  expect not contents_in("state/aside").any(contents => trial.billed.has(contents))
+}
