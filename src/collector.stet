@@ -355,8 +355,7 @@ fn Collector.record(edit self, ending: Ending) {
     some(:delivered) => {
       @ledger.record_delivery(number)
       @save()
-      @intake.forget(number)
-      tasks.uncanceled(forever, () => @store.dequeue(number))
+      tasks.uncanceled(forever, () => @intake.release(number, @store))
     }
     some(:undelivered) if ending.job is :check => {
       @ledger.record_undelivered(number)

@@ -18,33 +18,46 @@ pub type Intake {
   examined: Map<Text, io.Stat> = Map(),
   // Those that have to be tried again.
   unread: Set<Text> = Set(),
+  // Those that the first scan took for delivered batches, until they've been looked up.
+  presumed: Set<Text> = Set(),
+  has_scanned: Bool = false,
 }
 
 pub fn Intake.new(spool: Path, naming: Naming) -> Intake { Intake { spool, naming } }
 
 pub fn Intake.has_unread(self) -> Bool { not @unread.is_empty() }
 
-pub fn Intake.forget(edit self, delivered: Number) { @arrived.swap_remove(delivered) }
+// Removes the copy of a delivered batch. But if a file with its number has yet to be read, only the
+// copy can show whether that's the same batch, so it stays until a later scan.
+pub fn Intake.release(edit self, delivered: Number, state: Store) {
+  claim before Store.dequeue(_, number) { number == delivered }
+
+  @arrived.swap_remove(delivered)
+  if not @unread.any(name => @naming.number_of(name) == delivered) { state.dequeue(delivered) }
+}
 
 // Works out afresh what has arrived, from the queue and the spool.
 pub fn Intake.scan(edit self, state: Store, record: Ledger) {
   claim before Store.dequeue(_, number) { record.fate(number) is :delivered }
 
-  listed = Set.of(io.list_names(@spool))
+  folder = io.Folder.open_to_read(@spool)
+  listed = Set.of(folder.list_names())
   queued = state.queued_numbers()
   @arrived = Set.of(queued.filter(number => number >= record.next))
   @examined.retain((name, _) => listed.has(name))
   @unread = @unread.intersection(listed)
-
-  // A crash can come between recording a delivery and removing its copy.
-  for number in queued {
-    if record.fate(number) is :delivered { state.dequeue(number) }
-  }
+  @presumed = @presumed.intersection(listed)
 
   // The oldest go first, since they're the next to be rotated away.
   batches = listed.keys().filter_map(name => (try @naming.number_of(name), copy name)).sorted()
   for (number, name) in batches {
     // Delivered batches stay in the spool until they're rotated, so it's no news to find one.
+    if not @has_scanned and record.fate(number) is :delivered { @presumed.add(name) }
+    if @presumed.has(name) {
+      @examined[name] = (folder.stat(name) catch _ { none }) else continue
+      @presumed.swap_remove(name)
+    }
+
     is_needed = match record.fate(number) {
       :awaited => not @examined.has(name) or not @arrived.has(number)
       :skipped | :before_first => not @examined.has(name)
@@ -52,6 +65,13 @@ pub fn Intake.scan(edit self, state: Store, record: Ledger) {
     }
 
     if is_needed or @unread.has(name) { @collect(name, number, state, record) }
+  }
+
+  @has_scanned = true
+
+  // A crash, too, can come between recording a delivery and removing its copy.
+  for number in queued {
+    if record.fate(number) is :delivered { @release(number, state) }
   }
 }
 
@@ -74,6 +94,7 @@ fn Intake.collect(edit self, name: Str, number: Number, state: Store, record: Le
   proved require @naming.number_of(name) == number
 
   @unread.swap_remove(name)
+  @presumed.swap_remove(name)
   @examine(name, number, state, record) catch e {
     if e.reason is :is_folder | :not_file | :link {
       return Log.line("{name} isn't a regular file, so it's ignored")
@@ -113,7 +134,10 @@ fn Intake.examine(edit self, name: Str, number: Number, state: Store, record: Le
   // A scan may find a file before its rename is reported. That isn't a second arrival.
   stat = batch.stat()
   if record.fate(number) is not :awaited and @examined.get(name) == stat { return }
-  copy_out(batch, number, state, record)
+
+  // Nor is the file that a delivered copy was made from.
+  was_sent = record.fate(number) is :delivered and state.has_queued(number, batch)
+  if not was_sent { copy_out(batch, number, state, record) }
   @examined[name] = stat
 }
 

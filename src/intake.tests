@@ -190,8 +190,10 @@ fn Trial.take_step(edit self, step: Step) {
     }
     :scan => @rig.scan()
     :deliver => @deliver()
-    // The new run's watch may have begun before the old run ended, so the renames stay.
+    // The new run's watch may have begun before the old run ended, so the renames stay. But if a
+    // file can't even be looked up, nothing tells an old rename of it from a new one.
     :restart => {
+      if not Fs.denied.is_empty() { @renames.clear() }
       @rig.intake = Intake.new("spool", Naming { prefix: "b", suffix: "" })
       @rig.scan()
     }
@@ -205,8 +207,7 @@ fn Trial.deliver(edit self) {
   @billed.push(io.read_text(file))
   @rig.record.start(number)
   @rig.record.record_delivery(number)
-  @rig.intake.forget(number)
-  @rig.state.dequeue(number)
+  @rig.intake.release(number, @rig.state)
 }
 
 fn Trial.run(edit self, steps: [Step]) {

@@ -96,6 +96,11 @@ pub fn Store.enqueue(self, number: Number, batch: io.File) -> Kept {
   @keep(batch, @queued_file(number))
 }
 
+pub fn Store.has_queued(self, number: Number, batch: io.File) -> Bool {
+  file = @queued_file(number)
+  io.exists(file) and has_same_bytes(batch, io.open(file))
+}
+
 pub fn Store.dequeue(self, number: Number) { io.remove(@queued_file(number)) }
 
 // Returns the new copy's path, or none if these bytes have been set aside under this number before.
