@@ -193,6 +193,22 @@ test "a batch that the watch misses is found within a minute, even with no gap t
   })
 }
 
+test "a new file with a delivered number is set aside, even if the watch misses it" {
+  at_site(() => {
+    hub_writes([1])
+    _ = start_collector()
+    wait(5s)
+    if each(false, true) {
+      hub_rotates([1])
+      wait(61s)
+    }
+
+    main_host().edit_disk(disk => disk.files["spool/batch-1.dat"] = copy "other readings".bytes)
+    wait(61s)
+    expect billed() == [1] and read_file("state/aside/1") == "other readings"
+  })
+}
+
 test "a batch that can't be read isn't skipped" {
   at_site(() => {
     hub_writes([1, 2])
