@@ -153,6 +153,7 @@ type Steps = List<Step> where it.size <= 25
 // `hear` handles the renames that have been reported, and `lose_events` drops them.
 type Step =
   | write(Small)
+  | write_unseen(Small)
   | rotate(Small)
   | deny_reads
   | allow_reads
@@ -163,7 +164,15 @@ type Step =
   | restart
 
 // A hub and a collector, whose steps may come in any order. Each file has contents of its own.
-type Trial { rig: Rig, renames: List<Text> = [], written: Int = 0, billed: List<Text> = [] }
+type Trial {
+  rig: Rig,
+  renames: List<Text> = [],
+  written: Int = 0,
+  billed: List<Text> = [],
+  // The files that a start may take for delivered batches, and the numbers that it has yet to see.
+  excused: List<Text> = [],
+  unseen_at_start: List<Int> = [],
+}
 
 fn Trial.new() -> Trial {
   var rig = Rig([])
@@ -174,12 +183,10 @@ fn Trial.new() -> Trial {
 fn Trial.take_step(edit self, step: Step) {
   match step {
     :write(number) => {
-      @written += 1
-      denied = replace(edit Fs.denied, [])
-      io.save("spool/b{number}", "file {@written}")
-      Fs.denied = denied
+      @write(number)
       @renames.push("b{number}")
     }
+    :write_unseen(number) => @write(number)
     :rotate(number) => _ = Fs.files.swap_remove("spool/b{number}")
     :deny_reads => Fs.denied = ["spool/b3", "spool/b4", "spool/b5"]
     :allow_reads => Fs.denied = []
@@ -187,17 +194,37 @@ fn Trial.take_step(edit self, step: Step) {
     :lose_events => {
       @renames.clear()
       @rig.tell(:events_lost, "")
+      @note_scan()
     }
-    :scan => @rig.scan()
+    :scan => {
+      @rig.scan()
+      @note_scan()
+    }
     :deliver => @deliver()
     // The new run's watch may have begun before the old run ended, so the renames stay. But if a
     // file can't even be looked up, nothing tells an old rename of it from a new one.
     :restart => {
       if not Fs.denied.is_empty() { @renames.clear() }
       @rig.intake = Intake.new("spool", Naming { prefix: "b", suffix: "" })
-      @rig.scan()
+      @unseen_at_start = [4, 5].filter(number => number < @rig.record.next)
+      @take_step(:scan)
     }
   }
+}
+
+fn Trial.write(edit self, number: Int) {
+  @written += 1
+  denied = replace(edit Fs.denied, [])
+  io.save("spool/b{number}", "file {@written}")
+  Fs.denied = denied
+}
+
+fn Trial.note_scan(edit self) {
+  for number in @unseen_at_start {
+    if Fs.files.get("spool/b{number}") is some(bytes) { @excused.push(bytes.utf8_lossy()) }
+  }
+
+  if Fs.denied.is_empty() { @unseen_at_start.clear() }
 }
 
 fn Trial.deliver(edit self) {
@@ -222,4 +249,13 @@ test "a file that's been billed is never set aside too" (steps: Steps) {
   var trial = Trial()
   trial.run([:write(4), :scan] + steps + [:deliver])
   expect not contents_in("state/aside").any(contents => trial.billed.has(contents))
+}
+
+test "a file that stays in the spool is billed, queued or set aside, heard of or not" (
+  steps: Steps,
+) {
+  var trial = Trial()
+  trial.run([:write(4), :scan] + steps)
+  kept = trial.billed + trial.excused + contents_in("state/queue") + contents_in("state/aside")
+  expect contents_in("spool").all(contents => kept.has(contents))
 }
