@@ -38,8 +38,9 @@
 - A crash may repeat a skip's report.
 - The first copy of a batch is the one that's delivered. A different file with its number is set
   aside, and so is a batch below `--first`.
-- A file that's renamed in with a delivered number is set aside, but only while the collector runs.
+- A new file with a delivered number is set aside, but only if it comes while the collector runs.
   One that's found at startup is taken for the batch that was delivered.
+- A file counts as a new one if its size or its time changes, even by `touch`.
 - A batch is set aside as `aside/N`, and other contents as `N.2` and so on. The collector never
   removes these, and a restart makes one again if its file is still in the spool.
 - Retries never end, even if the command can't be started. A command that times out gets SIGTERM, and

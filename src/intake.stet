@@ -51,20 +51,19 @@ pub fn Intake.scan(edit self, state: Store, record: Ledger) {
   // The oldest go first, since they're the next to be rotated away.
   batches = listed.keys().filter_map(name => (try @naming.number_of(name), copy name)).sorted()
   for (number, name) in batches {
-    // Delivered batches stay in the spool until they're rotated, so it's no news to find one.
+    found = folder.stat(name) catch _ { none }  // The next scan will look again.
+
+    // Delivered batches stay in the spool until they're rotated, so it's no news for a start to
+    // find one.
     if not @has_scanned and record.fate(number) is :delivered { @presumed.add(name) }
     if @presumed.has(name) {
-      @examined[name] = (folder.stat(name) catch _ { none }) else continue
+      @examined[name] = found else continue
       @presumed.swap_remove(name)
     }
 
-    is_needed = match record.fate(number) {
-      :awaited => not @examined.has(name) or not @arrived.has(number)
-      :skipped | :before_first => not @examined.has(name)
-      :delivered => false
-    }
-
-    if is_needed or @unread.has(name) { @collect(name, number, state, record) }
+    is_examined = @examined.get(name) is some(stat) and (found is none or found == stat)
+    lacks_copy = record.fate(number) is :awaited and not @arrived.has(number)
+    if not is_examined or lacks_copy or @unread.has(name) { @collect(name, number, state, record) }
   }
 
   @has_scanned = true
@@ -77,10 +76,7 @@ pub fn Intake.scan(edit self, state: Store, record: Ledger) {
 
 // Acts on a change in the spool.
 pub fn Intake.notice(edit self, change: unix.Change, state: Store, record: Ledger) {
-  if change.kind is :events_lost {
-    @unread.extend(@examined.keys())  // Any of them may have been replaced.
-    return @scan(state, record)
-  }
+  if change.kind is :events_lost { return @scan(state, record) }
 
   name = system.decode_file_name(change.name)
   number = @naming.number_of(name) else return

@@ -251,6 +251,12 @@ test "a file that's been billed is never set aside too" (steps: Steps) {
   expect not contents_in("state/aside").any(contents => trial.billed.has(contents))
 }
 
+test "a delivered batch that a start can't look up isn't set aside once it can" {
+  var trial = Trial()
+  trial.run([:write(4), :scan, :deliver, :deny_reads, :restart])
+  expect files_in("aside") == ""
+}
+
 test "a file that stays in the spool is billed, queued or set aside, heard of or not" (
   steps: Steps,
 ) {
