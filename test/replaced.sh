@@ -1,0 +1,27 @@
+#!/bin/bash
+# Linux doesn't always tell a watch that another folder has taken the spool's place. A collector
+# that ran on would see no more renames, and would miss batches that are rotated between its scans.
+set -e
+trap 'kill -KILL $collector 2>/dev/null || true' EXIT
+trap 'echo "failed at line $LINENO"; cat log' ERR
+
+await() { for _ in $(seq 400); do "$@" && return; sleep 0.05; done; echo "never: $*"; false; }
+
+mkdir -p hub/spool
+
+# A batch that's open for writing makes the collector scan after each retry delay.
+exec 3> hub/spool/batch-2.dat
+"$PROGRAM" run --spool hub/spool --state state --deliver true --retry-delay 100ms 2> log 3>&- &
+collector=$!
+await grep -qs "can't be collected yet" log
+
+mkdir -p new/spool
+kill -STOP $collector
+mv hub old
+mv new hub
+kill -CONT $collector
+
+await grep -q "the spool folder was moved or removed" log
+status=0
+wait $collector || status=$?
+[ $status = 1 ]
