@@ -1,6 +1,8 @@
+import file_details
 import io
 import server/scenarios {
-  main_host, move_clock, read_file, remove_file, run_command, set_disk_fault, wait, write_file,
+  main_host, move_clock, read_file, remove_file, run_command, set_disk_fault, start_command, wait,
+  write_file,
 }
 import ./site {
   Billing, FakeBilling, at_site, billed, hub_rotates, hub_writes, reports, start_collector, stop,
@@ -365,6 +367,27 @@ test "losing the spool is an error, but the running command is still recorded" {
     _ = start_collector()
     wait(5s)
     expect billed() == [1, 2]
+  })
+}
+
+test "whichever part of the spool's path is replaced, the collector exits with an error" {
+  at_site(() => {
+    main_host().run_function(() => {
+      io.make_folders("disk/hub/out")
+      file_details.make_symlink("disk", "link")
+    })
+
+    collector = start_command("run --spool link/hub/out --state state --deliver import")
+    wait(each(1s, 5m))
+    expect collector.exit_code() is none
+    replaced: Path = each("link", "disk", "disk/hub", "disk/hub/out")
+    main_host().run_function(() => {
+      io.rename(replaced, "old")
+      io.make_folders(if io.exists("disk/hub/out") { "link/hub/out" } else { "disk/hub/out" })
+    })
+
+    expect collector.wait_for_exit(61s) == 1
+    expect collector.stderr().contains("the spool folder was moved or removed")
   })
 }
 
