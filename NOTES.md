@@ -51,4 +51,5 @@
 - One collector uses a state folder at a time, and a second gives up after 5 s. A command that
   outlives a killed collector keeps the next one out too, and `settle`, until it ends.
 - It exits with 0 when it's told to stop, with 2 for a bad option, and with 1 for an error, such as a
-  spool that's missing or moved, or a state file that's lost or damaged.
+  spool that's missing or moved, or a state file that's lost or damaged. If another folder takes the
+  spool's place, as when a link to it is changed, that may take a minute to notice.

@@ -30,6 +30,8 @@ const reminder_interval = 10m
 
 type Collector {
   settings: Settings,
+  // The folder that the spool's path led to when the watch began.
+  watched: io.Stat,
   store: Store,
   ledger: Ledger,
   intake: Intake,
@@ -106,9 +108,11 @@ pub fn run(settings: Settings) {
   claim never uses Commands.new except [Collector.open]
   claim never uses exec.start except [Commands.start_delivery, Commands.start_check]
 
+  watched = io.stat(settings.spool) else fail io.error(settings.spool, :missing)
+
   // The watch begins before the first scan, so that no batch can arrive unseen between the two.
   var watch = file_watch.watch_tree_filtered(settings.spool, [], is_subfolder)
-  var collector = Collector.open(settings)
+  var collector = Collector.open(settings, watched)
   collector.serve(edit watch) catch e {
     collector.finish_command()
     fail e
@@ -119,7 +123,7 @@ pub fn run(settings: Settings) {
 
 fn is_subfolder(_path: [u8], is_folder: Bool) -> Bool { is_folder }
 
-fn Collector.open(settings: Settings) -> Collector {
+fn Collector.open(settings: Settings, watched: io.Stat) -> Collector {
   // A run takes over all that the state file says about earlier ones.
   claim if succeeds {
     last Store.load returned found
@@ -144,6 +148,7 @@ fn Collector.open(settings: Settings) -> Collector {
   opened.prepare_folders()
   Collector {
     settings,
+    watched,
     store: opened,
     ledger: loaded,
     intake: Intake.new(settings.spool, settings.naming),
@@ -181,13 +186,19 @@ fn Collector.serve(edit self, edit watch: file_watch.TreeWatch) {
     // This comes before any copying, so that a kill has the least time to leave a batch in doubt.
     if @commands.next_ending() is some(ending) { @record(ending) }
     for change in changes {
-      if change.kind is :watch_ended { fail error.other("the spool folder was moved or removed") }
+      if change.kind is :watch_ended { fail lost_spool() }
       @intake.notice(change, @store, @ledger)
     }
   }
 }
 
+fn lost_spool() -> error.Error { error.other("the spool folder was moved or removed") }
+
 fn Collector.scan(edit self) {
+  // The watch isn't told if a folder above the spool is replaced, or a link to it is changed.
+  spool = io.stat(@settings.spool) else fail lost_spool()
+  if not spool.is_same_file(@watched) { fail lost_spool() }
+
   @intake.scan(@store, @ledger)
   @scanned_at = Clock.monotonic()
 }
