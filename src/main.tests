@@ -299,6 +299,20 @@ test "a stop at any moment of a slow start is clean, and leaves no doubt" {
   })
 }
 
+test "a batch that's being set aside at a stop is listed in reports.log by the next run" {
+  at_site(() => {
+    hub_writes([1])
+    set_disk_fault(:slow(100ms))
+    first = start_collector("--first 2")
+    wait(50ms + 100ms * each(0..25))
+    stop(first)
+    _ = start_collector("--first 2")
+    wait(15s)
+    expect reports()
+      .has("batch 1 is before the first, which is 2, and is set aside as state/aside/1")
+  })
+}
+
 test "a batch that comes at any moment of a slow start is seen at once" {
   at_site(() => {
     hub_writes([2, 3])
