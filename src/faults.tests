@@ -1,6 +1,9 @@
 // The whole program under kills, power cuts and a failing disk.
+import io
 import json
-import server/scenarios { power_loss, read_file, remove_file, run_command, wait, write_file }
+import server/scenarios {
+  main_host, power_loss, read_file, remove_file, run_command, wait, write_file,
+}
 import ./site {
   Billing, FakeBilling, at_site, billed, hub_rotates, hub_writes, reports, start_collector, stop,
 }
@@ -72,5 +75,24 @@ test "whatever fails, a batch that was rotated away is billed once, even if its 
 
     recover(options)
     expect billed() == [1, 2] and reports().is_empty()
+  })
+}
+
+test "whatever fails, each batch in aside/ is listed in reports.log, even if it's rotated away" {
+  options = "--first 2 --retry-delay 1s"
+  at_site(() => {
+    hub_writes([1])
+    simulate(() => {
+      _ = start_collector(options)
+      wait(3s)
+    })
+
+    power_loss()
+    is_rotated = each(false, true)
+    if is_rotated { hub_rotates([1]) }
+    recover(options)
+    names = main_host().run_function(() => io.list_names("state/aside"))
+    expect names == ["1"] or (is_rotated and names.is_empty())
+    expect reports().any(line => line.ends_with("set aside as state/aside/1")) == (names == ["1"])
   })
 }
