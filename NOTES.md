@@ -35,14 +35,16 @@
 - A batch that's in the spool but can't be read or copied is tried again, and isn't skipped.
 - Numbers that are missing in a row share one timeout and one report. So a stray batch with a far
   higher number causes all those below it to be skipped, if the hub is then quiet for that long.
-- A crash may repeat a skip's report.
+- A crash may repeat the report of a skip, or of a batch that's set aside. `settle` saves its answer
+  first, so that stands even if it then fails to report it.
 - The first copy of a batch is the one that's delivered. A different file with its number is set
   aside, and so is a batch below `--first`.
 - A new file with a delivered number is set aside, but only if it comes while the collector runs.
   One that's found at startup is taken for the batch that was delivered.
 - A file counts as a new one if its size or its time changes, even by `touch`.
-- A batch is set aside as `aside/N`, and other contents as `N.2` and so on. The collector never
-  removes these, and a restart makes one again if its file is still in the spool.
+- A batch is set aside as `aside/N`, and other contents as `N.2` and so on. Until it's been
+  reported, its name ends in `.unreported`. The collector never removes these, and a restart makes one
+  again if its file is still in the spool.
 - Retries never end, even if the command can't be started. A command that times out gets SIGTERM, and
   SIGKILL 5 s later. Whatever a command leaves running is killed, and no command starts until it has
   ended. So one that can't be killed, as under sudo, holds up deliveries.

@@ -72,6 +72,12 @@ pub fn Intake.scan(edit self, state: Store, record: Ledger) {
   for number in queued {
     if record.fate(number) is :delivered { @release(number, state) }
   }
+
+  state.finish_setting_aside() catch e {
+    if not tasks.is_canceled() {
+      Log.line("a batch that's set aside can't be reported yet: {e}")
+    }
+  }
 }
 
 // Acts on a change in the spool.
@@ -155,7 +161,5 @@ fn copy_out(batch: io.File, number: Number, state: Store, record: Ledger) {
     :before_first => "is before the first, which is {record.first}"
   }
 
-  if state.set_aside(number, batch) is some(path) {
-    state.note("batch {number} {reason}, and is set aside as {path.display()}")
-  }
+  _ = state.set_aside(number, batch, reason)
 }

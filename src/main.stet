@@ -30,8 +30,8 @@ claim never uses files except [
   store.Store.enqueue,
   store.Store.dequeue,
   store.Store.set_aside,
+  store.Store.finish_setting_aside,
   store.Store.report,
-  store.Store.note,
 ]
 
 // Delivers the batches in a spool folder, once each and in order.

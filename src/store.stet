@@ -14,6 +14,9 @@ const lock_wait = 5s
 // batch could be delivered to make room.
 const spare_bytes = 1 << 20
 
+// A copy in aside/ has this at the end of its name until it has been reported.
+const unreported_suffix = ".unreported"
+
 const chunk_bytes = 1 << 16
 
 pub type Store { top: Path, pub readonly lock: io.Lock }
@@ -34,6 +37,8 @@ fn Store.state_file(self) -> Path { "{@top}/state.json" }
 fn Store.reports_file(self) -> Path { "{@top}/reports.log" }
 fn Store.queue(self) -> Path { "{@top}/queue" }
 fn Store.aside(self) -> Path { "{@top}/aside" }
+fn Store.aside_file(self, name: Str) -> Path { "{@aside()}/{name}" }
+fn Store.unreported_file(self, name: Str) -> Path { @aside_file(name + unreported_suffix) }
 pub fn Store.queued_file(self, number: Number) -> Path { "{@queue()}/{number}" }
 
 // Returns none for a new folder. Starting afresh in a used one would deliver its batches again.
@@ -103,19 +108,42 @@ pub fn Store.has_queued(self, number: Number, batch: io.File) -> Bool {
 
 pub fn Store.dequeue(self, number: Number) { io.remove(@queued_file(number)) }
 
-// Returns the new copy's path, or none if these bytes have been set aside under this number before.
-pub fn Store.set_aside(self, number: Number, batch: io.File) -> Path? {
+// Keeps a copy and reports it, unless these bytes have been set aside under this number before.
+// Returns the new copy's path.
+pub fn Store.set_aside(self, number: Number, batch: io.File, reason: LogLine) -> Path? {
   io.make_folders(@aside())  // Someone may have removed it after dealing with its files.
   var version = 1
   loop {
     name = if version == 1 { "{number}" } else { "{number}.{version}" }
-    path: Path = "{@aside()}/{name}"
-    match @keep(batch, path) {
-      :copied => return path
-      :same => return none
+    path = @aside_file(name)
+    is_reported = io.exists(path)
+    match @keep(batch, if is_reported { path } else { @unreported_file(name) }) {
       :different => version += 1
+      :same if is_reported => return none
+      :same | :copied => {
+        @report_aside(name, "batch {number} {reason}, and is set aside as {path.display()}")
+        return path
+      }
     }
   }
+}
+
+// Finishes each `set_aside` that was cut short, even if its batch has left the spool since.
+pub fn Store.finish_setting_aside(self) {
+  names = io.list_names(@aside()) catch io.Error { reason: :missing, .. } { [] }
+  for name in names.filter_map(name => name.strip_suffix(unreported_suffix)) {
+    @report_aside(name, "a batch is set aside as {@aside_file(name).display()}")
+  }
+}
+
+// A copy gets its final name last, so a crash may repeat its report, but can't lose it.
+fn Store.report_aside(self, name: Str, line: LogLine) {
+  claim before io.rename_new(_, _, _) { io.append_lines returned _ }
+
+  // These can come in bulk, so this is cheaper than `report`.
+  Log.line(line)
+  io.append_lines(@reports_file(), with_time(line))
+  io.rename_new(@unreported_file(name), @aside_file(name))
 }
 
 // Logs a line, and adds it to reports.log, which lasts even if nobody keeps the log. This writes a
@@ -128,12 +156,6 @@ pub fn Store.report(self, line: LogLine) {
     is_torn = earlier.last() is some(byte) and byte != '\n'
     concat([earlier, if is_torn { "\n" } else { "" }, entry])
   })
-}
-
-// A cheaper `report`, for news that can come in bulk, and that has its own record on the disk.
-pub fn Store.note(self, line: LogLine) {
-  Log.line(line)
-  io.append_lines(@reports_file(), with_time(line))
 }
 
 fn with_time(line: LogLine) -> Text { "{Moment.from_seconds(Clock.now().seconds())} {line}\n" }

@@ -69,7 +69,7 @@ test "a file that changes while it's copied leaves no copy" {
   batch = file_of("readings")
   with Disk = BusyHub { file: io.open_to_write("batch") } {
     expect used.enqueue(7, batch) fails io.Error { reason: :changed, .. }
-    expect used.set_aside(3, batch) fails io.Error { reason: :changed, .. }
+    expect used.set_aside(3, batch, "is late") fails io.Error { reason: :changed, .. }
   }
 
   expect io.list_names("state/queue").is_empty() and io.list_names("state/aside").is_empty()
@@ -87,7 +87,7 @@ test "a copy that's retried outlasts a power cut, whichever write failed" {
 
 test "each version of a batch is set aside once" {
   used = used_store()
-  expect ["a", "b", "a", "b"].map(text => used.set_aside(3, file_of(text)) is not none)
+  expect ["a", "b", "a", "b"].map(text => used.set_aside(3, file_of(text), "is late") is not none)
     == [true, true, false, false]
   expect io.read_text("state/aside/3") == "a" and io.read_text("state/aside/3.2") == "b"
 }
@@ -95,8 +95,22 @@ test "each version of a batch is set aside once" {
 test "a batch is set aside even if someone has removed the folder" {
   used = used_store()
   io.remove("state/aside")
-  _ = used.set_aside(3, file_of("late"))
+  _ = used.set_aside(3, file_of("late"), "is late")
   expect io.read_text("state/aside/3") == "late"
+}
+
+test "a batch that can't be reported is kept all the same, and is reported later" {
+  used = used_store()
+  io.make_folders("state/reports.log")
+  for text in ["a", "b"] {
+    expect used.set_aside(3, file_of(text), "is late") fails io.Error { .. }
+  }
+
+  expect io.list_names("state/aside") == ["3.2.unreported", "3.unreported"]
+  io.remove("state/reports.log")
+  used.finish_setting_aside()
+  expect io.read_text("state/aside/3") == "a" and io.read_text("state/aside/3.2") == "b"
+  expect io.read_text("state/reports.log").count("is set aside as state/aside/3") == 2
 }
 
 test "a copy that a power cut tore is never queued, and the next run clears it away" {
