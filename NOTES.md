@@ -13,6 +13,8 @@
 3. **When does a gap's timeout begin?** When the missing number is the next to deliver and a later
    batch is waiting. It begins again after a restart. A skip can't be undone, so this errs toward
    waiting too long.
+4. **Are the risks that REVIEWS.md lists for the owner acceptable?** Each is left as it's described
+   there until the owner decides.
 
 ## Rules that must always hold
 
@@ -43,15 +45,16 @@
   One that's found at startup is taken for the batch that was delivered.
 - A file counts as a new one if its size or its time changes, even by `touch`.
 - A batch is set aside as `aside/N`, and other contents as `N.2` and so on. Until it's been
-  reported, its name ends in `.unreported`. The collector never removes these, and a restart makes one
-  again if its file is still in the spool.
+  reported, its name ends in `.unreported`. The collector never removes these, and a restart makes
+  one again if its file is still in the spool.
 - Retries never end, even if the command can't be started. A command that times out gets SIGTERM, and
   SIGKILL 5 s later. Whatever a command leaves running is killed, and no command starts until it has
   ended. So one that can't be killed, as under sudo, holds up deliveries.
 - Copies leave 1 MiB of the state folder's disk free. A save that fails while running is retried.
   One that fails while stopping is an error, and may leave a batch in doubt.
 - One collector uses a state folder at a time, and a second gives up after 5 s. A command that
-  outlives a killed collector keeps the next one out too, and `settle`, until it ends.
+  outlives a killed collector keeps the next one out too, and `settle`, until it ends or closes
+  descriptor 3.
 - It exits with 0 when it's told to stop, with 2 for a bad option, and with 1 for an error, such as a
   spool that's missing or moved, or a state file that's lost or damaged. If another folder takes the
   spool's place, as when a link to it is changed, that may take a minute to notice.

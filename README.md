@@ -36,6 +36,8 @@ The state folder has `state.json`, a copy of each waiting batch in `queue/`, lat
 
 SIGTERM, SIGINT and SIGHUP let a running command finish, and record its result. Under systemd, set
 `KillMode=mixed` and a `TimeoutStopSec` above `--timeout`, so that the command isn't killed.
+Elsewhere, don't send SIGKILL to the `stet-exec` process along with the collector. It's what ends a
+killed collector's command, which might otherwise reach billing beside a retry.
 
 If SIGKILL or a power cut comes while a command runs, only billing knows whether it got the batch.
 The batch is then *in doubt*. Deliveries stop, and collecting goes on, until one of these ends it:
@@ -60,27 +62,32 @@ Proved, for `run` and `settle`:
   - `undelivered` is true when a check or the operator says it, and that with no check, a command
     that fails has left nothing in billing
   - a start finds the last save that finished, or a later one, and nothing else changes that file
-  - the lock keeps runs, and their commands, apart
+  - the lock keeps runs, and their commands, apart. A process that outlives its collector holds the
+    lock only while it keeps descriptor 3 open
 - A running collector records a delivery only when that batch's command has exited with 0, or a
-  check has exited with 0 and printed just `delivered`. With `--check`, it sends a batch again only
-  after an `undelivered`. Each check's answer starts out empty, and each command is given the lock.
+  check has exited with 0 and printed just `delivered`. Each check's answer starts out empty.
+- With `--check`, a batch is sent again only once a check or the operator has said `undelivered`,
+  even if it failed in a run that had no check.
+- A run starts no command until Linux says that nothing of its earlier commands is still running.
+  Each command is given the lock.
 - `settle` changes only the next batch, only if it has been tried, and just as it's told to.
 - What became of a number never changes, and a batch that was delivered or skipped isn't sent.
 - A gap is skipped only after the whole `--gap-timeout` and a fresh look at the spool, and never
   with a batch in it that's known to have arrived. Finding what has arrived is only tested.
 - Nothing is sent until every skip has been reported, even an earlier run's. A gap is marked as
   reported only after the report of that gap has been written. Its wording is only tested.
-- A batch is read only from a file with a final name, and not while Linux says that it's open for
+- A batch is copied only from a file with a final name, and not while Linux says that it's open for
   writing. It's queued under the number that's read from that name, the command is started for that
   number's copy, and the copy isn't removed until the batch is recorded as delivered.
-- A late batch that's read is set aside, and isn't queued.
+- A late batch is never queued. Setting it aside is only tested.
 
 Checked on every call: one command runs at a time, a verdict is about the next batch, and a batch
 that has been tried isn't skipped.
 
 Only tested:
 - That things happen at all: batches are found, copied before they're rotated away, delivered and
-  retried, and a signal stops the collector cleanly.
+  retried, a signal stops the collector cleanly, and a spool that's been replaced is noticed.
+- Telling a batch's own file from a new one with the same number.
 - That copies have the right bytes, that copies and reports outlast a power cut, and that the state
   folder's files have distinct names.
 - Reading the options and the digits in a name, building a command's arguments, collecting a check's

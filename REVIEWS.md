@@ -9,6 +9,8 @@ paused past a command's timeout, and SIGTERM sent twice or to all of the collect
 
 ### Bugs, worst first
 
+All six have since been fixed.
+
 1. **A batch is billed twice, even with `--check`.** Use a delivery script whose import is a
    subprocess, and SIGKILL just the `stet-exec` process above the script. The batch should be billed
    once. The import ran on, the check said `undelivered` meanwhile, and the batch was sent again.
