@@ -16,6 +16,7 @@ collector=$!
 await grep -qs "can't be collected yet" log
 
 mkdir -p new/spool
+ln hub/spool/batch-2.dat new/spool  # So the scans stay frequent, even if one is under way.
 kill -STOP $collector
 mv hub old
 mv new hub
