@@ -108,3 +108,23 @@ test "with a check, a command that timed out before it reached billing is retrie
     expect billed() == [1, 2]
   })
 }
+
+test "a command that reaches billing and then times out isn't run again" {
+  with Billing = FakeBilling { latency: 10ms } {
+    at_site(() => {
+      options = "--timeout 300ms --retry-delay 100ms"
+      write_file("lingering", "")
+      hub_writes([1, 2])
+      first = start_collector(options)
+      wait(200ms)
+      remove_file("lingering")
+      wait(1800ms)
+      expect billed() == [1]
+      stop(first)
+      expect run_settle("1 delivered") == 0
+      _ = start_collector(options)
+      wait(2s)
+      expect billed() == [1, 2]
+    })
+  }
+}

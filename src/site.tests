@@ -48,17 +48,18 @@ fn answer_check() -> u8 {
 }
 
 // Imports a batch, and waits for billing's latency before and after that. It fails while there's a
-// file "down", never ends while there's one named "stuck", and imports the batch but fails anyway
-// while there's one named "lossy".
+// file "down", and never ends while there's one named "stuck". It imports the batch and then fails
+// anyway while there's one named "lossy", or never ends while there's one named "lingering".
 fn import_batch() -> u8 {
   [file, number] = Env.args() else panic("the command gets a file and a number")
   _ = tasks.sleep(if io.exists("stuck") { 24h } else { Billing.delay() })
   if io.exists("down") { return 1 }
   readings = io.read_text("{file}")
   is_lossy = io.exists("lossy")
+  is_lingering = io.exists("lingering")
   expect readings == "readings {number}"
   Billing.add(number.to_int() else panic("the command gets a number"))
-  _ = tasks.sleep(Billing.delay())
+  _ = tasks.sleep(if is_lingering { 24h } else { Billing.delay() })
   if is_lossy { 1 } else { 0 }
 }
 
