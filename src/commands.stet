@@ -156,6 +156,11 @@ pub fn Commands.next_ending(edit self) -> Ending? {
       == (ending.job is :check and answered(ending.status, @answer, "undelivered"))
   }
 
+  // With no check, a batch is sent again just when its command can't have left it in billing.
+  claim if result is some(ending) and ending.job is :deliver and not @can_check() {
+    (ending.verdict == :undelivered) == has_left_nothing(ending.status)
+  }
+
   // It takes the verdict `undelivered` on the latest batch to let that be sent again.
   claim @sent_up_to == old @sent_up_to
     or (result is some(ending)
@@ -214,6 +219,17 @@ fn delivery_verdict(ended: exec.RunResult, can_check: Bool) -> Verdict? {
       some(:exited(0) | :gone | :timed_out) => none
       else => :undelivered
     }
+  }
+}
+
+// The command certainly never started, or chose an exit code that promises that billing has
+// nothing.
+spec fn has_left_nothing(status: exec.ExitStatus) -> Bool {
+  match status {
+    :exited(code) => code != 0 and (code <= 128 or code >= 193)
+    :not_runnable => true
+    :failed(reason) => reason is not :busy | :canceled | :other
+    else => false
   }
 }
 
