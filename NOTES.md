@@ -2,30 +2,24 @@
 
 ## Open questions about the spec
 
-1. **What if the collector is killed, or the power fails, while a delivery command runs?** Nobody
-   here can know whether billing took the batch, so "exactly once" can't be kept without help.
-   The collector never guesses: the batch is *in doubt*, and it holds that one and all later ones
-   until a `--check` command or the operator says what happened. It goes on collecting meanwhile.
-2. **Is a command that timed out a failure?** It's taken as one and retried, like one that exits
-   with an error or crashes. So with no `--check`, such a command has to leave nothing in billing.
-   One that someone else stopped (SIGHUP, SIGINT, SIGKILL or SIGTERM) leaves its batch in doubt, and
-   so does one that exits with 0 after its timeout.
-3. **When does a gap's timeout begin?** When the missing number is the next to deliver and a later
+1. **When does a gap's timeout begin?** When the missing number is the next to deliver and a later
    batch is waiting. It begins again after a restart. A skip can't be undone, so this errs toward
    waiting too long.
-4. **Are the risks that REVIEWS.md lists for the owner acceptable?** Each is left as it's described
+2. **Are the risks that REVIEWS.md lists for the owner acceptable?** Each is left as it's described
    there until the owner decides.
 
 ## Rules that must always hold
 
 1. Billing gets batches in strictly increasing order, and never gets one twice, even across restarts.
-2. A batch counts as delivered only once its command has succeeded. Until then it's retried, and no
-   later batch goes ahead of it.
+2. A batch counts as delivered only once its command has succeeded, or a check or the operator has
+   said so. No later batch goes ahead of it.
 3. A number is skipped only if it's missing, and only after the gap timeout has passed.
 4. Every skip is reported.
 5. A batch that arrives after its number was skipped is set aside, and is never delivered.
 6. A file is read only after its final rename.
 7. A batch that has been collected isn't lost when the hub rotates it away.
+8. A batch whose command ended unclearly, or was running at a kill or a power cut, isn't sent again
+   until a check or the operator says `undelivered`.
 
 ## Other rules that a user would notice
 
@@ -50,6 +44,8 @@
 - Retries never end, even if the command can't be started. A command that times out gets SIGTERM, and
   SIGKILL 5 s later. Whatever a command leaves running is killed, and no command starts until it has
   ended. So one that can't be killed, as under sudo, holds up deliveries.
+- An earlier release recorded a timeout or a crash as a plain failure. With no `--check`, a retry that
+  it left pending still happens.
 - Copies leave 1 MiB of the state folder's disk free. A save that fails while running is retried.
   One that fails while stopping is an error, and may leave a batch in doubt.
 - One collector uses a state folder at a time, and a second gives up after 5 s. A command that

@@ -21,7 +21,7 @@ kill $!
 |-|-|-|
 | `--spool FOLDER` | | The hub's folder, which is only read |
 | `--state FOLDER` | | The collector's own folder. Keep it out of the hub's reach |
-| `--deliver PROGRAM` | | Run as `PROGRAM FILE NUMBER`, and exits with 0 once billing has the batch. It mustn't change or remove FILE |
+| `--deliver PROGRAM` | | Run as `PROGRAM FILE NUMBER`, and exits with 0 once billing has the batch (see below for other codes). It mustn't change or remove FILE |
 | `--check PROGRAM` | none | Run as `PROGRAM NUMBER`, and prints `delivered` or `undelivered` (see below) |
 | `--prefix`, `--suffix` | `batch-`, `.dat` | What surrounds the number in a batch's final name |
 | `--first N` | 1 | Where the sequence begins, if the state folder is new |
@@ -39,13 +39,17 @@ SIGTERM, SIGINT and SIGHUP let a running command finish, and record its result. 
 Elsewhere, don't send SIGKILL to the `stet-exec` process along with the collector. It's what ends a
 killed collector's command, which might otherwise reach billing beside a retry.
 
-If SIGKILL or a power cut comes while a command runs, only billing knows whether it got the batch.
+With no `--check`, **an exit code from 1 to 128, or from 193 to 255, promises that billing has
+nothing** of the batch. The command is then run again, as it is if it certainly never started. One
+that can't make that promise should exit with a code from 129 to 192, as a shell does for a signal.
+
+After such a code, only billing knows whether it got the batch. The same goes for a command that
+times out, has to be stopped or dies of any signal, and for SIGKILL or a power cut while one runs.
 The batch is then *in doubt*. Deliveries stop, and collecting goes on, until one of these ends it:
 
 - **A check.** With `--check`, the collector asks billing by itself, both then and before every
   retry. The check has to go by what billing has committed. Unless it prints one of the two words
-  and exits with 0, it's asked again. Use one if you can: without it, a command that fails or times
-  out is simply run again, so it has to leave nothing in billing.
+  and exits with 0, it's asked again. Use one if you can, since it needs no promise and no operator.
 - **The operator.** Stop the collector, give the answer, `delivered` or `undelivered`, and start it
   again. This also gets past a batch that keeps failing, once you've imported it by hand.
 
@@ -60,7 +64,7 @@ Proved, for `run` and `settle`:
   src/restarts.stet proves that these rules are enough for any series of runs and crashes. It's a
   small model, and is matched to the code's claims by hand. It assumes that:
   - `undelivered` is true when a check or the operator says it, and that with no check, a command
-    that fails has left nothing in billing
+    keeps its exit code's promise
   - a start finds the last save that finished, or a later one, and nothing else changes that file
   - the lock keeps runs, and their commands, apart. A process that outlives its collector holds the
     lock only while it keeps descriptor 3 open
@@ -68,6 +72,8 @@ Proved, for `run` and `settle`:
   check has exited with 0 and printed just `delivered`. Each check's answer starts out empty.
 - With `--check`, a batch is sent again only once a check or the operator has said `undelivered`,
   even if it failed in a run that had no check.
+- With no `--check`, a command's end allows a retry just when it certainly never started, or its
+  exit code promises that billing has nothing. Any other failure leaves the batch in doubt.
 - A run starts no command until Linux says that nothing of its earlier commands is still running.
   Each command is given the lock.
 - `settle` changes only the next batch, only if it has been tried, and just as it's told to.

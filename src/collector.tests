@@ -167,7 +167,12 @@ test "however a command ends, nothing of it runs on beside another, or after a s
   ).0
 
   expect exit_code == 0 and running_orphans() == [bystander]
-  expect is_stopped_early or Fs.files["state/state.json"].contains(`"next":3`)
+  if is_stopped_early { return }
+
+  // With no check, deliveries go no further than a command that hangs.
+  hang = if has_check { none } else { deliveries.find(:hang) }
+  next = if hang is some(at) { min(1 + deliveries[..at].count(it => it is :success), 3) } else { 3 }
+  expect Fs.files["state/state.json"].contains("\"next\":{next}")
 }
 
 test "no command starts while a process of the last one can't be killed, and collecting goes on" {

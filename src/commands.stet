@@ -173,7 +173,7 @@ pub fn Commands.next_ending(edit self) -> Ending? {
       :output(_, bytes) => if @answer.size <= max_answer_bytes { @answer.extend(bytes) }
       :exited((job, number), ended) => {
         verdict = match job {
-          :deliver => delivery_verdict(ended, @can_check())
+          :deliver => delivery_verdict(ended.status, @can_check())
           :check => check_verdict(ended.status, @answer)
         }
 
@@ -190,35 +190,25 @@ pub fn Commands.next_ending(edit self) -> Ending? {
   none
 }
 
-fn delivery_verdict(ended: exec.RunResult, can_check: Bool) -> Verdict? {
-  claim (result == :delivered) == (ended.status is :exited(0))
+fn delivery_verdict(status: exec.ExitStatus, can_check: Bool) -> Verdict? {
+  claim (result == :delivered) == (status is :exited(0))
   claim if can_check { result != :undelivered }
-  claim if not can_check and ended.status is :exited(code) and code != 0 { result == :undelivered }
 
-  // A command isn't run again if someone else stopped it, or if it isn't known how it ended.
-  claim if ended.status is :killed(1 | 2 | 9 | 15) | :failed(:busy | :canceled | :other) {
+  // A command isn't run again if it didn't end by its own choice, or if it isn't known how it
+  // ended.
+  claim if status is :killed(_) | :timed_out | :failed(:busy | :canceled | :other) {
     result is none
   }
 
-  claim if ended.status is :timed_out
-      and ended.stop_result is some(:exited(0) | :gone | :timed_out) {
-    result is none
-  }
-
-  if ended.status is :exited(0) { return :delivered }
+  if status is :exited(0) { return :delivered }
 
   // Even a command that failed may have reached billing, as when only the reply was lost.
   if can_check { return none }
-  match ended.status {
+  match status {
+    :exited(129..=192) => none  // This is how a shell reports a signal.
+    :killed(_) | :timed_out | :needs_terminal | :too_large | :canceled => none
     :failed(:busy | :canceled | :other) => none  // It may have started anyway.
-    // SIGHUP, SIGINT, SIGKILL and SIGTERM come from outside, as when a whole service is restarted.
-    :killed(1 | 2 | 9 | 15) => none
-    :exited(_) | :killed(_) | :not_runnable | :failed(_) => :undelivered
-    // One that exits with 0 when it's told to stop may have finished, or may have given up.
-    :timed_out | :needs_terminal | :too_large | :canceled => match ended.stop_result {
-      some(:exited(0) | :gone | :timed_out) => none
-      else => :undelivered
-    }
+    :exited(_) | :not_runnable | :failed(_) => :undelivered
   }
 }
 

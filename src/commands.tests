@@ -1,18 +1,12 @@
-import exec { RunResult }
-
-fn verdict(status: exec.ExitStatus, stop_result: exec.StopResult? = none) -> Verdict? {
-  delivery_verdict(RunResult { status, stop_result }, can_check: false)
-}
+fn verdict(status: exec.ExitStatus) -> Verdict? { delivery_verdict(status, can_check: false) }
 
 expect verdict(:exited(0)) == :delivered
-expect verdict(:exited(3)) == :undelivered
-expect verdict(:killed(11)) == :undelivered
-expect verdict(:killed(each(9, 15))) is none
-expect verdict(:failed(:missing)) == :undelivered
+expect verdict(:exited(each(1, 3, 128, 193, 255))) == :undelivered
+expect verdict(:exited(each(129, 143, 192))) is none
+expect verdict(:killed(each(9, 11, 13, 15))) is none
+expect verdict(each(:not_runnable, :failed(:missing))) == :undelivered
 expect verdict(:failed(:other)) is none
-expect verdict(:timed_out, :killed(15)) == :undelivered
-expect verdict(:timed_out, :exited(0)) is none
-expect verdict(:timed_out, :timed_out) is none
+expect verdict(each(:timed_out, :needs_terminal, :canceled)) is none
 
 expect check_verdict(:exited(0), "delivered\n") == :delivered
 expect check_verdict(:exited(0), "undelivered") == :undelivered

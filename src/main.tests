@@ -38,7 +38,7 @@ test "a failing batch is retried, and holds up the later ones even once they're 
   })
 }
 
-test "a command that hangs is stopped and retried" {
+test "a command that hangs is stopped, and is retried only on the operator's word" {
   at_site(() => {
     write_file("stuck", "")
     hub_writes([1, 2])
@@ -47,6 +47,11 @@ test "a command that hangs is stopped and retried" {
     remove_file("stuck")
     wait(20s)
     expect collector.stderr().contains("the command timed out") and billed() == []
+    wait(1h)
+    expect billed() == []
+    stop(collector)
+    expect run_command("settle 1 undelivered --state state").exit_code == 0
+    _ = start_collector()
     wait(10s)
     expect billed() == [1, 2]
   })
@@ -87,6 +92,7 @@ test "stopping waits for a command for as long as its timeout allows" {
     expect first.wait_for_exit(9m) is none
     expect first.wait_for_exit(2m) == 0
     remove_file("stuck")
+    expect run_command("settle 1 undelivered --state state").exit_code == 0
     _ = start_collector()
     wait(5s)
     expect billed() == [1]

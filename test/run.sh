@@ -51,15 +51,21 @@ hub 4
 await test -e state/aside/4
 stop
 
-# A command that hangs is stopped with all that it started, and one that fails is retried.
+# A command that hangs is stopped with all that it started, which leaves a doubt.
 touch stuck down
 start --timeout 500ms
 hub 6 7
 await logged "timed out"
 helper=$(cat helper)
 rm stuck
-await logged "exited with 1"
+await logged "deliveries are on hold"
 test ! -e "/proc/$helper"
+stop
+"$PROGRAM" settle 6 undelivered --state state
+
+# One that fails is retried.
+start
+await logged "will be retried: the command exited with 1"
 stop
 billed 1 2 3 5
 rm down
