@@ -30,7 +30,7 @@ kill $!
 | `--retry-delay TIME` | 10s | The wait after a failure |
 
 The state folder has `state.json`, a copy of each waiting batch in `queue/`, late batches in
-`aside/`, and `reports.log`, which lists what was skipped, set aside or settled.
+`aside/`, and `reports.log`, which lists what was skipped, set aside, left in doubt or settled.
 
 ## Stopping, and batches in doubt
 
@@ -50,8 +50,9 @@ The batch is then *in doubt*. Deliveries stop, and collecting goes on, until one
 - **A check.** With `--check`, the collector asks billing by itself, both then and before every
   retry. The check has to go by what billing has committed. Unless it prints one of the two words
   and exits with 0, it's asked again. Use one if you can, since it needs no promise and no operator.
-- **The operator.** Stop the collector, give the answer, `delivered` or `undelivered`, and start it
-  again. This also gets past a batch that keeps failing, once you've imported it by hand.
+- **The operator.** With no check, reports.log gets a line in each run that says which batch is
+  `in doubt`. Stop the collector, give the answer, `delivered` or `undelivered`, and start it again.
+  This also gets past a batch that keeps failing, once you've imported it by hand.
 
       out/spool-collector settle 5 delivered --state state
 

@@ -7,6 +7,7 @@ import tasks
 import unix
 import ./commands { Commands, Ending, Programs }
 import ./gaps { GapTimer }
+import ./holds { Holds }
 import ./intake { Intake }
 import ./ledger { Gap, Ledger, moves_on }
 import ./names { Naming, Number }
@@ -37,6 +38,7 @@ type Collector {
   intake: Intake,
   timer: GapTimer,
   commands: Commands,
+  holds: Holds = Holds.new(),
   scanned_at: MonotonicTime = MonotonicTime.distant_past(),
   // No command starts before this.
   paused_until: MonotonicTime? = none,
@@ -200,11 +202,12 @@ fn Collector.scan(edit self) {
   if not spool.is_same_file(@watched) { fail lost_spool() }
 
   @intake.scan(@store, @ledger)
+  @holds.catch_up(@store)
   @scanned_at = Clock.monotonic()
 }
 
 fn Collector.next_scan(self) -> MonotonicTime {
-  if @intake.has_unread() {
+  if @intake.has_unread() or @holds.has_unreported() {
     return @scanned_at + min(@settings.retry_delay, scan_interval)
   }
 
@@ -347,6 +350,7 @@ fn Collector.resolve_doubt(edit self, number: Number) {
 
   if @commands.can_check() { return @commands.start_check(number, @store.lock) }
 
+  @holds.report(:in_doubt(number), @store)
   Log.line("batch {number} is in doubt: it may have been delivered, so deliveries are on hold")
   Log.line("ask billing, stop the collector, and run `settle {number} delivered` or `undelivered`")
   @pause(reminder_interval)
@@ -382,6 +386,9 @@ fn Collector.record(edit self, ending: Ending) {
 
   Log.line("{ending}")
   @commands.clear_up()
+  if ending.verdict is none and not @commands.can_check() {
+    @holds.report(:in_doubt(number), @store)
+  }
 }
 
 // Lets a running command end, or time out, so that stopping leaves no batch in doubt.

@@ -1,4 +1,5 @@
-import server/scenarios { remove_file, run_command, wait, write_file }
+import io
+import server/scenarios { main_host, read_file, remove_file, run_command, wait, write_file }
 import ./site { Billing, FakeBilling, at_site, billed, hub_writes, reports, start_collector, stop }
 
 with scenarios, Billing = FakeBilling {}
@@ -10,6 +11,8 @@ fn kill_during_first_delivery(after: Duration) {
   wait(after)
   collector.signal(:kill)
 }
+
+const doubt_report = "batch 1 is in doubt, so deliveries are on hold until it's settled"
 
 fn run_settle(arguments: Str) -> Int { run_command("settle {arguments} --state state").exit_code }
 
@@ -105,7 +108,7 @@ test "with a check, a command that timed out before it reached billing is retrie
     wait(1s)
     remove_file("stuck")
     wait(30s)
-    expect billed() == [1, 2]
+    expect billed() == [1, 2] and reports().is_empty()
   })
 }
 
@@ -119,7 +122,7 @@ test "a command that reaches billing and then times out isn't run again" {
       wait(200ms)
       remove_file("lingering")
       wait(1800ms)
-      expect billed() == [1]
+      expect billed() == [1] and reports() == [doubt_report]
       stop(first)
       expect run_settle("1 delivered") == 0
       _ = start_collector(options)
@@ -127,4 +130,33 @@ test "a command that reaches billing and then times out isn't run again" {
       expect billed() == [1, 2]
     })
   }
+}
+
+test "a doubt that's left for the operator is reported at once, and once in each run" {
+  at_site(() => {
+    write_file("stuck", "")
+    hub_writes([1, 2])
+    first = start_collector("--timeout 5s")
+    wait(each(1s, 6s, 1h))  // The command may time out while the collector is stopping.
+    stop(first)
+    expect reports() == [doubt_report]
+    _ = start_collector()
+    wait(each(1s, 1h))
+    expect reports() == [doubt_report, doubt_report]
+  })
+}
+
+test "a doubt that can't be reported yet doesn't stop the collecting, and is reported later" {
+  at_site(() => {
+    kill_during_first_delivery(1500ms)
+    main_host().run_function(() => io.make_folders("state/reports.log"))
+    _ = start_collector()
+    wait(1s)
+    hub_writes([3])
+    wait(1s)
+    expect read_file("state/queue/3") == "readings 3"
+    main_host().run_function(() => io.remove("state/reports.log"))
+    wait(10s)
+    expect reports() == [doubt_report]
+  })
 }

@@ -1,0 +1,36 @@
+// Tells the operator about whatever holds a batch until they act, once in each run.
+import tasks
+import ./names { Number }
+import ./store { Store }
+
+pub type Hold = in_doubt(Number)
+
+fn line_for(hold: Hold) -> LogLine {
+  match hold {
+    :in_doubt(number) => "batch {number} is in doubt, so deliveries are on hold until it's settled"
+  }
+}
+
+pub type Holds { known: Set<Hold>, unreported: List<Hold> }
+
+pub fn Holds.new() -> Holds { Holds { known: Set(), unreported: [] } }
+
+pub fn Holds.has_unreported(self) -> Bool { not @unreported.is_empty() }
+
+pub fn Holds.report(edit self, hold: Hold, state: Store) {
+  if @known.has(hold) { return }
+  @known.add(hold)
+  @unreported.push(hold)
+  @catch_up(state)
+}
+
+// A report that can't be written mustn't stop the collecting, so it's left for the next call.
+pub fn Holds.catch_up(edit self, state: Store) {
+  while @unreported.first() is some(hold) {
+    tasks.uncanceled(forever, () => state.report(line_for(hold))) catch e {
+      return Log.line("that can't be added to reports.log yet: {e}")
+    }
+
+    _ = @unreported.remove(0)
+  }
+}
