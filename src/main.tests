@@ -217,6 +217,31 @@ test "a new file with a delivered number is set aside, even if the watch misses 
   })
 }
 
+test "new readings that came under delivered numbers while the collector was down are set aside" {
+  at_site(() => {
+    hub_writes([1, 2, 3])
+    first = start_collector()
+    wait(10s)
+    stop(first)
+    write_file("spool/batch-1.dat", "readings A")
+    hub_rotates([2])
+    write_file("spool/batch-2.dat", "other readings")
+    for _ in 0..2 {
+      collector = start_collector()
+      wait(5s)
+      stop(collector)
+      expect reports() == [
+        "batch 1 arrived again after it was delivered, and is set aside as state/aside/1",
+        "batch 2 arrived again after it was delivered, and is set aside as state/aside/2",
+      ]
+      expect main_host().run_function(() => io.list_names("state/aside")) == ["1", "2"]
+    }
+
+    expect read_file("state/aside/1") == "readings A"
+    expect read_file("state/aside/2") == "other readings" and billed() == [1, 2, 3]
+  })
+}
+
 test "a batch that can't be read isn't skipped" {
   at_site(() => {
     hub_writes([1, 2])
