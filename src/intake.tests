@@ -164,15 +164,7 @@ type Step =
   | restart
 
 // A hub and a collector, whose steps may come in any order. Each file has contents of its own.
-type Trial {
-  rig: Rig,
-  renames: List<Text> = [],
-  written: Int = 0,
-  billed: List<Text> = [],
-  // The files that a start may take for delivered batches, and the numbers that it has yet to see.
-  excused: List<Text> = [],
-  unseen_at_start: List<Int> = [],
-}
+type Trial { rig: Rig, renames: List<Text> = [], written: Int = 0, billed: List<Text> = [] }
 
 fn Trial.new() -> Trial {
   var rig = Rig([])
@@ -194,20 +186,15 @@ fn Trial.take_step(edit self, step: Step) {
     :lose_events => {
       @renames.clear()
       @rig.tell(:events_lost, "")
-      @note_scan()
     }
-    :scan => {
-      @rig.scan()
-      @note_scan()
-    }
+    :scan => @rig.scan()
     :deliver => @deliver()
     // The new run's watch may have begun before the old run ended, so the renames stay. But if a
     // file can't even be looked up, nothing tells an old rename of it from a new one.
     :restart => {
       if not Fs.denied.is_empty() { @renames.clear() }
       @rig.intake = Intake.new("spool", Naming { prefix: "b", suffix: "" })
-      @unseen_at_start = [4, 5].filter(number => number < @rig.record.next)
-      @take_step(:scan)
+      @rig.scan()
     }
   }
 }
@@ -217,14 +204,6 @@ fn Trial.write(edit self, number: Int) {
   denied = replace(edit Fs.denied, [])
   io.save("spool/b{number}", "file {@written}")
   Fs.denied = denied
-}
-
-fn Trial.note_scan(edit self) {
-  for number in @unseen_at_start {
-    if Fs.files.get("spool/b{number}") is some(bytes) { @excused.push(bytes.utf8_lossy()) }
-  }
-
-  if Fs.denied.is_empty() { @unseen_at_start.clear() }
 }
 
 fn Trial.deliver(edit self) {
@@ -262,6 +241,6 @@ test "a file that stays in the spool is billed, queued or set aside, heard of or
 ) {
   var trial = Trial()
   trial.run([:write(4), :scan] + steps)
-  kept = trial.billed + trial.excused + contents_in("state/queue") + contents_in("state/aside")
+  kept = trial.billed + contents_in("state/queue") + contents_in("state/aside")
   expect contents_in("spool").all(contents => kept.has(contents))
 }
