@@ -20,6 +20,8 @@
 7. A batch that has been collected isn't lost when the hub rotates it away.
 8. A batch whose command ended unclearly, or was running at a kill or a power cut, isn't sent again
    until a check or the operator says `undelivered`.
+9. A file found at startup is never taken for a delivered batch whose bytes differed, except at an
+   old state folder's first start. The delivered file itself, unchanged, is never set aside.
 
 ## Other rules that a user would notice
 
@@ -35,9 +37,12 @@
   first, so that stands even if it then fails to report it.
 - The first copy of a batch is the one that's delivered. A different file with its number is set
   aside, and so is a batch below `--first`.
-- A new file with a delivered number is set aside, but only if it comes while the collector runs.
-  One that's found at startup is taken for the batch that was delivered.
-- A file counts as a new one if its size or its time changes, even by `touch`.
+- A new file with a delivered number is set aside. While the collector runs, a file counts as a new
+  one if its size or its time changes, even by `touch`. At startup, only its bytes count.
+- A delivered batch's hash is forgotten when the spool is next listed without its number. After
+  that, even the same bytes are set aside.
+- If an old state folder's first start can't read a delivered file, its size and time stand in for
+  its hash. If it can't even look the file up, the start fails.
 - A batch is set aside as `aside/N`, and other contents as `N.2` and so on. Until it's been
   reported, its name ends in `.unreported`. The collector never removes these, and a restart makes
   one again if its file is still in the spool.

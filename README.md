@@ -32,6 +32,11 @@ kill $!
 The state folder has `state.json`, a copy of each waiting batch in `queue/`, late batches in
 `aside/`, and `reports.log`, which lists what was skipped, set aside, left in doubt or settled.
 
+`sent/` has a hash of each delivered batch that's still in the spool. A start reads those files, and
+sets aside any with other bytes than were delivered, as when the hub has begun its numbers again.
+The first start on an earlier release's folder trusts the files that it finds, and that release
+can't open the folder afterwards.
+
 ## Stopping, and batches in doubt
 
 SIGTERM, SIGINT and SIGHUP let a running command finish, and record its result. Under systemd, set

@@ -163,6 +163,12 @@ fn Collector.serve(edit self, edit watch: file_watch.TreeWatch) {
   claim before Commands.start_delivery(_, number, _, _) { is_saved_as_started(number) }
   claim before Commands.start_delivery(_, number, _, _) { all_done_are_below(number) }
 
+  if not @ledger.has_fingerprints {
+    @intake.trust_spool(@store, @ledger)
+    @ledger.record_fingerprints()
+    @save()
+  }
+
   Log.line("watching {@settings.spool.display()} for batch {@ledger.next}")
   @report_skips()
   while not tasks.is_canceled() {
@@ -333,9 +339,17 @@ fn Collector.deliver(edit self, number: Number) {
     file.display() == (old @store).queued_file(sent).display()
   }
 
+  // Whoever records the delivery, and whenever, a later start can tell which file it came from.
+  claim before Commands.start_delivery(_, sent, _, _) { Store.take_fingerprint(_, sent) returned _ }
+
   file = @store.queued_file(number)
   if not io.exists(file) {
     Log.line("batch {number} can't be delivered until there's a copy of it in {file.display()}")
+    return @pause(@settings.retry_delay)
+  }
+
+  @store.take_fingerprint(number) catch e {
+    if not tasks.is_canceled() { Log.line("batch {number} can't be delivered yet: {e}") }
     return @pause(@settings.retry_delay)
   }
 

@@ -1,6 +1,7 @@
 // The order of the collector's calls to the system, and its results beside a plain model's.
 import clock { FakeRandom }
 import exec { FakeExec, FakeStreams, Orphan, Script, Scripts }
+import file_details
 import io
 import sockets { FakeSignals }
 import system { Disks, FakeDisk, FakeEnv, FakeLog }
@@ -52,7 +53,8 @@ fn make_used_folders() {
 
 test "the ledger that a run finds outlasts a power cut, even if its writer never synced it" {
   make_used_folders()
-  delivered = `{"first":1,"next":2,"attempt":"untried","skipped":[],"reported":0}`
+  delivered =
+    `{"first":1,"next":2,"attempt":"untried","skipped":[],"reported":0,"has_fingerprints":true}`
   io.save("state/state.json", delivered, durable: false)
   expect run_for(1s) == 0 and not io.exists("state/queue/1")
   Disk.restart(each(0..5))
@@ -69,6 +71,33 @@ test "a copy that a run finds outlasts a power cut, even if the hub has rotated 
   expect run_for(1s) == 0
   Disk.restart(each(0..5))
   expect io.read_text(path) == "readings"
+}
+
+// An earlier release had delivered batch 1.
+const old_ledger = `{"first":1,"next":2,"attempt":"untried","skipped":[],"reported":0}`
+
+test "an old state folder's first start goes by a sent batch's copy, or else trusts the spool" {
+  make_used_folders()
+  has_copy = each(false, true)
+  if not has_copy { io.remove("state/queue/1") }
+  io.save("state/state.json", old_ledger)
+  io.save("spool/batch-1.dat", "readings A")
+  io.save("spool/batch-01.dat", "readings 1")
+  expect run_for(1s) == 0
+  expect io.list_names("state/aside").size == if has_copy { 1 } else { 0 }
+}
+
+test "a file that an old state folder's first start can't read is known by its size and time" {
+  make_used_folders()
+  io.remove("state/queue/1")
+  io.save("state/state.json", old_ledger)
+  io.save("spool/batch-1.dat", "readings 1")
+  file_details.chmod("spool/batch-1.dat", 0)
+  expect run_for(1s) == 0
+  file_details.chmod("spool/batch-1.dat", 0o644)
+  is_replaced = each(false, true)
+  if is_replaced { io.save("spool/batch-1.dat", "readings A") }
+  expect run_for(1s) == 0 and io.exists("state/aside/1") == is_replaced
 }
 
 fn commands_run() -> List<Text> { Exec.calls.map(words => words.join(" ")) }

@@ -168,6 +168,10 @@ pub fn Commands.next_ending(edit self) -> Ending? {
       and ending.number == old @sent_up_to
       and @sent_up_to == ending.number - 1)
 
+  claim if result is some(ending) and ending.verdict == :undelivered {
+    @sent_up_to != ending.number
+  }
+
   while @running.next() is some(event) {
     match event {
       :output(_, bytes) => if @answer.size <= max_answer_bytes { @answer.extend(bytes) }

@@ -27,6 +27,23 @@ test "the operator's answer ends a doubt, and each batch is billed once" {
   })
 }
 
+test "a settled batch's file is told from a new one, even if the operator took its copy" {
+  at_site(() => {
+    kill_during_first_delivery(1500ms)
+    if each(false, true) { remove_file("state/queue/1") }
+    expect run_settle("1 delivered") == 0
+    is_replaced = each(false, true)
+    if is_replaced { write_file("spool/batch-1.dat", "readings A") }
+    for _ in 0..2 {
+      collector = start_collector()
+      wait(5s)
+      stop(collector)
+    }
+
+    expect billed() == [1, 2] and (read_file("state/aside/1") is not none) == is_replaced
+  })
+}
+
 test "only the batch in doubt can be settled, and only once" {
   at_site(() => {
     expect run_settle("1 delivered") == 1

@@ -17,6 +17,8 @@ fn recover(options: Str) {
   wait(40s)
 }
 
+fn names_in_aside() -> List<Text> { main_host().run_function(() => io.list_names("state/aside")) }
+
 test "whatever fails, with a check, each batch is billed once or else skipped and reported" {
   options = "--check ask --gap-timeout 2s --retry-delay 1s"
   at_site(() => {
@@ -30,6 +32,7 @@ test "whatever fails, with a check, each batch is billed once or else skipped an
     hub_writes([2, 4])
     wait(5s)
     expect billed() == [1, 3, 4] and read_file("state/aside/2") == "readings 2"
+    expect names_in_aside() == ["2"]
     expect reports().has("skipped batch 2, still missing after the gap timeout")
   })
 }
@@ -52,7 +55,7 @@ test "whatever fails, with no check, each batch is billed once when the operator
     }
 
     recover(options)
-    expect billed() == [1, 3]
+    expect billed() == [1, 3] and names_in_aside().is_empty()
     expect reports().has("skipped batch 2, still missing after the gap timeout")
   })
 }
@@ -91,8 +94,33 @@ test "whatever fails, each batch in aside/ is listed in reports.log, even if it'
     is_rotated = each(false, true)
     if is_rotated { hub_rotates([1]) }
     recover(options)
-    names = main_host().run_function(() => io.list_names("state/aside"))
+    names = names_in_aside()
     expect names == ["1"] or (is_rotated and names.is_empty())
     expect reports().any(line => line.ends_with("set aside as state/aside/1")) == (names == ["1"])
+  })
+}
+
+test "whatever fails, an old state folder's batches aren't set aside, and new files then are" {
+  at_site(() => {
+    hub_writes([1, 2])
+    main_host().run_function(() => {
+      io.make_folders("state/queue")
+      io.save(
+        "state/state.json",
+        `{"first":1,"next":3,"attempt":"untried","skipped":[],"reported":0}`,
+      )
+    })
+
+    simulate(() => {
+      _ = start_collector()
+      wait(1s)
+    })
+
+    recover("")
+    expect reports().is_empty()
+    power_loss()
+    main_host().run_function(() => io.save("spool/batch-2.dat", "readings B"))
+    recover("")
+    expect names_in_aside() == ["2"] and billed().is_empty()
   })
 }

@@ -4,6 +4,7 @@ import io
 import system
 import tasks
 import unix
+import ./fingerprints
 import ./ledger { Ledger }
 import ./names { Naming, Number }
 import ./store { Store }
@@ -18,8 +19,8 @@ pub type Intake {
   examined: Map<Text, io.Stat> = Map(),
   // Those that have to be tried again.
   unread: Set<Text> = Set(),
-  // Those that the first scan took for delivered batches, until they've been looked up.
-  presumed: Set<Text> = Set(),
+  // Those that may be the files that delivered batches came from, until they've been read.
+  maybe_sent: Set<Text> = Set(),
   has_scanned: Bool = false,
 }
 
@@ -27,13 +28,43 @@ pub fn Intake.new(spool: Path, naming: Naming) -> Intake { Intake { spool, namin
 
 pub fn Intake.has_unread(self) -> Bool { not @unread.is_empty() }
 
-// Removes the copy of a delivered batch. But if a file with its number has yet to be read, only the
-// copy can show whether that's the same batch, so it stays until a later scan.
+// Removes the copy of a delivered batch. A file with its number that has yet to be read may be the
+// same batch.
 pub fn Intake.release(edit self, delivered: Number, state: Store) {
   claim before Store.dequeue(_, number) { number == delivered }
 
   @arrived.swap_remove(delivered)
-  if not @unread.any(name => @naming.number_of(name) == delivered) { state.dequeue(delivered) }
+  @maybe_sent.extend(@unread.filter(name => @naming.number_of(name) == delivered).keys())
+  state.dequeue(delivered)
+}
+
+// The oldest go first, since they're the next to be rotated away.
+fn Intake.batches_among(self, names: [Text]) -> List<(Number, Text)> {
+  names.filter_map(name => (try @naming.number_of(name), copy name)).sorted()
+}
+
+// Makes up for the fingerprints that an earlier release didn't keep. Where a batch's copy is gone,
+// the files that have its number now are taken for it.
+pub fn Intake.trust_spool(self, state: Store, record: Ledger) {
+  proved require not record.has_fingerprints
+
+  folder = io.Folder.open_to_read(@spool)
+  var found = Map<Number, List<Text>>()
+  for (number, name) in @batches_among(folder.list_names()) {
+    if not record.was_sent(number) { continue }
+    stat = folder.stat(name) else continue
+    line = fingerprints.of_bytes(folder.open(name)) catch e {
+      if tasks.is_canceled() { fail e }
+      fingerprints.of_stat(stat)
+    }
+
+    found.get_or_insert(number, []).push(line)
+  }
+
+  state.trust_fingerprints(found)
+  for number in state.queued_numbers() {
+    if record.was_sent(number) { state.take_fingerprint(number) }
+  }
 }
 
 // Works out afresh what has arrived, from the queue and the spool.
@@ -46,21 +77,14 @@ pub fn Intake.scan(edit self, state: Store, record: Ledger) {
   @arrived = Set.of(queued.filter(number => number >= record.next))
   @examined.retain((name, _) => listed.has(name))
   @unread = @unread.intersection(listed)
-  @presumed = @presumed.intersection(listed)
+  @maybe_sent = @maybe_sent.intersection(listed)
 
-  // The oldest go first, since they're the next to be rotated away.
-  batches = listed.keys().filter_map(name => (try @naming.number_of(name), copy name)).sorted()
+  batches = @batches_among(listed.keys())
   for (number, name) in batches {
+    // Delivered batches stay in the spool until they're rotated, so a start expects to find some.
+    if not @has_scanned and record.fate(number) is :delivered { @maybe_sent.add(name) }
+
     found = folder.stat(name) catch _ { none }  // The next scan will look again.
-
-    // Delivered batches stay in the spool until they're rotated, so it's no news for a start to
-    // find one.
-    if not @has_scanned and record.fate(number) is :delivered { @presumed.add(name) }
-    if @presumed.has(name) {
-      @examined[name] = found else continue
-      @presumed.swap_remove(name)
-    }
-
     is_examined = @examined.get(name) is some(stat) and (found is none or found == stat)
     lacks_copy = record.fate(number) is :awaited and not @arrived.has(number)
     if not is_examined or lacks_copy or @unread.has(name) { @collect(name, number, state, record) }
@@ -71,6 +95,12 @@ pub fn Intake.scan(edit self, state: Store, record: Ledger) {
   // A crash, too, can come between recording a delivery and removing its copy.
   for number in queued {
     if record.fate(number) is :delivered { @release(number, state) }
+  }
+
+  // Once a batch has had its turn and left the spool, any file with its number is a new one.
+  present = Set.of(batches.map(((number, _)) => number))
+  for number in state.fingerprinted_numbers() {
+    if number < record.next and not present.has(number) { state.forget_fingerprint(number) }
   }
 
   state.finish_setting_aside() catch e {
@@ -96,8 +126,8 @@ fn Intake.collect(edit self, name: Str, number: Number, state: Store, record: Le
   proved require @naming.number_of(name) == number
 
   @unread.swap_remove(name)
-  @presumed.swap_remove(name)
-  @examine(name, number, state, record) catch e {
+  may_be_sent = @maybe_sent.swap_remove(name)
+  @examine(name, number, may_be_sent, state, record) catch e {
     if e.reason is :is_folder | :not_file | :link {
       return Log.line("{name} isn't a regular file, so it's ignored")
     }
@@ -108,6 +138,7 @@ fn Intake.collect(edit self, name: Str, number: Number, state: Store, record: Le
 
     if not tasks.is_canceled() { Log.line("{name} can't be collected yet: {e}") }
     @unread.add(name)
+    if may_be_sent { @maybe_sent.add(name) }
   }
 
   if record.fate(number) is :awaited { @arrived.add(number) }
@@ -117,7 +148,14 @@ fn Intake.is_gone(self, name: Str) -> Bool {
   not (io.exists("{@spool}/{name}") catch _ { true })
 }
 
-fn Intake.examine(edit self, name: Str, number: Number, state: Store, record: Ledger) {
+fn Intake.examine(
+  edit self,
+  name: Str,
+  number: Number,
+  may_be_sent: Bool,
+  state: Store,
+  record: Ledger,
+) {
   // Only a file with a final name is read, and it's copied under the number in that name.
   proved require @naming.number_of(name) == number
   claim before copy_out(batch, copied, _, _) {
@@ -129,6 +167,13 @@ fn Intake.examine(edit self, name: Str, number: Number, state: Store, record: Le
     last io.Folder.is_open_for_writing(_, name) returned is_open and is_open != true
   }
 
+  // A file that's new to this run is copied, unless it has the fingerprint of the batch that was
+  // sent.
+  claim if succeeds and not (old @examined).has(name) {
+    copy_out returned _
+      or (last Store.has_fingerprint(_, compared, _) returned true and compared == number)
+  }
+
   folder = io.Folder.open_to_read(@spool)
   batch = folder.open(name)
   if folder.is_open_for_writing(name) == true { fail batch.error(:busy) }
@@ -138,7 +183,7 @@ fn Intake.examine(edit self, name: Str, number: Number, state: Store, record: Le
   if record.fate(number) is not :awaited and @examined.get(name) == stat { return }
 
   // Nor is the file that a delivered copy was made from.
-  was_sent = record.fate(number) is :delivered and state.has_queued(number, batch)
+  was_sent = may_be_sent and state.has_fingerprint(number, batch)
   if not was_sent { copy_out(batch, number, state, record) }
   @examined[name] = stat
 }

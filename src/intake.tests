@@ -8,6 +8,11 @@ with Fs, Disk, FileInfo, FileControl = FakeDisk.new(), Log = FakeLog.new()
 
 type Rig { intake: Intake, state: Store, record: Ledger }
 
+fn fingerprint_of(contents: Str) -> Text {
+  io.save("sample", contents)
+  fingerprints.of_bytes(io.open("sample"))
+}
+
 // The sequence began at 2, which was delivered. 3 was skipped, and 4 is next.
 fn Rig.new(names: [Str]) -> Rig {
   io.make_folders("spool")
@@ -20,6 +25,7 @@ fn Rig.new(names: [Str]) -> Rig {
   record.skip(Gap { first: 3, last: 3 })
   state = Store.open("state")
   state.prepare_folders()
+  state.trust_fingerprints(Map.of_pairs([(2, [fingerprint_of("b2")])]))
   Rig { intake: Intake.new("spool", Naming { prefix: "b", suffix: "" }), state, record }
 }
 
@@ -139,6 +145,20 @@ test "a file that's rotated away is forgotten, so a later one with its name is r
   expect files_in("aside") == "3 3.2"
 }
 
+test "a fingerprint is kept only while its batch is next, or a file has its number" {
+  var rig = Rig(["b02", "b4"])
+  rig.scan()
+  rig.state.take_fingerprint(4)
+  io.remove("spool/b4")
+  rig.scan()
+  expect files_in("sent") == "2 4"
+  rig.record.start(4)
+  rig.record.record_delivery(4)
+  io.remove("spool/b02")
+  rig.scan()
+  expect files_in("sent") == ""
+}
+
 test "if there's room for only some copies, the lowest numbers get it" {
   var rig = Rig([])
   for number in [10, 9] { io.save("spool/b{number}", "x".repeat(100_000)) }
@@ -189,10 +209,8 @@ fn Trial.take_step(edit self, step: Step) {
     }
     :scan => @rig.scan()
     :deliver => @deliver()
-    // The new run's watch may have begun before the old run ended, so the renames stay. But if a
-    // file can't even be looked up, nothing tells an old rename of it from a new one.
+    // The new run's watch may have begun before the old run ended, so the renames stay.
     :restart => {
-      if not Fs.denied.is_empty() { @renames.clear() }
       @rig.intake = Intake.new("spool", Naming { prefix: "b", suffix: "" })
       @rig.scan()
     }
@@ -211,6 +229,7 @@ fn Trial.deliver(edit self) {
   file = @rig.state.queued_file(number)
   if not io.exists(file) { return }
   @billed.push(io.read_text(file))
+  @rig.state.take_fingerprint(number)
   @rig.record.start(number)
   @rig.record.record_delivery(number)
   @rig.intake.release(number, @rig.state)

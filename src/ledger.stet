@@ -32,6 +32,8 @@ pub type Ledger {
   pub readonly skipped: List<Gap>,
   // How many of the skipped gaps have been reported. A crash can come between the two.
   pub readonly reported: Size,
+  // Whether the folder has the fingerprints of what's been sent. An earlier release kept none.
+  pub readonly has_fingerprints: Bool = false,
 }
   claim @first <= @next and @reported <= @skipped.size
   claim every gap in @skipped { gap.last < @next }
@@ -53,7 +55,7 @@ pub spec fn moves_on(before: Ledger, after: Ledger) -> Bool {
 }
 
 pub fn Ledger.new(first: Number) -> Ledger {
-  Ledger { first, next: first, attempt: :untried, skipped: [], reported: 0 }
+  Ledger { first, next: first, attempt: :untried, skipped: [], reported: 0, has_fingerprints: true }
 }
 
 pub fn Ledger.fate(self, number: Number) -> Fate {
@@ -62,6 +64,10 @@ pub fn Ledger.fate(self, number: Number) -> Fate {
   if number >= @next { return :awaited }
   if number < @first { return :before_first }
   if @skipped.any(gap => gap.has(number)) { :skipped } else { :delivered }
+}
+
+pub fn Ledger.was_sent(self, number: Number) -> Bool {
+  @fate(number) is :delivered or (number == @next and @attempt is not :untried)
 }
 
 // According to this ledger, billing has no batch above this number.
@@ -124,3 +130,5 @@ pub fn Ledger.record_report(edit self) {
 
   @reported += 1
 }
+
+pub fn Ledger.record_fingerprints(edit self) { @has_fingerprints = true }

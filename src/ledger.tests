@@ -25,10 +25,18 @@ test "a skip is owed a report until one is recorded" {
 }
 
 const saved =
-  `{"first":5,"next":9,"attempt":"failed","skipped":[{"first":6,"last":8}],"reported":0}`
+  `{"first":5,"next":9,"attempt":"failed","skipped":[{"first":6,"last":8}],"reported":0,`
+    + `"has_fingerprints":true}`
 
 expect json.encode(sample()) == saved
 expect json.decode_saved<Ledger>(saved) == sample()
+
+test "an earlier release's ledger is read, and has no fingerprints" {
+  var ledger = json.decode_saved<Ledger>(saved.replace(`,"has_fingerprints":true`, ""))
+  expect not ledger.has_fingerprints
+  ledger.record_fingerprints()
+  expect ledger == sample()
+}
 
 test "a ledger that contradicts itself can't be read" {
   damaged =

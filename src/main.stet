@@ -29,6 +29,9 @@ claim never uses files except [
   store.Store.prepare_folders,
   store.Store.enqueue,
   store.Store.dequeue,
+  store.Store.take_fingerprint,
+  store.Store.trust_fingerprints,
+  store.Store.forget_fingerprint,
   store.Store.set_aside,
   store.Store.finish_setting_aside,
   store.Store.report,

@@ -38,6 +38,8 @@ data Model {
   activity: Activity = :idle,
   next: Int = 1,
   spool: Set<Int> = Set(),
+  // The hub has used these numbers for other readings, after rotating the delivered ones away.
+  reused: Set<Int> = Set(),
   held: Set<Int> = Set(),
   billed: List<Int> = [],
   skipped: List<Int> = [],
@@ -45,6 +47,7 @@ data Model {
 }
 
 fn Model.write(edit self, number: Int) {
+  if number < @next and @billed.has(number) and not @spool.has(number) { @reused.add(number) }
   @spool.add(number)
   if not @is_running { return }
   if number < @next { @aside.add(number) } else { @held.add(number) }
@@ -54,7 +57,7 @@ fn Model.write(edit self, number: Int) {
 fn Model.start(edit self) {
   @is_running = true
   for number in @spool {
-    if @skipped.has(number) { @aside.add(number) }
+    if @skipped.has(number) or @reused.has(number) { @aside.add(number) }
     if number >= @next { @held.add(number) }
   }
 
@@ -177,8 +180,13 @@ fn Pair.stop(edit self, how: Stop) {
 }
 
 fn Pair.write(edit self, number: Int) {
-  hub_writes([number])
   @model.write(number)
+  if @model.reused.has(number) {
+    main_host().run_function(() => io.save("spool/batch-{number}.dat", "other readings"))
+  } else {
+    hub_writes([number])
+  }
+
   @pass(0)
 }
 

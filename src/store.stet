@@ -1,9 +1,10 @@
-// The state folder: the ledger, the copies of batches, and the reports. Every change is durable
-// when its call returns.
+// The state folder: the ledger, the copies of batches, the fingerprints of those that were sent,
+// and the reports. All that's added is durable when its call returns.
 import error
 import file_changes
 import io
 import json
+import ./fingerprints
 import ./ledger { Ledger }
 import ./names { Number }
 
@@ -37,6 +38,8 @@ fn Store.state_file(self) -> Path { "{@top}/state.json" }
 fn Store.reports_file(self) -> Path { "{@top}/reports.log" }
 fn Store.queue(self) -> Path { "{@top}/queue" }
 fn Store.aside(self) -> Path { "{@top}/aside" }
+fn Store.sent(self) -> Path { "{@top}/sent" }
+fn Store.sent_file(self, number: Number) -> Path { "{@sent()}/{number}" }
 fn Store.aside_file(self, name: Str) -> Path { "{@aside()}/{name}" }
 fn Store.unreported_file(self, name: Str) -> Path { @aside_file(name + unreported_suffix) }
 pub fn Store.queued_file(self, number: Number) -> Path { "{@queue()}/{number}" }
@@ -78,7 +81,7 @@ pub fn Store.save(self, ledger: Ledger) {
 
 // Call this only once a ledger has been saved, since `load` takes the queue as a sign of one.
 pub fn Store.prepare_folders(self) {
-  for folder in [@queue(), @aside()] {
+  for folder in [@queue(), @aside(), @sent()] {
     io.make_folders(folder)
     _ = file_changes.remove_temps(folder)
 
@@ -88,8 +91,11 @@ pub fn Store.prepare_folders(self) {
   }
 }
 
-pub fn Store.queued_numbers(self) -> List<Number> {
-  io.list_names(@queue()).filter_map(name => Number.of(try name.parse_digits(10)))
+pub fn Store.queued_numbers(self) -> List<Number> { numbers_in(@queue()) }
+pub fn Store.fingerprinted_numbers(self) -> List<Number> { numbers_in(@sent()) }
+
+fn numbers_in(folder: Path) -> List<Number> {
+  io.list_names(folder).filter_map(name => Number.of(try name.parse_digits(10)))
 }
 
 // Never replaces a copy, so every attempt at a batch delivers the same bytes.
@@ -101,12 +107,31 @@ pub fn Store.enqueue(self, number: Number, batch: io.File) -> Kept {
   @keep(batch, @queued_file(number))
 }
 
-pub fn Store.has_queued(self, number: Number, batch: io.File) -> Bool {
-  file = @queued_file(number)
-  io.exists(file) and has_same_bytes(batch, io.open(file))
+pub fn Store.dequeue(self, number: Number) { io.remove(@queued_file(number)) }
+
+// Notes what's in a queued copy, in place of anything that was noted for its number before.
+pub fn Store.take_fingerprint(self, number: Number) {
+  io.save(@sent_file(number), "{fingerprints.of_bytes(io.open(@queued_file(number)))}\n")
 }
 
-pub fn Store.dequeue(self, number: Number) { io.remove(@queued_file(number)) }
+// Notes fingerprints that didn't come from copies. These come in bulk, so they share a sync.
+pub fn Store.trust_fingerprints(self, found: Map<Number, List<Text>>) {
+  for number, lines in found {
+    io.save(@sent_file(number), "{lines.join("\n")}\n", durable: false)
+  }
+
+  io.sync_tree(@sent())
+}
+
+pub fn Store.has_fingerprint(self, number: Number, batch: io.File) -> Bool {
+  lines = io.read(@sent_file(number)) catch io.Error { reason: :missing, .. } { return false }
+  fingerprints.has_match(lines, batch)
+}
+
+// One that a power cut brings back is just forgotten again.
+pub fn Store.forget_fingerprint(self, number: Number) {
+  io.remove(@sent_file(number), durable: false)
+}
 
 // Keeps a copy and reports it, unless these bytes have been set aside under this number before.
 // Returns the new copy's path.
