@@ -177,6 +177,57 @@ test "later batches are held until the gap timeout, and then the gap is skipped 
   })
 }
 
+test "a backlog's gaps time out together, and each has its own report" {
+  with Billing = FakeBilling { latency: 10ms } {
+    at_site(() => {
+      numbers = List.filled_by(10, at => 2 * at + 2)
+      hub_writes(numbers)
+      _ = start_collector("--gap-timeout 2s")
+      wait(1990ms)
+      expect billed() == [] and reports().is_empty()
+      wait(2s)
+      expect billed() == numbers
+      expect reports()
+        == numbers.map(number => "skipped batch {number - 1}, still missing after the gap timeout")
+    })
+  }
+}
+
+test "a hub that's steadily filling in old batches loses none" {
+  with Billing = FakeBilling { latency: 10ms } {
+    at_site(() => {
+      hub_writes([2, 4, 6, 8, 10])
+      _ = start_collector("--gap-timeout 1s")
+      for number in [1, 3, 5, 7, 9] {
+        wait(600ms)
+        hub_writes([number])
+      }
+
+      wait(2s)
+      expect billed() == [1, 2, 3, 4, 5, 6, 7, 8, 9, 10] and reports().is_empty()
+    })
+  }
+}
+
+test "a gap gets the whole timeout from the batch above it, even if a higher one came earlier" {
+  with Billing = FakeBilling { latency: 10ms } {
+    at_site(() => {
+      _ = start_collector("--gap-timeout 1s")
+      hub_writes([1, 9])
+      wait(800ms)
+      hub_writes([3])
+      wait(990ms)
+      expect billed() == [1] and reports().is_empty()
+      wait(200ms)
+      expect billed() == [1, 3, 9]
+      expect reports() == [
+        "skipped batch 2, still missing after the gap timeout",
+        "skipped batches 4 to 8, still missing after the gap timeout",
+      ]
+    })
+  }
+}
+
 test "a batch that comes in time is delivered, even if the watch misses it" {
   at_site(() => {
     hub_writes([2])
