@@ -232,23 +232,25 @@ type Arrivals = List<Small> where it.size <= 12
 // One batch arrives every 10 s, and the timeout is 23 s, so no skip falls in the second of an
 // arrival. Returns the numbers that are delivered, and those that are set aside.
 fn model(arrivals: [Small]) -> (List<Int>, Set<Int>) {
-  var delivered = List<Int>(), aside = Set<Int>(), held = Set<Int>(), next = 1, waited = 0
+  var delivered = List<Int>(), aside = Set<Int>(), held = Set<Int>(), next = 1
+  var arrived_at = Map<Int, Int>()
   for second in 0..400 {
     if second % 10 == 0 and arrivals.get(second / 10) is some(number) {
-      if number < next { aside.add(number) } else { held.add(number) }
+      if number < next {
+        aside.add(number)
+      } else if not held.has(number) {
+        held.add(number)
+        arrived_at[number] = second
+      }
     }
 
-    if waited == 23 {
-      next = held.keys().min() else panic("only a held batch waits")
+    while held.keys().min() is some(lowest) {
+      is_waiting = arrived_at.any((number, time) => number <= lowest and second < time + 23)
+      if lowest > next and is_waiting { break }
+      delivered.push(lowest)
+      held.swap_remove(lowest)
+      next = lowest + 1
     }
-
-    while held.swap_remove(next) {
-      delivered.push(next)
-      next += 1
-      waited = 0
-    }
-
-    if not held.is_empty() { waited += 1 }
   }
 
   (delivered, aside)

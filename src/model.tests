@@ -28,7 +28,7 @@ type Step =
 type Steps = List<Step> where it.size <= 30
 
 // The site's import reaches billing after one minute, and exits after another.
-type Activity = idle | holding(minutes: Int) | importing | exiting | pausing(minutes: Int)
+type Activity = idle | holding | importing | exiting | pausing(minutes: Int)
 
 data Model {
   has_check: Bool,
@@ -41,6 +41,8 @@ data Model {
   // The hub has used these numbers for other readings, after rotating the delivered ones away.
   reused: Set<Int> = Set(),
   held: Set<Int> = Set(),
+  // The minutes since each batch that this run has held arrived, or since the run began.
+  ages: Map<Int, Int> = Map(),
   billed: List<Int> = [],
   skipped: List<Int> = [],
   aside: Set<Int> = Set(),
@@ -50,8 +52,14 @@ fn Model.write(edit self, number: Int) {
   if number < @next and @billed.has(number) and not @spool.has(number) { @reused.add(number) }
   @spool.add(number)
   if not @is_running { return }
-  if number < @next { @aside.add(number) } else { @held.add(number) }
-  if @activity is :idle or (@activity is :holding(_) and number == @next) { @go_on() }
+  if number < @next {
+    @aside.add(number)
+  } else if not @held.has(number) {
+    @held.add(number)
+    @ages[number] = 0
+  }
+
+  if @activity is :idle | :holding { @go_on() }
 }
 
 fn Model.start(edit self) {
@@ -61,6 +69,7 @@ fn Model.start(edit self) {
     if number >= @next { @held.add(number) }
   }
 
+  @ages = Map.of(@held.keys(), number => (number, 0))
   @go_on()
 }
 
@@ -93,14 +102,19 @@ fn Model.go_on(edit self) {
   }
 
   if @is_in_doubt { @ask_billing() }
-  if @held.has(@next) {
-    @activity = :importing
-  } else if not @held.is_empty() {
-    @activity = :holding(gap_minutes)
+  lowest = @held.keys().min() else return
+  if lowest > @next and @ages.any((number, age) => number <= lowest and age < gap_minutes) {
+    @activity = :holding
+    return
   }
+
+  for number in @next..lowest { @skipped.push(number) }
+  @next = lowest
+  @activity = :importing
 }
 
 fn Model.pass_minute(edit self) {
+  for _, edit age in @ages { age += 1 }
   match @activity {
     :idle => {}
     :importing if @is_billing_down => {
@@ -115,16 +129,7 @@ fn Model.pass_minute(edit self) {
       @count_as_delivered()
       @go_on()
     }
-    :holding(1) => {
-      while not @held.has(@next) {
-        @skipped.push(@next)
-        @next += 1
-      }
-
-      @go_on()
-    }
-    :pausing(1) => @go_on()
-    :holding(minutes) => @activity = :holding(minutes - 1)
+    :holding | :pausing(1) => @go_on()
     :pausing(minutes) => @activity = :pausing(minutes - 1)
   }
 }
