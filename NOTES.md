@@ -2,10 +2,7 @@
 
 ## Open questions about the spec
 
-1. **When does a gap's timeout begin?** When the missing number is the next to deliver and a later
-   batch is waiting. It begins again after a restart. A skip can't be undone, so this errs toward
-   waiting too long.
-2. **Are the risks that REVIEWS.md lists for the owner acceptable?** Each is left as it's described
+1. **Are the risks that REVIEWS.md lists for the owner acceptable?** Each is left as it's described
    there until the owner decides.
 
 ## Rules that must always hold
@@ -13,7 +10,7 @@
 1. Billing gets batches in strictly increasing order, and never gets one twice, even across restarts.
 2. A batch counts as delivered only once its command has succeeded, or a check or the operator has
    said so. No later batch goes ahead of it.
-3. A number is skipped only if it's missing, and only after the gap timeout has passed.
+3. A number is skipped only if it's missing, and only after its gap's whole timeout has passed.
 4. Every skip is reported.
 5. A batch that arrives after its number was skipped is set aside, and is never delivered.
 6. A file is read only after its final rename.
@@ -31,6 +28,7 @@
 - The spool is also listed every minute and just before a skip, which finds a file that got its final
   name without a rename. A file that's open for writing isn't read, where Linux can tell.
 - A batch that's in the spool but can't be read or copied is tried again, and isn't skipped.
+- For a gap's timeout, a batch arrives when the collector first finds it, readable or not.
 - Numbers that are missing in a row share one timeout and one report. So a stray batch with a far
   higher number causes all those below it to be skipped, if the hub is then quiet for that long.
 - A crash may repeat the report of a skip, or of a batch that's set aside. `settle` saves its answer

@@ -37,6 +37,13 @@ sets aside any with other bytes than were delivered, as when the hub has begun i
 The first start on an earlier release's folder trusts the files that it finds, and that release
 can't open the folder afterwards.
 
+## Gaps
+
+A gap's timeout runs from the latest arrival of any batch up to and including the one just above the
+gap. Late and repeated files don't count. So a backlog's gaps time out together, and a hub that's
+steadily filling in old batches in order loses none. A gap is skipped only when its turn comes, and
+has its own report. A restart begins every timeout again.
+
 ## Stopping, and batches in doubt
 
 SIGTERM, SIGINT and SIGHUP let a running command finish, and record its result. Under systemd, set
@@ -84,8 +91,9 @@ Proved, for `run` and `settle`:
   Each command is given the lock.
 - `settle` changes only the next batch, only if it has been tried, and just as it's told to.
 - What became of a number never changes, and a batch that was delivered or skipped isn't sent.
-- A gap is skipped only after the whole `--gap-timeout` and a fresh look at the spool, and never
-  with a batch in it that's known to have arrived. Finding what has arrived is only tested.
+- A gap is skipped only after a fresh look at the spool, never with a batch in it that's known to
+  have arrived, and only once the whole `--gap-timeout` has passed since the latest arrival up to
+  the batch above it. Finding what has arrived, and noting when, are only tested.
 - Nothing is sent until every skip has been reported, even an earlier run's. A gap is marked as
   reported only after the report of that gap has been written. Its wording is only tested.
 - A batch is copied only from a file with a final name, and not while Linux says that it's open for

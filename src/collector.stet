@@ -259,20 +259,27 @@ fn Collector.advance(edit self) {
 
 fn Collector.expired_gap(edit self) -> Gap? {
   // The timer is given the present time, and all that's known to have arrived.
-  claim before GapTimer.observe(_, next, arrived, now) {
+  claim before GapTimer.observe(_, next, arrived, arrivals) {
     next == old @ledger.next
       and identical(arrived, old @intake.arrived)
-      and last Clock.monotonic returned time
-      and now == time
+      and identical(arrivals, old @intake.arrivals)
   }
 
-  claim before GapTimer.expired_gap(_, arrived, now) {
-    identical(arrived, old @intake.arrived) and last Clock.monotonic returned time and now == time
+  claim before GapTimer.expired_gap(_, now) {
+    GapTimer.observe called and last Clock.monotonic returned time and now == time
   }
 
-  now = Clock.monotonic()
-  @timer.observe(@ledger.next, @intake.arrived, now)
-  @timer.expired_gap(@intake.arrived, now)
+  // Nothing in the gap has arrived, and nothing up to the batch above it has for a whole timeout.
+  claim if result is some(gap) {
+    every number in @intake.arrived { number < gap.first or number > gap.last }
+      and @timer.wait is some(wait)
+      and @intake.arrivals.is_quiet_since(wait.since, gap.last + 1)
+      and last Clock.monotonic returned now
+      and now - wait.since >= @settings.gap_timeout
+  }
+
+  @timer.observe(@ledger.next, @intake.arrived, @intake.arrivals)
+  @timer.expired_gap(Clock.monotonic())
 }
 
 fn Collector.skip_expired_gap(edit self) {

@@ -223,7 +223,7 @@ test "no command starts while a process of the last one can't be killed, and col
     },
   )
 
-  expect commands_run() == ["import ./state/queue/1 1", "ask 1"]
+  expect commands_run() == ["import ./state/queue/1 1", "ask 1", "import ./state/queue/3 3"]
 }
 
 type Small = Int where 1 <= it <= 8

@@ -5,6 +5,7 @@ import system
 import tasks
 import unix
 import ./fingerprints
+import ./gaps { Arrivals }
 import ./ledger { Ledger }
 import ./names { Naming, Number }
 import ./store { Store }
@@ -15,6 +16,8 @@ pub type Intake {
   // The awaited numbers that mustn't be skipped: those in the queue, and those in the spool that
   // couldn't be copied yet.
   pub readonly arrived: Set<Number> = Set(),
+  // When each joined them. So a late or a repeated file isn't an arrival.
+  pub readonly arrivals: Arrivals = Arrivals.new(),
   // The files in the spool that have been dealt with, as they were then.
   examined: Map<Text, io.Stat> = Map(),
   // Those that have to be tried again.
@@ -74,7 +77,7 @@ pub fn Intake.scan(edit self, state: Store, record: Ledger) {
   folder = io.Folder.open_to_read(@spool)
   listed = Set.of(folder.list_names())
   queued = state.queued_numbers()
-  @arrived = Set.of(queued.filter(number => number >= record.next))
+  known = replace(edit @arrived, Set.of(queued.filter(number => number >= record.next)))
   @examined.retain((name, _) => listed.has(name))
   @unread = @unread.intersection(listed)
   @maybe_sent = @maybe_sent.intersection(listed)
@@ -91,6 +94,9 @@ pub fn Intake.scan(edit self, state: Store, record: Ledger) {
   }
 
   @has_scanned = true
+  @arrivals.drop_below(record.next)
+  now = Clock.monotonic()
+  for number in @arrived.difference(known) { @arrivals.note(number, now) }
 
   // A crash, too, can come between recording a delivery and removing its copy.
   for number in queued {
@@ -117,7 +123,9 @@ pub fn Intake.notice(edit self, change: unix.Change, state: Store, record: Ledge
   name = system.decode_file_name(change.name)
   number = @naming.number_of(name) else return
   if change.kind is :moved_here or (change.kind is :closed_after_write and @unread.has(name)) {
+    is_known = @arrived.has(number)
     @collect(name, number, state, record)
+    if not is_known and @arrived.has(number) { @arrivals.note(number, Clock.monotonic()) }
   }
 }
 

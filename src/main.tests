@@ -168,7 +168,7 @@ test "later batches are held until the gap timeout, and then the gap is skipped 
     expect billed() == [1] and reports().is_empty()
     wait(3s)
     expect billed() == [1, 4]
-    wait(33s)
+    wait(2s)
     expect billed() == [1, 4, 6]
     expect reports() == [
       "skipped batches 2 to 3, still missing after the gap timeout",
@@ -218,7 +218,7 @@ test "a gap gets the whole timeout from the batch above it, even if a higher one
       hub_writes([3])
       wait(990ms)
       expect billed() == [1] and reports().is_empty()
-      wait(200ms)
+      wait(500ms)  // That's time for the work, but not for another timeout.
       expect billed() == [1, 3, 9]
       expect reports() == [
         "skipped batch 2, still missing after the gap timeout",
@@ -226,6 +226,40 @@ test "a gap gets the whole timeout from the batch above it, even if a higher one
       ]
     })
   }
+}
+
+test "neither a late file nor a repeated one puts a skip off" {
+  at_site(() => {
+    hub_writes([2, 4])
+    _ = start_collector("--first 2 --gap-timeout 30s")
+    wait(20s)
+    hub_writes([1, 2, 4])
+    wait(12s)
+    expect billed() == [2, 4]
+  })
+}
+
+test "a batch that only the look before a skip finds begins the timeout again" {
+  at_site(() => {
+    hub_writes([9])
+    _ = start_collector("--gap-timeout 30s")
+    wait(29s)
+    main_host().edit_disk(disk => disk.files["spool/batch-3.dat"] = copy "readings 3".bytes)
+    wait(30s)
+    expect reports().is_empty()
+    wait(10s)
+    expect billed() == [3, 9]
+  })
+}
+
+test "a batch that can't be read arrives once, however often it's tried" {
+  at_site(() => {
+    hub_writes([2])
+    main_host().edit_disk(disk => disk.denied = ["spool/batch-2.dat"])
+    _ = start_collector("--gap-timeout 30s")
+    wait(31s)
+    expect reports() == ["skipped batch 1, still missing after the gap timeout"]
+  })
 }
 
 test "a batch that comes in time is delivered, even if the watch misses it" {
