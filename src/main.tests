@@ -262,6 +262,20 @@ test "a batch that can't be read arrives once, however often it's tried" {
   })
 }
 
+test "a stray batch with a far higher number is held, and lower ones are delivered as usual" {
+  with Billing = FakeBilling { latency: 10ms } {
+    at_site(() => {
+      _ = start_collector("--gap-timeout 500ms")
+      hub_writes([1, 900000])
+      wait(1s)
+      hub_writes([2, 3])
+      wait(1s)
+      expect billed() == [1, 2, 3] and read_file("state/queue/900000") == "readings 900000"
+      expect reports() == ["batch 900000 is too far ahead, so it stays held"]
+    })
+  }
+}
+
 test "a batch that comes in time is delivered, even if the watch misses it" {
   at_site(() => {
     hub_writes([2])
