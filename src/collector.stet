@@ -21,6 +21,7 @@ pub data Settings {
   first: Number,
   programs: Programs,
   gap_timeout: Duration,
+  max_skip: Int,
   retry_delay: Duration,
 }
 
@@ -52,7 +53,9 @@ type Collector {
   }
   // What the state file said had become of a number stays so, and no skip is forgotten.
   claim every method {
-    moves_on(old @ledger, @ledger) and @settings.gap_timeout == old @settings.gap_timeout
+    moves_on(old @ledger, @ledger)
+      and @settings.gap_timeout == old @settings.gap_timeout
+      and @settings.max_skip == old @settings.max_skip
   }
 
 spec fn is_saved_as_started(number: Int) -> Bool {
@@ -92,6 +95,9 @@ pub fn run(settings: Settings) {
   }
 
   claim before Ledger.skip(_, gap) { last GapTimer.expired_gap returned some(due) and due == gap }
+
+  // However high a stray number is, it can't make a skip of more numbers than the operator allows.
+  claim before Ledger.skip(_, gap) { gap.last - gap.first + 1 <= settings.max_skip }
 
   // A gap is timed, skipped or marked as reported only by a function whose claims say when.
   claim never uses GapTimer.observe except [Collector.expired_gap]
@@ -133,6 +139,7 @@ fn Collector.open(settings: Settings, watched: io.Stat) -> Collector {
       and result.commands.sent_up_to == result.ledger.sent_up_to()
       and result.timer.timeout == settings.gap_timeout
       and result.timer.wait is none
+      and result.settings.max_skip == settings.max_skip
   }
 
   claim before Store.save(_, saved) {

@@ -51,6 +51,7 @@ data Run {
   suffix: NamePart = ".dat",    // what comes after it
   first: Number = 1,            // where the sequence begins, if the state folder is new
   gap_timeout: Period = 10m,    // how long to hold later batches for a missing one
+  max_skip: Count = 1000,       // the most numbers in a row that may be skipped
   timeout: Period = 5m,         // the time limit for a command
   retry_delay: Period = 10s,    // the wait after a failure
 }
@@ -60,6 +61,7 @@ data Settle {
 }
 
 type NamePart = Text where not it.contains("/"), "can't have a slash"
+type Count = Int where it >= 1, "has to be 1 or more"
 type Period = Duration where it > 0s, "has to be more than 0s"
 
 Action is cli.Cli
@@ -84,6 +86,7 @@ fn run(options: Run) -> u8 {
     first: options.first,
     programs: Programs { deliver: options.deliver, check: options.check, timeout: options.timeout },
     gap_timeout: options.gap_timeout,
+    max_skip: options.max_skip,
     retry_delay: options.retry_delay,
   }
 

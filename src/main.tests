@@ -153,7 +153,7 @@ test "of two collectors that start together, one runs" {
 test "a missing spool or a bad option is refused" {
   at_site(() => {
     expect run_command("run --spool nowhere --state state --deliver import").exit_code == 1
-    option = each("--timeout 0s", "--first -1", "--prefix a/b")
+    option = each("--timeout 0s", "--first -1", "--max-skip 0", "--prefix a/b")
     expect start_collector(option).wait_for_exit(1s) == 2
   })
 }
