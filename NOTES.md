@@ -10,7 +10,8 @@
 1. Billing gets batches in strictly increasing order, and never gets one twice, even across restarts.
 2. A batch counts as delivered only once its command has succeeded, or a check or the operator has
    said so. No later batch goes ahead of it.
-3. A number is skipped only if it's missing, and only after its gap's whole timeout has passed.
+3. A number is skipped only if it's missing, and only after its gap's whole timeout has passed. A gap
+   of more than `--max-skip` numbers is never skipped.
 4. Every skip is reported.
 5. A batch that arrives after its number was skipped is set aside, and is never delivered.
 6. A file is read only after its final rename.
@@ -29,8 +30,8 @@
   name without a rename. A file that's open for writing isn't read, where Linux can tell.
 - A batch that's in the spool but can't be read or copied is tried again, and isn't skipped.
 - For a gap's timeout, a batch arrives when the collector first finds it, readable or not.
-- Numbers that are missing in a row share one timeout and one report. So a stray batch with a far
-  higher number causes all those below it to be skipped, if the hub is then quiet for that long.
+- Numbers that are missing in a row share one timeout and one report. A gap that's too large is
+  reported only when its turn comes.
 - A crash may repeat the report of a skip, or of a batch that's set aside. `settle` saves its answer
   first, so that stands even if it then fails to report it.
 - The first copy of a batch is the one that's delivered. A different file with its number is set

@@ -26,11 +26,12 @@ kill $!
 | `--prefix`, `--suffix` | `batch-`, `.dat` | What surrounds the number in a batch's final name |
 | `--first N` | 1 | Where the sequence begins, if the state folder is new |
 | `--gap-timeout TIME` | 10m | How long to hold later batches for a missing one |
+| `--max-skip N` | 1000 | The most numbers in a row that may be skipped, 1 or more |
 | `--timeout TIME` | 5m | The time limit for a command |
 | `--retry-delay TIME` | 10s | The wait after a failure |
 
 The state folder has `state.json`, a copy of each waiting batch in `queue/`, late batches in
-`aside/`, and `reports.log`, which lists what was skipped, set aside, left in doubt or settled.
+`aside/`, and `reports.log`, which lists what was skipped, set aside, held or settled.
 
 `sent/` has a hash of each delivered batch that's still in the spool. A start reads those files, and
 sets aside any with other bytes than were delivered, as when the hub has begun its numbers again.
@@ -43,6 +44,16 @@ A gap's timeout runs from the latest arrival of any batch up to and including th
 gap. Late and repeated files don't count. So a backlog's gaps time out together, and a hub that's
 steadily filling in old batches in order loses none. A gap is skipped only when its turn comes, and
 has its own report. A restart begins every timeout again.
+
+A gap of more than `--max-skip` numbers is never skipped. The batches above it stay held, and lower
+ones are delivered as usual. When it times out, reports.log says that the batch just above it is
+`too far ahead`, once in each run.
+
+- **If that batch is a stray,** stop the collector, remove both its file in the spool and its copy,
+  such as `state/queue/900000`, and start again. Don't leave it: once the real numbers come within
+  `--max-skip` of it, a quiet spell is enough for those in between to be skipped.
+- **If the hub really has jumped,** restart with a larger `--max-skip`, of at least the gap's size.
+  The gap is skipped after another whole timeout.
 
 ## Stopping, and batches in doubt
 
@@ -94,6 +105,7 @@ Proved, for `run` and `settle`:
 - A gap is skipped only after a fresh look at the spool, never with a batch in it that's known to
   have arrived, and only once the whole `--gap-timeout` has passed since the latest arrival up to
   the batch above it. Finding what has arrived, and noting when, are only tested.
+- No gap of more than `--max-skip` numbers is skipped.
 - Nothing is sent until every skip has been reported, even an earlier run's. A gap is marked as
   reported only after the report of that gap has been written. Its wording is only tested.
 - A batch is copied only from a file with a final name, and not while Linux says that it's open for

@@ -102,6 +102,7 @@ pub fn run(settings: Settings) {
   // A gap is timed, skipped or marked as reported only by a function whose claims say when.
   claim never uses GapTimer.observe except [Collector.expired_gap]
   claim never uses GapTimer.expired_gap except [Collector.expired_gap]
+  claim never uses GapTimer.dismiss except [Collector.skip_expired_gap]
   claim never uses Ledger.skip except [Collector.skip_expired_gap]
   claim never uses Ledger.record_report except [Collector.report_skips]
 
@@ -292,6 +293,14 @@ fn Collector.expired_gap(edit self) -> Gap? {
 fn Collector.skip_expired_gap(edit self) {
   claim if succeeds { all_done_are_below(@ledger.next) }
 
+  claim before Ledger.skip(_, gap) { gap.last - gap.first + 1 <= old @settings.max_skip }
+
+  // Only a gap with more numbers than that is left unskipped.
+  claim before GapTimer.dismiss(_) {
+    last GapTimer.expired_gap returned some(gap)
+      and gap.last - gap.first + 1 > old @settings.max_skip
+  }
+
   // The gap is still there after a fresh look at the spool.
   claim before Ledger.skip(_, gap) {
     Intake.scan returned _
@@ -309,6 +318,11 @@ fn Collector.skip_expired_gap(edit self) {
   // A skip can't be undone, so look once more for a batch that the watch has missed.
   @scan()
   gap = @expired_gap() else return
+  if gap.last - gap.first >= @settings.max_skip {
+    @holds.report(:too_far_ahead(gap.last + 1), @store)
+    return @timer.dismiss()
+  }
+
   @ledger.skip(gap)
   @timer = GapTimer.new(@settings.gap_timeout)
   @save()

@@ -230,10 +230,10 @@ type Small = Int where 1 <= it <= 8
 type Arrivals = List<Small> where it.size <= 12
 
 // One batch arrives every 10 s, and the timeout is 23 s, so no skip falls in the second of an
-// arrival. Returns the numbers that are delivered, and those that are set aside.
-fn model(arrivals: [Small]) -> (List<Int>, Set<Int>) {
+// arrival. Returns the numbers that are delivered, set aside and reported as too far ahead.
+fn model(arrivals: [Small], max_skip: Small) -> (List<Int>, Set<Int>, List<Int>) {
   var delivered = List<Int>(), aside = Set<Int>(), held = Set<Int>(), next = 1
-  var arrived_at = Map<Int, Int>()
+  var arrived_at = Map<Int, Int>(), too_far = List<Int>()
   for second in 0..400 {
     if second % 10 == 0 and arrivals.get(second / 10) is some(number) {
       if number < next {
@@ -247,16 +247,25 @@ fn model(arrivals: [Small]) -> (List<Int>, Set<Int>) {
     while held.keys().min() is some(lowest) {
       is_waiting = arrived_at.any((number, time) => number <= lowest and second < time + 23)
       if lowest > next and is_waiting { break }
+      if lowest - next > max_skip {
+        too_far.push_unique(lowest)
+        break
+      }
+
       delivered.push(lowest)
       held.swap_remove(lowest)
       next = lowest + 1
     }
   }
 
-  (delivered, aside)
+  (delivered, aside, too_far)
 }
 
-test "whatever order batches arrive in, the result is the model's" (arrivals: Arrivals) {
+test "whatever order batches arrive in, the result is the model's" (
+  arrivals: Arrivals,
+  max_skip: Small,
+) {
+  Env.arguments.push("--max-skip={max_skip}")
   io.make_folders("spool")
   Exec.register("import", Script {})
   _ = tasks.all(
@@ -267,7 +276,11 @@ test "whatever order batches arrive in, the result is the model's" (arrivals: Ar
     },
   )
 
-  (delivered, aside) = model(arrivals)
+  (delivered, aside, too_far) = model(arrivals, max_skip)
   expect Exec.calls.filter_map(words => words[2].to_int()) == delivered
   expect Set.of(io.list_names("state/aside").filter_map(name => name.to_int())) == aside
+  lines = (Fs.files.get("state/reports.log") else []).utf8_lossy()
+    .lines()
+    .filter(line => line.contains("too far ahead"))
+  expect lines.filter_map(line => (try line.words().get(2)).to_int()) == too_far
 }

@@ -44,7 +44,12 @@ fn Arrivals.latest_up_to(self, top: Int) -> MonotonicTime {
 // Later batches are held for this gap, whose timeout runs from `since`.
 pub data Wait { gap: Gap, since: MonotonicTime }
 
-pub type GapTimer { pub readonly timeout: Duration, pub readonly wait: Wait? }
+pub type GapTimer {
+  pub readonly timeout: Duration,
+  pub readonly wait: Wait?,
+  // The wait that has timed out, and has been dealt with though its gap is still there.
+  pub readonly dismissed: Wait? = none,
+}
 
 pub fn GapTimer.new(timeout: Duration) -> GapTimer { GapTimer { timeout, wait: none } }
 
@@ -74,8 +79,15 @@ pub fn GapTimer.observe(edit self, next: Position, arrived: Set<Number>, arrival
   @wait = Wait { gap: Gap { first: next, last: lowest - 1 }, since: arrivals.latest_up_to(lowest) }
 }
 
+// Stops the timer until the gap changes, or an arrival begins its timeout again.
+pub fn GapTimer.dismiss(edit self) { @dismissed = @wait }
+
+fn GapTimer.running_wait(self) -> Wait? {
+  if @wait == @dismissed { none } else { @wait }
+}
+
 pub fn GapTimer.time_left(self, now: MonotonicTime) -> Duration? {
-  wait = try @wait
+  wait = try @running_wait()
   @timeout - (now - wait.since)
 }
 
@@ -84,9 +96,11 @@ pub fn GapTimer.expired_gap(self, now: MonotonicTime) -> Gap? {
     @wait is some(wait) and gap == wait.gap and now - wait.since >= @timeout
   }
 
-  // Nor is a batch held for longer than the timeout.
-  claim if @wait is some(wait) and now - wait.since >= @timeout { result is not none }
+  // Nor is a gap left waiting for longer than the timeout.
+  claim if @wait is some(wait) and now - wait.since >= @timeout and @dismissed != wait {
+    result is not none
+  }
 
-  wait = try @wait
+  wait = try @running_wait()
   if now - wait.since < @timeout { none } else { wait.gap }
 }

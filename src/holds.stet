@@ -3,11 +3,12 @@ import tasks
 import ./names { Number }
 import ./store { Store }
 
-pub type Hold = in_doubt(Number)
+pub type Hold = in_doubt(Number) | too_far_ahead(Number)
 
 fn line_for(hold: Hold) -> LogLine {
   match hold {
     :in_doubt(number) => "batch {number} is in doubt, so deliveries are on hold until it's settled"
+    :too_far_ahead(number) => "batch {number} is too far ahead, so it stays held"
   }
 }
 

@@ -276,6 +276,51 @@ test "a stray batch with a far higher number is held, and lower ones are deliver
   }
 }
 
+test "a gap of more than --max-skip is reported once in each run, until a restart allows it" {
+  at_site(() => {
+    hub_writes([1, 5, 10])
+    var expected: List<Text> = ["skipped batches 2 to 4, still missing after the gap timeout"]
+    for _ in 0..2 {
+      collector = start_collector("--max-skip 3 --gap-timeout 500ms")
+      wait(5m)
+      stop(collector)
+      expected.push("batch 10 is too far ahead, so it stays held")
+      expect billed() == [1, 5] and reports() == expected
+    }
+
+    _ = start_collector("--max-skip 4 --gap-timeout 500ms")
+    wait(490ms)
+    expect reports() == expected
+    wait(5s)
+    expected.push("skipped batches 6 to 9, still missing after the gap timeout")
+    expect billed() == [1, 5, 10] and reports() == expected
+  })
+}
+
+test "up to 1000 numbers are skipped by default" {
+  at_site(() => {
+    hub_writes([1001, 2003])
+    _ = start_collector("--gap-timeout 1s")
+    wait(1m)
+    expect billed() == [1001]
+      and reports()[1..] == ["batch 2003 is too far ahead, so it stays held"]
+  })
+}
+
+test "a stray batch is gone once its file and its copy have been removed" {
+  at_site(() => {
+    hub_writes([5])
+    first = start_collector("--max-skip 3 --gap-timeout 1s")
+    wait(5s)
+    stop(first)
+    for path in ["spool/batch-5.dat", "state/queue/5"] { remove_file(path) }
+    _ = start_collector("--max-skip 3 --gap-timeout 1s")
+    hub_writes([1])
+    wait(5m)
+    expect billed() == [1] and reports() == ["batch 5 is too far ahead, so it stays held"]
+  })
+}
+
 test "a batch that comes in time is delivered, even if the watch misses it" {
   at_site(() => {
     hub_writes([2])
@@ -589,7 +634,7 @@ test "the sequence ends at the largest number, and doesn't wrap around" {
   last = Int.max_value() - 1
   at_site(() => {
     hub_writes([last, last + 1])
-    first = start_collector("--gap-timeout 1s")
+    first = start_collector("--gap-timeout 1s --max-skip {Int.max_value()}")
     wait(5s)
     stop(first)
     hub_writes([0, 1])
