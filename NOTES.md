@@ -1,10 +1,5 @@
 # Notes
 
-## Open questions about the spec
-
-1. **Are the risks that REVIEWS.md lists for the owner acceptable?** Each is left as it's described
-   there until the owner decides.
-
 ## Rules that must always hold
 
 1. Billing gets batches in strictly increasing order, and never gets one twice, even across restarts.
@@ -32,8 +27,8 @@
 - For a gap's timeout, a batch arrives when the collector first finds it, readable or not.
 - Numbers that are missing in a row share one timeout and one report. A gap that's too large is
   reported only when its turn comes.
-- A crash may repeat the report of a skip, or of a batch that's set aside. `settle` saves its answer
-  first, so that stands even if it then fails to report it.
+- A crash may repeat the report of a skip, or of a batch that's set aside. If the report of a doubt,
+  or of a batch that's too far ahead, can't be written, it's tried again while collecting goes on.
 - The first copy of a batch is the one that's delivered. A different file with its number is set
   aside, and so is a batch below `--first`.
 - A new file with a delivered number is set aside. While the collector runs, a file counts as a new

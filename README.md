@@ -33,17 +33,18 @@ kill $!
 The state folder has `state.json`, a copy of each waiting batch in `queue/`, late batches in
 `aside/`, and `reports.log`, which lists what was skipped, set aside, held or settled.
 
-`sent/` has a hash of each delivered batch that's still in the spool. A start reads those files, and
-sets aside any with other bytes than were delivered, as when the hub has begun its numbers again.
-The first start on an earlier release's folder trusts the files that it finds, and that release
-can't open the folder afterwards.
+`sent/` has a hash of each delivered batch that's still in the spool. If a start finds a file with a
+delivered number and other bytes, as when the hub has begun its numbers again, it's set aside. The
+first start on an earlier release's folder trusts the files that it finds, and that release can't
+open the folder afterwards.
 
 ## Gaps
 
 A gap's timeout runs from the latest arrival of any batch up to and including the one just above the
 gap. Late and repeated files don't count. So a backlog's gaps time out together, and a hub that's
 steadily filling in old batches in order loses none. A gap is skipped only when its turn comes, and
-has its own report. A restart begins every timeout again.
+has its own report. A restart begins every timeout again, so a collector that's restarted more often
+than that never skips.
 
 A gap of more than `--max-skip` numbers is never skipped. The batches above it stay held, and lower
 ones are delivered as usual. When it times out, reports.log says that the batch just above it is
@@ -59,8 +60,6 @@ ones are delivered as usual. When it times out, reports.log says that the batch 
 
 SIGTERM, SIGINT and SIGHUP let a running command finish, and record its result. Under systemd, set
 `KillMode=mixed` and a `TimeoutStopSec` above `--timeout`, so that the command isn't killed.
-Elsewhere, don't send SIGKILL to the `stet-exec` process along with the collector. It's what ends a
-killed collector's command, which might otherwise reach billing beside a retry.
 
 With no `--check`, **an exit code from 1 to 128, or from 193 to 255, promises that billing has
 nothing** of the batch. The command is then run again, as it is if it certainly never started. One
@@ -78,6 +77,22 @@ The batch is then *in doubt*. Deliveries stop, and collecting goes on, until one
   This also gets past a batch that keeps failing, once you've imported it by hand.
 
       out/spool-collector settle 5 delivered --state state
+
+## Limits
+
+- **A batch can be billed twice if the collector and its `stet-exec` process get SIGKILL together,**
+  and the import is a subprocess that has closed descriptor 3, which is the lock. Python and sudo
+  close it. The import may then reach billing beside a retry. So spare `stet-exec`, or else run
+  under systemd, which ends the whole service before a restart.
+- **Nothing is collected while a skip's report or the state file can't be saved,** or while a large
+  batch is being copied or hashed. A start hashes every delivered batch that's still in the spool. A
+  batch that's rotated away meanwhile is missed.
+- **If held batches fill the disk, the one that they wait for can't be copied.** Nothing moves until
+  someone makes room, or the hub rotates it away and it's skipped.
+- **Copies don't keep a batch's permissions,** so their privacy rests on the state folder's mode or
+  the umask.
+- **`settle` saves its answer before it reports it.** If the report fails, it exits with 1, but the
+  answer stands, and reports.log has no line for it.
 
 ## What's proved, and what's tested
 
@@ -112,6 +127,9 @@ Proved, for `run` and `settle`:
   writing. It's queued under the number that's read from that name, the command is started for that
   number's copy, and the copy isn't removed until the batch is recorded as delivered.
 - A late batch is never queued. Setting it aside is only tested.
+- A batch's hash is taken before its command starts. A file that a run reads for the first time is
+  passed over only if it matches what's kept for its number. Making, keeping and comparing the
+  hashes is only tested, and so is that a start reads every file.
 
 Checked on every call: one command runs at a time, a verdict is about the next batch, and a batch
 that has been tried isn't skipped.
@@ -119,7 +137,8 @@ that has been tried isn't skipped.
 Only tested:
 - That things happen at all: batches are found, copied before they're rotated away, delivered and
   retried, a signal stops the collector cleanly, and a spool that's been replaced is noticed.
-- Telling a batch's own file from a new one with the same number.
+- Telling a batch's own file from a new one with the same number, and an old folder's first start.
+- That a doubt, or a batch that's too far ahead, is reported once in each run.
 - That copies have the right bytes, that copies and reports outlast a power cut, and that the state
   folder's files have distinct names.
 - Reading the options and the digits in a name, building a command's arguments, collecting a check's

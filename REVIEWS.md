@@ -32,7 +32,10 @@ All six have since been fixed.
 
 ### For the owner to decide
 
-Each of these was seen, and is as the spec, README.md or NOTES.md has it. The worst are first.
+Each of these was seen, and was as the spec, README.md or NOTES.md had it. The worst are first.
+
+The owner has since decided them all. Matters 1, 3, 4 and 5 are mended, though a restart still begins
+every gap's timeout again. Matters 2, 6, 7, 8 and 9 are limits, which README.md gives.
 
 1. **With no `--check`, a command that reaches billing and then fails bills its batch again.** That
    happened after a timeout, after a script's subprocess got SIGTERM (the script exits with 143), and
