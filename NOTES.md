@@ -4,9 +4,10 @@
 
 1. Billing gets batches in strictly increasing order, and never gets one twice, even across restarts.
 2. A batch counts as delivered only once its command has succeeded, or a check or the operator has
-   said so. No later batch goes ahead of it.
+   said so. No later batch goes ahead of an undelivered one, unless the operator has rejected that.
 3. A number is skipped only if it's missing, and only after its gap's whole timeout has passed. A gap
-   of more than `--max-skip` numbers is never skipped.
+   of more than `--max-skip` numbers is never skipped. A discarded number gets a whole timeout from
+   its discard.
 4. Every skip is reported.
 5. A batch that arrives after its number was skipped is set aside, and is never delivered.
 6. A file is read only after its final rename.
@@ -15,6 +16,15 @@
    until a check or the operator says `undelivered`.
 9. A file found at startup is never taken for a delivered batch whose bytes differed, except at an
    old state folder's first start. The delivered file itself, unchanged, is never set aside.
+10. A decision (`settle`, `reject` or `discard`) that takes effect gets its line in reports.log
+    before anything more is sent, even after a crash. One that doesn't take effect gets none. It
+    exits with 0 only once it's saved and has its line.
+11. An operator's `undelivered` never applies to an attempt that was running, or hadn't begun, when
+    it was given.
+12. A rejected batch is never sent again, and discarded bytes are never queued under their number
+    again. Neither's readings are lost, even in a crash.
+13. Only someone who may write to the state folder can make a decision. `status` changes nothing.
+14. The spool is never changed.
 
 ## Other rules that a user would notice
 
@@ -27,8 +37,9 @@
 - For a gap's timeout, a batch arrives when the collector first finds it, readable or not.
 - Numbers that are missing in a row share one timeout and one report. A gap that's too large is
   reported only when its turn comes.
-- A crash may repeat the report of a skip, or of a batch that's set aside. If the report of a doubt,
-  or of a batch that's too far ahead, can't be written, it's tried again while collecting goes on.
+- A crash may repeat the report of a skip, a decision, or a batch that's set aside. If the report of
+  a decision, a doubt, or a batch that's too far ahead can't be written, it's tried again while
+  collecting goes on. A batch that's in doubt again after a `settle` is reported again.
 - The first copy of a batch is the one that's delivered. A different file with its number is set
   aside, and so is a batch below `--first`.
 - A new file with a delivered number is set aside. While the collector runs, a file counts as a new
@@ -39,7 +50,14 @@
   its hash. If it can't even look the file up, the start fails.
 - A batch is set aside as `aside/N`, and other contents as `N.2` and so on. Until it's been
   reported, its name ends in `.unreported`. The collector never removes these, and a restart makes
-  one again if its file is still in the spool.
+  one again if its file is still in the spool. A rejected or discarded copy takes the first free
+  name, and has it before its report.
+- A failing batch whose copy has been lost can still be rejected, and its report says so. A batch
+  that couldn't be copied isn't held, as far as `status` and `discard` go.
+- After a discard, a file in the spool with that number and other bytes is queued, even if it was
+  set aside before for differing from the discarded one. A discard doesn't hurry a retry.
+- Decisions that wait are judged oldest first. `settle` and `reject` also wait for whatever the
+  command left running. Any decision waits for a collector that's stopping, or is copying a batch.
 - Retries never end, even if the command can't be started. A command that times out gets SIGTERM, and
   SIGKILL 5 s later. Whatever a command leaves running is killed, and no command starts until it has
   ended. So one that can't be killed, as under sudo, holds up deliveries.
@@ -48,8 +66,9 @@
 - Copies leave 1 MiB of the state folder's disk free. A save that fails while running is retried.
   One that fails while stopping is an error, and may leave a batch in doubt.
 - One collector uses a state folder at a time, and a second gives up after 5 s. A command that
-  outlives a killed collector keeps the next one out too, and `settle`, until it ends or closes
-  descriptor 3.
+  outlives a killed collector keeps the next one out too, until it ends or closes descriptor 3.
+  Meanwhile `status` says `stopped`, decisions wait, and `undelivered` is refused, unless the
+  command is a check.
 - It exits with 0 when it's told to stop, with 2 for a bad option, and with 1 for an error, such as a
   spool that's missing or moved, or a state file that's lost or damaged. If another folder takes the
   spool's place, as when a link to it is changed, that may take a minute to notice.
