@@ -12,6 +12,7 @@ import ./intake { Intake }
 import ./ledger { Gap, Ledger, moves_on }
 import ./names { Naming, Number }
 import ./orphans { Orphans }
+import ./presence { Presence }
 import ./store { Store }
 
 pub data Settings {
@@ -35,6 +36,7 @@ type Collector {
   // The folder that the spool's path led to when the watch began.
   watched: io.Stat,
   store: Store,
+  presence: Presence,
   ledger: Ledger,
   intake: Intake,
   timer: GapTimer,
@@ -152,6 +154,7 @@ fn Collector.open(settings: Settings, watched: io.Stat) -> Collector {
   io.make_folders(settings.state)
   opened = Store.open(settings.state)
   loaded = opened.load() else Ledger.new(settings.first)
+  announced = Presence.announce(opened, settings.max_skip)
 
   // Even an old ledger is saved, since the run that wrote it may have died before it was durable.
   opened.save(loaded)
@@ -160,6 +163,7 @@ fn Collector.open(settings: Settings, watched: io.Stat) -> Collector {
     settings,
     watched,
     store: opened,
+    presence: announced,
     ledger: loaded,
     intake: Intake.new(settings.spool, settings.naming),
     timer: GapTimer.new(settings.gap_timeout),
@@ -376,7 +380,12 @@ fn Collector.deliver(edit self, number: Number) {
     return @pause(@settings.retry_delay)
   }
 
-  @store.take_fingerprint(number) catch e {
+  {
+    @store.take_fingerprint(number)
+
+    // This comes before the save, or `status` would take the batch to be in doubt for a moment.
+    @presence.begin_sending()
+  } catch e {
     if not tasks.is_canceled() { Log.line("batch {number} can't be delivered yet: {e}") }
     return @pause(@settings.retry_delay)
   }
@@ -426,6 +435,7 @@ fn Collector.record(edit self, ending: Ending) {
     none => @pause(@settings.retry_delay)
   }
 
+  @presence.end_sending()
   Log.line("{ending}")
   @commands.clear_up()
   if ending.verdict is none and not @commands.can_check() {
@@ -456,6 +466,7 @@ fn Collector.persist(self, write: fn() fails io.Error) {
     tasks.uncanceled(forever, () => write()) catch e {
       if tasks.is_canceled() { fail e }
       Log.line("the state can't be saved yet: {e}")
+      if @ledger.attempt is not :started { @presence.end_sending() }
       _ = tasks.sleep(@settings.retry_delay)
       continue
     }

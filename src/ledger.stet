@@ -34,6 +34,8 @@ pub type Ledger {
   pub readonly reported: Size,
   // Whether the folder has the fingerprints of what's been sent. An earlier release kept none.
   pub readonly has_fingerprints: Bool = false,
+  // How many times the next batch has been started again. This tells one attempt from another.
+  pub readonly retries: Int = 0,
 }
   claim @first <= @next and @reported <= @skipped.size
   claim every gap in @skipped { gap.last < @next }
@@ -43,7 +45,10 @@ pub type Ledger {
     if @attempt is :undelivered { old @attempt is :undelivered }
   }
 
-pub Ledger is Json { is_saved = true }
+pub Ledger is Json {
+  is_saved = true
+  omits_defaults = true
+}
 
 // The sequence never goes back, no skip is forgotten, and what became of a number never changes.
 pub spec fn moves_on(before: Ledger, after: Ledger) -> Bool {
@@ -78,7 +83,9 @@ pub spec fn Ledger.sent_up_to(self) -> Int {
 pub fn Ledger.start(edit self, number: Number) {
   require number == @next and @attempt is not :started
   claim @next == number and @attempt is :started
+  claim if old @attempt is not :untried { @retries > old @retries }
 
+  if @attempt is not :untried { @retries += 1 }
   @attempt = :started
 }
 
@@ -102,6 +109,7 @@ pub fn Ledger.record_delivery(edit self, number: Number) {
 
   @next = number + 1
   @attempt = :untried
+  @retries = 0
 }
 
 // A batch that has been tried can't be skipped, even if its file has since been lost.

@@ -7,6 +7,9 @@ import ./collector
 import ./commands { Programs }
 import ./doubts { Verdict }
 import ./names { Naming, Number }
+import ./presence
+import ./signs
+import ./status { Status }
 import ./store
 
 // So the claims of `collector.run` cover every delivery.
@@ -24,6 +27,9 @@ claim never uses files except [
   files.read,
   io.make_folders,
   exec.start,
+  presence.Presence.announce,
+  signs.raise,
+  signs.lower,
   store.Store.open,
   store.Store.save,
   store.Store.prepare_folders,
@@ -40,7 +46,8 @@ claim never uses files except [
 // Delivers the batches in a spool folder, once each and in order.
 type Action =
   | run(Run)                                          // watch the spool, and deliver its batches
-  | settle(number: Number, verdict: Verdict, Settle)  // say whether billing has a batch in doubt
+  | status(Target)                                    // show what the collector is waiting for
+  | settle(number: Number, verdict: Verdict, Target)  // say whether billing has a batch in doubt
 
 data Run {
   spool: cli.File,              // the folder that the hub writes to
@@ -56,8 +63,8 @@ data Run {
   retry_delay: Period = 10s,    // the wait after a failure
 }
 
-data Settle {
-  state: cli.File,  // the folder of a collector that has been stopped
+data Target {
+  state: cli.File,  // the collector's own folder
 }
 
 type NamePart = Text where not it.contains("/"), "can't have a slash"
@@ -73,7 +80,7 @@ Run is cli.Cli {
   check as "--check PROGRAM"
 }
 
-Settle is cli.Cli { state as "--state FOLDER" }
+Target is cli.Cli { state as "--state FOLDER" }
 
 // The time that a stopping collector has for its own work, once its command has ended.
 const time_to_record = 1m
@@ -104,10 +111,17 @@ fn run(options: Run) -> u8 {
   exit_code
 }
 
+fn show_status(target: Target) -> u8 {
+  found = Status.read(target.state.path()) catch e { return io.report(1, "spool-collector: {e}") }
+  for line in found.lines() { Console.print(line) }
+  if found.needs_attention() { 3 } else { 0 }
+}
+
 fn main() -> u8 {
   action = cli.read<Action>("spool-collector") catch e { return cli.report(e) }
   match action {
     :run(options) => run(options)
+    :status(target) => show_status(target)
     :settle(number, verdict, options) => {
       doubts.settle(options.state.path(), number, verdict) catch e {
         return io.report(1, "spool-collector: {e}")

@@ -2,7 +2,7 @@
 import io
 import system
 import tasks
-import server/scenarios { HostProcess, main_host, read_file, start_command }
+import server/scenarios { HostProcess, main_host, read_file, run_command, start_command }
 import ./main
 
 // Billing is on another machine, so no fault at the site makes it forget a batch.
@@ -91,4 +91,10 @@ pub fn stop(collector: HostProcess) {
 // The lines of reports.log, without their times.
 pub fn reports() -> List<Text> {
   (read_file("state/reports.log") else "").lines().filter_map(line => copy line.cut(' ').1)
+}
+
+// The exit code of `status`, and its lines without their labels.
+pub fn status() -> (Int, Text) {
+  result = run_command("status --state state")
+  (result.exit_code, result.stdout.lines().filter_map(line => line.cut(' ').1).join(" / "))
 }

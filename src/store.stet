@@ -20,7 +20,7 @@ const unreported_suffix = ".unreported"
 
 const chunk_bytes = 1 << 16
 
-pub type Store { top: Path, pub readonly lock: io.Lock }
+pub type Store { pub readonly top: Path, pub readonly lock: io.Lock }
 
 // Whether a file was copied, or else how it compares with the copy that was there already.
 pub type Kept = copied | same | different
@@ -34,18 +34,25 @@ pub fn Store.open(top: Path) -> Store {
   Store { top, lock }
 }
 
-fn Store.state_file(self) -> Path { "{@top}/state.json" }
+fn state_file(top: Path) -> Path { "{top}/state.json" }
+fn queue(top: Path) -> Path { "{top}/queue" }
 fn Store.reports_file(self) -> Path { "{@top}/reports.log" }
-fn Store.queue(self) -> Path { "{@top}/queue" }
 fn Store.aside(self) -> Path { "{@top}/aside" }
 fn Store.sent(self) -> Path { "{@top}/sent" }
 fn Store.sent_file(self, number: Number) -> Path { "{@sent()}/{number}" }
 fn Store.aside_file(self, name: Str) -> Path { "{@aside()}/{name}" }
 fn Store.unreported_file(self, name: Str) -> Path { @aside_file(name + unreported_suffix) }
-pub fn Store.queued_file(self, number: Number) -> Path { "{@queue()}/{number}" }
+pub fn Store.queued_file(self, number: Number) -> Path { "{queue(@top)}/{number}" }
+
+pub fn Store.load(self) -> Ledger? { ledger_in(@top) }
+
+// This takes no lock, so a collector may have moved on by the time that it returns.
+pub fn existing_ledger_in(top: Path) -> Ledger {
+  ledger_in(top) else fail error.other("{top.display()} has no state file")
+}
 
 // Returns none for a new folder. Starting afresh in a used one would deliver its batches again.
-pub fn Store.load(self) -> Ledger? {
+fn ledger_in(top: Path) -> Ledger? {
   claim if succeeds and result is none {
     io.read failed io.Error { reason: :missing, .. } and io.exists returned false
   }
@@ -53,14 +60,14 @@ pub fn Store.load(self) -> Ledger? {
   // It reads back what `save` wrote.
   claim every ledger: Ledger {
     every io.read(path, _) returned contents {
-      path.display() == @state_file().display()
+      path.display() == state_file(top).display()
         and if contents == "{json.encode(ledger)}\n".bytes { succeeds and result == ledger }
     }
   }
 
-  file = @state_file()
+  file = state_file(top)
   saved = io.read(file) catch io.Error { reason: :missing, .. } {
-    if io.exists(@queue()) { fail error.other("{file.display()} has been lost") }
+    if io.exists(queue(top)) { fail error.other("{file.display()} has been lost") }
     return none
   }
 
@@ -69,19 +76,19 @@ pub fn Store.load(self) -> Ledger? {
 
 pub fn Store.save(self, ledger: Ledger) {
   claim before io.save(path, contents, durable) {
-    path.display() == @state_file().display()
+    path.display() == state_file(@top).display()
       and durable
       and contents == "{json.encode(ledger)}\n".bytes
   }
 
   claim if succeeds { io.save returned _ }
 
-  io.save(@state_file(), "{json.encode(ledger)}\n")
+  io.save(state_file(@top), "{json.encode(ledger)}\n")
 }
 
 // Call this only once a ledger has been saved, since `load` takes the queue as a sign of one.
 pub fn Store.prepare_folders(self) {
-  for folder in [@queue(), @aside(), @sent()] {
+  for folder in [queue(@top), @aside(), @sent()] {
     io.make_folders(folder)
     _ = file_changes.remove_temps(folder)
 
@@ -91,8 +98,13 @@ pub fn Store.prepare_folders(self) {
   }
 }
 
-pub fn Store.queued_numbers(self) -> List<Number> { numbers_in(@queue()) }
+pub fn Store.queued_numbers(self) -> List<Number> { numbers_in(queue(@top)) }
 pub fn Store.fingerprinted_numbers(self) -> List<Number> { numbers_in(@sent()) }
+
+// A first start saves the ledger before it makes the queue.
+pub fn queued_numbers_in(top: Path) -> List<Number> {
+  numbers_in(queue(top)) catch io.Error { reason: :missing, .. } { [] }
+}
 
 fn numbers_in(folder: Path) -> List<Number> {
   io.list_names(folder).filter_map(name => Number.of(try name.parse_digits(10)))

@@ -1,0 +1,29 @@
+// A sign tells other processes what this one is doing. It's a lock on one byte of a file, so it
+// can't outlive those who have the file open, and it can be raised on a full disk. Looking at one
+// takes only the right to read, and disturbs nobody.
+import io
+import system { OpenFile }
+
+// Each has the byte at its position here, so add new ones at the end.
+pub type Sign = running | sending
+
+// The lock is a shared one, since anyone who may read the file could keep an exclusive one out.
+pub fn raise(file: OpenFile, sign: Sign) { set(file, sign, :shared) }
+
+pub fn lower(file: OpenFile, sign: Sign) {
+  set(file, sign, :unlock) catch e { Log.line("{e}") }
+}
+
+fn set(file: OpenFile, sign: Sign, mode: system.Lock) {
+  if Disk.lock(file, Int(sign), 1, mode) is :failed(reason) {
+    fail io.Error { path: "the lock that says {sign.name}", reason }
+  }
+}
+
+pub fn is_raised(file: io.File, sign: Sign) -> Bool {
+  match Disk.is_locked(file.handle, Int(sign), 1) {
+    :locked => true
+    :unlocked => false
+    :failed(reason) => fail file.error(reason)
+  }
+}

@@ -1,0 +1,80 @@
+// Says how far the sequence has got, and why it's waiting.
+import ./ledger { Ledger, Position }
+import ./names { Number }
+import ./presence { Sighting }
+import ./store
+
+// The state of the next batch.
+table Progress | words: Str    | needs_attention: Bool {
+  sending      | "sending"     | false
+  resending    | "resending"   | true
+  in_doubt     | "in doubt"    | true
+  failing      | "failing"     | true
+  ready        | "ready"       | false
+  unskippable  | "unskippable" | true
+  missing      | "missing"     | false
+  awaited      | "awaited"     | false
+}
+
+pub type Status { is_running: Bool, next: Position, progress: Progress, held: List<Number> }
+
+pub fn Status.read(top: Path) -> Status {
+  claim never uses files except [files.read]
+
+  loop {
+    queued = store.queued_numbers_in(top)
+    record = store.existing_ledger_in(top)
+    collector = presence.look(top)
+
+    // A command that has ended since the ledger was read would look like a doubt.
+    if record.attempt is not :started or store.existing_ledger_in(top) == record {
+      return Status.of(record, queued, collector)
+    }
+  }
+}
+
+fn Status.of(record: Ledger, queued: [Number], collector: Sighting?) -> Status {
+  // Monitoring hears of a stopped collector, and of a batch that's been tried and is waiting.
+  claim if collector is none
+      or (record.attempt is not :untried and collector?.is_sending == false) {
+    result.needs_attention()
+  }
+
+  held = queued.filter(number => number > record.next).sorted()
+  progress: Progress = match record.attempt {
+    :started if collector?.is_sending != true => :in_doubt
+    :started => if record.retries == 0 { :sending } else { :resending }
+    :failed | :undelivered => :failing
+    :untried if queued.any(number => number == record.next) => :ready
+    :untried => match (held.first(), collector) {
+      (some(lowest), some(running)) if lowest - record.next > running.max_skip => :unskippable
+      (some(_), _) => :missing
+      (none, _) => :awaited
+    }
+  }
+
+  Status { is_running: collector is not none, next: record.next, progress, held }
+}
+
+pub fn Status.needs_attention(self) -> Bool { not @is_running or @progress.needs_attention }
+
+pub fn Status.lines(self) -> List<Text> {
+  [
+    "collector: {if @is_running { "running" } else { "stopped" }}",
+    "next: {@next} {@progress.words}",
+    "held: {if @held.is_empty() { "none" } else { as_ranges(@held) }}",
+  ]
+}
+
+fn as_ranges(sorted: [Number]) -> Text {
+  var ranges = List<(Number, Number)>()
+  for number in sorted {
+    if edit ranges.last() is some(range) and range.1 + 1 == number {
+      range.1 = number
+    } else {
+      ranges.push((number, number))
+    }
+  }
+
+  ranges.map(((first, last)) => if first == last { "{first}" } else { "{first}-{last}" }).join(" ")
+}

@@ -1,0 +1,120 @@
+import io
+import server/scenarios {
+  main_host, power_loss, remove_file, run_command, set_disk_fault, wait, write_file,
+}
+import ./site { Billing, FakeBilling, at_site, hub_writes, start_collector, status, stop }
+
+with scenarios, Billing = FakeBilling {}
+
+expect as_ranges([7]) == "7"
+expect as_ranges([1, 2, 4, 6, 7, 8, 12]) == "1-2 4 6-8 12"
+
+test "status shows the next batch and the held ones, whether or not the collector is running" {
+  at_site(() => {
+    collector = start_collector()
+    wait(1s)
+    expect run_command("status --state state").stdout
+      == "collector: running\nnext: 1 awaited\nheld: none\n"
+    expect status() == (0, "running / 1 awaited / none")
+    hub_writes([1, 3, 4, 5, 9])
+    wait(3s)
+    expect status() == (0, "running / 2 missing / 3-5 9")
+    hub_writes([10])
+    wait(1s)
+    match each(0..3) {
+      0 => stop(collector)
+      1 => collector.signal(:kill)
+      else => power_loss()
+    }
+
+    expect status() == (3, "stopped / 2 missing / 3-5 9-10")
+  })
+}
+
+test "status fails on a folder with no state file, and creates nothing" {
+  at_site(() => {
+    result = run_command("status --state {each("spool", "nowhere")}")
+    expect result.exit_code == 1 and result.stdout == ""
+    expect result.stderr.contains("has no state file")
+    expect main_host().run_function(() => io.list_names("spool") == ["notes"])
+    expect not main_host().run_function(() => io.exists("nowhere"))
+  })
+}
+
+test "status follows a batch through a failure and a retry" {
+  at_site(() => {
+    write_file("down", "")
+    hub_writes([1, 2])
+    collector = start_collector()
+    wait(500ms)
+    expect status() == (0, "running / 1 sending / 2")
+    wait(1s)
+    expect status() == (3, "running / 1 failing / 2")
+    remove_file("down")
+    wait(10s)
+    expect status() == (3, "running / 1 resending / 2")
+    wait(2s)
+    expect status() == (0, "running / 2 sending / none")
+    hub_writes([3])
+    wait(100ms)
+    stop(collector)
+    expect status() == (3, "stopped / 3 ready / none")
+  })
+}
+
+test "a batch is in doubt after a timeout or a kill, and in the next run too" {
+  at_site(() => {
+    write_file("stuck", "")
+    hub_writes([1, 2])
+    collector = start_collector("--timeout 5s")
+    wait(1s)
+    if each(false, true) {
+      wait(5s)
+      expect status() == (3, "running / 1 in doubt / 2")
+    }
+
+    collector.signal(:kill)
+    expect status() == (3, "stopped / 1 in doubt / 2")
+    _ = start_collector()
+    wait(1s)
+    expect status() == (3, "running / 1 in doubt / 2")
+  })
+}
+
+test "a command whose success can't be saved isn't shown as still sending" {
+  at_site(() => {
+    hub_writes([1])
+    _ = start_collector()
+    wait(1500ms)
+    set_disk_fault(:full)
+    wait(1s)
+    expect status() == (3, "running / 1 in doubt / none")
+  })
+}
+
+test "a gap is unskippable only by the --max-skip of a collector that's running" {
+  at_site(() => {
+    hub_writes([5])
+    first = start_collector("--max-skip 3")
+    wait(1s)
+    expect status() == (3, "running / 1 unskippable / 5")
+    stop(first)
+    expect status() == (3, "stopped / 1 missing / 5")
+    _ = start_collector("--max-skip 4")
+    wait(1s)
+    expect status() == (0, "running / 1 missing / 5")
+  })
+}
+
+test "a healthy collector raises no alarm, even halfway through a save" {
+  at_site(() => {
+    hub_writes([1, 2])
+    _ = start_collector()
+    wait(1s)
+    set_disk_fault(:slow(100ms))
+    for _ in 0..60 {
+      wait(50ms)
+      expect status().0 == 0
+    }
+  })
+}
