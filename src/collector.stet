@@ -6,6 +6,7 @@ import io
 import tasks
 import unix
 import ./commands { Commands, Ending, Programs }
+import ./decisions
 import ./gaps { GapTimer }
 import ./holds { Holds }
 import ./intake { Intake }
@@ -190,10 +191,11 @@ fn Collector.serve(edit self, edit watch: file_watch.TreeWatch) {
     // Every skip has been reported before the loop goes on, even one that an earlier run made.
     invariant @ledger.unreported() is none
 
+    may_advance = @finish_decision()
     if Clock.monotonic() >= @next_scan() { @scan() }
-    if @commands.is_idle() and not tasks.is_canceled() { @advance() }
+    if may_advance and @commands.is_idle() and not tasks.is_canceled() { @advance() }
 
-    time = @time_to_wait(Clock.monotonic())
+    time = @time_to_wait(Clock.monotonic(), may_advance)
     var changes = List<unix.Change>()
     tasks.cancel_when_with(
       edit @commands,
@@ -232,18 +234,42 @@ fn Collector.next_scan(self) -> MonotonicTime {
   @scanned_at + scan_interval
 }
 
-fn Collector.time_to_wait(self, now: MonotonicTime) -> Duration {
+fn Collector.time_to_wait(self, now: MonotonicTime, may_advance: Bool) -> Duration {
   var time = @next_scan() - now
-  if @paused_until is some(end) { time = min(time, end - now) }
-  if @timer.time_left(now) is some(left) { time = min(time, left) }
+  if may_advance {
+    if @paused_until is some(end) { time = min(time, end - now) }
+    if @timer.time_left(now) is some(left) { time = min(time, left) }
+  } else {
+    time = min(time, @settings.retry_delay)
+  }
+
   max(time, 0s)
 }
 
 fn Collector.pause(edit self, time: Duration) { @paused_until = Clock.monotonic() + time }
 
+// Returns false if that has to be tried again, which holds up the sequence but not the collecting.
+fn Collector.finish_decision(edit self) -> Bool {
+  claim if succeeds and result { @ledger.duty is none }
+
+  while @ledger.unfinished() is some(ruling) {
+    decisions.do_duty(edit @ledger, @store) catch e {
+      if not tasks.is_canceled() {
+        Log.line("the decision on batch {ruling.number} can't be finished yet: {e}")
+      }
+
+      return false
+    }
+
+    @save()
+  }
+
+  true
+}
+
 // Takes the next step in the sequence, if one is due.
 fn Collector.advance(edit self) {
-  proved require @ledger.unreported() is none
+  proved require @ledger.unreported() is none and @ledger.duty is none
   claim before Commands.start_delivery(_, number, _, _) {
     is_saved_as_started(number) and number >= old @ledger.next and all_done_are_below(number)
   }
@@ -355,8 +381,8 @@ fn Collector.report_skips(edit self) {
 fn skip_report(gap: Gap) -> LogLine { "skipped {gap}, still missing after the gap timeout" }
 
 fn Collector.deliver(edit self, number: Number) {
-  // Nothing is sent while a skip is owed its report.
-  proved require @ledger.unreported() is none
+  // Nothing is sent while a skip or a decision is owed its report.
+  proved require @ledger.unreported() is none and @ledger.duty is none
   proved require @commands.is_clear
 
   // If billing can be asked, a batch is never sent again on a presumption, whichever run made it.

@@ -4,7 +4,7 @@ import cli
 import exec
 import io
 import tasks
-import ./doubts { Verdict }
+import ./ledger { Verdict }
 import ./names { Number }
 import ./orphans { Orphans }
 

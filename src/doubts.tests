@@ -177,3 +177,34 @@ test "a doubt that can't be reported yet doesn't stop the collecting, and is rep
     expect reports() == [doubt_report]
   })
 }
+
+test "an answer that can't be reported stands, and nothing is sent until it has its line" {
+  at_site(() => {
+    kill_during_first_delivery(1500ms)
+    main_host().run_function(() => io.make_folders("state/reports.log"))
+    result = run_command("settle 1 delivered --state state")
+    expect result.exit_code == 1 and result.stderr.contains("is saved, but isn't finished")
+    _ = start_collector()
+    wait(1m)
+    hub_writes([3])
+    wait(1s)
+    expect billed() == [1] and read_file("state/queue/3") == "readings 3"
+    main_host().run_function(() => io.remove("state/reports.log"))
+    wait(15s)
+    expect billed() == [1, 2, 3] and reports() == ["the operator settled batch 1 as delivered"]
+  })
+}
+
+test "a decision first writes the line that an earlier one is owed" {
+  at_site(() => {
+    kill_during_first_delivery(500ms)
+    main_host().run_function(() => io.make_folders("state/reports.log"))
+    expect run_settle("1 undelivered") == 1
+    main_host().run_function(() => io.remove("state/reports.log"))
+    expect run_settle("1 delivered") == 0
+    expect reports() == [
+      "the operator settled batch 1 as undelivered",
+      "the operator settled batch 1 as delivered",
+    ]
+  })
+}

@@ -25,6 +25,18 @@ pub type Attempt = untried | started | failed | undelivered
 
 pub type Fate = before_first | delivered | skipped | awaited
 
+// Whether billing has a batch.
+pub type Verdict = delivered | undelivered
+
+// What a decision of the operator's does to its batch.
+pub type Effect = settled(Verdict)
+
+// A decision that has been accepted.
+pub data Ruling { number: Number, effect: Effect }
+
+// What's to be done once a decision has been saved.
+pub type Duty = report
+
 pub type Ledger {
   pub readonly first: Number,
   pub readonly next: Position,
@@ -36,14 +48,20 @@ pub type Ledger {
   pub readonly has_fingerprints: Bool = false,
   // How many times the next batch has been started again. This tells one attempt from another.
   pub readonly retries: Int = 0,
+  // The latest decision, and the next thing that it calls for. A crash can come before that's done.
+  pub readonly ruling: Ruling? = none,
+  pub readonly duty: Duty? = none,
 }
   claim @first <= @next and @reported <= @skipped.size
   claim every gap in @skipped { gap.last < @next }
   claim every method { moves_on(old self, self) }
   claim every method except [record_report] { @reported == old @reported }
-  claim every method except [record_undelivered] {
+  claim every method except [record_undelivered, decide] {
     if @attempt is :undelivered { old @attempt is :undelivered }
   }
+  claim @duty is none or @ruling is not none
+  claim every method except [decide] { @ruling == old @ruling }
+  claim every method except [decide, record_duty] { @duty == old @duty }
 
 pub Ledger is Json {
   is_saved = true
@@ -72,7 +90,12 @@ pub fn Ledger.fate(self, number: Number) -> Fate {
 }
 
 pub fn Ledger.was_sent(self, number: Number) -> Bool {
-  @fate(number) is :delivered or (number == @next and @attempt is not :untried)
+  @fate(number) is :delivered or @is_waiting_on(number)
+}
+
+// Whether this batch is next, and has been tried.
+pub fn Ledger.is_waiting_on(self, number: Number) -> Bool {
+  number == @next and @attempt is not :untried
 }
 
 // According to this ledger, billing has no batch above this number.
@@ -140,3 +163,41 @@ pub fn Ledger.record_report(edit self) {
 }
 
 pub fn Ledger.record_fingerprints(edit self) { @has_fingerprints = true }
+
+pub fn Ledger.unfinished(self) -> Ruling? {
+  claim (result is none) == (@duty is none)
+
+  if @duty is none { none } else { @ruling }
+}
+
+pub fn Ledger.decide(edit self, take ruling: Ruling) {
+  // No decision takes the place of one that's still owed its line, and each is owed one.
+  proved require @duty is none
+  claim @ruling == ruling and @duty is not none
+
+  // Only the batch that has been tried is settled, and just as the operator says.
+  claim @skipped == old @skipped
+  claim match ruling.effect {
+    :settled(:delivered) => (old self).is_waiting_on(ruling.number)
+      and @next == ruling.number + 1
+      and @attempt is :untried
+      and @fate(ruling.number) is :delivered
+    :settled(:undelivered) => (old self).is_waiting_on(ruling.number)
+      and @next == ruling.number
+      and @attempt is :undelivered
+  }
+
+  match ruling.effect {
+    :settled(:delivered) => @record_delivery(ruling.number)
+    :settled(:undelivered) => @record_undelivered(ruling.number)
+  }
+
+  @ruling = ruling
+  @duty = :report
+}
+
+pub fn Ledger.record_duty(edit self) {
+  claim identical(self, Ledger { ..old self, duty: @duty })
+
+  @duty = none
+}

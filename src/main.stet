@@ -5,7 +5,8 @@ import sockets
 import tasks
 import ./collector
 import ./commands { Programs }
-import ./doubts { Verdict }
+import ./decisions
+import ./ledger { Verdict }
 import ./names { Naming, Number }
 import ./presence
 import ./signs
@@ -19,7 +20,7 @@ claim never uses programs except [collector.run]
 claim never uses store.Store.save except [
   collector.Collector.open,
   collector.Collector.save,
-  doubts.settle,
+  decisions.finish,
 ]
 
 // Nor can new code write to the state folder in a way of its own.
@@ -123,7 +124,7 @@ fn main() -> u8 {
     :run(options) => run(options)
     :status(target) => show_status(target)
     :settle(number, verdict, options) => {
-      doubts.settle(options.state.path(), number, verdict) catch e {
+      decisions.settle(options.state.path(), number, verdict) catch e {
         return io.report(1, "spool-collector: {e}")
       }
 

@@ -12,7 +12,7 @@ pub spec data Site {
 }
 
 // A crash isn't an event, since a run may just be followed by another `start` at any point.
-// `doubts.settle` is a `start`, perhaps an `undelivered`, and a `save`.
+// `decisions.settle` is a `start`, perhaps an `undelivered`, and a `save`.
 pub spec type Event =
   | start(found: Ledger)
   | save(saved: Ledger, has_returned: Bool)
