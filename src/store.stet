@@ -34,7 +34,7 @@ pub fn Store.open(top: Path) -> Store {
   Store { top, lock }
 }
 
-fn state_file(top: Path) -> Path { "{top}/state.json" }
+pub fn state_file(top: Path) -> Path { "{top}/state.json" }
 fn queue(top: Path) -> Path { "{top}/queue" }
 fn Store.reports_file(self) -> Path { "{@top}/reports.log" }
 fn Store.aside(self) -> Path { "{@top}/aside" }
