@@ -1,4 +1,4 @@
-// The event loop. It waits for the spool, the command and its own timers at the same time.
+// The event loop. It waits for the spool, the command, the operator and its own timers together.
 import error
 import exec
 import file_watch
@@ -10,10 +10,11 @@ import ./decisions
 import ./gaps { GapTimer }
 import ./holds { Holds }
 import ./intake { Intake }
-import ./ledger { Gap, Ledger, moves_on }
+import ./ledger { Gap, Ledger, Ruling, moves_on }
 import ./names { Naming, Number }
 import ./orphans { Orphans }
 import ./presence { Presence }
+import ./requests { Doorbell }
 import ./store { Store }
 
 pub data Settings {
@@ -97,6 +98,9 @@ pub fn run(settings: Settings) {
       and ending.job is :check
   }
 
+  claim never uses Ledger.decide except [Collector.take_decisions]
+  claim never uses Ledger.record_duty except [decisions.do_duty]
+
   claim before Ledger.skip(_, gap) { last GapTimer.expired_gap returned some(due) and due == gap }
 
   // However high a stray number is, it can't make a skip of more numbers than the operator allows.
@@ -113,7 +117,7 @@ pub fn run(settings: Settings) {
   claim never uses intake.copy_out except [Intake.examine]
   claim never uses Store.enqueue except [intake.copy_out]
   claim never uses Commands.start_delivery except [Collector.deliver]
-  claim never uses Store.dequeue except [Collector.record, Intake.scan]
+  claim never uses Store.dequeue except [Collector.record, Collector.apply, Intake.scan]
 
   // A run never starts afresh partway through, and starts no command that Commands doesn't know of.
   claim Collector.open.calls.size <= 1
@@ -182,6 +186,7 @@ fn Collector.serve(edit self, edit watch: file_watch.TreeWatch) {
     @save()
   }
 
+  var doorbell = Doorbell.new(@settings.state)
   Log.line("watching {@settings.spool.display()} for batch {@ledger.next}")
   @report_skips()
   while not tasks.is_canceled() {
@@ -191,7 +196,7 @@ fn Collector.serve(edit self, edit watch: file_watch.TreeWatch) {
     // Every skip has been reported before the loop goes on, even one that an earlier run made.
     invariant @ledger.unreported() is none
 
-    may_advance = @finish_decision()
+    may_advance = @take_decisions()
     if Clock.monotonic() >= @next_scan() { @scan() }
     if may_advance and @commands.is_idle() and not tasks.is_canceled() { @advance() }
 
@@ -199,9 +204,13 @@ fn Collector.serve(edit self, edit watch: file_watch.TreeWatch) {
     var changes = List<unix.Change>()
     tasks.cancel_when_with(
       edit @commands,
-      () => {
-        changes = tasks.limit_waits(time, () => watch.next_skipping(is_subfolder)) else []
-      },
+      () => tasks.cancel_when_with(
+        edit doorbell,
+        () => {
+          changes = tasks.limit_waits(time, () => watch.next_skipping(is_subfolder)) else []
+        },
+        (edit bell) => bell.wait(),
+      ),
       (edit running) => running.wait(),
     )
 
@@ -248,23 +257,60 @@ fn Collector.time_to_wait(self, now: MonotonicTime, may_advance: Bool) -> Durati
 
 fn Collector.pause(edit self, time: Duration) { @paused_until = Clock.monotonic() + time }
 
-// Returns false if that has to be tried again, which holds up the sequence but not the collecting.
-fn Collector.finish_decision(edit self) -> Bool {
+// Deals with every decision that can be judged now. Returns false if that has to be tried again,
+// which holds up the sequence but not the collecting.
+fn Collector.take_decisions(edit self) -> Bool {
   claim if succeeds and result { @ledger.duty is none }
-
-  while @ledger.unfinished() is some(ruling) {
-    decisions.do_duty(edit @ledger, @store) catch e {
-      if not tasks.is_canceled() {
-        Log.line("the decision on batch {ruling.number} can't be finished yet: {e}")
-      }
-
-      return false
-    }
-
-    @save()
+  claim if succeeds { all_done_are_below(@ledger.next) }
+  claim before Ledger.decide(_, ruling) {
+    last decisions.next_ruling returned some(due) and due == ruling
   }
 
-  true
+  loop {
+    while @ledger.duty is not none {
+      decisions.do_duty(edit @ledger, @store) catch e { return put_off(e) }
+      @save()
+    }
+
+    found = {
+      decisions.acknowledge(@ledger, @store)
+      decisions.next_ruling(@ledger, @store, is_busy: not @commands.is_clear)
+    } catch e {
+      return put_off(e)
+    }
+
+    @apply(found else return true)
+  }
+}
+
+fn put_off(failure: io.Error) -> Bool {
+  if not tasks.is_canceled() { Log.line("deliveries are on hold for a decision: {failure}") }
+  false
+}
+
+fn Collector.apply(edit self, ruling: Ruling) {
+  proved require @ledger.duty is none
+
+  // A batch isn't settled while anything of a command or a check is running.
+  proved require @commands.is_clear
+
+  claim before Store.dequeue(_, number) {
+    last Store.save(_, saved) returned _ and saved.fate(number) is :delivered
+  }
+
+  if ruling.effect == :settled(:undelivered) { @commands.accept_undelivered(ruling.number) }
+  @ledger.decide(ruling)
+  @save()
+  @holds.forget(ruling.number)
+  @paused_until = none
+  if ruling.effect == :settled(:delivered) { @intake.release(ruling.number, @store) }
+}
+
+fn Collector.clear_up(edit self) {
+  claim before presence.end_attempt(_) { old @commands.is_clear or last Orphans.stop returned true }
+
+  @commands.clear_up()
+  if @commands.is_clear { presence.end_attempt(@store) }
 }
 
 // Takes the next step in the sequence, if one is due.
@@ -278,8 +324,11 @@ fn Collector.advance(edit self) {
 
   if @paused_until is some(end) and Clock.monotonic() < end { return }
   @paused_until = none
-  @commands.clear_up()
   if not @commands.is_clear {
+    @clear_up()
+
+    // A decision that was waiting for this goes first.
+    if @commands.is_clear { return @pause(0s) }
     Log.line("deliveries are on hold until all that the last command started has ended")
     return @pause(@settings.retry_delay)
   }
@@ -410,8 +459,9 @@ fn Collector.deliver(edit self, number: Number) {
     @store.take_fingerprint(number)
 
     // This comes before the save, or `status` would take the batch to be in doubt for a moment.
-    @presence.begin_sending()
+    @presence.begin_sending(@store)
   } catch e {
+    presence.end_attempt(@store)
     if not tasks.is_canceled() { Log.line("batch {number} can't be delivered yet: {e}") }
     return @pause(@settings.retry_delay)
   }
@@ -429,7 +479,7 @@ fn Collector.resolve_doubt(edit self, number: Number) {
 
   @holds.report(:in_doubt(number), @store)
   Log.line("batch {number} is in doubt: it may have been delivered, so deliveries are on hold")
-  Log.line("ask billing, stop the collector, and run `settle {number} delivered` or `undelivered`")
+  Log.line("ask billing, and run `settle {number} delivered` or `undelivered`")
   @pause(reminder_interval)
 }
 
@@ -463,7 +513,7 @@ fn Collector.record(edit self, ending: Ending) {
 
   @presence.end_sending()
   Log.line("{ending}")
-  @commands.clear_up()
+  @clear_up()
   if ending.verdict is none and not @commands.can_check() {
     @holds.report(:in_doubt(number), @store)
   }

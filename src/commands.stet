@@ -47,7 +47,7 @@ pub type Commands {
   // Billing has no batch above this number, from this run or an earlier one, if verdicts are true.
   pub readonly sent_up_to: ProofOnly<Int>,
 }
-  claim every method except [next_ending] { @sent_up_to >= old @sent_up_to }
+  claim every method except [next_ending, accept_undelivered] { @sent_up_to >= old @sent_up_to }
   claim every method except [clear_up] {
     if @is_clear { old @is_clear }
   }
@@ -129,6 +129,14 @@ pub fn Commands.clear_up(edit self) {
   claim @sent_up_to == old @sent_up_to
 
   if not @is_clear { @is_clear = @orphans.stop() }
+}
+
+// The operator says that billing doesn't have this batch.
+pub fn Commands.accept_undelivered(edit self, number: Number) {
+  proved require @is_clear
+  claim @sent_up_to == if old @sent_up_to == number { number - 1 } else { old @sent_up_to }
+
+  @sent_up_to = proof_only(if @sent_up_to == number { number - 1 } else { @sent_up_to })
 }
 
 // Waits until there may be an ending, or the task is canceled.

@@ -1,37 +1,170 @@
-// Carries out the operator's decisions. One takes effect when it's saved in the ledger, which then
-// says what's still to be done about it, so that whoever has the folder next can finish it.
+// Judges and carries out the operator's decisions. One takes effect when it's saved in the ledger,
+// which then says what's still to be done about it, so that whoever has the folder next can finish.
 import error
-import ./ledger { Ledger, Ruling, Verdict }
+import system
+import tasks
+import ./ledger { Effect, Ledger, Ruling }
 import ./names { Number }
+import ./presence
+import ./requests { Answer, Choice, Decision, Posted }
 import ./store { Store }
 
-// This also takes a batch that keeps failing, which the operator may have imported by hand.
-pub fn settle(state_folder: Path, number: Number, verdict: Verdict) {
-  claim if succeeds { Store.save returned _ }
+const poll_interval = 20ms
 
-  state = Store.open(state_folder)
-  var record = state.load() else fail error.other("{state_folder.display()} has no state file")
-  finish(edit record, state)
-  if not record.is_waiting_on(number) {
-    fail error.other("batch {number} is neither in doubt nor failing")
+// After this long, the operator is told that the decision is waiting.
+const quiet_time = 2s
+
+// Gives a decision, and waits for it to be judged, by the collector or else by this process.
+pub fn give(top: Path, number: Number, choice: Choice) -> Answer {
+  // `undelivered` names the latest attempt, and goes on only if that attempt is then seen to be
+  // over.
+  claim before requests.post(_, decision) {
+    last store.existing_ledger_in returned found
+      and decision == Decision { number, choice, retries: found.retries }
+      and if choice == :settle(:undelivered) {
+        found.is_waiting_on(number) and after store.existing_ledger_in returned _ {
+          presence.is_attempt_running returned false
+        }
+      }
   }
 
-  record.decide(Ruling { number, effect: :settled(verdict) })
-  finish(edit record, state)
+  record = store.existing_ledger_in(top)
+  decision = Decision { number, choice, retries: record.retries }
+  if refusal(record, decision) is some(reason) { return :refused(reason) }
+  if presence.is_attempt_running(top) and choice == :settle(:undelivered) {
+    return :refused("batch {number} is being sent, so `undelivered` can't speak for that attempt")
+  }
+
+  posted = requests.post(top, decision)
+  answer = await_answer(top, posted) catch e {
+    posted.remove()
+    fail e
+  }
+
+  posted.remove()
+  answer
 }
 
-// Saves the latest decision and does all that it calls for, when there's no collector to.
-fn finish(edit record: Ledger, state: Store) {
+fn await_answer(top: Path, posted: Posted) -> Answer {
+  var tell_at = Clock.monotonic() + quiet_time
+  loop {
+    if Store.open_if_free(top) is some(state) { stand_in(state, posted) }
+    if posted.answer() is some(answer) { return answer }
+    if Clock.monotonic() >= tell_at {
+      Log.line("waiting for the collector, or for a command to end")
+      tell_at = Clock.monotonic() + forever
+    }
+
+    _ = tasks.sleep(poll_interval)
+  }
+}
+
+// Does a collector's part when there's none, until this request has its answer.
+fn stand_in(state: Store, posted: Posted) {
+  // The ledger changes only by a ruling, or by a duty that's been done.
+  claim before Ledger.decide(_, ruling) { last next_ruling returned some(due) and due == ruling }
+  claim never uses Ledger.record_duty except [do_duty]
+
+  if posted.answer() is not none { return }
+  var record = state.load() else fail error.other("{state.top.display()} has no state file")
+  loop {
+    finish(edit record, state, posted)
+    acknowledge(record, state)
+    if posted.answer() is not none { return }
+    record.decide(next_ruling(record, state, is_busy: false) else return)
+  }
+}
+
+// Saves the latest decision, and does all that it calls for.
+fn finish(edit record: Ledger, state: Store, posted: Posted) {
+  claim if succeeds { record.duty is none }
+  claim before Store.save(_, saved) { ledger.differs_only_in_duty(saved, old record) }
+  claim if succeeds and old record.duty is not none {
+    last Store.save(_, saved) returned _ and saved == record
+  }
+
   ruling = record.unfinished() else return
 
   // Even one that was loaded is saved, since whoever wrote it may have died before it was durable.
   state.save(record)
-  while record.unfinished() is not none {
+  while record.duty is not none {
     do_duty(edit record, state) catch e {
-      fail error.other("the decision on batch {ruling.number} is saved, but isn't finished: {e}")
+      which = if ruling.request == posted.name { "this" } else { "an earlier" }
+      fail error.other("{system.unquoted_line(which)} decision is saved, but isn't finished: {e}")
     }
 
     state.save(record)
+  }
+}
+
+// Says why a decision doesn't apply, as far as the ledger can tell.
+fn refusal(record: Ledger, decision: Decision) -> Text? {
+  claim (result is none) == applies(record, decision)
+
+  number = decision.number
+  if not record.is_waiting_on(number) { return "batch {number} is neither in doubt nor failing" }
+  if decision.choice == :settle(:undelivered) and decision.retries != record.retries {
+    return "batch {number} has been sent again, so `undelivered` can't speak for that attempt"
+  }
+
+  none
+}
+
+// `settle` also takes a batch that keeps failing, which the operator may have imported by hand.
+spec fn applies(record: Ledger, decision: Decision) -> Bool {
+  is_tried = decision.number == record.next and record.attempt is not :untried
+  match decision.choice {
+    :settle(:delivered) => is_tried
+    :settle(:undelivered) => is_tried and decision.retries == record.retries
+  }
+}
+
+// Tells the maker of the latest decision that it's done, even if another process began it. Call
+// this before each `next_ruling`, which would otherwise judge that decision a second time.
+pub fn acknowledge(record: Ledger, state: Store) {
+  proved require record.duty is none
+
+  ruling = record.ruling else return
+  requests.find(state, ruling.request)?.answer(state, :done)
+}
+
+// Returns the oldest waiting decision that can take effect now, and refuses those before it that
+// don't apply. `is_busy` says that something of a command or a check may still be running.
+pub fn next_ruling(record: Ledger, state: Store, is_busy: Bool) -> Ruling? {
+  // A ruling is just what somebody who's still waiting has asked for, and it applies.
+  claim if succeeds and result is some(ruling) {
+    last requests.waiting returned found and any request in found {
+      ruling.request == request.name
+        and ruling.number == request.decision.number
+        and applies(record, request.decision)
+        and is_effect_of(ruling.effect, request.decision.choice)
+    }
+  }
+
+  claim if succeeds and is_busy { result is none }
+  claim before requests.Request.answer(_, _, answer) { answer is :refused(_) }
+
+  for request in requests.waiting(state) {
+    decision = request.decision
+    if refusal(record, decision) is some(reason) {
+      request.answer(state, :refused(reason))
+    } else if not is_busy {
+      return Ruling { request: request.name, number: decision.number, effect: effect_of(decision) }
+    }
+  }
+
+  none
+}
+
+fn effect_of(decision: Decision) -> Effect {
+  match decision.choice {
+    :settle(verdict) => :settled(verdict)
+  }
+}
+
+spec fn is_effect_of(effect: Effect, choice: Choice) -> Bool {
+  match effect {
+    :settled(verdict) => choice == :settle(verdict)
   }
 }
 

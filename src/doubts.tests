@@ -54,17 +54,17 @@ test "only the batch in doubt can be settled, and only once" {
   })
 }
 
-test "a failing batch can be settled, but not while the collector runs" {
+test "a failing batch can be settled, whether or not the collector is running" {
   at_site(() => {
     write_file("down", "")
     hub_writes([1, 2])
     collector = start_collector()
     wait(1s)
-    expect run_settle("1 delivered") == 1
-    stop(collector)
+    is_stopped = each(false, true)
+    if is_stopped { stop(collector) }
     expect run_settle("1 delivered") == 0
     remove_file("down")
-    _ = start_collector()
+    if is_stopped { _ = start_collector() }
     wait(5s)
     expect billed() == [2]
   })

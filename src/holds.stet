@@ -25,6 +25,18 @@ pub fn Holds.report(edit self, hold: Hold, state: Store) {
   @catch_up(state)
 }
 
+// The operator has acted on this batch, so if it's held again, that's news.
+pub fn Holds.forget(edit self, number: Number) {
+  @known.retain(hold => not is_about(hold, number))
+  @unreported.retain(hold => not is_about(hold, number))
+}
+
+fn is_about(hold: Hold, number: Number) -> Bool {
+  match hold {
+    :in_doubt(held) | :too_far_ahead(held) => held == number
+  }
+}
+
 // A report that can't be written mustn't stop the collecting, so it's left for the next call.
 pub fn Holds.catch_up(edit self, state: Store) {
   while @unreported.first() is some(hold) {

@@ -31,8 +31,8 @@ pub type Verdict = delivered | undelivered
 // What a decision of the operator's does to its batch.
 pub type Effect = settled(Verdict)
 
-// A decision that has been accepted.
-pub data Ruling { number: Number, effect: Effect }
+// A decision that has been accepted, and the name of the request that brought it.
+pub data Ruling { request: Text, number: Number, effect: Effect }
 
 // What's to be done once a decision has been saved.
 pub type Duty = report
@@ -75,6 +75,10 @@ pub spec fn moves_on(before: Ledger, after: Ledger) -> Bool {
     and every number: Number {
       if number < before.next { after.fate(number) == before.fate(number) }
     }
+}
+
+pub spec fn differs_only_in_duty(one: Ledger, other: Ledger) -> Bool {
+  identical(one, Ledger { ..other, duty: one.duty })
 }
 
 pub fn Ledger.new(first: Number) -> Ledger {
@@ -130,6 +134,12 @@ pub fn Ledger.record_delivery(edit self, number: Number) {
   require number == @next and @attempt is not :untried
   claim @next == number + 1 and @fate(number) is :delivered
 
+  @move_past(number)
+}
+
+fn Ledger.move_past(edit self, number: Number) {
+  proved require number == @next
+
   @next = number + 1
   @attempt = :untried
   @retries = 0
@@ -173,6 +183,7 @@ pub fn Ledger.unfinished(self) -> Ruling? {
 pub fn Ledger.decide(edit self, take ruling: Ruling) {
   // No decision takes the place of one that's still owed its line, and each is owed one.
   proved require @duty is none
+  require @is_waiting_on(ruling.number)
   claim @ruling == ruling and @duty is not none
 
   // Only the batch that has been tried is settled, and just as the operator says.
@@ -188,8 +199,8 @@ pub fn Ledger.decide(edit self, take ruling: Ruling) {
   }
 
   match ruling.effect {
-    :settled(:delivered) => @record_delivery(ruling.number)
-    :settled(:undelivered) => @record_undelivered(ruling.number)
+    :settled(:delivered) => @move_past(ruling.number)
+    :settled(:undelivered) => @attempt = :undelivered
   }
 
   @ruling = ruling
@@ -197,7 +208,7 @@ pub fn Ledger.decide(edit self, take ruling: Ruling) {
 }
 
 pub fn Ledger.record_duty(edit self) {
-  claim identical(self, Ledger { ..old self, duty: @duty })
+  claim differs_only_in_duty(self, old self)
 
   @duty = none
 }

@@ -2,6 +2,7 @@ import cli
 import exec
 import io
 import sockets
+import system
 import tasks
 import ./collector
 import ./commands { Programs }
@@ -9,6 +10,7 @@ import ./decisions
 import ./ledger { Verdict }
 import ./names { Naming, Number }
 import ./presence
+import ./requests { Choice }
 import ./signs
 import ./status { Status }
 import ./store
@@ -29,9 +31,14 @@ claim never uses files except [
   io.make_folders,
   exec.start,
   presence.Presence.announce,
+  requests.post,
+  requests.find,
+  requests.Posted.remove,
+  requests.Request.answer,
   signs.raise,
   signs.lower,
   store.Store.open,
+  store.Store.open_if_free,
   store.Store.save,
   store.Store.prepare_folders,
   store.Store.enqueue,
@@ -118,17 +125,22 @@ fn show_status(target: Target) -> u8 {
   if found.needs_attention() { 3 } else { 0 }
 }
 
+fn decide(target: Target, number: Number, choice: Choice) -> u8 {
+  answer = decisions.give(target.state.path(), number, choice) catch e {
+    return io.report(1, "spool-collector: {e}")
+  }
+
+  match answer {
+    :done => 0
+    :refused(reason) => io.report(1, "spool-collector: {system.unquoted_line(reason)}")
+  }
+}
+
 fn main() -> u8 {
   action = cli.read<Action>("spool-collector") catch e { return cli.report(e) }
   match action {
     :run(options) => run(options)
     :status(target) => show_status(target)
-    :settle(number, verdict, options) => {
-      decisions.settle(options.state.path(), number, verdict) catch e {
-        return io.report(1, "spool-collector: {e}")
-      }
-
-      0
-    }
+    :settle(number, verdict, target) => decide(target, number, :settle(verdict))
   }
 }

@@ -1,4 +1,4 @@
-// What `status` can learn of a running collector without asking it, so it never has to wait.
+// What other processes can learn of a collector without asking it, so they never have to wait.
 import error
 import io
 import ./signs
@@ -19,8 +19,22 @@ pub fn Presence.announce(state: Store, max_skip: Int) -> Presence {
   Presence { file }
 }
 
-pub fn Presence.begin_sending(self) { signs.raise(@file.handle, :sending) }
+// The attempt's sign is on the lock, which the command shares, so it outlasts a killed collector
+// for as long as the command does.
+pub fn Presence.begin_sending(self, state: Store) {
+  signs.raise(state.lock.file, :attempt)
+  signs.raise(@file.handle, :sending)
+}
+
 pub fn Presence.end_sending(self) { signs.lower(@file.handle, :sending) }
+
+// Call this once all that the command started has ended too.
+pub fn end_attempt(state: Store) { signs.lower(state.lock.file, :attempt) }
+
+pub fn is_attempt_running(top: Path) -> Bool {
+  lock = io.open(store.lock_file(top)) catch io.Error { reason: :missing, .. } { return false }
+  signs.is_raised(lock, :attempt)
+}
 
 // Returns none if no collector is running.
 pub fn look(top: Path) -> Sighting? {

@@ -26,7 +26,7 @@ Decision is Json
 Answer is Json
 
 // A request, as its maker has it. It's withdrawn when this is dropped, or the process dies.
-pub type Posted { path: Path, file: io.File }
+pub type Posted { pub readonly name: Text, path: Path, file: io.File }
 
 pub fn post(top: Path, decision: Decision) -> Posted {
   loop {
@@ -40,7 +40,7 @@ pub fn post(top: Path, decision: Decision) -> Posted {
     // Until it's locked, it may be cleared away as one that was left behind.
     if try_lock(file, :exclusive) and io.exists(path) {
       file.add("{json.encode(decision)}\n")
-      return Posted { path, file }
+      return Posted { name, path, file }
     }
   }
 }
@@ -58,18 +58,22 @@ pub type Request { pub readonly name: Text, pub readonly decision: Decision, ans
 // Returns the requests whose makers are waiting for an answer, oldest first, and clears away those
 // whose makers have gone.
 pub fn waiting(state: Store) -> List<Request> {
-  io.list_names(state.top).filter(name => name.starts_with(prefix)).filter_map(name => {
-    examine(state.top, name) catch io.Error { reason: :missing | :denied | :is_folder, .. } { none }
-  })
+  names = io.list_names(state.top).filter(name => name.starts_with(prefix))
+  names.filter_map(name => find(state, name))
 }
 
-fn examine(top: Path, name: Str) -> Request? {
+// Returns none unless the request's maker is waiting for an answer.
+pub fn find(state: Store, name: Str) -> Request? {
   // A request counts only if its maker has just been seen to be there.
   claim if succeeds and result is not none { last try_lock(_, :shared) returned false }
 
-  file = io.open("{top}/{name}")
+  path: Path = "{state.top}/{name}"
+  file = io.open(path) catch io.Error { reason: :missing | :denied | :is_folder, .. } {
+    return none
+  }
+
   if try_lock(file, :shared) {
-    io.remove("{top}/{name}", durable: false)
+    io.remove(path, durable: false) catch _ {}
     return none
   }
 

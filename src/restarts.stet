@@ -12,7 +12,7 @@ pub spec data Site {
 }
 
 // A crash isn't an event, since a run may just be followed by another `start` at any point.
-// `decisions.settle` is a `start`, perhaps an `undelivered`, and a `save`.
+// `decisions.stand_in` is a `start`, and then perhaps an `undelivered` before each `save`.
 pub spec type Event =
   | start(found: Ledger)
   | save(saved: Ledger, has_returned: Bool)
@@ -41,7 +41,7 @@ pub spec fn after_event(site: Site, event: Event) -> Site {
     :save(saved, false) => Site { ..site, findable: site.findable + [saved] }
     :send(number, true) => Site { ..site, sent_up_to: number, billed: site.billed + [number] }
     :send(number, false) => Site { ..site, sent_up_to: number }
-    // The claims of `Commands.next_ending`.
+    // The claims of `Commands.next_ending` and `Commands.accept_undelivered`.
     :undelivered(number) if number == site.sent_up_to => Site { ..site, sent_up_to: number - 1 }
     :undelivered(_) => site
   }

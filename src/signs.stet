@@ -5,7 +5,7 @@ import io
 import system { OpenFile }
 
 // Each has the byte at its position here, so add new ones at the end.
-pub type Sign = running | sending
+pub type Sign = running | sending | attempt
 
 // The lock is a shared one, since anyone who may read the file could keep an exclusive one out.
 pub fn raise(file: OpenFile, sign: Sign) { set(file, sign, :shared) }

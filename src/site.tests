@@ -38,9 +38,11 @@ fn billing(program: Str) -> u8 {
   (if program == "ask" { answer_check() } else { import_batch() }) catch _ { 1 }
 }
 
-// Says whether billing has a batch. It fails while there's a file "down".
+// Says whether billing has a batch. It fails while there's a file "down", and takes 5 s while
+// there's one named "slow".
 fn answer_check() -> u8 {
   [number] = Env.args() else panic("the check gets a number")
+  if io.exists("slow") { _ = tasks.sleep(5s) }
   if io.exists("down") { return 1 }
   has_batch = billed().has(number.to_int() else panic("the check gets a number"))
   Console.print(if has_batch { "delivered" } else { "undelivered" })
@@ -49,18 +51,20 @@ fn answer_check() -> u8 {
 
 // Imports a batch, and waits for billing's latency before and after that. It fails while there's a
 // file "down", and never ends while there's one named "stuck". It imports the batch and then fails
-// anyway while there's one named "lossy", or never ends while there's one named "lingering".
+// anyway while there's one named "lossy", exits as if signaled while there's one named "unclear",
+// or never ends while there's one named "lingering".
 fn import_batch() -> u8 {
   [file, number] = Env.args() else panic("the command gets a file and a number")
   _ = tasks.sleep(if io.exists("stuck") { 24h } else { Billing.delay() })
   if io.exists("down") { return 1 }
   readings = io.read_text("{file}")
   is_lossy = io.exists("lossy")
+  is_unclear = io.exists("unclear")
   is_lingering = io.exists("lingering")
   expect readings == "readings {number}"
   Billing.add(number.to_int() else panic("the command gets a number"))
   _ = tasks.sleep(if is_lingering { 24h } else { Billing.delay() })
-  if is_lossy { 1 } else { 0 }
+  if is_unclear { 143 } else if is_lossy { 1 } else { 0 }
 }
 
 pub fn billed() -> List<Int> { Billing.numbers() }
@@ -98,3 +102,8 @@ pub fn status() -> (Int, Text) {
   result = run_command("status --state state")
   (result.exit_code, result.stdout.lines().filter_map(line => line.cut(' ').1).join(" / "))
 }
+
+pub fn start_decision(words: Str) -> HostProcess { start_command("{words} --state state") }
+
+// Returns its exit code, or none if it doesn't end at once.
+pub fn decide(words: Str) -> Int? { start_decision(words).wait_for_exit(200ms) }

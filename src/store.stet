@@ -27,13 +27,19 @@ pub type Kept = copied | same | different
 
 // Locks the folder until the Store is dropped.
 pub fn Store.open(top: Path) -> Store {
-  lock = io.lock("{top}/lock", lock_wait) catch io.Error { reason: :busy, .. } {
+  lock = io.lock(lock_file(top), lock_wait) catch io.Error { reason: :busy, .. } {
     fail error.other("another collector is using {top.display()}")
   }
 
   Store { top, lock }
 }
 
+pub fn Store.open_if_free(top: Path) -> Store? {
+  lock = io.lock(lock_file(top), 0s) catch io.Error { reason: :busy, .. } { return none }
+  Store { top, lock }
+}
+
+pub fn lock_file(top: Path) -> Path { "{top}/lock" }
 pub fn state_file(top: Path) -> Path { "{top}/state.json" }
 fn queue(top: Path) -> Path { "{top}/queue" }
 fn Store.reports_file(self) -> Path { "{@top}/reports.log" }

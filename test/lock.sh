@@ -28,8 +28,8 @@ run=("$PROGRAM" run --spool spool --state state --deliver ./import --check ./ask
 await() { for _ in $(seq 600); do "$@" && return; sleep 0.05; done; echo "never: $*"; false; }
 refused() {
   status=0
-  timeout -s KILL 20 "$@" 2> log || status=$?
-  [ $status = 1 ] && grep -q "another collector" log
+  timeout -s KILL 20 "${@:2}" 2> log || status=$?
+  [ $status = 1 ] && grep -q "$1" log
 }
 
 # The command's parent would end all that the command started, so it's killed with the collector.
@@ -41,8 +41,8 @@ kill -STOP $collector
 kill -KILL "$(cat supervisor)" $collector
 wait $collector 2>/dev/null || true
 
-refused "${run[@]}"
-refused "$PROGRAM" settle 1 undelivered --state state
+refused "another collector" "${run[@]}"
+refused "is being sent" "$PROGRAM" settle 1 undelivered --state state
 test ! -e asked
 
 touch release

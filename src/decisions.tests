@@ -1,0 +1,151 @@
+import io
+import server/scenarios { main_host, read_file, remove_file, set_disk_fault, wait, write_file }
+import ./site {
+  Billing, FakeBilling, at_site, billed, decide, hub_writes, reports, start_collector,
+  start_decision, status, stop,
+}
+
+with scenarios, Billing = FakeBilling {}
+
+const doubt_report = "batch 1 is in doubt, so deliveries are on hold until it's settled"
+const settled_report = "the operator settled batch 1 as delivered"
+
+// Billing has batch 1, whose command exited with 143, and batch 2 is held.
+fn collector_in_doubt(options: Str = "") -> scenarios.HostProcess {
+  write_file("unclear", "")
+  hub_writes([1, 2])
+  collector = start_collector(options)
+  wait(2500ms)
+  remove_file("unclear")
+  collector
+}
+
+fn names_in(folder: Path) -> List<Text> { main_host().run_function(() => io.list_names(folder)) }
+
+test "a running collector acts on a settle at once, and a second one is refused" {
+  at_site(() => {
+    collector = collector_in_doubt()
+    expect status() == (3, "running / 1 in doubt / 2")
+    expect decide("settle 1 delivered") == 0 and reports() == [doubt_report, settled_report]
+    wait(100ms)
+    expect status() == (0, "running / 2 sending / none")
+    expect decide("settle 1 delivered") == 1
+    wait(3s)
+    expect billed() == [1, 2] and collector.exit_code() is none
+    expect reports() == [doubt_report, settled_report] and names_in("state/queue").is_empty()
+    expect not names_in("state").any(name => name.starts_with("request"))
+  })
+}
+
+test "`undelivered` brings a retry at once, and a second doubt is reported too" {
+  at_site(() => {
+    write_file("stuck", "")
+    hub_writes([1])
+    _ = start_collector("--timeout 5s --retry-delay 1m")
+    wait(6s)
+    expect decide("settle 1 undelivered") == 0
+    wait(100ms)
+    expect status() == (3, "running / 1 resending / none")
+    wait(6s)
+    expect reports() == [doubt_report, "the operator settled batch 1 as undelivered", doubt_report]
+  })
+}
+
+test "while a command runs, `undelivered` is refused, and `delivered` is judged at its end" {
+  at_site(() => {
+    is_failing = each(false, true)
+    if is_failing { write_file("lossy", "") }
+    hub_writes([1, 2])
+    collector = start_collector("--retry-delay 1ms")
+    wait(500ms)
+    expect decide("settle 1 undelivered") == 1 and decide("settle 2 delivered") == 1
+    waiting = start_decision("settle 1 delivered")
+    if each(false, true) { collector.signal(:term) }
+    expect waiting.wait_for_exit(1400ms) is none
+    expect waiting.wait_for_exit(1s) == if is_failing { 0 } else { 1 }
+    expect reports().size == if is_failing { 1 } else { 0 }
+    expect status().1.contains(" / 2 ")
+  })
+}
+
+test "`undelivered` waits for a check, which may overrule it" {
+  at_site(() => {
+    write_file("slow", "")
+    _ = collector_in_doubt("--check ask --retry-delay 1ms")
+    waiting = start_decision("settle 1 undelivered")
+    expect waiting.wait_for_exit(4s) is none and waiting.wait_for_exit(1s) == 1
+    wait(5s)
+    expect billed() == [1, 2] and reports().is_empty()
+  })
+}
+
+test "`undelivered` doesn't apply to an attempt that began after it was given" {
+  at_site(() => {
+    write_file("down", "")
+    hub_writes([1])
+    _ = start_collector()
+    wait(5s)
+    remove_file("down")
+    write_file("unclear", "")
+
+    // The operator's process has looked at the ledger, and is slow to make its request.
+    main_host().run_function(() => {
+      retries = store.existing_ledger_in("state").retries
+      _ = tasks.sleep(each(7s, 10s))
+      posted =
+        requests.post("state", Decision { number: 1, choice: :settle(:undelivered), retries })
+      _ = tasks.sleep(100ms)
+      expect posted.answer() is some(:refused(_))
+    })
+
+    wait(1m)
+    expect billed() == [1] and reports() == [doubt_report]
+  })
+}
+
+test "of decisions that are given together, one takes effect" {
+  at_site(() => {
+    collector = collector_in_doubt()
+    if each(false, true) { stop(collector) }
+    all = List.filled_by(3, _ => start_decision("settle 1 delivered"))
+    wait(1s)
+    expect all.filter_map(process => process.exit_code()).sorted() == [0, 1, 1]
+    expect reports() == [doubt_report, settled_report]
+  })
+}
+
+test "a decision whose line can't be written waits, and holds up deliveries but not collecting" {
+  at_site(() => {
+    collector = collector_in_doubt()
+    remove_file("state/reports.log")
+    main_host().run_function(() => io.make_folders("state/reports.log"))
+    waiting = start_decision("settle 1 delivered")
+    expect waiting.wait_for_exit(30s) is none
+    hub_writes([3])
+    wait(1s)
+    expect billed() == [1] and read_file("state/queue/3") == "readings 3"
+    is_killed = each(false, true)
+    if is_killed {
+      for process in [waiting, collector] { process.signal(:kill) }
+    }
+
+    main_host().run_function(() => io.remove("state/reports.log"))
+    if is_killed { _ = start_collector() } else { expect waiting.wait_for_exit(10s) == 0 }
+    wait(500ms)
+    expect billed() == [1] and reports() == [settled_report]
+    wait(5s)
+    expect billed() == [1, 2, 3]
+  })
+}
+
+test "a decision outlasts a collector that's killed at any moment, and is judged only once" {
+  at_site(() => {
+    collector = collector_in_doubt()
+    set_disk_fault(:slow(100ms))
+    waiting = start_decision("settle 1 delivered")
+    wait(50ms + 100ms * each(0..15))
+    collector.signal(:kill)
+    if each(false, true) { _ = start_collector() }
+    expect waiting.wait_for_exit(10s) == 0 and reports().has(settled_report)
+  })
+}
