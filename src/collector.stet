@@ -69,6 +69,9 @@ spec fn is_saved_as_started(number: Int) -> Bool {
 spec fn all_done_are_below(number: Int) -> Bool {
   every Ledger.record_delivery(_, done) returned _ { done < number }
     and every Ledger.skip(_, gap) returned _ { gap.last < number }
+    and every Ledger.decide(_, ruling) returned _ {
+      ruling.number < number or ruling.effect is not :settled(:delivered) | :rejected(_, _)
+    }
 }
 
 // Collects and delivers batches until the task is canceled.
@@ -76,7 +79,7 @@ pub fn run(settings: Settings) {
   // A batch is sent only while the state file says that it's next, and that it may have been sent.
   claim before Commands.start_delivery(_, number, _, _) { is_saved_as_started(number) }
 
-  // No batch is sent once it, or a later one, has been delivered or skipped.
+  // No batch is sent once it, or a later one, has been delivered, skipped or rejected.
   claim before Commands.start_delivery(_, number, _, _) { all_done_are_below(number) }
 
   claim before Ledger.record_delivery(_, number) {
@@ -291,7 +294,7 @@ fn put_off(failure: io.Error) -> Bool {
 fn Collector.apply(edit self, ruling: Ruling) {
   proved require @ledger.duty is none
 
-  // A batch isn't settled while anything of a command or a check is running.
+  // A batch isn't settled or rejected while anything of a command or a check is running.
   proved require @commands.is_clear
 
   claim before Store.dequeue(_, number) {

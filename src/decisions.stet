@@ -1,6 +1,7 @@
 // Judges and carries out the operator's decisions. One takes effect when it's saved in the ledger,
 // which then says what's still to be done about it, so that whoever has the folder next can finish.
 import error
+import io
 import system
 import tasks
 import ./ledger { Effect, Ledger, Ruling }
@@ -114,7 +115,7 @@ fn refusal(record: Ledger, decision: Decision) -> Text? {
 spec fn applies(record: Ledger, decision: Decision) -> Bool {
   is_tried = decision.number == record.next and record.attempt is not :untried
   match decision.choice {
-    :settle(:delivered) => is_tried
+    :settle(:delivered) | :reject => is_tried
     :settle(:undelivered) => is_tried and decision.retries == record.retries
   }
 }
@@ -137,7 +138,7 @@ pub fn next_ruling(record: Ledger, state: Store, is_busy: Bool) -> Ruling? {
       ruling.request == request.name
         and ruling.number == request.decision.number
         and applies(record, request.decision)
-        and is_effect_of(ruling.effect, request.decision.choice)
+        and is_effect_of(ruling.effect, request.decision.choice, record)
     }
   }
 
@@ -148,42 +149,78 @@ pub fn next_ruling(record: Ledger, state: Store, is_busy: Bool) -> Ruling? {
     decision = request.decision
     if refusal(record, decision) is some(reason) {
       request.answer(state, :refused(reason))
-    } else if not is_busy {
-      return Ruling { request: request.name, number: decision.number, effect: effect_of(decision) }
+      continue
     }
+
+    if is_busy { continue }
+
+    // Nothing has changed yet, so a failure here needn't hold up the deliveries.
+    effect = effect_of(decision, record, state) catch e {
+      if tasks.is_canceled() { fail e }
+      request.answer(state, :refused("batch {decision.number} can't be set aside: {e}"))
+      continue
+    }
+
+    return Ruling { request: request.name, number: decision.number, effect }
   }
 
   none
 }
 
-fn effect_of(decision: Decision) -> Effect {
+fn effect_of(decision: Decision, record: Ledger, state: Store) -> Effect {
+  number = decision.number
   match decision.choice {
     :settle(verdict) => :settled(verdict)
+    :reject => :rejected(
+      record.attempt is :started,
+      if io.exists(state.queued_file(number)) { state.free_aside_name(number) } else { none },
+    )
   }
 }
 
-spec fn is_effect_of(effect: Effect, choice: Choice) -> Bool {
+spec fn is_effect_of(effect: Effect, choice: Choice, record: Ledger) -> Bool {
   match effect {
     :settled(verdict) => choice == :settle(verdict)
+    :rejected(was_in_doubt, _) => choice is :reject and was_in_doubt == (record.attempt is :started)
   }
 }
 
 // Does the next thing that the latest decision calls for. Save the ledger before this, and after.
 pub fn do_duty(edit record: Ledger, state: Store) {
-  // A decision is marked as reported only after its own line has been written.
+  claim ledger.differs_only_in_duty(record, old record)
+
+  // A duty is ticked off only once this decision's own copy has moved, or its line has been
+  // written.
   claim before Ledger.record_duty(marked) {
     marked.ruling is some(ruling)
-      and last Store.report(_, line) returned _
-      and line == line_for(ruling)
+      and if marked.duty == :move_copy {
+        last Store.move_aside(_, number, name) returned _
+          and number == ruling.number
+          and ruling.aside_name() == name
+      } else {
+        last Store.report(_, line) returned _ and line == line_for(ruling, state)
+      }
   }
 
   ruling = record.unfinished() else return
-  state.report(line_for(ruling))
+  match (record.duty, ruling.aside_name()) {
+    (some(:move_copy), some(name)) => state.move_aside(ruling.number, name)
+    else => state.report(line_for(ruling, state))
+  }
+
   record.record_duty()
 }
 
-fn line_for(ruling: Ruling) -> LogLine {
+fn line_for(ruling: Ruling, state: Store) -> LogLine {
+  number = ruling.number
+  place: LogLine = match ruling.aside_name() {
+    some(name) => "which is set aside as {state.aside_file(name).display()}"
+    none => "whose copy had been lost"
+  }
+
   match ruling.effect {
-    :settled(verdict) => "the operator settled batch {ruling.number} as {verdict.name}"
+    :settled(verdict) => "the operator settled batch {number} as {verdict.name}"
+    :rejected(false, _) => "the operator rejected batch {number}, {place}"
+    :rejected(true, _) => "the operator rejected batch {number}, {place} (billing may have it)"
   }
 }

@@ -204,6 +204,9 @@ fn copy_out(batch: io.File, number: Number, state: Store, record: Ledger) {
 
   claim if succeeds and number < record.next { Store.set_aside returned _ }
 
+  // This file could be taken for the copy that's being moved, or take its name.
+  if record.is_moving(number) { fail batch.error(:busy) }
+
   reason: LogLine = match record.fate(number) {
     :awaited => {
       if state.enqueue(number, batch) is not :different { return }
@@ -211,6 +214,7 @@ fn copy_out(batch: io.File, number: Number, state: Store, record: Ledger) {
     }
     :skipped => "arrived after it was skipped"
     :delivered => "arrived again after it was delivered"
+    :rejected => "was found after the operator gave up on that number"
     :before_first => "is before the first, which is {record.first}"
   }
 

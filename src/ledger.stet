@@ -23,19 +23,26 @@ Gap is Shown {
 // `undelivered`, a check or the operator has said so.
 pub type Attempt = untried | started | failed | undelivered
 
-pub type Fate = before_first | delivered | skipped | awaited
+pub type Fate = before_first | delivered | skipped | rejected | awaited
 
 // Whether billing has a batch.
 pub type Verdict = delivered | undelivered
 
-// What a decision of the operator's does to its batch.
-pub type Effect = settled(Verdict)
+// What a decision of the operator's does to its batch. `aside_name` is for its copy, in aside/.
+pub type Effect = settled(Verdict) | rejected(was_in_doubt: Bool, aside_name: Text?)
 
 // A decision that has been accepted, and the name of the request that brought it.
 pub data Ruling { request: Text, number: Number, effect: Effect }
 
-// What's to be done once a decision has been saved.
-pub type Duty = report
+pub fn Ruling.aside_name(self) -> Text? {
+  match @effect {
+    :settled(_) => none
+    :rejected(_, name) => name
+  }
+}
+
+// What's to be done, in order, once a decision has been saved.
+pub type Duty = move_copy | report
 
 pub type Ledger {
   pub readonly first: Number,
@@ -48,18 +55,21 @@ pub type Ledger {
   pub readonly has_fingerprints: Bool = false,
   // How many times the next batch has been started again. This tells one attempt from another.
   pub readonly retries: Int = 0,
+  pub readonly rejected: List<Number> = [],
   // The latest decision, and the next thing that it calls for. A crash can come before that's done.
   pub readonly ruling: Ruling? = none,
   pub readonly duty: Duty? = none,
 }
   claim @first <= @next and @reported <= @skipped.size
   claim every gap in @skipped { gap.last < @next }
+  claim every number in @rejected { number < @next }
   claim every method { moves_on(old self, self) }
   claim every method except [record_report] { @reported == old @reported }
   claim every method except [record_undelivered, decide] {
     if @attempt is :undelivered { old @attempt is :undelivered }
   }
   claim @duty is none or @ruling is not none
+  claim @duty != :move_copy or @ruling?.effect is some(:rejected(_, some(_)))
   claim every method except [decide] { @ruling == old @ruling }
   claim every method except [decide, record_duty] { @duty == old @duty }
 
@@ -90,6 +100,7 @@ pub fn Ledger.fate(self, number: Number) -> Fate {
 
   if number >= @next { return :awaited }
   if number < @first { return :before_first }
+  if @rejected.has(number) { return :rejected }
   if @skipped.any(gap => gap.has(number)) { :skipped } else { :delivered }
 }
 
@@ -180,13 +191,19 @@ pub fn Ledger.unfinished(self) -> Ruling? {
   if @duty is none { none } else { @ruling }
 }
 
+// Whether this number's copy is on its way from the queue to aside/.
+pub fn Ledger.is_moving(self, number: Number) -> Bool {
+  @duty == :move_copy and @ruling?.number == number
+}
+
 pub fn Ledger.decide(edit self, take ruling: Ruling) {
   // No decision takes the place of one that's still owed its line, and each is owed one.
   proved require @duty is none
   require @is_waiting_on(ruling.number)
   claim @ruling == ruling and @duty is not none
+  claim (@duty == :move_copy) == (ruling.aside_name() is not none)
 
-  // Only the batch that has been tried is settled, and just as the operator says.
+  // Only the batch that has been tried is settled or rejected, and just as the operator says.
   claim @skipped == old @skipped
   claim match ruling.effect {
     :settled(:delivered) => (old self).is_waiting_on(ruling.number)
@@ -196,19 +213,28 @@ pub fn Ledger.decide(edit self, take ruling: Ruling) {
     :settled(:undelivered) => (old self).is_waiting_on(ruling.number)
       and @next == ruling.number
       and @attempt is :undelivered
+    :rejected(_, _) => (old self).is_waiting_on(ruling.number)
+      and @next == ruling.number + 1
+      and @attempt is :untried
+      and @fate(ruling.number) is :rejected
   }
 
   match ruling.effect {
     :settled(:delivered) => @move_past(ruling.number)
     :settled(:undelivered) => @attempt = :undelivered
+    :rejected(_, _) => {
+      @move_past(ruling.number)
+      @rejected.push(ruling.number)
+    }
   }
 
+  @duty = if ruling.aside_name() is none { :report } else { :move_copy }
   @ruling = ruling
-  @duty = :report
 }
 
 pub fn Ledger.record_duty(edit self) {
   claim differs_only_in_duty(self, old self)
+  claim if @duty is none { old @duty != :move_copy }
 
-  @duty = none
+  @duty = if @duty == :move_copy { :report } else { none }
 }

@@ -47,15 +47,18 @@ claim never uses files except [
   store.Store.trust_fingerprints,
   store.Store.forget_fingerprint,
   store.Store.set_aside,
+  store.Store.free_aside_name,
+  store.Store.move_aside,
   store.Store.finish_setting_aside,
   store.Store.report,
 ]
 
 // Delivers the batches in a spool folder, once each and in order.
 type Action =
-  | run(Run)                                          // watch the spool, and deliver its batches
-  | status(Target)                                    // show what the collector is waiting for
+  | run(Run)  // watch the spool, and deliver its batches
+  | status(Target)  // show what the collector is waiting for
   | settle(number: Number, verdict: Verdict, Target)  // say whether billing has a batch in doubt
+  | reject(number: Number, Target)  // give up on the next batch, if it's failing or in doubt
 
 data Run {
   spool: cli.File,              // the folder that the hub writes to
@@ -142,5 +145,6 @@ fn main() -> u8 {
     :run(options) => run(options)
     :status(target) => show_status(target)
     :settle(number, verdict, target) => decide(target, number, :settle(verdict))
+    :reject(number, target) => decide(target, number, :reject)
   }
 }

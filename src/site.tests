@@ -50,13 +50,13 @@ fn answer_check() -> u8 {
 }
 
 // Imports a batch, and waits for billing's latency before and after that. It fails while there's a
-// file "down", and never ends while there's one named "stuck". It imports the batch and then fails
-// anyway while there's one named "lossy", exits as if signaled while there's one named "unclear",
-// or never ends while there's one named "lingering".
+// file "down" or "refuse-N", and never ends while there's one named "stuck". It imports the batch
+// and then fails anyway while there's one named "lossy", exits as if signaled while there's one
+// named "unclear", or never ends while there's one named "lingering".
 fn import_batch() -> u8 {
   [file, number] = Env.args() else panic("the command gets a file and a number")
   _ = tasks.sleep(if io.exists("stuck") { 24h } else { Billing.delay() })
-  if io.exists("down") { return 1 }
+  if io.exists("down") or io.exists("refuse-{number}") { return 1 }
   readings = io.read_text("{file}")
   is_lossy = io.exists("lossy")
   is_unclear = io.exists("unclear")

@@ -46,7 +46,7 @@ fn Store.reports_file(self) -> Path { "{@top}/reports.log" }
 fn Store.aside(self) -> Path { "{@top}/aside" }
 fn Store.sent(self) -> Path { "{@top}/sent" }
 fn Store.sent_file(self, number: Number) -> Path { "{@sent()}/{number}" }
-fn Store.aside_file(self, name: Str) -> Path { "{@aside()}/{name}" }
+pub fn Store.aside_file(self, name: Str) -> Path { "{@aside()}/{name}" }
 fn Store.unreported_file(self, name: Str) -> Path { @aside_file(name + unreported_suffix) }
 pub fn Store.queued_file(self, number: Number) -> Path { "{queue(@top)}/{number}" }
 
@@ -157,7 +157,7 @@ pub fn Store.set_aside(self, number: Number, batch: io.File, reason: LogLine) ->
   io.make_folders(@aside())  // Someone may have removed it after dealing with its files.
   var version = 1
   loop {
-    name = if version == 1 { "{number}" } else { "{number}.{version}" }
+    name = aside_name(number, version)
     path = @aside_file(name)
     is_reported = io.exists(path)
     match @keep(batch, if is_reported { path } else { @unreported_file(name) }) {
@@ -169,6 +169,40 @@ pub fn Store.set_aside(self, number: Number, batch: io.File, reason: LogLine) ->
       }
     }
   }
+}
+
+fn aside_name(number: Number, version: Int) -> Text {
+  if version == 1 { "{number}" } else { "{number}.{version}" }
+}
+
+pub fn Store.free_aside_name(self, number: Number) -> Text {
+  io.make_folders(@aside())
+  var version = 1
+  loop {
+    name = aside_name(number, version)
+    if not io.exists(@aside_file(name)) and not io.exists(@unreported_file(name)) { return name }
+    version += 1
+  }
+}
+
+// Moves a queued copy, which takes no room on the disk. It can be repeated after a crash.
+pub fn Store.move_aside(self, number: Number, name: Str) {
+  // Nothing is replaced, and nothing is removed unless its bytes are durable in aside/.
+  claim io.rename never called
+  claim before io.remove(_, _) {
+    last has_same_bytes returned true and io.sync_parent returned _
+  }
+
+  queued = @queued_file(number)
+  target = @aside_file(name)
+  io.make_folders(@aside())
+  if io.exists(queued) and not io.exists(target) { return io.rename_new(queued, target) }
+
+  // A move that was cut short may not be durable, and a power cut may have left both names.
+  io.sync_parent(target)
+  if not io.exists(queued) { return io.sync_parent(queued) }
+  if not has_same_bytes(io.open(queued), io.open(target)) { fail io.error(target, :exists) }
+  io.remove(queued)
 }
 
 // Finishes each `set_aside` that was cut short, even if its batch has left the spool since.

@@ -160,3 +160,26 @@ test "a report that's retried outlasts a power cut, whichever two writes failed"
   Disk.restart(each(0..3))
   expect io.read_text("state/reports.log").contains("skipped batch 2\n")
 }
+
+test "a move to aside/ that's repeated after a power cut leaves just the moved copy" {
+  {
+    used = used_store()
+    _ = used.enqueue(7, file_of("readings"))
+    Disk.power_loss_after = each(0..6)
+    used.move_aside(7, "7") catch _ {}
+  }
+
+  Disk.restart(each(0..5))
+  Store.open("state").move_aside(7, "7")
+  Disk.restart(each(0..5))
+  expect io.list_names("state/queue").is_empty() and io.read_text("state/aside/7") == "readings"
+}
+
+test "a move to aside/ takes a free name, and never replaces other bytes" {
+  used = used_store()
+  _ = used.enqueue(7, file_of("readings"))
+  for name in ["7", "7.2.unreported"] { io.save("state/aside/{name}", "other readings") }
+  expect used.free_aside_name(7) == "7.3"
+  expect used.move_aside(7, "7") fails io.Error { reason: :exists, .. }
+  expect used.queued_numbers() == [7] and io.read_text("state/aside/7") == "other readings"
+}
