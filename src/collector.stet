@@ -270,9 +270,13 @@ fn Collector.take_decisions(edit self) -> Bool {
   }
 
   loop {
-    while @ledger.duty is not none {
+    while @ledger.unfinished() is some(ruling) {
       decisions.do_duty(edit @ledger, @store) catch e { return put_off(e) }
       @save()
+      if @ledger.duty is none and ruling.effect is :discarded(_, _) {
+        @scan()
+        @intake.note_discard(ruling.number)
+      }
     }
 
     found = {
@@ -295,7 +299,7 @@ fn Collector.apply(edit self, ruling: Ruling) {
   proved require @ledger.duty is none
 
   // A batch isn't settled or rejected while anything of a command or a check is running.
-  proved require @commands.is_clear
+  proved require @commands.is_clear or ruling.effect is :discarded(_, _)
 
   claim before Store.dequeue(_, number) {
     last Store.save(_, saved) returned _ and saved.fate(number) is :delivered
@@ -305,7 +309,7 @@ fn Collector.apply(edit self, ruling: Ruling) {
   @ledger.decide(ruling)
   @save()
   @holds.forget(ruling.number)
-  @paused_until = none
+  if ruling.effect is not :discarded(_, _) { @paused_until = none }
   if ruling.effect == :settled(:delivered) { @intake.release(ruling.number, @store) }
 }
 

@@ -31,7 +31,9 @@ pub fn give(top: Path, number: Number, choice: Choice) -> Answer {
 
   record = store.existing_ledger_in(top)
   decision = Decision { number, choice, retries: record.retries }
-  if refusal(record, decision) is some(reason) { return :refused(reason) }
+
+  // Only the judge looks at the queue, since a collector may be copying the batch just now.
+  if refusal(record, decision, is_queued: true) is some(reason) { return :refused(reason) }
   if presence.is_attempt_running(top) and choice == :settle(:undelivered) {
     return :refused("batch {number} is being sent, so `undelivered` can't speak for that attempt")
   }
@@ -98,11 +100,16 @@ fn finish(edit record: Ledger, state: Store, posted: Posted) {
   }
 }
 
-// Says why a decision doesn't apply, as far as the ledger can tell.
-fn refusal(record: Ledger, decision: Decision) -> Text? {
-  claim (result is none) == applies(record, decision)
+// Says why a decision doesn't apply.
+fn refusal(record: Ledger, decision: Decision, is_queued: Bool) -> Text? {
+  claim (result is none) == applies(record, decision, is_queued)
 
   number = decision.number
+  if decision.choice is :discard {
+    if number > record.next and is_queued { return none }
+    return "batch {number} isn't held above the next, which is {record.next}"
+  }
+
   if not record.is_waiting_on(number) { return "batch {number} is neither in doubt nor failing" }
   if decision.choice == :settle(:undelivered) and decision.retries != record.retries {
     return "batch {number} has been sent again, so `undelivered` can't speak for that attempt"
@@ -112,11 +119,12 @@ fn refusal(record: Ledger, decision: Decision) -> Text? {
 }
 
 // `settle` also takes a batch that keeps failing, which the operator may have imported by hand.
-spec fn applies(record: Ledger, decision: Decision) -> Bool {
+spec fn applies(record: Ledger, decision: Decision, is_queued: Bool) -> Bool {
   is_tried = decision.number == record.next and record.attempt is not :untried
   match decision.choice {
     :settle(:delivered) | :reject => is_tried
     :settle(:undelivered) => is_tried and decision.retries == record.retries
+    :discard => decision.number > record.next and is_queued
   }
 }
 
@@ -137,25 +145,26 @@ pub fn next_ruling(record: Ledger, state: Store, is_busy: Bool) -> Ruling? {
     last requests.waiting returned found and any request in found {
       ruling.request == request.name
         and ruling.number == request.decision.number
-        and applies(record, request.decision)
+        and applies(record, request.decision, true)
         and is_effect_of(ruling.effect, request.decision.choice, record)
     }
   }
 
-  claim if succeeds and is_busy { result is none }
+  claim if succeeds and is_busy and result is some(ruling) { ruling.effect is :discarded(_, _) }
   claim before requests.Request.answer(_, _, answer) { answer is :refused(_) }
 
   for request in requests.waiting(state) {
     decision = request.decision
-    if refusal(record, decision) is some(reason) {
+    is_queued = io.exists(state.queued_file(decision.number))
+    if refusal(record, decision, is_queued) is some(reason) {
       request.answer(state, :refused(reason))
       continue
     }
 
-    if is_busy { continue }
+    if is_busy and decision.choice is not :discard { continue }
 
     // Nothing has changed yet, so a failure here needn't hold up the deliveries.
-    effect = effect_of(decision, record, state) catch e {
+    effect = effect_of(decision, is_queued, record, state) catch e {
       if tasks.is_canceled() { fail e }
       request.answer(state, :refused("batch {decision.number} can't be set aside: {e}"))
       continue
@@ -167,14 +176,15 @@ pub fn next_ruling(record: Ledger, state: Store, is_busy: Bool) -> Ruling? {
   none
 }
 
-fn effect_of(decision: Decision, record: Ledger, state: Store) -> Effect {
+fn effect_of(decision: Decision, is_queued: Bool, record: Ledger, state: Store) -> Effect {
   number = decision.number
   match decision.choice {
     :settle(verdict) => :settled(verdict)
     :reject => :rejected(
       record.attempt is :started,
-      if io.exists(state.queued_file(number)) { state.free_aside_name(number) } else { none },
+      if is_queued { state.free_aside_name(number) } else { none },
     )
+    :discard => :discarded(state.queued_fingerprint(number), state.free_aside_name(number))
   }
 }
 
@@ -182,6 +192,7 @@ spec fn is_effect_of(effect: Effect, choice: Choice, record: Ledger) -> Bool {
   match effect {
     :settled(verdict) => choice == :settle(verdict)
     :rejected(was_in_doubt, _) => choice is :reject and was_in_doubt == (record.attempt is :started)
+    :discarded(_, _) => choice is :discard
   }
 }
 
@@ -222,5 +233,6 @@ fn line_for(ruling: Ruling, state: Store) -> LogLine {
     :settled(verdict) => "the operator settled batch {number} as {verdict.name}"
     :rejected(false, _) => "the operator rejected batch {number}, {place}"
     :rejected(true, _) => "the operator rejected batch {number}, {place} (billing may have it)"
+    :discarded(_, _) => "the operator discarded batch {number}, {place}"
   }
 }

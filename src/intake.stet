@@ -6,7 +6,7 @@ import tasks
 import unix
 import ./fingerprints
 import ./gaps { Arrivals }
-import ./ledger { Ledger }
+import ./ledger { Discard, Ledger }
 import ./names { Naming, Number }
 import ./store { Store }
 
@@ -16,7 +16,7 @@ pub type Intake {
   // The awaited numbers that mustn't be skipped: those in the queue, and those in the spool that
   // couldn't be copied yet.
   pub readonly arrived: Set<Number> = Set(),
-  // When each joined them. So a late or a repeated file isn't an arrival.
+  // When each joined them, or was discarded. So a late or a repeated file isn't an arrival.
   pub readonly arrivals: Arrivals = Arrivals.new(),
   // The files in the spool that have been dealt with, as they were then.
   examined: Map<Text, io.Stat> = Map(),
@@ -24,6 +24,8 @@ pub type Intake {
   unread: Set<Text> = Set(),
   // Those that may be the files that delivered batches came from, until they've been read.
   maybe_sent: Set<Text> = Set(),
+  // Those that have been found to hold discarded bytes, so they don't count as batches.
+  discarded: Set<Text> = Set(),
   has_scanned: Bool = false,
 }
 
@@ -40,6 +42,9 @@ pub fn Intake.release(edit self, delivered: Number, state: Store) {
   @maybe_sent.extend(@unread.filter(name => @naming.number_of(name) == delivered).keys())
   state.dequeue(delivered)
 }
+
+// A number that has just been discarded gets a whole timeout before it's skipped.
+pub fn Intake.note_discard(edit self, number: Number) { @arrivals.note(number, Clock.monotonic()) }
 
 // The oldest go first, since they're the next to be rotated away.
 fn Intake.batches_among(self, names: [Text]) -> List<(Number, Text)> {
@@ -81,6 +86,7 @@ pub fn Intake.scan(edit self, state: Store, record: Ledger) {
   @examined.retain((name, _) => listed.has(name))
   @unread = @unread.intersection(listed)
   @maybe_sent = @maybe_sent.intersection(listed)
+  @discarded = @discarded.intersection(listed)
 
   batches = @batches_among(listed.keys())
   for (number, name) in batches {
@@ -89,7 +95,7 @@ pub fn Intake.scan(edit self, state: Store, record: Ledger) {
 
     found = folder.stat(name) catch _ { none }  // The next scan will look again.
     is_examined = @examined.get(name) is some(stat) and (found is none or found == stat)
-    lacks_copy = record.fate(number) is :awaited and not @arrived.has(number)
+    lacks_copy = @is_wanted(name, number, record) and not @arrived.has(number)
     if not is_examined or lacks_copy or @unread.has(name) { @collect(name, number, state, record) }
   }
 
@@ -134,6 +140,7 @@ fn Intake.collect(edit self, name: Str, number: Number, state: Store, record: Le
   proved require @naming.number_of(name) == number
 
   @unread.swap_remove(name)
+  @discarded.swap_remove(name)
   may_be_sent = @maybe_sent.swap_remove(name)
   @examine(name, number, may_be_sent, state, record) catch e {
     if e.reason is :is_folder | :not_file | :link {
@@ -149,7 +156,11 @@ fn Intake.collect(edit self, name: Str, number: Number, state: Store, record: Le
     if may_be_sent { @maybe_sent.add(name) }
   }
 
-  if record.fate(number) is :awaited { @arrived.add(number) }
+  if @is_wanted(name, number, record) { @arrived.add(number) }
+}
+
+fn Intake.is_wanted(self, name: Str, number: Number, record: Ledger) -> Bool {
+  record.fate(number) is :awaited and not @discarded.has(name)
 }
 
 fn Intake.is_gone(self, name: Str) -> Bool {
@@ -166,13 +177,20 @@ fn Intake.examine(
 ) {
   // Only a file with a final name is read, and it's copied under the number in that name.
   proved require @naming.number_of(name) == number
-  claim before copy_out(batch, copied, _, _) {
+  claim before copy_out(batch, copied, _, _, _) {
     copied == number
       and any io.Folder.open(_, path) returned opened { path == name and opened == batch }
   }
 
-  claim before copy_out(_, _, _, _) {
+  claim before copy_out(_, _, _, _, _) {
     last io.Folder.is_open_for_writing(_, name) returned is_open and is_open != true
+  }
+
+  claim before copy_out(batch, _, is_discarded, _, _) {
+    last was_discarded(checked, checked_as, _) returned answer
+      and checked == batch
+      and checked_as == number
+      and is_discarded == answer
   }
 
   // A file that's new to this run is copied, unless it has the fingerprint of the batch that was
@@ -192,22 +210,42 @@ fn Intake.examine(
 
   // Nor is the file that a delivered copy was made from.
   was_sent = may_be_sent and state.has_fingerprint(number, batch)
-  if not was_sent { copy_out(batch, number, state, record) }
+  if not was_sent {
+    is_discarded = was_discarded(batch, number, record)
+    if is_discarded { @discarded.add(name) }
+    copy_out(batch, number, is_discarded, state, record)
+  }
+
   @examined[name] = stat
 }
 
-fn copy_out(batch: io.File, number: Number, state: Store, record: Ledger) {
-  // A batch whose turn has passed is set aside, and never queued.
-  claim before Store.enqueue(_, queued, source) {
-    queued == number and source == batch and number >= record.next
+fn was_discarded(batch: io.File, number: Number, record: Ledger) -> Bool {
+  claim if succeeds and not result {
+    every discard in record.discarded {
+      discard.number != number
+        or (last fingerprints.of_bytes(hashed) returned found
+          and hashed == batch
+          and found != discard.fingerprint)
+    }
   }
 
-  claim if succeeds and number < record.next { Store.set_aside returned _ }
+  record.discarded.any(discard => discard.number == number)
+    and record.discarded.has(Discard { number, fingerprint: fingerprints.of_bytes(batch) })
+}
+
+fn copy_out(batch: io.File, number: Number, is_discarded: Bool, state: Store, record: Ledger) {
+  // A batch whose turn has passed, or that was discarded, is set aside and never queued.
+  claim before Store.enqueue(_, queued, source) {
+    queued == number and source == batch and number >= record.next and not is_discarded
+  }
+
+  claim if succeeds and (number < record.next or is_discarded) { Store.set_aside returned _ }
 
   // This file could be taken for the copy that's being moved, or take its name.
   if record.is_moving(number) { fail batch.error(:busy) }
 
   reason: LogLine = match record.fate(number) {
+    :awaited if is_discarded => "has bytes that the operator took out of the queue"
     :awaited => {
       if state.enqueue(number, batch) is not :different { return }
       "differs from the one that's queued"

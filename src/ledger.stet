@@ -29,7 +29,13 @@ pub type Fate = before_first | delivered | skipped | rejected | awaited
 pub type Verdict = delivered | undelivered
 
 // What a decision of the operator's does to its batch. `aside_name` is for its copy, in aside/.
-pub type Effect = settled(Verdict) | rejected(was_in_doubt: Bool, aside_name: Text?)
+pub type Effect =
+  | settled(Verdict)
+  | rejected(was_in_doubt: Bool, aside_name: Text?)
+  | discarded(fingerprint: Text, aside_name: Text)
+
+// Bytes that are never to be queued under this number again.
+pub data Discard { number: Number, fingerprint: Text }
 
 // A decision that has been accepted, and the name of the request that brought it.
 pub data Ruling { request: Text, number: Number, effect: Effect }
@@ -38,6 +44,7 @@ pub fn Ruling.aside_name(self) -> Text? {
   match @effect {
     :settled(_) => none
     :rejected(_, name) => name
+    :discarded(_, name) => name
   }
 }
 
@@ -56,6 +63,7 @@ pub type Ledger {
   // How many times the next batch has been started again. This tells one attempt from another.
   pub readonly retries: Int = 0,
   pub readonly rejected: List<Number> = [],
+  pub readonly discarded: List<Discard> = [],
   // The latest decision, and the next thing that it calls for. A crash can come before that's done.
   pub readonly ruling: Ruling? = none,
   pub readonly duty: Duty? = none,
@@ -69,7 +77,7 @@ pub type Ledger {
     if @attempt is :undelivered { old @attempt is :undelivered }
   }
   claim @duty is none or @ruling is not none
-  claim @duty != :move_copy or @ruling?.effect is some(:rejected(_, some(_)))
+  claim @duty != :move_copy or @ruling?.effect is some(:rejected(_, some(_)) | :discarded(_, _))
   claim every method except [decide] { @ruling == old @ruling }
   claim every method except [decide, record_duty] { @duty == old @duty }
 
@@ -78,10 +86,12 @@ pub Ledger is Json {
   omits_defaults = true
 }
 
-// The sequence never goes back, no skip is forgotten, and what became of a number never changes.
+// The sequence never goes back, no skip or discard is forgotten, and what became of a number never
+// changes.
 pub spec fn moves_on(before: Ledger, after: Ledger) -> Bool {
   after.next >= before.next
     and before.skipped.is_prefix_of(after.skipped)
+    and before.discarded.is_prefix_of(after.discarded)
     and every number: Number {
       if number < before.next { after.fate(number) == before.fate(number) }
     }
@@ -197,26 +207,29 @@ pub fn Ledger.is_moving(self, number: Number) -> Bool {
 }
 
 pub fn Ledger.decide(edit self, take ruling: Ruling) {
+  // Only the batch that has been tried is settled or rejected, and only a later one is discarded.
+  proved require if ruling.effect is :discarded(_, _) {
+    ruling.number > @next
+  } else {
+    @is_waiting_on(ruling.number)
+  }
+
   // No decision takes the place of one that's still owed its line, and each is owed one.
   proved require @duty is none
-  require @is_waiting_on(ruling.number)
   claim @ruling == ruling and @duty is not none
   claim (@duty == :move_copy) == (ruling.aside_name() is not none)
 
-  // Only the batch that has been tried is settled or rejected, and just as the operator says.
+  // It does just what the operator says.
   claim @skipped == old @skipped
   claim match ruling.effect {
-    :settled(:delivered) => (old self).is_waiting_on(ruling.number)
-      and @next == ruling.number + 1
-      and @attempt is :untried
-      and @fate(ruling.number) is :delivered
-    :settled(:undelivered) => (old self).is_waiting_on(ruling.number)
-      and @next == ruling.number
-      and @attempt is :undelivered
-    :rejected(_, _) => (old self).is_waiting_on(ruling.number)
-      and @next == ruling.number + 1
-      and @attempt is :untried
-      and @fate(ruling.number) is :rejected
+    :settled(:delivered) =>
+      @next == ruling.number + 1 and @attempt is :untried and @fate(ruling.number) is :delivered
+    :settled(:undelivered) => @next == ruling.number and @attempt is :undelivered
+    :rejected(_, _) =>
+      @next == ruling.number + 1 and @attempt is :untried and @fate(ruling.number) is :rejected
+    :discarded(fingerprint, _) => @discarded.has(Discard { number: ruling.number, fingerprint })
+      and @next == old @next
+      and @attempt == old @attempt
   }
 
   match ruling.effect {
@@ -226,6 +239,7 @@ pub fn Ledger.decide(edit self, take ruling: Ruling) {
       @move_past(ruling.number)
       @rejected.push(ruling.number)
     }
+    :discarded(fingerprint, _) => @discarded.push(Discard { number: ruling.number, fingerprint })
   }
 
   @duty = if ruling.aside_name() is none { :report } else { :move_copy }

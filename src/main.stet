@@ -55,10 +55,11 @@ claim never uses files except [
 
 // Delivers the batches in a spool folder, once each and in order.
 type Action =
-  | run(Run)  // watch the spool, and deliver its batches
-  | status(Target)  // show what the collector is waiting for
+  | run(Run)                                          // watch the spool, and deliver its batches
+  | status(Target)                                    // show what the collector is waiting for
   | settle(number: Number, verdict: Verdict, Target)  // say whether billing has a batch in doubt
-  | reject(number: Number, Target)  // give up on the next batch, if it's failing or in doubt
+  | reject(number: Number, Target)                    // give up on a failing or doubtful batch
+  | discard(number: Number, Target)                   // set aside a held batch, such as a stray
 
 data Run {
   spool: cli.File,              // the folder that the hub writes to
@@ -146,5 +147,6 @@ fn main() -> u8 {
     :status(target) => show_status(target)
     :settle(number, verdict, target) => decide(target, number, :settle(verdict))
     :reject(number, target) => decide(target, number, :reject)
+    :discard(number, target) => decide(target, number, :discard)
   }
 }

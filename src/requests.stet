@@ -15,7 +15,7 @@ const prefix = "request-"
 // How often to look for requests if the folder can't be watched.
 const poll_interval = 1s
 
-pub type Choice = settle(Verdict) | reject
+pub type Choice = settle(Verdict) | reject | discard
 
 // `retries` is the ledger's when the decision was given, and says which attempt it can speak for.
 pub data Decision { number: Number, choice: Choice, retries: Int }

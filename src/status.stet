@@ -28,7 +28,7 @@ pub fn Status.read(top: Path) -> Status {
 
     // A command that has ended since the ledger was read would look like a doubt.
     if record.attempt is not :started or store.existing_ledger_in(top) == record {
-      return Status.of(record, queued, collector)
+      return Status.of(record, queued.filter(number => not record.is_moving(number)), collector)
     }
   }
 }

@@ -129,7 +129,11 @@ pub fn Store.dequeue(self, number: Number) { io.remove(@queued_file(number)) }
 
 // Notes what's in a queued copy, in place of anything that was noted for its number before.
 pub fn Store.take_fingerprint(self, number: Number) {
-  io.save(@sent_file(number), "{fingerprints.of_bytes(io.open(@queued_file(number)))}\n")
+  io.save(@sent_file(number), "{@queued_fingerprint(number)}\n")
+}
+
+pub fn Store.queued_fingerprint(self, number: Number) -> Text {
+  fingerprints.of_bytes(io.open(@queued_file(number)))
 }
 
 // Notes fingerprints that didn't come from copies. These come in bulk, so they share a sync.
