@@ -5,7 +5,8 @@ import server/scenarios {
   main_host, power_loss, read_file, remove_file, run_command, wait, write_file,
 }
 import ./site {
-  Billing, FakeBilling, at_site, billed, hub_rotates, hub_writes, reports, start_collector, stop,
+  Billing, FakeBilling, at_site, billed, hub_rotates, hub_writes, reports, start_collector,
+  start_decision, status, stop,
 }
 
 with scenarios, Billing = FakeBilling {}
@@ -122,5 +123,60 @@ test "whatever fails, an old state folder's batches aren't set aside, and new fi
     main_host().run_function(() => io.save("spool/batch-2.dat", "readings B"))
     recover("")
     expect names_in_aside() == ["2"] and billed().is_empty()
+  })
+}
+
+// Runs a decision through faults, with or without a collector, and returns its exit code.
+fn decide_through_faults(words: Str, options: Str) -> Int? {
+  if each(false, true) { _ = start_collector(options) }
+  wait(500ms)
+  var exit_code: Int? = none
+  simulate(() => { exit_code = start_decision(words).wait_for_exit(3s) })
+  exit_code
+}
+
+test "whatever fails, a settle or a reject has its line before more is sent, or has no effect" {
+  options = "--retry-delay 1s"
+  at_site(() => {
+    hub_writes([1, 2])
+    _ = start_collector(options)
+    wait(1500ms)
+    power_loss()
+    hub_rotates([1, 2])
+    (words, line) = each(
+      ("settle 1 delivered", "settled batch 1 as delivered"),
+      ("reject 1", "rejected batch 1, which is set aside as state/aside/1 (billing may have it)"),
+    )
+
+    write_file("line-before-2", line)
+    exit_code = decide_through_faults(words, options)
+    recover(options)
+    has_line = reports().has("the operator {line}")
+    expect has_line or exit_code != 0
+    expect (status().1 == "running / 1 in doubt / 2") != has_line
+    is_aside = has_line and words == "reject 1"
+    expect names_in_aside().size == if is_aside { 1 } else { 0 }
+    if is_aside { expect read_file("state/aside/1") == "readings 1" }
+    expect read_file("state/queue/1") == if has_line { none } else { "readings 1" }
+  })
+}
+
+test "whatever fails, a discarded batch is set aside and reported, or else is still held" {
+  options = "--retry-delay 1s"
+  at_site(() => {
+    hub_writes([2])
+    first = start_collector(options)
+    wait(1s)
+    stop(first)
+    if each(false, true) { hub_rotates([2]) }
+    exit_code = decide_through_faults("discard 2", options)
+    recover(options)
+    has_line = reports().has("the operator discarded batch 2, which is set aside as state/aside/2")
+    expect has_line or exit_code != 0
+    expect names_in_aside().size == if has_line { 1 } else { 0 }
+    expect read_file(if has_line { "state/aside/2" } else { "state/queue/2" }) == "readings 2"
+    hub_writes([1])
+    wait(5s)
+    expect billed() == if has_line { [1][..] } else { [1, 2][..] }
   })
 }

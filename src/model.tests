@@ -1,10 +1,10 @@
-// The whole program beside a plain model, through failing commands, rotations and restarts.
+// The whole program beside a plain model, through failing commands, rotations, restarts and the
+// operator's decisions.
 import io
-import server/scenarios {
-  HostProcess, main_host, power_loss, remove_file, run_command, wait, write_file,
-}
+import server/scenarios { HostProcess, main_host, power_loss, remove_file, wait, write_file }
 import ./site {
   Billing, FakeBilling, at_site, billed, hub_rotates, hub_writes, reports, start_collector,
+  start_decision, status,
 }
 
 // The model counts in minutes, beside which the collector's own work takes no time.
@@ -16,7 +16,8 @@ const retry_minutes = 3
 type Small = Int where 1 <= it <= 6
 type Stop = signal | kill | power_cut
 
-// `run` starts the collector if it's down, and lets that many minutes pass.
+// `run` starts the collector if it's down, and lets that many minutes pass. `settle` tells the
+// truth about the next batch, and `reject` is about that one too.
 type Step =
   | write(Small)
   | write_two(Small, Small)
@@ -24,6 +25,9 @@ type Step =
   | toggle_billing
   | stop(Stop)
   | run(Small)
+  | settle
+  | reject
+  | discard(Small)
 
 type Steps = List<Step> where it.size <= 30
 
@@ -37,6 +41,9 @@ data Model {
   is_in_doubt: Bool = false,
   activity: Activity = :idle,
   next: Int = 1,
+  tries: Int = 0,
+  discarded: Set<Int> = Set(),
+  decisions: Int = 0,
   spool: Set<Int> = Set(),
   // The hub has used these numbers for other readings, after rotating the delivered ones away.
   reused: Set<Int> = Set(),
@@ -54,7 +61,7 @@ fn Model.write(edit self, number: Int) {
   if not @is_running { return }
   if number < @next {
     @aside.add(number)
-  } else if not @held.has(number) {
+  } else if not @held.has(number) and not @discarded.has(number) {
     @held.add(number)
     @ages[number] = 0
   }
@@ -66,7 +73,7 @@ fn Model.start(edit self) {
   @is_running = true
   for number in @spool {
     if @skipped.has(number) or @reused.has(number) { @aside.add(number) }
-    if number >= @next { @held.add(number) }
+    if number >= @next and not @discarded.has(number) { @held.add(number) }
   }
 
   @ages = Map.of(@held.keys(), number => (number, 0))
@@ -82,15 +89,16 @@ fn Model.stop(edit self, how: Stop) {
   @activity = :idle
 }
 
-fn Model.count_as_delivered(edit self) {
+fn Model.move_on(edit self) {
   @held.swap_remove(@next)
   @next += 1
+  @tries = 0
 }
 
 // This is the check's answer, or the operator's.
 fn Model.ask_billing(edit self) {
   @is_in_doubt = false
-  if @billed.has(@next) { @count_as_delivered() }
+  if @billed.has(@next) { @move_on() }
 }
 
 fn Model.go_on(edit self) {
@@ -110,6 +118,7 @@ fn Model.go_on(edit self) {
 
   for number in @next..lowest { @skipped.push(number) }
   @next = lowest
+  @tries += 1
   @activity = :importing
 }
 
@@ -126,12 +135,72 @@ fn Model.pass_minute(edit self) {
       @activity = :exiting
     }
     :exiting => {
-      @count_as_delivered()
+      @move_on()
       @go_on()
     }
     :holding | :pausing(1) => @go_on()
     :pausing(minutes) => @activity = :pausing(minutes - 1)
   }
+}
+
+// Returns the exit code, or none for a decision that waits, which the operator then interrupts.
+fn Model.settle_or_reject(edit self, is_reject: Bool) -> Int? {
+  if @tries == 0 { return 1 }
+  if @activity is :importing | :exiting {
+    return if is_reject or @billed.has(@next) { none } else { 1 }
+  }
+
+  if is_reject {
+    @is_in_doubt = false
+    @aside.add(@next)
+    @move_on()
+  } else {
+    @ask_billing()
+  }
+
+  @decisions += 1
+  @go_on()
+  0
+}
+
+fn Model.discard(edit self, number: Int) -> Int {
+  if number <= @next or not @held.swap_remove(number) { return 1 }
+  @discarded.add(number)
+  @aside.add(number)
+  @ages[number] = 0
+  @decisions += 1
+  if @activity is :holding { @go_on() }
+  0
+}
+
+fn Model.progress(self) -> Str {
+  if @activity is :importing | :exiting {
+    return if @tries > 1 { "resending" } else { "sending" }
+  }
+
+  if @is_in_doubt { return "in doubt" }
+  if @tries > 0 { return "failing" }
+  if @held.has(@next) { return "ready" }
+  if @held.is_empty() { "awaited" } else { "missing" }
+}
+
+fn Model.status(self) -> (Int, Text) {
+  above = @held.filter(number => number > @next)
+  var held = ""
+  for number in above.keys().sorted() {
+    if not above.has(number - 1) {
+      held.add(" {number}")
+    } else if not above.has(number + 1) {
+      held.add("-{number}")
+    }
+  }
+
+  is_well = @is_running and @progress() is "sending" | "ready" | "missing" | "awaited"
+  collector = if @is_running { "running" } else { "stopped" }
+  (
+    if is_well { 0 } else { 3 },
+    "{collector} / {@next} {@progress()} /{if held.is_empty() { " none" } else { held }}",
+  )
 }
 
 // Every number that reports.log says was skipped.
@@ -156,14 +225,26 @@ fn Pair.pass(edit self, minutes: Int) {
   expect billed() == @model.billed and reported_skips() == @model.skipped
   expect numbers_in("state/aside") == @model.aside
     and numbers_in("state/queue").has_all(@model.held)
+
+  expect status() == @model.status()
+  expect reports().count(line => line.starts_with("the operator")) == @model.decisions
+}
+
+fn Pair.decide(edit self, words: Str, exit_code: Int?) {
+  process = start_decision(words)
+  expect process.wait_for_exit(200ms) == exit_code
+  if exit_code is none { process.signal(:int) }
+  @pass(0)
+}
+
+fn Pair.settle(edit self) {
+  verdict = if billed().has(@model.next) { "delivered" } else { "undelivered" }
+  words = "settle {@model.next} {verdict}"
+  @decide(words, @model.settle_or_reject(false))
 }
 
 fn Pair.start(edit self) {
-  if @model.is_in_doubt and not @model.has_check {
-    verdict = if billed().has(@model.next) { "delivered" } else { "undelivered" }
-    expect run_command("settle {@model.next} {verdict} --state state").exit_code == 0
-    @model.ask_billing()
-  }
+  if @model.is_in_doubt and not @model.has_check { @settle() }
 
   check = if @model.has_check { "--check ask" } else { "" }
   @collector =
@@ -208,6 +289,15 @@ fn Pair.take_step(edit self, step: Step) {
     :run(minutes) => {
       if @collector is none { @start() }
       @pass(minutes)
+    }
+    :settle => @settle()
+    :reject => {
+      words = "reject {@model.next}"
+      @decide(words, @model.settle_or_reject(true))
+    }
+    :discard(number) => {
+      exit_code = @model.discard(number)
+      @decide("discard {number}", exit_code)
     }
   }
 }
@@ -256,5 +346,28 @@ test "a failing batch, a gap and a late batch match the model through each kind 
     :write_two(3, 5),
     :run(1),
     stop,
+  ])
+}
+
+test "each decision matches the model, before and after each kind of stop" {
+  stop: Step = :stop(each(Stop.all))
+  decision: Step = each(:settle, :reject)
+  compare(each(false, true), [
+    :toggle_billing,
+    :write_two(1, 3),
+    :write_two(4, 6),
+    decision,
+    :discard(3),
+    :run(2),
+    decision,
+    :write_two(2, 3),
+    stop,
+    decision,
+    :discard(4),
+    :toggle_billing,
+    :run(6),
+    :write(5),
+    :run(3),
+    :discard(6),
   ])
 }

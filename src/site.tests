@@ -52,9 +52,14 @@ fn answer_check() -> u8 {
 // Imports a batch, and waits for billing's latency before and after that. It fails while there's a
 // file "down" or "refuse-N", and never ends while there's one named "stuck". It imports the batch
 // and then fails anyway while there's one named "lossy", exits as if signaled while there's one
-// named "unclear", or never ends while there's one named "lingering".
+// named "unclear", or never ends while there's one named "lingering". If there's a file
+// "line-before-N", reports.log has to have its text by now.
 fn import_batch() -> u8 {
   [file, number] = Env.args() else panic("the command gets a file and a number")
+  if io.exists("line-before-{number}") {
+    expect io.read_text("state/reports.log").contains(io.read_text("line-before-{number}"))
+  }
+
   _ = tasks.sleep(if io.exists("stuck") { 24h } else { Billing.delay() })
   if io.exists("down") or io.exists("refuse-{number}") { return 1 }
   readings = io.read_text("{file}")
