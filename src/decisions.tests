@@ -1,3 +1,4 @@
+import file_details
 import io
 import server/scenarios { main_host, read_file, remove_file, set_disk_fault, wait, write_file }
 import ./site {
@@ -369,5 +370,15 @@ test "reject and discard work after a kill, with no collector" {
     _ = start_collector()
     wait(1h)
     expect billed() == [2] and reports() == expected
+  })
+}
+
+test "someone who may only read the state folder gets its status, but can't make a decision" {
+  at_site(() => {
+    collector = collector_in_doubt()
+    if each(false, true) { stop(collector) }
+    main_host().run_function(() => file_details.chmod("state", 0o555))
+    expect decide(each("settle 1 delivered", "reject 1", "discard 2")) == 1
+    expect status().1.ends_with(" / 1 in doubt / 2") and reports() == [doubt_report]
   })
 }
