@@ -103,6 +103,7 @@ pub fn run(settings: Settings) {
 
   claim never uses Ledger.decide except [Collector.take_decisions]
   claim never uses Ledger.record_duty except [decisions.do_duty]
+  claim never uses Commands.accept_undelivered except [Collector.apply]
 
   claim before Ledger.skip(_, gap) { last GapTimer.expired_gap returned some(due) and due == gap }
 
@@ -296,11 +297,12 @@ fn put_off(failure: io.Error) -> Bool {
 }
 
 fn Collector.apply(edit self, ruling: Ruling) {
-  proved require @ledger.duty is none
+  proved require @ledger.duty is none and @ledger.allows(ruling)
 
   // A batch isn't settled or rejected while anything of a command or a check is running.
   proved require @commands.is_clear or ruling.effect is :discarded(_, _)
 
+  claim if succeeds { last Store.save(_, saved) returned _ and saved == @ledger }
   claim before Store.dequeue(_, number) {
     last Store.save(_, saved) returned _ and saved.fate(number) is :delivered
   }
@@ -455,6 +457,9 @@ fn Collector.deliver(edit self, number: Number) {
 
   // Whoever records the delivery, and whenever, a later start can tell which file it came from.
   claim before Commands.start_delivery(_, sent, _, _) { Store.take_fingerprint(_, sent) returned _ }
+
+  // Whoever finds this attempt in the ledger can tell whether it's still running.
+  claim before Store.save(_, _) { Presence.begin_sending returned _ }
 
   file = @store.queued_file(number)
   if not io.exists(file) {

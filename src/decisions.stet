@@ -68,6 +68,20 @@ fn stand_in(state: Store, posted: Posted) {
   claim before Ledger.decide(_, ruling) { last next_ruling returned some(due) and due == ruling }
   claim never uses Ledger.record_duty except [do_duty]
 
+  // No earlier batch's fate changes, and a skip that's owed a report is still owed one.
+  claim before Store.save(_, saved) {
+    last Store.load returned some(found)
+      and ledger.moves_on(found, saved)
+      and saved.skipped == found.skipped
+      and saved.reported == found.reported
+  }
+
+  // Nobody is told of a decision until it's been saved.
+  claim before acknowledge(told, _) {
+    (last Store.load returned some(found) and told == found)
+      or (last Store.save(_, saved) returned _ and told == saved)
+  }
+
   if posted.answer() is not none { return }
   var record = state.load() else fail error.other("{state.top.display()} has no state file")
   loop {
@@ -81,6 +95,7 @@ fn stand_in(state: Store, posted: Posted) {
 // Saves the latest decision, and does all that it calls for.
 fn finish(edit record: Ledger, state: Store, posted: Posted) {
   claim if succeeds { record.duty is none }
+  claim before do_duty(due, _) { last Store.save(_, saved) returned _ and saved == due }
   claim before Store.save(_, saved) { ledger.differs_only_in_duty(saved, old record) }
   claim if succeeds and old record.duty is not none {
     last Store.save(_, saved) returned _ and saved == record
@@ -132,6 +147,7 @@ spec fn applies(record: Ledger, decision: Decision, is_queued: Bool) -> Bool {
 // this before each `next_ruling`, which would otherwise judge that decision a second time.
 pub fn acknowledge(record: Ledger, state: Store) {
   proved require record.duty is none
+  claim before requests.Request.answer(request, _, _) { record.ruling?.request == request.name }
 
   ruling = record.ruling else return
   requests.find(state, ruling.request)?.answer(state, :done)

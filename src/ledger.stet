@@ -76,6 +76,8 @@ pub type Ledger {
   claim every method except [record_undelivered, decide] {
     if @attempt is :undelivered { old @attempt is :undelivered }
   }
+  // So no two attempts at a batch have the same count.
+  claim every method { @next > old @next or @retries >= old @retries }
   claim @duty is none or @ruling is not none
   claim @duty != :move_copy or @ruling?.effect is some(:rejected(_, some(_)) | :discarded(_, _))
   claim every method except [decide] { @ruling == old @ruling }
@@ -206,13 +208,17 @@ pub fn Ledger.is_moving(self, number: Number) -> Bool {
   @duty == :move_copy and @ruling?.number == number
 }
 
-pub fn Ledger.decide(edit self, take ruling: Ruling) {
-  // Only the batch that has been tried is settled or rejected, and only a later one is discarded.
-  proved require if ruling.effect is :discarded(_, _) {
+// Only the batch that has been tried is settled or rejected, and only a later one is discarded.
+pub spec fn Ledger.allows(self, ruling: Ruling) -> Bool {
+  if ruling.effect is :discarded(_, _) {
     ruling.number > @next
   } else {
     @is_waiting_on(ruling.number)
   }
+}
+
+pub fn Ledger.decide(edit self, take ruling: Ruling) {
+  proved require @allows(ruling)
 
   // No decision takes the place of one that's still owed its line, and each is owed one.
   proved require @duty is none

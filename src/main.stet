@@ -53,6 +53,9 @@ claim never uses files except [
   store.Store.report,
 ]
 
+// Only these answer a decision, and their claims say when.
+claim never uses requests.Request.answer except [decisions.acknowledge, decisions.next_ruling]
+
 // Delivers the batches in a spool folder, once each and in order.
 type Action =
   | run(Run)                                          // watch the spool, and deliver its batches
