@@ -35,7 +35,7 @@ pub fn give(top: Path, number: Number, choice: Choice) -> Answer {
   // Only the judge looks at the queue, since a collector may be copying the batch just now.
   if refusal(record, decision, is_queued: true) is some(reason) { return :refused(reason) }
   if presence.is_attempt_running(top) and choice == :settle(:undelivered) {
-    return :refused("batch {number} is being sent, so `undelivered` can't speak for that attempt")
+    return :refused("a command is still running, so `undelivered` can't speak for its attempt")
   }
 
   posted = requests.post(top, decision)

@@ -382,3 +382,27 @@ test "someone who may only read the state folder gets its status, but can't make
     expect status().1.ends_with(" / 1 in doubt / 2") and reports() == [doubt_report]
   })
 }
+
+test "an earlier release's folder can be steered, but not by `undelivered` while it's in use" {
+  at_site(() => {
+    main_host().run_function(() => {
+      io.make_folders("state/queue")
+      for number in [1, 2, 5] { io.save("state/queue/{number}", "readings {number}") }
+      io.save(
+        "state/state.json",
+        `{"first":1,"next":1,"attempt":"started","skipped":[],"reported":0}`,
+      )
+    })
+
+    lock = main_host().run_function(() => io.lock("state/lock"))
+    expect decide("settle 1 undelivered") == 1
+    _ = take lock
+    expect status() == (3, "stopped / 1 in doubt / 2 5")
+    expect decide("settle 1 undelivered") == 0
+    expect decide("reject 1") == 0 and decide("discard 5") == 0
+    hub_writes([1, 2, 5])
+    _ = start_collector()
+    wait(1h)
+    expect billed() == [2] and names_in("state/aside") == ["1", "5"] and reports().size == 3
+  })
+}

@@ -32,6 +32,9 @@ pub fn Presence.end_sending(self) { signs.lower(@file.handle, :sending) }
 pub fn end_attempt(state: Store) { signs.lower(state.lock.file, :attempt) }
 
 pub fn is_attempt_running(top: Path) -> Bool {
+  // An earlier release raises no signs, so whatever has the lock may be its command.
+  if not io.exists(file_in(top)) { return Store.open_if_free(top) is none }
+
   lock = io.open(store.lock_file(top)) catch io.Error { reason: :missing, .. } { return false }
   signs.is_raised(lock, :attempt)
 }

@@ -42,7 +42,7 @@ kill -KILL "$(cat supervisor)" $collector
 wait $collector 2>/dev/null || true
 
 refused "another collector" "${run[@]}"
-refused "is being sent" "$PROGRAM" settle 1 undelivered --state state
+refused "still running" "$PROGRAM" settle 1 undelivered --state state
 test ! -e asked
 
 touch release
