@@ -55,9 +55,12 @@
 - A failing batch whose copy has been lost can still be rejected, and its report says so. A batch
   that couldn't be copied isn't held, as far as `status` and `discard` go.
 - After a discard, a file in the spool with that number and other bytes is queued, even if it was
-  set aside before for differing from the discarded one. A discard doesn't hurry a retry.
+  set aside before for differing from the discarded one. A file with the discarded bytes is set
+  aside, unless they're in `aside/` already, and counts as an arrival only while it can't be read.
+  A discard doesn't hurry a retry.
+- A `reject` or a `discard` is refused if `aside/` can't be made.
 - Decisions that wait are judged oldest first. `settle` and `reject` also wait for whatever the
-  command left running. Any decision waits for a collector that's stopping, or is copying a batch.
+  command left running. A decision also waits for a collector that's stopping, or copying a batch.
 - Retries never end, even if the command can't be started. A command that times out gets SIGTERM, and
   SIGKILL 5 s later. Whatever a command leaves running is killed, and no command starts until it has
   ended. So one that can't be killed, as under sudo, holds up deliveries.

@@ -30,8 +30,9 @@ kill $!
 | `--timeout TIME` | 5m | The time limit for a command |
 | `--retry-delay TIME` | 10s | The wait after a failure |
 
-The state folder has `state.json`, a copy of each waiting batch in `queue/`, late batches in
-`aside/`, and `reports.log`, which lists what was skipped, set aside, held or settled.
+The state folder has `state.json`, a copy of each waiting batch in `queue/`, late, rejected and
+discarded batches in `aside/`, and `reports.log`, which lists what was skipped, set aside, held or
+decided. `presence` is for `status`, and each `request-` file is a decision that's waiting.
 
 `sent/` has a hash of each delivered batch that's still in the spool. If a start finds a file with a
 delivered number and other bytes, as when the hub has begun its numbers again, it's set aside. The
@@ -50,9 +51,8 @@ A gap of more than `--max-skip` numbers is never skipped. The batches above it s
 ones are delivered as usual. When it times out, reports.log says that the batch just above it is
 `too far ahead`, once in each run.
 
-- **If that batch is a stray,** stop the collector, remove both its file in the spool and its copy,
-  such as `state/queue/900000`, and start again. Don't leave it: once the real numbers come within
-  `--max-skip` of it, a quiet spell is enough for those in between to be skipped.
+- **If that batch is a stray,** `discard` it (see below). Don't leave it: once the real numbers come
+  within `--max-skip` of it, a quiet spell is enough for those in between to be skipped.
 - **If the hub really has jumped,** restart with a larger `--max-skip`, of at least the gap's size.
   The gap is skipped after another whole timeout.
 
@@ -73,10 +73,58 @@ The batch is then *in doubt*. Deliveries stop, and collecting goes on, until one
   retry. The check has to go by what billing has committed. Unless it prints one of the two words
   and exits with 0, it's asked again. Use one if you can, since it needs no promise and no operator.
 - **The operator.** With no check, reports.log gets a line in each run that says which batch is
-  `in doubt`. Stop the collector, give the answer, `delivered` or `undelivered`, and start it again.
-  This also gets past a batch that keeps failing, once you've imported it by hand.
+  `in doubt`. Answer with `settle`, or give up on the batch with `reject`.
 
-      out/spool-collector settle 5 delivered --state state
+## Seeing and steering
+
+These commands work whether the collector is running or stopped, and collecting goes on meanwhile.
+
+    $ spool-collector status --state state
+    collector: running
+    next: 5 failing
+    held: 6-8 12
+
+`held` lists the collected batches above the next. `status` only needs to read the state folder. It
+exits with 3 if the collector is `stopped`, with 1 for an error, and otherwise as this table says.
+
+| The next batch is | Exit | |
+|-|-|-|
+| `sending` | 0 | Its delivery command is running |
+| `resending` | 3 | The same, and it's been tried before |
+| `in doubt` | 3 | Billing may have it |
+| `failing` | 3 | It's been tried |
+| `ready` | 0 | It's been collected |
+| `unskippable` | 3 | The running collector's `--max-skip` forbids skipping its gap |
+| `missing` | 0 | Later batches are held |
+| `awaited` | 0 | Nothing is held |
+
+**A doubt.** `status` says `next: 5 in doubt`. Ask billing whether it has the batch, and give one of
+these answers. The first also gets past a failing batch, once you've imported it by hand.
+
+    spool-collector settle 5 delivered --state state     # the sequence goes on
+    spool-collector settle 5 undelivered --state state   # the batch is sent again
+
+**A batch that billing always refuses.** `status` says `next: 5 failing`. Give up on it, and the
+sequence goes on. It's never sent again. Its line in reports.log says where in `aside/` its copy is,
+and `billing may have it` if it was in doubt.
+
+    spool-collector reject 5 --state state
+
+**A stray.** `status` says `next: 5 unskippable` and `held: 900000`. Move its copy to `aside/`. The
+file can stay in the spool, since those bytes are never queued under that number again. Other bytes
+are a normal arrival, and the number isn't skipped until a whole gap timeout after the discard.
+
+    spool-collector discard 900000 --state state
+
+These three are *decisions*. Make them as the collector's user, since they have to write to the state
+folder and its `lock`. Root can too, but what it creates while the collector is stopped is root's.
+
+- One exits with 0 once it's saved and has its line in reports.log, and a running collector acts on
+  it at once. One that doesn't apply says why, exits with 1, and changes nothing.
+- `settle` and `reject` wait for a running command or check to end, and are judged then. Interrupt
+  one while it waits for that, and it's dropped. `undelivered` is refused during a delivery command.
+- If reports.log can't be written, the decision stands, and nothing is sent until it has its line.
+  The command waits if the collector is running, and otherwise says so and exits with 1.
 
 ## Limits
 
@@ -91,12 +139,13 @@ The batch is then *in doubt*. Deliveries stop, and collecting goes on, until one
   someone makes room, or the hub rotates it away and it's skipped.
 - **Copies don't keep a batch's permissions,** so their privacy rests on the state folder's mode or
   the umask.
-- **`settle` saves its answer before it reports it.** If the report fails, it exits with 1, but the
-  answer stands, and reports.log has no line for it.
+- **An earlier release's collector can't be seen or steered.** It shows as `stopped`, and decisions
+  wait for it to end. That release can't open a folder after a decision, or while a batch that has
+  been retried is still next.
 
 ## What's proved, and what's tested
 
-Proved, for `run` and `settle`:
+Proved:
 - **Billing gets each batch at most once, and in increasing order, even across restarts.** A run
   takes over from the state file, never sends a batch if billing may have it or a later one, saves
   that a batch may have been sent before sending it, and never saves a state that forgets one.
@@ -107,7 +156,7 @@ Proved, for `run` and `settle`:
   - a start finds the last save that finished, or a later one, and nothing else changes that file
   - the lock keeps runs, and their commands, apart. A process that outlives its collector holds the
     lock only while it keeps descriptor 3 open
-- A running collector records a delivery only when that batch's command has exited with 0, or a
+- Apart from `settle`, a delivery is recorded only when that batch's command has exited with 0, or a
   check has exited with 0 and printed just `delivered`. Each check's answer starts out empty.
 - With `--check`, a batch is sent again only once a check or the operator has said `undelivered`,
   even if it failed in a run that had no check.
@@ -115,17 +164,31 @@ Proved, for `run` and `settle`:
   exit code promises that billing has nothing. Any other failure leaves the batch in doubt.
 - A run starts no command until Linux says that nothing of its earlier commands is still running.
   Each command is given the lock.
-- `settle` changes only the next batch, only if it has been tried, and just as it's told to.
-- What became of a number never changes, and a batch that was delivered or skipped isn't sent.
+- A decision does just what a waiting request asks. `settle` and `reject` apply only to the next
+  batch, only if it has been tried, and in a running collector only once its commands have ended.
+  `discard` applies only to a later one. Carrying requests and answers is only tested.
+- A decision is told that it's done only once its copy has been moved and its line written. Nothing
+  is sent before that, even if an earlier run took the decision. Its wording is only tested, and so
+  is that a decision with no effect gets no line.
+- `undelivered` applies only if the batch hasn't been started again since it was given, and no
+  attempt was then seen to be running. Seeing that, which is done with a lock, is only tested.
+- What became of a number never changes, and a batch that was delivered, skipped or rejected isn't
+  sent.
+- No discard is forgotten, and a file isn't queued if its hash was discarded under its number.
+  Moving a rejected or discarded copy replaces nothing, and removes it from the queue only if
+  `aside/` has its bytes. Hashing, and what a crash leaves, are only tested.
+- `status` changes no file. What it prints is only tested.
 - A gap is skipped only after a fresh look at the spool, never with a batch in it that's known to
   have arrived, and only once the whole `--gap-timeout` has passed since the latest arrival up to
-  the batch above it. Finding what has arrived, and noting when, are only tested.
+  the batch above it. Finding what has arrived, and noting when that or a discard was, are only
+  tested.
 - No gap of more than `--max-skip` numbers is skipped.
 - Nothing is sent until every skip has been reported, even an earlier run's. A gap is marked as
   reported only after the report of that gap has been written. Its wording is only tested.
 - A batch is copied only from a file with a final name, and not while Linux says that it's open for
   writing. It's queued under the number that's read from that name, the command is started for that
-  number's copy, and the copy isn't removed until the batch is recorded as delivered.
+  number's copy, and the copy isn't removed until the batch is recorded as delivered, unless a
+  decision moves it to `aside/`.
 - A late batch is never queued. Setting it aside is only tested.
 - A batch's hash is taken before its command starts. A file that a run reads for the first time is
   passed over only if it matches what's kept for its number. Making, keeping and comparing the
@@ -138,6 +201,7 @@ Only tested:
 - That things happen at all: batches are found, copied before they're rotated away, delivered and
   retried, a signal stops the collector cleanly, and a spool that's been replaced is noticed.
 - Telling a batch's own file from a new one with the same number, and an old folder's first start.
+- That a decision is acted on at once, is dropped if it's interrupted, and needs the right to write.
 - That a doubt, or a batch that's too far ahead, is reported once in each run.
 - That copies have the right bytes, that copies and reports outlast a power cut, and that the state
   folder's files have distinct names.
@@ -145,5 +209,5 @@ Only tested:
   output, and that the lock really keeps a second collector out.
 
 The tests run the whole program through simulated kills, power cuts and disk faults, and compare it
-with a plain model through failing commands, rotations and restarts. The scripts in test/ run the
-built program with real renames, signals and locks.
+with a plain model through failing commands, rotations, restarts and decisions. The scripts in test/
+run the built program with real renames, signals and locks.
