@@ -116,8 +116,8 @@ are a normal arrival, and the number isn't skipped until a whole gap timeout aft
 
     spool-collector discard 900000 --state state
 
-These three are *decisions*. Make them as the collector's user, since they have to write to the state
-folder and its `lock`. Root can too, but what it creates while the collector is stopped is root's.
+These three are *decisions*. They have to write to the state folder and its `lock`, so make them as
+the collector's user. Root can too, but what it creates while the collector is stopped is root's.
 
 - One exits with 0 once it's saved and has its line in reports.log, and a running collector acts on
   it at once. One that doesn't apply says why, exits with 1, and changes nothing.
@@ -167,9 +167,9 @@ Proved:
 - A decision does just what a waiting request asks. `settle` and `reject` apply only to the next
   batch, only if it has been tried, and in a running collector only once its commands have ended.
   `discard` applies only to a later one. Carrying requests and answers is only tested.
-- A decision is told that it's done only once its copy has been moved and its line written. Nothing
-  is sent before that, even if an earlier run took the decision. Its wording is only tested, and so
-  is that a decision with no effect gets no line.
+- A decision is answered as done only once its line has been written, after any move of its copy.
+  Nothing is sent before that, even if an earlier run took the decision. Its wording is only tested,
+  and so are finding the copy, and that a decision with no effect gets no line.
 - `undelivered` applies only if the batch hasn't been started again since it was given, and no
   attempt was then seen to be running. Seeing that, which is done with a lock, is only tested.
 - What became of a number never changes, and a batch that was delivered, skipped or rejected isn't
