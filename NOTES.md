@@ -1,5 +1,14 @@
 # Notes
 
+## Open questions
+
+- **What should a start do with a rotated file that has a delivered number, and no hash?** A run
+  without `--rotated` forgets a batch's hash once it's rotated, so the first start with the option
+  finds many of these. Setting them aside, as the ticket would, breaks rule 9 and invites billing
+  them twice. So one is set aside only if it was modified after `sent/` last changed, which shows that
+  it's new. An older one is left in the spool, and each start logs that it can't be checked. If that
+  one does hold other readings, the log is the only sign of them.
+
 ## Rules that must always hold
 
 1. Billing gets batches in strictly increasing order, and never gets one twice, even across restarts.
@@ -10,7 +19,7 @@
    its discard.
 4. Every skip is reported.
 5. A batch that arrives after its number was skipped is set aside, and is never delivered.
-6. A file is read only after its final rename.
+6. A file is read only after its final rename, under that name or the one that `--rotated` gives.
 7. A batch that has been collected isn't lost when the hub rotates it away.
 8. A batch whose command ended unclearly, or was running at a kill or a power cut, isn't sent again
    until a check or the operator says `undelivered`.
@@ -25,12 +34,19 @@
     again. Neither's readings are lost, even in a crash.
 13. Only someone who may write to the state folder can make a decision. `status` changes nothing.
 14. The spool is never changed.
+15. With `--rotated`, no batch is skipped just because the hub gave it that ending before it was
+    collected. But a name that's a final name as it stands keeps that meaning.
 
 ## Other rules that a user would notice
 
 - A batch's number is decimal, may have leading zeros, and is below 2^63 - 1. It never wraps around.
-  Other names, rotated ones included, and subfolders are ignored. A link or a pipe isn't a batch.
-- A batch that's rotated away before it's copied, as when the collector is down, is a missing one.
+  Other names and subfolders are ignored. A link or a pipe isn't a batch.
+- A batch that's rotated before it's copied, as when the collector is down, is a missing one, unless
+  it's still in the spool with the ending that `--rotated` gives.
+- With `--rotated`, a file that's been dealt with doesn't arrive again by being renamed to another of
+  its number's names. So rotating a delivered or a late batch sets nothing aside.
+- If a start finds a batch under both names, and can't copy the file with the final name yet, the
+  rotated one waits until that file has been copied or has gone.
 - The spool is also listed every minute and just before a skip, which finds a file that got its final
   name without a rename. A file that's open for writing isn't read, where Linux can tell.
 - A batch that's in the spool but can't be read or copied is tried again, and isn't skipped.
@@ -45,7 +61,8 @@
 - A new file with a delivered number is set aside. While the collector runs, a file counts as a new
   one if its size or its time changes, even by `touch`. At startup, only its bytes count.
 - A delivered batch's hash is forgotten when the spool is next listed without its number. After
-  that, even the same bytes are set aside.
+  that, even the same bytes are set aside, except as the open question says. A rotated name counts
+  as having the number only with `--rotated`.
 - If an old state folder's first start can't read a delivered file, its size and time stand in for
   its hash. If it can't even look the file up, the start fails.
 - A batch is set aside as `aside/N`, and other contents as `N.2` and so on. Until it's been
