@@ -175,7 +175,7 @@ fn Intake.examine(
   state: Store,
   record: Ledger,
 ) {
-  // Only a file with a final name is read, and it's copied under the number in that name.
+  // Only a file with a batch's name is read, and it's copied under the number in that name.
   proved require @naming.number_of(name) == number
   claim before copy_out(batch, copied, _, _, _) {
     copied == number

@@ -71,6 +71,7 @@ data Run {
   check: cli.Setting?,          // run as PROGRAM NUMBER, and prints delivered or undelivered
   prefix: NamePart = "batch-",  // what comes before the number in a batch's final name
   suffix: NamePart = ".dat",    // what comes after it
+  rotated: NameEnding?,         // also collect a batch that has this added to its final name
   first: Number = 1,            // where the sequence begins, if the state folder is new
   gap_timeout: Period = 10m,    // how long to hold later batches for a missing one
   max_skip: Count = 1000,       // the most numbers in a row that may be skipped
@@ -83,6 +84,7 @@ data Target {
 }
 
 type NamePart = Text where not it.contains("/"), "can't have a slash"
+type NameEnding = NamePart where not it.is_empty(), "can't be empty"
 type Count = Int where it >= 1, "has to be 1 or more"
 type Period = Duration where it > 0s, "has to be more than 0s"
 
@@ -93,6 +95,7 @@ Run is cli.Cli {
   state as "--state FOLDER"
   deliver as "--deliver PROGRAM"
   check as "--check PROGRAM"
+  rotated as "--rotated ENDING"
 }
 
 Target is cli.Cli { state as "--state FOLDER" }
@@ -104,7 +107,7 @@ fn run(options: Run) -> u8 {
   settings = collector.Settings {
     spool: options.spool.path(),
     state: options.state.path(),
-    naming: Naming { prefix: options.prefix, suffix: options.suffix },
+    naming: Naming { prefix: options.prefix, suffix: options.suffix, rotated: options.rotated },
     first: options.first,
     programs: Programs { deliver: options.deliver, check: options.check, timeout: options.timeout },
     gap_timeout: options.gap_timeout,

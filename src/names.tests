@@ -20,3 +20,14 @@ test "the number is nothing but digits, and has to fit" {
 test "a final name gives its number back" (naming: Naming, number: Number) {
   expect naming.number_of("{naming.prefix}{number}{naming.suffix}") == number
 }
+
+const rotating = Naming { prefix: "batch-", suffix: ".dat", rotated: ".1" }
+
+expect rotating.number_of("batch-007.dat.1") == 7
+
+test "only the ending itself, once and after a final name, makes a rotated name" {
+  rest = each(".dat.2", ".dat.11", ".dat.1.1", ".dat.1.gz", ".dat.tmp", ".1", ".1.dat", ".dat1")
+  expect rotating.number_of("batch-7{rest}") is none
+}
+
+expect Naming { prefix: "batch-", suffix: "", rotated: "1" }.number_of("batch-21") == 21

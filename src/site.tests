@@ -78,11 +78,13 @@ pub fn start_collector(options: Str = "") -> HostProcess {
   start_command("run --spool spool --state state --deliver import {options}")
 }
 
-// Writes each batch as the hub does.
+// Writes a file under a temporary name, and renames it, as the hub does.
+pub fn hub_saves(name: Str, contents: Str) {
+  main_host().run_function(() => io.save("spool/{name}", contents))
+}
+
 pub fn hub_writes(numbers: [Int]) {
-  for number in numbers {
-    main_host().run_function(() => io.save("spool/batch-{number}.dat", "readings {number}"))
-  }
+  for number in numbers { hub_saves("batch-{number}.dat", "readings {number}") }
 }
 
 pub fn hub_rotates(numbers: [Int]) {
