@@ -26,6 +26,11 @@ pub type Intake {
   maybe_sent: Set<Text> = Set(),
   // Those that have been found to hold discarded bytes, so they don't count as batches.
   discarded: Set<Text> = Set(),
+  // With a rotated ending, a file can come back under a second name. So for each number in the
+  // spool, these are the files that have been dealt with, under whichever name.
+  seen: Map<Number, List<io.Stat>> = Map(),
+  // And these numbers had a file with a final name that couldn't be read, so `seen` may lack it.
+  missed: Set<Number> = Set(),
   has_scanned: Bool = false,
 }
 
@@ -111,6 +116,8 @@ pub fn Intake.scan(edit self, state: Store, record: Ledger) {
 
   // Once a batch has had its turn and left the spool, any file with its number is a new one.
   present = Set.of(batches.map(((number, _)) => number))
+  @seen.retain((number, _) => present.has(number))
+  @missed = @missed.intersection(present)
   for number in state.fingerprinted_numbers() {
     if number < record.next and not present.has(number) { state.forget_fingerprint(number) }
   }
@@ -143,6 +150,7 @@ fn Intake.collect(edit self, name: Str, number: Number, state: Store, record: Le
   @discarded.swap_remove(name)
   may_be_sent = @maybe_sent.swap_remove(name)
   @examine(name, number, may_be_sent, state, record) catch e {
+    if @naming.is_final(name) { @missed.add(number) }
     if e.reason is :is_folder | :not_file | :link {
       return Log.line("{name} isn't a regular file, so it's ignored")
     }
@@ -161,6 +169,15 @@ fn Intake.collect(edit self, name: Str, number: Number, state: Store, record: Le
 
 fn Intake.is_wanted(self, name: Str, number: Number, record: Ledger) -> Bool {
   record.fate(number) is :awaited and not @discarded.has(name)
+}
+
+fn Intake.has_seen(self, number: Number, stat: io.Stat) -> Bool {
+  @seen.get(number) is some(stats) and stats.has(stat)
+}
+
+// Whether this may be a delivered batch's own file, rotated before this run could read it.
+fn Intake.may_be_missed(self, name: Str, number: Number, record: Ledger) -> Bool {
+  @missed.has(number) and not @naming.is_final(name) and record.fate(number) is :delivered
 }
 
 fn Intake.is_gone(self, name: Str) -> Bool {
@@ -194,10 +211,12 @@ fn Intake.examine(
   }
 
   // A file that's new to this run is copied, unless it has the fingerprint of the batch that was
-  // sent.
+  // sent. One with a new name isn't new if the run has dealt with it under another.
   claim if succeeds and not (old @examined).has(name) {
     copy_out returned _
       or (last Store.has_fingerprint(_, compared, _) returned true and compared == number)
+      or (number < record.next
+        and any io.File.stat(_) returned stat { (old self).has_seen(number, stat) })
   }
 
   folder = io.Folder.open_to_read(@spool)
@@ -208,8 +227,15 @@ fn Intake.examine(
   stat = batch.stat()
   if record.fate(number) is not :awaited and @examined.get(name) == stat { return }
 
+  // Nor is a rotation.
+  if record.fate(number) is not :awaited and @has_seen(number, stat) {
+    @examined[name] = stat
+    return
+  }
+
   // Nor is the file that a delivered copy was made from.
-  was_sent = may_be_sent and state.has_fingerprint(number, batch)
+  was_sent =
+    (may_be_sent or @may_be_missed(name, number, record)) and state.has_fingerprint(number, batch)
   if not was_sent {
     is_discarded = was_discarded(batch, number, record)
     if is_discarded { @discarded.add(name) }
@@ -217,6 +243,7 @@ fn Intake.examine(
   }
 
   @examined[name] = stat
+  if @naming.rotated is not none { @seen.get_or_insert(number, []).push_unique(stat) }
 }
 
 fn was_discarded(batch: io.File, number: Number, record: Ledger) -> Bool {

@@ -14,7 +14,7 @@ fn fingerprint_of(contents: Str) -> Text {
 }
 
 // The sequence began at 2, which was delivered. 3 was skipped, and 4 is next.
-fn Rig.new(names: [Str]) -> Rig {
+fn Rig.new(names: [Str], rotated: Text? = none) -> Rig {
   io.make_folders("spool")
   io.make_folders("state")
   for name in names { io.save("spool/{name}", name) }
@@ -26,7 +26,7 @@ fn Rig.new(names: [Str]) -> Rig {
   state = Store.open("state")
   state.prepare_folders()
   state.trust_fingerprints(Map.of_pairs([(2, [fingerprint_of("b2")])]))
-  Rig { intake: Intake.new("spool", Naming { prefix: "b", suffix: "" }), state, record }
+  Rig { intake: Intake.new("spool", Naming { prefix: "b", suffix: "", rotated }), state, record }
 }
 
 fn Rig.scan(edit self) { @intake.scan(@state, @record) }
@@ -170,11 +170,13 @@ test "if there's room for only some copies, the lowest numbers get it" {
 type Small = Int where 3 <= it <= 5
 type Steps = List<Step> where it.size <= 25
 
-// `hear` handles the renames that have been reported, and `lose_events` drops them.
+// `hear` handles the renames that have been reported, and `lose_events` drops them. `rotate` takes
+// a file out of the spool, and `add_ending` renames it.
 type Step =
   | write(Small)
   | write_unseen(Small)
   | rotate(Small)
+  | add_ending(Small)
   | deny_reads
   | allow_reads
   | hear
@@ -186,8 +188,8 @@ type Step =
 // A hub and a collector, whose steps may come in any order. Each file has contents of its own.
 type Trial { rig: Rig, renames: List<Text> = [], written: Int = 0, billed: List<Text> = [] }
 
-fn Trial.new() -> Trial {
-  var rig = Rig([])
+fn Trial.new(has_ending: Bool = false) -> Trial {
+  var rig = Rig([], if has_ending { ".1" } else { none })
   rig.scan()
   Trial { rig }
 }
@@ -200,6 +202,7 @@ fn Trial.take_step(edit self, step: Step) {
     }
     :write_unseen(number) => @write(number)
     :rotate(number) => _ = Fs.files.swap_remove("spool/b{number}")
+    :add_ending(number) => @add_ending(number)
     :deny_reads => Fs.denied = ["spool/b3", "spool/b4", "spool/b5"]
     :allow_reads => Fs.denied = []
     :hear => for name in replace(edit @renames, []) { @rig.tell(:moved_here, name) }
@@ -211,7 +214,7 @@ fn Trial.take_step(edit self, step: Step) {
     :deliver => @deliver()
     // The new run's watch may have begun before the old run ended, so the renames stay.
     :restart => {
-      @rig.intake = Intake.new("spool", Naming { prefix: "b", suffix: "" })
+      @rig.intake = Intake.new("spool", @rig.intake.naming)
       @rig.scan()
     }
   }
@@ -222,6 +225,15 @@ fn Trial.write(edit self, number: Int) {
   denied = replace(edit Fs.denied, [])
   io.save("spool/b{number}", "file {@written}")
   Fs.denied = denied
+}
+
+fn Trial.add_ending(edit self, number: Int) {
+  name = "b{number}"
+  if not Fs.files.has("spool/{name}") { return }
+  denied = replace(edit Fs.denied, [])
+  io.rename("spool/{name}", "spool/{name}.1")
+  Fs.denied = denied
+  @renames.push("{name}.1")
 }
 
 fn Trial.deliver(edit self) {
@@ -243,8 +255,8 @@ fn contents_in(folder: Path) -> List<Text> {
   io.list_names(folder).map(name => io.read_text("{folder}/{name}"))
 }
 
-test "a file that's been billed is never set aside too" (steps: Steps) {
-  var trial = Trial()
+test "a file that's been billed is never set aside too" (has_ending: Bool, steps: Steps) {
+  var trial = Trial(has_ending)
   trial.run([:write(4), :scan] + steps + [:deliver])
   expect not contents_in("state/aside").any(contents => trial.billed.has(contents))
 }
@@ -256,10 +268,13 @@ test "a delivered batch that a start can't look up isn't set aside once it can" 
 }
 
 test "a file that stays in the spool is billed, queued or set aside, heard of or not" (
+  has_ending: Bool,
   steps: Steps,
 ) {
-  var trial = Trial()
+  var trial = Trial(has_ending)
   trial.run([:write(4), :scan] + steps)
   kept = trial.billed + contents_in("state/queue") + contents_in("state/aside")
-  expect contents_in("spool").all(contents => kept.has(contents))
+  for name in io.list_names("spool") {
+    if has_ending or not name.ends_with(".1") { expect kept.has(io.read_text("spool/{name}")) }
+  }
 }

@@ -25,6 +25,8 @@ pub fn Naming.number_of(self, name: Str) -> Number? {
   @final_number_of(name) else @final_number_of(try name.strip_suffix(try @rotated))
 }
 
+pub fn Naming.is_final(self, name: Str) -> Bool { @final_number_of(name) is not none }
+
 fn Naming.final_number_of(self, name: Str) -> Number? {
   // A name with anything more in it, as a temporary or a rotated file has, isn't a final name.
   claim if result is not none {

@@ -1,9 +1,9 @@
 // The whole program with --rotated.
 import io
-import server/scenarios { main_host, read_file, run_command, start_command, wait }
+import server/scenarios { main_host, read_file, run_command, remove_file, wait, write_file }
 import ./site {
-  Billing, FakeBilling, at_site, billed, hub_rotates, hub_saves, hub_writes, reports,
-  start_collector, status,
+  Billing, FakeBilling, at_site, billed, hub_rotates, hub_saves, hub_writes, reports, decide,
+  start_collector, status, stop,
 }
 
 with scenarios, Billing = FakeBilling { latency: 10ms }
@@ -102,5 +102,65 @@ test "an ending that's empty or has a slash is refused, and nothing is created" 
 test "the help gives the option" {
   at_site(() => {
     expect run_command("run --help").stdout.contains("--rotated ENDING")
+  })
+}
+
+test "a batch that's rotated at any moment of its delivery has arrived only once" {
+  at_site(() => {
+    first = start_collector("--rotated .1")
+    wait(1s)
+    hub_writes([1])
+    wait(each(0s, 5ms, 15ms, 1s, 2m))
+    hub_rotates([1])
+    wait(2m)
+    stop(first)
+    _ = start_collector("--rotated .1")
+    wait(2m)
+    expect billed() == [1] and is_all_quiet()
+  })
+}
+
+test "a delivered batch that's rotated before a start can read it has arrived only once" {
+  at_site(() => {
+    hub_writes([1])
+    first = start_collector()
+    wait(1s)
+    stop(first)
+    main_host().edit_disk(disk => disk.denied = ["spool/batch-1.dat"])
+    _ = start_collector("--rotated .1")
+    wait(1s)
+    main_host().edit_disk(disk => disk.denied = [])
+    hub_rotates([1])
+    wait(2m)
+    expect billed() == [1] and is_all_quiet()
+  })
+}
+
+test "a new rotated file with a delivered number is set aside, even if its bytes are the same" {
+  at_site(() => {
+    hub_writes([1])
+    _ = start_collector("--rotated .1")
+    wait(1s)
+    contents = each("readings 1", "readings A")
+    hub_saves("batch-1.dat.1", contents)
+    wait(1s)
+    expect billed() == [1] and read_file("state/aside/1") == contents
+    expect reports()
+      == ["batch 1 arrived again after it was delivered, and is set aside as state/aside/1"]
+  })
+}
+
+test "rotating a late, a rejected or a discarded batch neither reports it again nor queues it" {
+  at_site(() => {
+    write_file("refuse-2", "")
+    hub_writes([1, 2, 4])
+    _ = start_collector("--rotated .1 --first 2")
+    wait(1s)
+    expect decide("reject 2") == 0 and decide("discard 4") == 0
+    for number in [1, 2] { remove_file("state/aside/{number}") }
+    hub_rotates([1, 2, 4])
+    wait(2m)
+    expect reports().size == 3 and names_in("state/aside") == ["4"]
+    expect status().1 == "running / 3 awaited / none"
   })
 }
