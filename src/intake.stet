@@ -56,6 +56,14 @@ fn Intake.batches_among(self, names: [Text]) -> List<(Number, Text)> {
   names.filter_map(name => (try @naming.number_of(name), copy name)).sorted()
 }
 
+// A listing may have neither name of a file that's renamed meanwhile. A batch gets its ending only
+// once, so one of two listings has it.
+fn Intake.list(self, folder: io.Folder) -> Set<Text> {
+  var listed = Set.of(folder.list_names())
+  if @naming.rotated is not none { listed.extend(folder.list_names()) }
+  listed
+}
+
 // Makes up for the fingerprints that an earlier release didn't keep. Where a batch's copy is gone,
 // the files that have its number now are taken for it.
 pub fn Intake.trust_spool(self, state: Store, record: Ledger) {
@@ -85,7 +93,7 @@ pub fn Intake.scan(edit self, state: Store, record: Ledger) {
   claim before Store.dequeue(_, number) { record.fate(number) is :delivered }
 
   folder = io.Folder.open_to_read(@spool)
-  listed = Set.of(folder.list_names())
+  listed = @list(folder)
   queued = state.queued_numbers()
   known = replace(edit @arrived, Set.of(queued.filter(number => number >= record.next)))
   @examined.retain((name, _) => listed.has(name))
@@ -156,6 +164,11 @@ fn Intake.collect(edit self, name: Str, number: Number, state: Store, record: Le
     }
 
     if e.reason is :missing and @is_gone(name) {
+      // This can't wait for news of the rename, since a skip may come first.
+      if @naming.rotation_of(name) is some(rotated) and not @is_gone(rotated) {
+        return @collect(rotated, number, state, record)
+      }
+
       return Log.line("{name} was rotated away before it could be read")
     }
 

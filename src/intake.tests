@@ -1,6 +1,7 @@
 import file_details
 import io
 import system { FakeDisk, FakeLog }
+import tasks
 import unix
 import ./ledger { Gap }
 
@@ -66,6 +67,33 @@ test "a file that's rotated away before it's read hasn't arrived" {
   var rig = Rig([])
   rig.tell(:moved_here, "b4")
   expect rig.arrived() == [] and Log.lines == [`"b4" was rotated away before it could be read`]
+}
+
+test "a file that gets its ending before it's read is copied, with no news of that rename" {
+  var rig = Rig(["b4.1"], ".1")
+  if each(false, true) {
+    rig.tell(:moved_here, "b4")
+  } else {
+    for _ in 0..2 { Fs.list.answer_next(:ok(["b4"])) }
+    rig.scan()
+  }
+
+  expect rig.arrived() == [4] and io.read_text("state/queue/4") == "b4.1" and Log.lines.is_empty()
+}
+
+test "a file isn't followed to a name that's another batch's" {
+  var rig = Rig(["b41"], "1")
+  rig.tell(:moved_here, "b4")
+  expect rig.arrived() == [] and files_in("queue") == ""
+}
+
+test "a listing that misses a file as it gets its ending loses neither a batch nor a fingerprint" {
+  var rig = Rig(["b2.1", "b4.1"], ".1")
+  io.save("spool/b2.1", "b2")
+  listings: List<List<Text>> = each([[], ["b2.1", "b4.1"]], [["b2", "b4"], []])
+  for names in listings { Fs.list.answer_next(:ok(names)) }
+  rig.scan()
+  expect rig.arrived() == [4] and files_in("sent") == "2" and files_in("aside") == ""
 }
 
 test "a second batch with a used number is set aside" {
@@ -265,6 +293,22 @@ test "a delivered batch that a start can't look up isn't set aside once it can" 
   var trial = Trial()
   trial.run([:write(4), :scan, :deliver, :deny_reads, :restart])
   expect files_in("aside") == ""
+}
+
+test "whenever a batch gets its ending, a scan counts it as arrived, and only once" (steps: Steps) {
+  var trial = Trial(true)
+  trial.take_step(:write(5))
+  var arrived_at: MonotonicTime? = none
+  for step in steps + [:add_ending(5), :scan] {
+    if step is :rotate(5) | :deliver { continue }
+    if step is :restart { arrived_at = none }
+    _ = tasks.sleep(1s)
+    trial.take_step(step)
+    if step is :scan { expect trial.rig.arrived().has(5) }
+    noted = trial.rig.intake.arrivals.times.get(5)
+    expect arrived_at is none or noted == arrived_at
+    arrived_at = noted
+  }
 }
 
 test "a file that stays in the spool is billed, queued or set aside, heard of or not" (

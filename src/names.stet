@@ -27,6 +27,14 @@ pub fn Naming.number_of(self, name: Str) -> Number? {
 
 pub fn Naming.is_final(self, name: Str) -> Bool { @final_number_of(name) is not none }
 
+// The name that a final one is rotated to, unless that would be a final name itself.
+pub fn Naming.rotation_of(self, name: Str) -> Text? {
+  claim if result is some(rotated) { @number_of(rotated) == @number_of(name) }
+
+  rotated = name + (try @rotated)
+  if @is_final(name) and not @is_final(rotated) { rotated } else { none }
+}
+
 fn Naming.final_number_of(self, name: Str) -> Number? {
   // A name with anything more in it, as a temporary or a rotated file has, isn't a final name.
   claim if result is not none {
