@@ -26,6 +26,9 @@ pub type Intake {
   maybe_sent: Set<Text> = Set(),
   // Those that have been found to hold discarded bytes, so they don't count as batches.
   discarded: Set<Text> = Set(),
+  // The rotated ones that the start found beside a final name of the same number, until that has
+  // had its chance to be copied.
+  outranked: Set<Text> = Set(),
   // With a rotated ending, a file can come back under a second name. So for each number in the
   // spool, these are the files that have been dealt with, under whichever name.
   seen: Map<Number, List<io.Stat>> = Map(),
@@ -51,9 +54,24 @@ pub fn Intake.release(edit self, delivered: Number, state: Store) {
 // A number that has just been discarded gets a whole timeout before it's skipped.
 pub fn Intake.note_discard(edit self, number: Number) { @arrivals.note(number, Clock.monotonic()) }
 
-// The oldest go first, since they're the next to be rotated away.
+// The oldest go first, since they're the next to be rotated away. A number's first copy is the one
+// that's delivered, so its outranked files go last.
 fn Intake.batches_among(self, names: [Text]) -> List<(Number, Text)> {
-  names.filter_map(name => (try @naming.number_of(name), copy name)).sorted()
+  names
+    .filter_map(name => (try @naming.number_of(name), copy name))
+    .sorted_by(((number, name)) => (number, @outranked.has(name), name[..]))
+}
+
+fn Intake.outranked_among(self, names: Set<Text>) -> Set<Text> {
+  finals = Set.of(names.filter_map(name => @naming.final_number_of(name)))
+  names.filter(name => {
+    not @naming.is_final(name) and @naming.number_of(name) is some(number) and finals.has(number)
+  })
+}
+
+// Whether a file with this number has been found, and none has been copied.
+fn Intake.awaits_copy(self, number: Number, state: Store) -> Bool {
+  @arrived.has(number) and not (io.exists(state.queued_file(number)) catch _ { false })
 }
 
 // A listing may have neither name of a file that's renamed meanwhile. A batch gets its ending only
@@ -100,9 +118,13 @@ pub fn Intake.scan(edit self, state: Store, record: Ledger) {
   @unread = @unread.intersection(listed)
   @maybe_sent = @maybe_sent.intersection(listed)
   @discarded = @discarded.intersection(listed)
+  @outranked = if @has_scanned { @outranked.intersection(listed) } else { @outranked_among(listed) }
 
   batches = @batches_among(listed.keys())
   for (number, name) in batches {
+    if @outranked.has(name) and @awaits_copy(number, state) { continue }
+    @outranked.swap_remove(name)
+
     // Delivered batches stay in the spool until they're rotated, so a start expects to find some.
     if not @has_scanned and record.fate(number) is :delivered { @maybe_sent.add(name) }
 
@@ -144,6 +166,9 @@ pub fn Intake.notice(edit self, change: unix.Change, state: Store, record: Ledge
   name = system.decode_file_name(change.name)
   number = @naming.number_of(name) else return
   if change.kind is :moved_here or (change.kind is :closed_after_write and @unread.has(name)) {
+    // Only a scan takes a number's files in order.
+    if @outranked.any(other => @naming.number_of(other) == number) { return @scan(state, record) }
+
     is_known = @arrived.has(number)
     @collect(name, number, state, record)
     if not is_known and @arrived.has(number) { @arrivals.note(number, Clock.monotonic()) }

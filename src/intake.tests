@@ -124,6 +124,45 @@ test "a file that's still open for writing is read once it's closed" {
   expect io.read_text("state/queue/4") == "b4 and the rest"
 }
 
+test "a start's rotated file waits for the one with the final name, even if that's then rotated" {
+  var rig = Rig(["b04.1", "b4"], ".1")
+  writer = io.open_to_write("spool/b4")
+  rig.scan()
+  rig.tell(:closed_after_write, "b04.1")
+  name = each("b4", "b4.1")
+  if name != "b4" {
+    io.rename("spool/b4", "spool/{name}")
+    rig.tell(:moved_here, name)
+  }
+
+  rig.scan()
+  expect rig.arrived() == [4] and files_in("queue") == "" and files_in("aside") == ""
+  writer.close()
+  rig.tell(:closed_after_write, name)
+  expect io.read_text("state/queue/4") == "b4" and io.read_text("state/aside/4") == "b04.1"
+}
+
+test "a start's rotated file is queued if the final name goes unread, or isn't a batch" {
+  var rig = Rig(["b4", "b4.1", "b5.1"], ".1")
+  io.make_folders("spool/b5")
+  Fs.denied = ["spool/b4"]
+  rig.scan()
+  expect files_in("queue") == "5" and rig.intake.has_unread()
+  Fs.denied = []
+  io.remove("spool/b4")
+  rig.scan()
+  expect io.read_text("state/queue/4") == "b4.1"
+}
+
+test "after the start, a rotated file doesn't wait for one with the final name" {
+  var rig = Rig(["b4"], ".1")
+  Fs.denied = ["spool/b4"]
+  rig.scan()
+  io.save("spool/b4.1", "b4.1")
+  rig.tell(each(:moved_here, :events_lost), "b4.1")
+  expect io.read_text("state/queue/4") == "b4.1"
+}
+
 test "a folder or a link isn't a batch" {
   var rig = Rig(["secret"])
   io.make_folders("spool/b4")

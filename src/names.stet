@@ -35,7 +35,7 @@ pub fn Naming.rotation_of(self, name: Str) -> Text? {
   if @is_final(name) and not @is_final(rotated) { rotated } else { none }
 }
 
-fn Naming.final_number_of(self, name: Str) -> Number? {
+pub fn Naming.final_number_of(self, name: Str) -> Number? {
   // A name with anything more in it, as a temporary or a rotated file has, isn't a final name.
   claim if result is not none {
     name.size > @prefix.size + @suffix.size

@@ -164,3 +164,39 @@ test "rotating a late, a rejected or a discarded batch neither reports it again 
     expect status().1 == "running / 3 awaited / none"
   })
 }
+
+test "if a start finds both names, the final one is delivered, and other bytes are set aside" {
+  at_site(() => {
+    other = each("readings 2", "old")
+    hub_writes([2])
+    hub_saves(each("batch-02.dat.1", "batch-2.dat.1"), other)
+    _ = start_collector("--rotated .1")
+    wait(1s)
+    hub_writes([1])
+    wait(1s)
+    hub_rotates([2])
+    wait(2m)
+    expect billed() == [1, 2]
+    if other == "old" {
+      expect names_in("state/aside") == ["2"] and read_file("state/aside/2") == "old"
+      expect reports()
+        == ["batch 2 differs from the one that's queued, and is set aside as state/aside/2"]
+    } else {
+      expect is_all_quiet()
+    }
+  })
+}
+
+test "a batch that's been collected stays the one to deliver, whichever name it has at a start" {
+  at_site(() => {
+    hub_saves("batch-2.dat.1", "readings 2")
+    first = start_collector("--rotated .1")
+    wait(1s)
+    stop(first)
+    hub_saves("batch-2.dat", "new")
+    hub_writes([1])
+    _ = start_collector("--rotated .1")
+    wait(1s)
+    expect billed() == [1, 2] and read_file("state/aside/2") == "new"
+  })
+}
