@@ -1,7 +1,7 @@
 // Copies finished batches out of the spool at once, so that the hub may rotate them away while they
 // wait for their turn. The spool itself is never changed.
 import io
-import system
+import system { FileTime }
 import tasks
 import unix
 import ./fingerprints
@@ -34,6 +34,8 @@ pub type Intake {
   seen: Map<Number, List<io.Stat>> = Map(),
   // And these numbers had a file with a final name that couldn't be read, so `seen` may lack it.
   missed: Set<Number> = Set(),
+  // A file that was modified after this isn't one that an earlier run delivered.
+  sent_by: FileTime? = none,
   has_scanned: Bool = false,
 }
 
@@ -118,7 +120,11 @@ pub fn Intake.scan(edit self, state: Store, record: Ledger) {
   @unread = @unread.intersection(listed)
   @maybe_sent = @maybe_sent.intersection(listed)
   @discarded = @discarded.intersection(listed)
-  @outranked = if @has_scanned { @outranked.intersection(listed) } else { @outranked_among(listed) }
+  @outranked = @outranked.intersection(listed)
+  if not @has_scanned and @naming.rotated is not none {
+    @outranked = @outranked_among(listed)
+    @sent_by = state.fingerprints_changed_at()
+  }
 
   batches = @batches_among(listed.keys())
   for (number, name) in batches {
@@ -218,6 +224,23 @@ fn Intake.may_be_missed(self, name: Str, number: Number, record: Ledger) -> Bool
   @missed.has(number) and not @naming.is_final(name) and record.fate(number) is :delivered
 }
 
+// A run with no rotated ending forgets a batch's fingerprint once it's rotated. Its file then can't
+// be told from any other that's old enough.
+fn Intake.is_past_checking(self, name: Str, number: Number, stat: io.Stat, state: Store) -> Bool {
+  claim if succeeds and result {
+    not @naming.is_final(name)
+      and @sent_by is some(time)
+      and not (stat.modified > time)
+      and last Store.is_fingerprinted(_, checked) returned false
+      and checked == number
+  }
+
+  not @naming.is_final(name)
+    and @sent_by is some(time)
+    and stat.modified <= time
+    and not state.is_fingerprinted(number)
+}
+
 fn Intake.is_gone(self, name: Str) -> Bool {
   not (io.exists("{@spool}/{name}") catch _ { true })
 }
@@ -249,12 +272,14 @@ fn Intake.examine(
   }
 
   // A file that's new to this run is copied, unless it has the fingerprint of the batch that was
-  // sent. One with a new name isn't new if the run has dealt with it under another.
+  // sent. One with a new name isn't new if the run has dealt with it under another. And a rotated
+  // one is left alone if it may be that batch, and there's no fingerprint to compare.
   claim if succeeds and not (old @examined).has(name) {
     copy_out returned _
       or (last Store.has_fingerprint(_, compared, _) returned true and compared == number)
       or (number < record.next
         and any io.File.stat(_) returned stat { (old self).has_seen(number, stat) })
+      or (may_be_sent and Intake.is_past_checking returned true)
   }
 
   folder = io.Folder.open_to_read(@spool)
@@ -267,6 +292,14 @@ fn Intake.examine(
 
   // Nor is a rotation.
   if record.fate(number) is not :awaited and @has_seen(number, stat) {
+    @examined[name] = stat
+    return
+  }
+
+  if may_be_sent and @is_past_checking(name, number, stat, state) {
+    Log.line(
+      "{name} is left alone: batch {number} was delivered, and there's no hash to check it by"
+    )
     @examined[name] = stat
     return
   }

@@ -200,3 +200,67 @@ test "a batch that's been collected stays the one to deliver, whichever name it 
     expect billed() == [1, 2] and read_file("state/aside/2") == "new"
   })
 }
+
+// Delivers 1 and 2, which are then rotated, and have their hashes forgotten.
+fn run_without_option() {
+  hub_writes([1, 2])
+  collector = start_collector()
+  wait(1s)
+  hub_rotates([1, 2])
+  wait(2m)
+  stop(collector)
+  expect billed() == [1, 2] and names_in("state/sent").is_empty()
+}
+
+test "the option can be added and dropped, and the delivered files aren't set aside" {
+  at_site(() => {
+    run_without_option()
+    for number in 3..=6 {
+      has_option = number % 2 == 1
+      hub_writes([number])
+      if has_option { hub_rotates([number]) }
+      collector = start_collector(if has_option { "--rotated .1" } else { "" })
+      wait(3m)
+      stop(collector)
+      expect collector.stderr().count(`"batch-1.dat.1" is left alone`)
+        == if has_option { 1 } else { 0 }
+    }
+
+    expect billed() == [1, 2, 3, 4, 5, 6] and is_all_quiet()
+  })
+}
+
+test "a start sets aside a rotated file that's newer than every delivery, even if it's read late" {
+  at_site(() => {
+    run_without_option()
+    hub_saves("batch-1.dat.1", "readings A")
+    hub_writes([3])
+    if each(false, true) {
+      main_host().edit_disk(disk => disk.denied = ["spool/batch-1.dat.1", "spool/batch-2.dat.1"])
+    }
+
+    _ = start_collector("--rotated .1")
+    wait(5s)
+    main_host().edit_disk(disk => disk.denied = [])
+    wait(2m)
+    expect names_in("state/aside") == ["1"] and read_file("state/aside/1") == "readings A"
+    expect billed() == [1, 2, 3] and reports().size == 1
+  })
+}
+
+test "however old a file with other bytes is, it's set aside if it has a hash or a final name" {
+  at_site(() => {
+    hub_saves("part", "readings A")
+    hub_writes([1])
+    first = start_collector()
+    wait(1s)
+    name = each("batch-1.dat", "batch-1.dat.1")
+    if name == "batch-1.dat" { remove_file("spool/{name}") }
+    wait(2m)
+    stop(first)
+    main_host().run_function(() => io.rename("spool/part", "spool/{name}"))
+    _ = start_collector("--rotated .1")
+    wait(1s)
+    expect read_file("state/aside/1") == "readings A"
+  })
+}

@@ -4,6 +4,7 @@ import error
 import file_changes
 import io
 import json
+import system { FileTime }
 import ./fingerprints
 import ./ledger { Ledger }
 import ./names { Number }
@@ -149,6 +150,11 @@ pub fn Store.has_fingerprint(self, number: Number, batch: io.File) -> Bool {
   lines = io.read(@sent_file(number)) catch io.Error { reason: :missing, .. } { return false }
   fingerprints.has_match(lines, batch)
 }
+
+pub fn Store.is_fingerprinted(self, number: Number) -> Bool { io.exists(@sent_file(number)) }
+
+// Every batch that's been delivered was written by this time, since its fingerprint came later.
+pub fn Store.fingerprints_changed_at(self) -> FileTime? { io.stat(@sent())?.modified }
 
 // One that a power cut brings back is just forgotten again.
 pub fn Store.forget_fingerprint(self, number: Number) {
