@@ -5,8 +5,8 @@ import server/scenarios {
   main_host, power_loss, read_file, remove_file, run_command, wait, write_file,
 }
 import ./site {
-  Billing, FakeBilling, at_site, billed, hub_rotates, hub_writes, reports, start_collector,
-  start_decision, status, stop,
+  Billing, FakeBilling, at_site, billed, hub_rotates, hub_saves, hub_writes, reports,
+  start_collector, start_decision, status, stop,
 }
 
 with scenarios, Billing = FakeBilling {}
@@ -79,6 +79,25 @@ test "whatever fails, a batch that was rotated away is billed once, even if its 
 
     recover(options)
     expect billed() == [1, 2] and reports().is_empty()
+  })
+}
+
+test "whatever fails, with --rotated, no rotated batch is skipped, and a final name goes first" {
+  options = "--rotated .1 --check ask --gap-timeout 1s --retry-delay 1s"
+  at_site(() => {
+    hub_writes([1, 2])
+    hub_rotates([1])
+    hub_saves("batch-02.dat.1", "old")
+    simulate(() => {
+      _ = start_collector(options)
+      wait(3s)
+    })
+
+    recover(options)
+    hub_rotates([2])
+    wait(1s)
+    expect billed() == [1, 2] and not reports().any(line => line.starts_with("skipped"))
+    expect names_in_aside() == ["2"] and read_file("state/aside/2") == "old"
   })
 }
 

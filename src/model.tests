@@ -36,6 +36,8 @@ type Activity = idle | holding | importing | exiting | pausing(minutes: Int)
 
 data Model {
   has_check: Bool,
+  // Whether the collector is told the ending that the hub gives the batches that it rotates.
+  has_ending: Bool,
   is_running: Bool = false,
   is_billing_down: Bool = false,
   is_in_doubt: Bool = false,
@@ -45,6 +47,7 @@ data Model {
   discarded: Set<Int> = Set(),
   decisions: Int = 0,
   spool: Set<Int> = Set(),
+  rotated: Set<Int> = Set(),
   // The hub has used these numbers for other readings, after rotating the delivered ones away.
   reused: Set<Int> = Set(),
   held: Set<Int> = Set(),
@@ -69,9 +72,17 @@ fn Model.write(edit self, number: Int) {
   if @activity is :idle | :holding { @go_on() }
 }
 
+// This is no arrival, whatever has become of the batch. Returns false if it has no file to rotate.
+fn Model.rotate(edit self, number: Int) -> Bool {
+  if not @spool.swap_remove(number) { return false }
+  @rotated.add(number)
+  true
+}
+
 fn Model.start(edit self) {
   @is_running = true
-  for number in @spool {
+  found = if @has_ending { @spool.union(@rotated) } else { copy @spool }
+  for number in found {
     if @skipped.has(number) or @reused.has(number) { @aside.add(number) }
     if number >= @next and not @discarded.has(number) { @held.add(number) }
   }
@@ -247,8 +258,9 @@ fn Pair.start(edit self) {
   if @model.is_in_doubt and not @model.has_check { @settle() }
 
   check = if @model.has_check { "--check ask" } else { "" }
+  ending = if @model.has_ending { "--rotated .1" } else { "" }
   @collector =
-    start_collector("--gap-timeout {gap_minutes}m --retry-delay {retry_minutes}m {check}")
+    start_collector("--gap-timeout {gap_minutes}m --retry-delay {retry_minutes}m {check} {ending}")
   @model.start()
 }
 
@@ -280,7 +292,7 @@ fn Pair.take_step(edit self, step: Step) {
   match step {
     :write(number) => @write(number)
     :write_two(first, second) => for number in [first, second] { @write(number) }
-    :rotate(number) => if @model.spool.swap_remove(number) { hub_rotates([number]) }
+    :rotate(number) => if @model.rotate(number) { hub_rotates([number]) }
     :toggle_billing => {
       @model.is_billing_down = not @model.is_billing_down
       if @model.is_billing_down { write_file("down", "") } else { remove_file("down") }
@@ -302,9 +314,9 @@ fn Pair.take_step(edit self, step: Step) {
   }
 }
 
-fn compare(has_check: Bool, steps: [Step]) {
+fn compare(has_check: Bool, has_ending: Bool, steps: [Step]) {
   at_site(() => {
-    var pair = Pair { model: Model { has_check } }
+    var pair = Pair { model: Model { has_check, has_ending } }
     pair.take_step(:run(1))
     for step in steps { pair.take_step(step) }
 
@@ -318,14 +330,15 @@ fn compare(has_check: Bool, steps: [Step]) {
 
 test "whatever the hub, billing and the operator do, the result is the model's" (
   has_check: Bool,
+  has_ending: Bool,
   steps: Steps,
 ) {
-  compare(has_check, steps)
+  compare(has_check, has_ending, steps)
 }
 
 test "a failing batch, a gap and a late batch match the model through each kind of stop" {
   stop: Step = :stop(each(Stop.all))
-  compare(each(false, true), [
+  compare(each(false, true), each(false, true), [
     :toggle_billing,
     :write_two(1, 4),
     :rotate(1),
@@ -352,7 +365,7 @@ test "a failing batch, a gap and a late batch match the model through each kind 
 test "each decision matches the model, before and after each kind of stop" {
   stop: Step = :stop(each(Stop.all))
   decision: Step = each(:settle, :reject)
-  compare(each(false, true), [
+  compare(each(false, true), false, [
     :toggle_billing,
     :write_two(1, 3),
     :write_two(4, 6),
@@ -369,5 +382,27 @@ test "each decision matches the model, before and after each kind of stop" {
     :write(5),
     :run(3),
     :discard(6),
+  ])
+}
+
+test "batches that are rotated while the collector is down match the model" {
+  stop: Step = :stop(each(Stop.all))
+  compare(each(false, true), each(false, true), [
+    :write_two(1, 5),
+    :run(3),
+    :rotate(1),
+    :discard(5),
+    stop,
+    :write_two(2, 4),
+    :write(1),
+    :rotate(1),
+    :rotate(2),
+    :rotate(5),
+    :run(6),
+    :rotate(4),
+    :run(6),
+    stop,
+    :write(3),
+    :rotate(3),
   ])
 }
