@@ -43,8 +43,9 @@
   Other names and subfolders are ignored. A link or a pipe isn't a batch.
 - A batch that's rotated before it's copied, as when the collector is down, is a missing one, unless
   it's still in the spool with the ending that `--rotated` gives.
-- With `--rotated`, a file that's been dealt with doesn't arrive again by being renamed to another of
-  its number's names. So rotating a delivered or a late batch sets nothing aside.
+- With `--rotated`, once a number's turn has passed, a file that the run has dealt with doesn't arrive
+  again by getting another of that number's names. Until then, a renamed file is read again, so one
+  that was set aside or discarded is set aside again if its copy in `aside/` has been removed.
 - If a start finds a batch under both names, and can't copy the file with the final name yet, the
   rotated one waits until that file has been copied or has gone.
 - The spool is also listed every minute and just before a skip, which finds a file that got its final

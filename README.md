@@ -24,6 +24,7 @@ kill $!
 | `--deliver PROGRAM` | | Run as `PROGRAM FILE NUMBER`, and exits with 0 once billing has the batch (see below for other codes). It mustn't change or remove FILE |
 | `--check PROGRAM` | none | Run as `PROGRAM NUMBER`, and prints `delivered` or `undelivered` (see below) |
 | `--prefix`, `--suffix` | `batch-`, `.dat` | What surrounds the number in a batch's final name |
+| `--rotated ENDING` | none | What the hub adds to that name when it rotates a batch, as in `.1` (see below) |
 | `--first N` | 1 | Where the sequence begins, if the state folder is new |
 | `--gap-timeout TIME` | 10m | How long to hold later batches for a missing one |
 | `--max-skip N` | 1000 | The most numbers in a row that may be skipped, 1 or more |
@@ -38,6 +39,24 @@ decided. `presence` is for `status`, and each `request-` file is a decision that
 delivered number and other bytes, as when the hub has begun its numbers again, it's set aside. The
 first start on an earlier release's folder trusts the files that it finds, and that release can't
 open the folder afterwards.
+
+## Rotated batches
+
+If the hub rotates `batch-7.dat` to `batch-7.dat.1`, run with `--rotated .1`. Otherwise a batch that's
+rotated while the collector is down is skipped as missing. A file whose name is a final name followed
+by exactly that ending is then that batch too, at a start and while the collector runs. It's
+delivered in its turn, or set aside if that has passed. The ending can't be empty or have a slash.
+
+- Rotating a batch that's held or delivered changes nothing, and doesn't put a skip off.
+- If a start finds a new batch under both names, the file with the final name is delivered. The other
+  is set aside if its bytes differ.
+- A name that's a final name as it stands keeps that meaning. With `--suffix '' --rotated 1`,
+  `batch-21` is batch 21, so an ending like that finds nothing.
+
+The option isn't saved, so it can be added or dropped at any start. When it's added, rotated batches
+that were skipped earlier are set aside. Those that were delivered may have no hash left to check
+them by. A start leaves such a file alone and logs that, unless it was modified after `sent/` last
+changed, in which case it's new, and is set aside.
 
 ## Gaps
 
@@ -135,6 +154,9 @@ the collector's user. Root can too, but what it creates while the collector is s
 - **Nothing is collected while a skip's report or the state file can't be saved,** or while a large
   batch is being copied or hashed. A start hashes every delivered batch that's still in the spool. A
   batch that's rotated away meanwhile is missed.
+- **With `--rotated`, a start goes by a file's time if its delivered number has no hash.** Other
+  readings in a rotated file that's older than `sent/` are only logged as left alone. If the spool's
+  clock is ahead of the state folder's, a delivered file may be set aside.
 - **If held batches fill the disk, the one that they wait for can't be copied.** Nothing moves until
   someone makes room, or the hub rotates it away and it's skipped.
 - **Copies don't keep a batch's permissions,** so their privacy rests on the state folder's mode or
@@ -185,14 +207,17 @@ Proved:
 - No gap of more than `--max-skip` numbers is skipped.
 - Nothing is sent until every skip has been reported, even an earlier run's. A gap is marked as
   reported only after the report of that gap has been written. Its wording is only tested.
-- A batch is copied only from a file with a final name, and not while Linux says that it's open for
-  writing. It's queued under the number that's read from that name, the command is started for that
-  number's copy, and the copy isn't removed until the batch is recorded as delivered, unless a
-  decision moves it to `aside/`.
+- A batch is copied only from a file with a final name, or with a final name and exactly the
+  `--rotated` ending, and not while Linux says that it's open for writing. The ending never changes
+  what a final name means. The batch is queued under the number that's read from its name, the
+  command is started for that number's copy, and the copy isn't removed until the batch is recorded
+  as delivered, unless a decision moves it to `aside/`.
 - A late batch is never queued. Setting it aside is only tested.
 - A batch's hash is taken before its command starts. A file that a run reads for the first time is
-  passed over only if it matches what's kept for its number. Making, keeping and comparing the
-  hashes is only tested, and so is that a start reads every file.
+  passed over only if it matches what's kept for its number, or its turn has passed and the run has
+  noted it under another name, or it's rotated, has no hash to match and is no newer than a time
+  that the run has noted. Making, keeping and comparing the hashes and those notes is only tested,
+  and so are that a start reads every file, and that only `--rotated` brings the last two cases.
 
 Checked on every call: one command runs at a time, a verdict is about the next batch, and a batch
 that has been tried isn't skipped.
@@ -201,6 +226,8 @@ Only tested:
 - That things happen at all: batches are found, copied before they're rotated away, delivered and
   retried, a signal stops the collector cleanly, and a spool that's been replaced is noticed.
 - Telling a batch's own file from a new one with the same number, and an old folder's first start.
+- That with `--rotated`, a batch is found whenever it gets its ending, that this begins no timeout
+  again, and that a start prefers the file with the final name.
 - That a decision is acted on at once, is dropped if it's interrupted, and needs the right to write.
 - That a doubt, or a batch that's too far ahead, is reported once in each run.
 - That copies have the right bytes, that copies and reports outlast a power cut, and that the state
