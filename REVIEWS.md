@@ -63,3 +63,55 @@ every gap's timeout again. Matters 2, 6, 7, 8 and 9 are limits, which README.md 
    rests on the state folder's mode or the umask.
 9. **`settle` saves its answer before it reports it.** If the report fails, it exits with 1, but the
    answer stands, and reports.log has no line for it.
+
+## 2027-01-07: a second review, after `status`, the decisions and `--rotated`
+
+Read the spec, the code and its claims, and ran the built program. These went as they should: six
+runs of 500 batches that were rotated at random, through kills, restarts, failing commands and a
+check; 28 decisions at once on a running collector, and 20 on a stopped one; the largest numbers; odd
+endings; rotating a discarded batch; discarding one of 1 GB; and 600 different late files with one
+number. Nothing was tried as another user, or on a full disk.
+
+### Bugs, worst first
+
+None of these lost a batch, or sent one twice.
+
+1. **Readings that are in `aside/` already are set aside and reported again.** Let batch 1 be skipped.
+   Rename in a `batch-1.dat` that holds `A`, and then one that holds `B`, which become `aside/1` and
+   `aside/1.2`. Deal with `aside/1`, remove it, and restart. Nothing should happen, since `B` came
+   once and its copy is still there. `B` was copied again as `aside/1`, with a third `arrived after it
+   was skipped`, which invites billing it by hand twice. The same happened to a rejected batch, and to
+   a discarded one, which NOTES.md says isn't set aside if its bytes are "in `aside/` already".
+2. **A backlog with many gaps takes minutes.** Start with `--gap-timeout 1s` on 10,000 small batches
+   that have only odd numbers. README.md says that a backlog's gaps time out together, so this should
+   take not much longer than 10,000 in a row, which took 48 s. It took 696 s, 600 of them on the
+   collector's own CPU. Half as many took 167 s, so the time grows with the square. With one number
+   in 20 missing, 10,000 took 75 s.
+3. **A delivered file is set aside when it gets its final name back.** With no `--rotated`, deliver
+   batch 1, rotate it, and restart. Restart with `--rotated .1`, which logs that the file is left
+   alone, and rename it to `batch-1.dat`. Nothing should happen: NOTES.md says that a file that the run
+   has dealt with doesn't arrive again by getting another of its number's names, and so does rule 9.
+   It was set aside, as having `arrived again after it was delivered`.
+
+### For the owner to decide
+
+Each of these was seen, and README.md or NOTES.md allows it or doesn't say. The worst are first.
+
+1. **If `lock` is removed, as someone may do with one that looks stale, every batch can be billed
+   twice.** A second collector started beside the first, both sent batches 1 to 5, and nothing was
+   reported. The same happened when a backup took the state folder's place during a run. A collector
+   could stop when its lock is no longer the folder's.
+2. **`status` exits with 0 while a batch that can't be copied holds up billing.** With `batch-1.dat`
+   left open for writing, it said `next: 1 missing` long after the gap timeout. That batch is never
+   skipped, and reports.log has nothing, so monitoring isn't told. It could have a state of its own.
+3. **New readings in a rotated file can be passed over, with only a line in the log** (NOTES.md's open
+   question). It takes a delivered number and no hash. That happened with `--rotated` on in every run,
+   to a file with an old time, as from a hub that has lost both its count and its clock. It also
+   happened to a file with the right time, when one start without the option came first. The line
+   could go in reports.log too.
+4. **A delivered file is set aside when `--rotated` is added, if its time is in the future.** That was
+   seen with one that was an hour ahead. README.md gives this limit, but rule 9 has no exception.
+5. **Nothing is collected while a stop waits for its command,** which may take all of `--timeout`,
+   and `status` says `running` meanwhile. A batch that came and was rotated away then was skipped.
+6. **A batch that's renamed just before it's closed can wait a whole `--retry-delay`,** though it's
+   copied at once when it's closed, and `status` says `ready`.
