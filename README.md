@@ -176,8 +176,8 @@ Proved:
   - `undelivered` is true when a check or the operator says it, and that with no check, a command
     keeps its exit code's promise
   - a start finds the last save that finished, or a later one, and nothing else changes that file
-  - the lock keeps runs, and their commands, apart. A process that outlives its collector holds the
-    lock only while it keeps descriptor 3 open
+  - the lock keeps runs, and their commands, apart. It doesn't if `lock` is removed or replaced, or
+    if a process outlives its collector and has closed descriptor 3
 - Apart from `settle`, a delivery is recorded only when that batch's command has exited with 0, or a
   check has exited with 0 and printed just `delivered`. Each check's answer starts out empty.
 - With `--check`, a batch is sent again only once a check or the operator has said `undelivered`,
@@ -189,16 +189,16 @@ Proved:
 - A decision does just what a waiting request asks. `settle` and `reject` apply only to the next
   batch, only if it has been tried, and in a running collector only once its commands have ended.
   `discard` applies only to a later one. Carrying requests and answers is only tested.
-- A decision is answered as done only once its line has been written, after any move of its copy.
-  Nothing is sent before that, even if an earlier run took the decision. Its wording is only tested,
-  and so are finding the copy, and that a decision with no effect gets no line.
-- `undelivered` applies only if the batch hasn't been started again since it was given, and no
-  attempt was then seen to be running. Seeing that, which is done with a lock, is only tested.
+- A decision is answered as done only once any copy has been moved and the decision has been
+  reported. Nothing is sent before that, even if an earlier run took the decision. Finding the copy
+  is only tested, and so is that a decision with no effect isn't reported.
+- An operator's `undelivered` applies only if no attempt was seen to be running when it was given,
+  and none has started since. Seeing whether one is running is only tested.
 - What became of a number never changes, and a batch that was delivered, skipped or rejected isn't
   sent.
 - No discard is forgotten, and a file isn't queued if its hash was discarded under its number.
-  Moving a rejected or discarded copy replaces nothing, and removes it from the queue only if
-  `aside/` has its bytes. Hashing, and what a crash leaves, are only tested.
+  Moving a rejected or discarded copy to `aside/` replaces nothing there. It leaves the queue only by
+  that move, or if a comparison says that `aside/` has its bytes. What a crash leaves is only tested.
 - `status` changes no file. What it prints is only tested.
 - A gap is skipped only after a fresh look at the spool, never with a batch in it that's known to
   have arrived, and only once the whole `--gap-timeout` has passed since the latest arrival up to
@@ -206,18 +206,20 @@ Proved:
   tested.
 - No gap of more than `--max-skip` numbers is skipped.
 - Nothing is sent until every skip has been reported, even an earlier run's. A gap is marked as
-  reported only after the report of that gap has been written. Its wording is only tested.
+  reported only after its own report has been made.
 - A batch is copied only from a file with a final name, or with a final name and exactly the
-  `--rotated` ending, and not while Linux says that it's open for writing. The ending never changes
-  what a final name means. The batch is queued under the number that's read from its name, the
-  command is started for that number's copy, and the copy isn't removed until the batch is recorded
-  as delivered, unless a decision moves it to `aside/`.
+  `--rotated` ending. The ending never changes what a final name means. A copy doesn't begin if Linux
+  has just said that the file is open for writing.
+- A batch is queued under the number that's read from its name, and the command is started for that
+  number's copy. The copy stays until the batch is recorded as delivered, or a decision moves it to
+  `aside/`.
 - A late batch is never queued. Setting it aside is only tested.
-- A batch's hash is taken before its command starts. A file that a run reads for the first time is
-  passed over only if it matches what's kept for its number, or its turn has passed and the run has
-  noted it under another name, or it's rotated, has no hash to match and is no newer than a time
-  that the run has noted. Making, keeping and comparing the hashes and those notes is only tested,
-  and so are that a start reads every file, and that only `--rotated` brings the last two cases.
+- A batch's hash is taken before its command starts.
+- The first time that a run reads a name in the spool, it passes over the file only if it takes it
+  for one of these. Recognizing them is only tested.
+  - a file that matches the hash that's kept for its number
+  - a file whose turn has passed, and that the run has dealt with under another name
+  - an old rotated file with no hash to check it by (see Limits)
 
 Checked on every call: one command runs at a time, a verdict is about the next batch, and a batch
 that has been tried isn't skipped.
@@ -225,9 +227,15 @@ that has been tried isn't skipped.
 Only tested:
 - That things happen at all: batches are found, copied before they're rotated away, delivered and
   retried, a signal stops the collector cleanly, and a spool that's been replaced is noticed.
+- That a report really reaches reports.log, and what it says. The rules above prove only when the
+  code that writes one is called, and that it has returned without an error.
+- Hashing files, keeping their hashes, and comparing hashes or bytes.
+- That a start reads every file, and that a file that replaces another under the same name isn't
+  passed over.
 - Telling a batch's own file from a new one with the same number, and an old folder's first start.
 - That with `--rotated`, a batch is found whenever it gets its ending, that this begins no timeout
-  again, and that a start prefers the file with the final name.
+  again, and that a start prefers the file with the final name. Also that nothing changes without
+  the option.
 - That a decision is acted on at once, is dropped if it's interrupted, and needs the right to write.
 - That a doubt, or a batch that's too far ahead, is reported once in each run.
 - That copies have the right bytes, that copies and reports outlast a power cut, and that the state
