@@ -115,3 +115,56 @@ Each of these was seen, and README.md or NOTES.md allows it or doesn't say. The 
    and `status` says `running` meanwhile. A batch that came and was rotated away then was skipped.
 6. **A batch that's renamed just before it's closed can wait a whole `--retry-delay`,** though it's
    copied at once when it's closed, and `status` says `ready`.
+
+## 2027-01-07: a third review, of faults and the collector's surroundings
+
+Read the spec, the code and its claims, and ran the built program. In 1,145 runs, strace failed one
+system call, or killed the process at one, in a collector or a decision. Each run had a skip, a late
+batch, a check, a `discard` and a `reject`, and after a restart none had lost or repeated a batch or
+lacked a report. These went as they should too: `nohup`, closed standard streams, ignored and blocked
+signals, the shortest and longest times in options, file times from 1901 to the far future, state
+files that contradict themselves, links in the state folder, replacing the collector's own file, a
+check that never stops printing, and thousands of retries. Nothing was tried as another user, or on a
+disk that stayed full. The second review's bugs weren't tried again.
+
+### Bugs, worst first
+
+1. **A delivery kills a process that no command started, such as the hub.** Start both from one
+   script, as `./hub & exec spool-collector run …`, with a hub that sets itself up for 0.3 s, goes
+   into the background, and writes six batches. Billing should get all six, since NOTES.md says only
+   that what a command leaves running is killed. The hub was killed once batch 1 was delivered, and
+   nothing was logged. Without `exec`, billing got all six. A `setsid sleep` was killed the same way.
+2. **A batch that has been in the spool for seconds is skipped as `still missing`.** With
+   `--gap-timeout 2s`, rename in batch 2. After 1.9 s rename in 3 to 5002, as a hub that's catching up
+   would, and 0.6 s later batch 1. It came after the timeout, but `status` still said `next: 1`, so it
+   should be billed: rule 3 skips a number only if it's missing. In three runs of three, it was skipped
+   2 to 5 s after it came. It was then set aside, and reported as having `arrived after it was skipped`.
+3. **A command that never started stops billing until an operator comes.** With no `--check`, let a
+   batch arrive while the delivery program is being overwritten, as by `(sleep .5; cat new) > import`.
+   Linux refuses to run it, so it should be retried. README.md says so, and calls it proved, for a
+   command that "certainly never started". The log said `in doubt: the command couldn't start: it's
+   busy`, and nothing more was sent, even after a restart. One fork that failed with EAGAIN, as at a
+   limit on processes, did the same.
+
+### For the owner to decide
+
+Each of these was seen, and README.md or NOTES.md allows it or doesn't say. The worst are first.
+
+1. **One start on an empty spool, as before its disk is mounted, forgets every hash.** At the next
+   start, on the real spool, each delivered file was set aside as having `arrived again`, which invites
+   billing them all by hand. NOTES.md has this rule, but rule 9 has no exception for it. Hashes could
+   be kept for a while after their files have gone.
+2. **FILE is a relative path if `--state` is one,** as in README.md's example. A script that changed
+   folder, and piped `cat "$1"` onward, sent nothing and exited with 0. The batch was recorded as
+   delivered, and its copy was removed. FILE could always be absolute.
+3. **New readings are passed over without a word if their file has the old one's size and time.**
+   Batch 1 was delivered and removed, and a corrected one with the same size and time was renamed in
+   half a second later. The disk gave it the same inode. Only a restart set it aside, so it's lost if
+   it's rotated away first. The hash could be compared whenever a file is renamed in.
+4. **`status` says `ready`, and exits with 0, while nothing is sent because reports.log can't be
+   written.** That was seen after a skip, and after a `discard`. Only the log shows the trouble.
+5. **`tail -f reports.log` goes silent at the next skip,** since the file is replaced. `tail -F`
+   prints every old report again each time, so an alert on it would repeat them all. Those lines could
+   be appended, as the lines for late batches are.
+6. **A second Ctrl-C kills the running command, and leaves its batch in doubt.** README.md says only
+   that SIGINT lets the command finish.
