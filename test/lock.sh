@@ -45,6 +45,12 @@ refused "another collector" "${run[@]}"
 refused "still running" "$PROGRAM" settle 1 undelivered --state state
 test ! -e asked
 
+# Nor does it help to remove a lock that looks stale.
+rm state/lock
+refused "still running" "$PROGRAM" settle 1 undelivered --state state
+refused "another collector" "${run[@]}"
+test ! -e asked
+
 touch release
 await test -s billed
 "${run[@]}" 2> log &

@@ -1,0 +1,128 @@
+// The whole program, when `lock` or the state folder is removed or replaced under it.
+import io
+import server/scenarios { main_host, read_file, remove_file, set_disk_fault, wait, write_file }
+import ./site {
+  Billing, FakeBilling, at_site, billed, decide, hub_writes, reports, start_collector,
+  start_decision, status,
+}
+
+with scenarios, Billing = FakeBilling {}
+
+type LockLoss = removed | replaced
+
+fn lose_lock(how: LockLoss) {
+  main_host().run_function(() => match how {
+    :removed => io.remove("state/lock")
+    :replaced => io.save("state/lock", "")
+  })
+}
+
+// Moves the state folder away, and puts a fresh copy of it at its path.
+fn replace_folder() {
+  main_host().run_function(() => {
+    io.remove_tree("moved")
+    io.make_folders("copy")
+    original = io.Folder.open_to_read("state")
+    duplicate = io.Folder.open_to_edit("copy")
+    for entry in original.walk("", _ => true) {
+      if entry.stat.kind is :folder {
+        duplicate.make_folders(entry.name)
+      } else {
+        duplicate.save(entry.name, original.read(entry.name))
+      }
+    }
+
+    io.rename("state", "moved")
+    io.rename("copy", "state")
+  })
+}
+
+fn lose_lock_or_folder() {
+  if each(false, true) { replace_folder() } else { lose_lock(each(LockLoss.all)) }
+}
+
+test "a collector that has lost its lock or its folder sends no more, and the next one goes on" {
+  at_site(() => {
+    hub_writes([1])
+    first = start_collector()
+    wait(5s)
+    lose_lock_or_folder()
+    hub_writes([2])
+    expect first.wait_for_exit(5s) == 1 and billed() == [1]
+    expect first.stderr().contains("was removed or replaced")
+    second = start_collector()
+    wait(5s)
+    expect billed() == [1, 2] and reports().is_empty() and not second.stderr().contains("doubt")
+  })
+}
+
+test "a second collector waits for one that loses its lock while it's sending" {
+  with Billing = FakeBilling { latency: 2s } {
+    at_site(() => {
+      hub_writes([1])
+      first = start_collector("--check ask")
+      wait(500ms)
+      lose_lock(each(LockLoss.all))
+      second = start_collector("--check ask")
+      expect first.wait_for_exit(5s) == 1 and billed() == [1]
+      hub_writes([2])
+      wait(5s)
+      expect billed() == [1, 2] and not second.stderr().contains("doubt")
+    })
+  }
+}
+
+test "a decision doesn't take a collector that has lost its lock for a stopped one" {
+  at_site(() => {
+    write_file("down", "")
+    hub_writes([1])
+    collector = start_collector()
+    wait(500ms)
+    lose_lock(each(LockLoss.all))
+    expect decide("settle 1 undelivered") == 1 and status() == (0, "running / 1 sending / none")
+    waiting = start_decision("reject 1")
+    expect waiting.wait_for_exit(300ms) is none and collector.wait_for_exit(1s) == 1
+    expect waiting.wait_for_exit(1s) == 0
+    expect reports() == ["the operator rejected batch 1, which is set aside as state/aside/1"]
+  })
+}
+
+test "an idle collector that has lost its lock or its folder exits within a minute" {
+  at_site(() => {
+    collector = start_collector("--retry-delay 1h")
+    wait(500ms)
+    if each(false, true) {
+      main_host().run_function(() => io.remove_tree("state"))
+      expect collector.wait_for_exit(1m) == 1
+      expect not main_host().run_function(() => io.exists("state"))
+    } else {
+      lose_lock_or_folder()
+      expect collector.wait_for_exit(1m) == 1
+    }
+  })
+}
+
+test "so does one that's waiting to save" {
+  at_site(() => {
+    hub_writes([1])
+    collector = start_collector("--retry-delay 1h")
+    wait(1500ms)
+    set_disk_fault(:full)
+    wait(1s)
+    remove_file("state/lock")
+    expect collector.wait_for_exit(1m) == 1
+  })
+}
+
+test "a command's end isn't saved in a folder that has taken the collector's place" {
+  at_site(() => {
+    hub_writes([1, 2])
+    first = start_collector()
+    wait(1500ms)
+    replace_folder()
+    expect decide("reject 1") == 0
+    saved = read_file("state/state.json")
+    expect first.wait_for_exit(1s) == 1 and billed() == [1]
+    expect read_file("state/state.json") == saved
+  })
+}
