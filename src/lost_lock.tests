@@ -1,10 +1,13 @@
 // The whole program, when `lock` or the state folder is removed or replaced under it.
 import io
-import server/scenarios { main_host, read_file, remove_file, set_disk_fault, wait, write_file }
+import server/scenarios {
+  HostProcess, main_host, read_file, remove_file, set_disk_fault, wait, write_file,
+}
 import ./site {
   Billing, FakeBilling, at_site, billed, decide, hub_writes, reports, start_collector,
   start_decision, status,
 }
+import ./store
 
 with scenarios, Billing = FakeBilling {}
 
@@ -125,4 +128,54 @@ test "a command's end isn't saved in a folder that has taken the collector's pla
     expect first.wait_for_exit(1s) == 1 and billed() == [1]
     expect read_file("state/state.json") == saved
   })
+}
+
+type Tenths = Int where 1 <= it <= 25
+type Steps = List<Step> where it.size <= 12
+
+// `settle` says what billing has just then, and `wait` is in tenths of a second.
+type Step = lose(LockLoss) | swap_folder | start | write | settle | wait(Tenths)
+
+// Billing itself fails the test if it gets a batch twice, or out of order.
+test "whatever becomes of the lock, and whoever acts then, each batch is billed once" (
+  has_check: Bool,
+  steps: Steps,
+) {
+  options = if has_check { "--check ask --retry-delay 1s" } else { "" }
+  at_site(() => {
+    var written = 2, collectors: List<HostProcess> = [start_collector(options)]
+    hub_writes([1, 2])
+    wait(500ms)
+    for step in steps {
+      match step {
+        :lose(how) => lose_lock(how)
+        // A new folder has locks of its own, so this waits for those who had the old one.
+        :swap_folder => {
+          replace_folder()
+          for collector in collectors { expect collector.wait_for_exit(1m) == 1 }
+        }
+        :start => collectors.push(start_collector(options))
+        :write => {
+          written += 1
+          hub_writes([written])
+        }
+        :settle => settle_truthfully()
+        :wait(tenths) => wait(100ms * tenths)
+      }
+    }
+
+    wait(1m)
+    expect collectors.count(collector => collector.exit_code() is none) <= 1
+    settle_truthfully()
+    _ = start_collector(options)
+    wait(1m)
+    expect billed() == List.filled_by(written, at => at + 1)
+    expect not reports().any(line => line.contains("set aside"))
+  })
+}
+
+fn settle_truthfully() {
+  next = main_host().run_function(() => store.existing_ledger_in("state").next)
+  verdict = if billed().has(next) { "delivered" } else { "undelivered" }
+  _ = start_decision("settle {next} {verdict}").wait_for_exit(10s)
 }
