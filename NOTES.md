@@ -11,7 +11,8 @@
 
 ## Rules that must always hold
 
-1. Billing gets batches in strictly increasing order, and never gets one twice, even across restarts.
+1. Billing gets batches in strictly increasing order, and never gets one twice, even across restarts,
+   or if `lock` is removed or replaced.
 2. A batch counts as delivered only once its command has succeeded, or a check or the operator has
    said so. No later batch goes ahead of an undelivered one, unless the operator has rejected that.
 3. A number is skipped only if it's missing, and only after its gap's whole timeout has passed. A gap
@@ -36,6 +37,8 @@
 14. The spool is never changed.
 15. With `--rotated`, no batch is skipped just because the hub gave it that ending before it was
     collected. But a name that's a final name as it stands keeps that meaning.
+16. A collector whose `lock` or state folder has been removed or replaced starts no further command.
+    Until it has ended, losing `lock` doesn't let another collector or a decision act as if it had.
 
 ## Other rules that a user would notice
 
@@ -85,10 +88,10 @@
 - An earlier release recorded a timeout or a crash as a plain failure. With no `--check`, a retry that
   it left pending still happens.
 - Copies leave 1 MiB of the state folder's disk free. A save that fails while running is retried.
-  One that fails while stopping is an error, and may leave a batch in doubt.
+  One that fails while stopping, or once `lock` is lost, is an error, and may leave a batch in doubt.
 - One collector uses a state folder at a time, and a second gives up after 5 s. A command that
-  outlives a killed collector keeps the next one out too, until it ends or closes descriptor 3.
-  Meanwhile `status` says `stopped`, decisions wait, and `undelivered` is refused, unless the
+  outlives a killed collector keeps the next one out too, until it ends or closes descriptors 3 and
+  4. Meanwhile `status` says `stopped`, decisions wait, and `undelivered` is refused, unless the
   command is a check.
 - It exits with 0 when it's told to stop, with 2 for a bad option, and with 1 for an error, such as a
   spool that's missing or moved, or a state file that's lost or damaged. If another folder takes the

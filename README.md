@@ -80,6 +80,12 @@ ones are delivered as usual. When it times out, reports.log says that the batch 
 SIGTERM, SIGINT and SIGHUP let a running command finish, and record its result. Under systemd, set
 `KillMode=mixed` and a `TimeoutStopSec` above `--timeout`, so that the command isn't killed.
 
+**Don't remove `lock`.** It's never stale, since it counts only while a process holds it. If it or the
+state folder is removed or replaced, the collector starts no further command. It lets a running one
+finish, says why, and exits with 1, within a minute if it's idle. The folder itself is locked too, so
+without `lock` a second collector or a decision still waits for it. If the folder has gone, the
+command's end isn't recorded, and its batch is in doubt.
+
 With no `--check`, **an exit code from 1 to 128, or from 193 to 255, promises that billing has
 nothing** of the batch. The command is then run again, as it is if it certainly never started. One
 that can't make that promise should exit with a code from 129 to 192, as a shell does for a signal.
@@ -148,9 +154,17 @@ the collector's user. Root can too, but what it creates while the collector is s
 ## Limits
 
 - **A batch can be billed twice if the collector and its `stet-exec` process get SIGKILL together,**
-  and the import is a subprocess that has closed descriptor 3, which is the lock. Python and sudo
-  close it. The import may then reach billing beside a retry. So spare `stet-exec`, or else run
-  under systemd, which ends the whole service before a restart.
+  and the import is a subprocess that has closed descriptors 3 and 4, which are the locks. Python and
+  sudo close them. The import may then reach billing beside a retry. So spare `stet-exec`, or else
+  run under systemd, which ends the whole service before a restart.
+- **Batches can be billed twice if the state folder is replaced.** An old copy, or a new folder,
+  doesn't know of what's been sent since, and sends it again if it's still in the spool or the queue.
+  Even a fresh copy has locks of its own, so a collector or a decision on it doesn't wait for a
+  command that the old collector is still running. Stop the collector before you copy or move it.
+- **Only `lock` keeps out an earlier release, or a collector on another machine** that shares the disk.
+  So removing it lets two run together if one is either of those.
+- **Anyone who may read the state folder can lock it,** as `flock state …` does, and so keep a
+  collector from starting.
 - **Nothing is collected while a skip's report or the state file can't be saved,** or while a large
   batch is being copied or hashed. A start hashes every delivered batch that's still in the spool. A
   batch that's rotated away meanwhile is missed.
@@ -176,8 +190,7 @@ Proved:
   - `undelivered` is true when a check or the operator says it, and that with no check, a command
     keeps its exit code's promise
   - a start finds the last save that finished, or a later one, and nothing else changes that file
-  - the lock keeps runs, and their commands, apart. It doesn't if `lock` is removed or replaced, or
-    if a process outlives its collector and has closed descriptor 3
+  - the locks keep runs, and their commands, apart. Limits says when they don't
 - Apart from `settle`, a delivery is recorded only when that batch's command has exited with 0, or a
   check has exited with 0 and printed just `delivered`. Each check's answer starts out empty.
 - With `--check`, a batch is sent again only once a check or the operator has said `undelivered`,
@@ -185,7 +198,9 @@ Proved:
 - With no `--check`, a command's end allows a retry just when it certainly never started, or its
   exit code promises that billing has nothing. Any other failure leaves the batch in doubt.
 - A run starts no command until Linux says that nothing of its earlier commands is still running.
-  Each command is given the lock.
+  Each command is given both locks.
+- A command starts only once `lock` and the state folder have been seen to be the ones that the run
+  locked. The state file is saved only once the folder has just been seen to be.
 - A decision does just what a waiting request asks. `settle` and `reject` apply only to the next
   batch, only if it has been tried, and in a running collector only once its commands have ended.
   `discard` applies only to a later one. Carrying requests and answers is only tested.
@@ -226,7 +241,8 @@ that has been tried isn't skipped.
 
 Only tested:
 - That things happen at all: batches are found, copied before they're rotated away, delivered and
-  retried, a signal stops the collector cleanly, and a spool that's been replaced is noticed.
+  retried, a signal stops the collector cleanly, and it exits when its spool, its state folder or
+  `lock` has been replaced.
 - That a report really reaches reports.log, and what it says. The rules above prove only when the
   code that writes one is called, and that it has returned without an error.
 - Hashing files, keeping their hashes, and comparing hashes or bytes.
@@ -241,7 +257,7 @@ Only tested:
 - That copies have the right bytes, that copies and reports outlast a power cut, and that the state
   folder's files have distinct names.
 - Reading the options and the digits in a name, building a command's arguments, collecting a check's
-  output, and that the lock really keeps a second collector out.
+  output, and that the locks really keep a second collector out.
 
 The tests run the whole program through simulated kills, power cuts and disk faults, and compare it
 with a plain model through failing commands, rotations, restarts and decisions. The scripts in test/

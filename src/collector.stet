@@ -31,6 +31,10 @@ pub data Settings {
 // The watch misses some changes, such as those that another machine makes on a network disk.
 const scan_interval = 1m
 
+// The doorbell doesn't ring if a folder above the state folder is replaced, or a link to it is
+// changed. So no wait is longer than this.
+const lock_check_interval = 30s
+
 const reminder_interval = 10m
 
 type Collector {
@@ -220,6 +224,7 @@ fn Collector.serve(edit self, edit watch: file_watch.TreeWatch) {
 
     // This comes before any copying, so that a kill has the least time to leave a batch in doubt.
     if @commands.next_ending() is some(ending) { @record(ending) }
+    @store.check_locks()
     for change in changes {
       if change.kind is :watch_ended { fail lost_spool() }
       @intake.notice(change, @store, @ledger)
@@ -248,7 +253,7 @@ fn Collector.next_scan(self) -> MonotonicTime {
 }
 
 fn Collector.time_to_wait(self, now: MonotonicTime, may_advance: Bool) -> Duration {
-  var time = @next_scan() - now
+  var time = min(@next_scan() - now, lock_check_interval)
   if may_advance {
     if @paused_until is some(end) { time = min(time, end - now) }
     if @timer.time_left(now) is some(left) { time = min(time, left) }
@@ -461,6 +466,8 @@ fn Collector.deliver(edit self, number: Number) {
   // Whoever finds this attempt in the ledger can tell whether it's still running.
   claim before Store.save(_, _) { Presence.begin_sending returned _ }
 
+  // A batch isn't marked as tried by a run that may no longer send it.
+  @store.check_locks()
   file = @store.queued_file(number)
   if not io.exists(file) {
     Log.line("batch {number} can't be delivered until there's a copy of it in {file.display()}")
@@ -481,13 +488,13 @@ fn Collector.deliver(edit self, number: Number) {
   // If this run dies from here on, the next one knows that billing may have the batch.
   @ledger.start(number)
   @save()
-  @commands.start_delivery(number, file, @store.lock)
+  @commands.start_delivery(number, file, @store)
 }
 
 fn Collector.resolve_doubt(edit self, number: Number) {
   proved require @commands.is_clear
 
-  if @commands.can_check() { return @commands.start_check(number, @store.lock) }
+  if @commands.can_check() { return @commands.start_check(number, @store) }
 
   @holds.report(:in_doubt(number), @store)
   Log.line("batch {number} is in doubt: it may have been delivered, so deliveries are on hold")
@@ -547,15 +554,16 @@ fn Collector.save(self) {
   @persist(() => @store.save(@ledger))
 }
 
-// Exiting on a full disk could forget what a command did, so a write is tried until it works or the
-// task is canceled.
+// Exiting on a full disk could forget what a command did, so a write is tried until it works, the
+// task is canceled or a lock is lost.
 fn Collector.persist(self, write: fn() fails io.Error) {
   loop {
     tasks.uncanceled(forever, () => write()) catch e {
       if tasks.is_canceled() { fail e }
+      @store.check_locks() catch io.Error(_) {}
       Log.line("the state can't be saved yet: {e}")
       if @ledger.attempt is not :started { @presence.end_sending() }
-      _ = tasks.sleep(@settings.retry_delay)
+      _ = tasks.sleep(min(@settings.retry_delay, lock_check_interval))
       continue
     }
 

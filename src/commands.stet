@@ -2,11 +2,11 @@
 import children
 import cli
 import exec
-import io
 import tasks
 import ./ledger { Verdict }
 import ./names { Number }
 import ./orphans { Orphans }
+import ./store { Store }
 
 pub data Programs { deliver: cli.Setting, check: cli.Setting?, timeout: Duration }
 
@@ -65,7 +65,7 @@ pub fn Commands.can_check(self) -> Bool { @programs.check is not none }
 pub fn Commands.is_idle(self) -> Bool { @running.is_empty() }
 
 // A command that can't be started ends like any other, by way of `next_ending`.
-pub fn Commands.start_delivery(edit self, number: Number, file: Path, lock: io.Lock) {
+pub fn Commands.start_delivery(edit self, number: Number, file: Path, state: Store) {
   require @is_idle()
   proved require @is_clear
 
@@ -76,11 +76,11 @@ pub fn Commands.start_delivery(edit self, number: Number, file: Path, lock: io.L
   @is_clear = false
   @sent_up_to = proof_only(number)
   program = @programs.deliver.setting()
-  started = start("{program} {exec.any_argument(file)} {number}", :inherit, lock)
+  started = start("{program} {exec.any_argument(file)} {number}", :inherit, state)
   _ = @running.add((:deliver, number), started, @programs.timeout, exec.StopOptions { grace })
 }
 
-pub fn Commands.start_check(edit self, number: Number, lock: io.Lock) {
+pub fn Commands.start_check(edit self, number: Number, state: Store) {
   require @is_idle() and @can_check()
 
   // Billing's answer could go out of date if an earlier command were still at work.
@@ -91,20 +91,31 @@ pub fn Commands.start_check(edit self, number: Number, lock: io.Lock) {
 
   @is_clear = false
   program = @programs.check?.setting() else panic("`can_check` says that there's a program")
-  started = start("{program} {number}", :pipe, lock)
+  started = start("{program} {number}", :pipe, state)
   @answer.clear()
   _ = @running.add((:check, number), started, @programs.timeout, exec.StopOptions { grace })
 }
 
-fn start(command: Command, output: exec.Stdio, lock: io.Lock) -> exec.StartResult {
-  // The command shares the lock, so a collector that replaces a killed one can't run beside it.
+fn start(command: Command, output: exec.Stdio, state: Store) -> exec.StartResult {
+  // The command shares the locks, so a collector that replaces a killed one can't run beside it.
   claim before exec.start(_, options) {
-    last Exec.from_file(file, _) returned :ok(conn)
-      and file == lock.file
-      and options.extra_fds == [conn.id()]
+    any Exec.from_file(file, _) returned :ok(first) {
+      file == state.file_lock.file
+        and any Exec.from_file(folder, _) returned :ok(second) {
+          folder == state.folder_lock.file and options.extra_fds == [first.id(), second.id()]
+        }
+    }
   }
 
-  shared_lock = match Exec.from_file(lock.file, 0) {
+  // They've just been seen to be the ones that another collector would find.
+  claim before exec.start(_, _) { last Store.check_locks returned _ }
+
+  shared_file = match Exec.from_file(state.file_lock.file, 0) {
+    :ok(conn) => conn
+    :failed(reason) => return :failed(reason)
+  }
+
+  shared_folder = match Exec.from_file(state.folder_lock.file, 0) {
     :ok(conn) => conn
     :failed(reason) => return :failed(reason)
   }
@@ -112,14 +123,17 @@ fn start(command: Command, output: exec.Stdio, lock: io.Lock) -> exec.StartResul
   options = exec.Start {
     output,
     error: :inherit,
-    extra_fds: [shared_lock.id()],
+    extra_fds: [shared_file.id(), shared_folder.id()],
     input_permit: exec.any_input(),
     // Nothing that a command started may live on, and deliver beside a later command.
     group: :tree(0s),
   }
 
   // A start that's canceled halfway would leave its batch in doubt.
-  tasks.uncanceled(forever, () => exec.start(command, options))
+  tasks.uncanceled(forever, () => {
+    state.check_locks() catch _ { return :failed(:changed) }
+    exec.start(command, options)
+  })
 }
 
 // Kills whatever the last command left running. No other can start until this has worked.

@@ -1,7 +1,8 @@
 // The whole program, when `lock` or the state folder is removed or replaced under it.
+import file_details
 import io
 import server/scenarios {
-  HostProcess, main_host, read_file, remove_file, set_disk_fault, wait, write_file,
+  HostProcess, main_host, read_file, remove_file, set_disk_fault, start_command, wait, write_file,
 }
 import ./site {
   Billing, FakeBilling, at_site, billed, decide, hub_writes, reports, start_collector,
@@ -105,6 +106,20 @@ test "an idle collector that has lost its lock or its folder exits within a minu
   })
 }
 
+test "so does one whose link to its folder is changed" {
+  at_site(() => {
+    main_host().run_function(() => {
+      io.make_folders("disk")
+      file_details.make_symlink("disk", "link")
+    })
+
+    collector = start_command("run --spool spool --state link/state --deliver import")
+    wait(each(500ms, 61s))
+    main_host().run_function(() => io.rename("link", "old"))
+    expect collector.wait_for_exit(31s) == 1
+  })
+}
+
 test "so does one that's waiting to save" {
   at_site(() => {
     hub_writes([1])
@@ -114,6 +129,21 @@ test "so does one that's waiting to save" {
     wait(1s)
     remove_file("state/lock")
     expect collector.wait_for_exit(1m) == 1
+  })
+}
+
+test "a lock that's lost at any moment of a slow start leaves no doubt" {
+  at_site(() => {
+    hub_writes([1, 2])
+    set_disk_fault(:slow(100ms))
+    first = start_collector()
+    scenarios.wait_for(5s, () => read_file("state/state.json") is not none)
+    wait(100ms * each(0..20))
+    main_host().edit_disk(disk => _ = disk.files.swap_remove("state/lock"))
+    expect first.wait_for_exit(10s) == 1
+    _ = start_collector()
+    wait(15s)
+    expect billed() == [1, 2] and reports().is_empty()
   })
 }
 

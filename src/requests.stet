@@ -111,20 +111,25 @@ fn try_lock(file: io.File, mode: system.Lock) -> Bool {
 pub type Doorbell { watch: file_watch.TreeWatch }
 
 pub fn Doorbell.new(top: Path) -> Doorbell {
-  Doorbell { watch: file_watch.watch_tree_filtered(top, [], is_no_request) }
+  Doorbell { watch: file_watch.watch_tree_filtered(top, [], is_ignored) }
 }
 
-fn is_no_request(path: [u8], is_folder: Bool) -> Bool { is_folder or not path.starts_with(prefix) }
+fn is_ignored(path: [u8], is_folder: Bool) -> Bool {
+  is_folder or not (path.starts_with(prefix) or path == store.lock_name.bytes)
+}
 
-// Waits until there may be a new request, or the task is canceled.
+// Waits until there may be a new request, the lock or the folder may have gone, or the task is
+// canceled.
 pub fn Doorbell.wait(edit self) {
   loop {
-    heard = @watch.next_skipping(is_no_request) catch _ {
+    heard = @watch.next_skipping(is_ignored) catch _ {
       _ = tasks.sleep(poll_interval)
       return
     }
 
     changes = heard else return
-    if changes.any(change => change.kind is :written | :events_lost) { return }
+    if changes.any(change => change.kind is :written or not change.name.starts_with(prefix)) {
+      return
+    }
   }
 }

@@ -15,15 +15,17 @@ pub fn lower(file: OpenFile, sign: Sign) {
 }
 
 fn set(file: OpenFile, sign: Sign, mode: system.Lock) {
-  if Disk.lock(file, Int(sign), 1, mode) is :failed(reason) {
-    fail io.Error { path: "the lock that says {sign.name}", reason }
+  if Disk.lock(file, Int(sign), 1, mode) is :failed(reason) { fail failure(sign, reason) }
+}
+
+pub fn is_raised(file: OpenFile, sign: Sign) -> Bool {
+  match Disk.is_locked(file, Int(sign), 1) {
+    :locked => true
+    :unlocked => false
+    :failed(reason) => fail failure(sign, reason)
   }
 }
 
-pub fn is_raised(file: io.File, sign: Sign) -> Bool {
-  match Disk.is_locked(file.handle, Int(sign), 1) {
-    :locked => true
-    :unlocked => false
-    :failed(reason) => fail file.error(reason)
-  }
+fn failure(sign: Sign, reason: system.FsError) -> io.Error {
+  io.Error { path: "the lock that says {sign.name}", reason }
 }

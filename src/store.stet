@@ -21,26 +21,67 @@ const unreported_suffix = ".unreported"
 
 const chunk_bytes = 1 << 16
 
-pub type Store { pub readonly top: Path, pub readonly lock: io.Lock }
+pub const lock_name = "lock"
+
+// The lock on the folder itself keeps others out even if the file is removed. The one on the file
+// is for earlier releases, and for other machines if the disk is shared.
+pub type Store {
+  pub readonly top: Path,
+  pub readonly folder_lock: io.Lock,
+  pub readonly file_lock: io.Lock,
+}
 
 // Whether a file was copied, or else how it compares with the copy that was there already.
 pub type Kept = copied | same | different
 
 // Locks the folder until the Store is dropped.
 pub fn Store.open(top: Path) -> Store {
-  lock = io.lock(lock_file(top), lock_wait) catch io.Error { reason: :busy, .. } {
-    fail error.other("another collector is using {top.display()}")
+  Store.open_if_free(top, lock_wait)
+    else fail error.other("another collector is using {top.display()}")
+}
+
+pub fn Store.open_if_free(top: Path, wait: Duration = 0s) -> Store? {
+  {
+    // This comes first, so that nobody makes a new file while the one that was removed is held.
+    folder_lock = io.lock("{top}/", wait)
+    Store { top, folder_lock, file_lock: io.lock(lock_file(top), wait) }
+  } catch io.Error { reason: :busy, .. } {
+    return none
+  }
+}
+
+// Fails if the folder or its lock file has been removed or replaced since it was opened.
+pub fn Store.check_locks(self) {
+  claim if succeeds {
+    was_seen_at(@folder_lock.file, @top) and was_seen_at(@file_lock.file, lock_file(@top))
   }
 
-  Store { top, lock }
+  if not is_at(@folder_lock, @top) { fail error.other("the state folder was removed or replaced") }
+  if not is_at(@file_lock, lock_file(@top)) {
+    fail error.other("the state folder's lock was removed or replaced")
+  }
 }
 
-pub fn Store.open_if_free(top: Path) -> Store? {
-  lock = io.lock(lock_file(top), 0s) catch io.Error { reason: :busy, .. } { return none }
-  Store { top, lock }
+spec fn was_seen_at(locked: system.OpenFile, path: Path) -> Bool {
+  any is_at(lock, named) returned true { lock.file == locked and named.display() == path.display() }
 }
 
-pub fn lock_file(top: Path) -> Path { "{top}/lock" }
+fn is_at(lock: io.Lock, path: Path) -> Bool {
+  claim if succeeds and result {
+    last Disk.stat_file(file) returned :ok(locked)
+      and file == lock.file
+      and last io.stat(named) returned some(found)
+      and named.display() == path.display()
+      and found.is_same_file(locked)
+  }
+
+  match Disk.stat_file(lock.file) {
+    :ok(locked) => io.stat(path) is some(found) and found.is_same_file(locked)
+    :failed(reason) => fail io.error(path, reason)
+  }
+}
+
+pub fn lock_file(top: Path) -> Path { "{top}/{lock_name}" }
 pub fn state_file(top: Path) -> Path { "{top}/state.json" }
 fn queue(top: Path) -> Path { "{top}/queue" }
 fn Store.reports_file(self) -> Path { "{@top}/reports.log" }
@@ -90,6 +131,10 @@ pub fn Store.save(self, ledger: Ledger) {
 
   claim if succeeds { io.save returned _ }
 
+  // A folder that has taken this one's place may have a collector of its own, that's further on.
+  claim before io.save(_, _, _) { was_seen_at(@folder_lock.file, @top) }
+
+  if not is_at(@folder_lock, @top) { fail io.error(@top, :changed) }
   io.save(state_file(@top), "{json.encode(ledger)}\n")
 }
 
@@ -264,7 +309,7 @@ fn Store.keep(self, batch: io.File, path: Path) -> Kept {
   }
 
   // A disk that can't say how much is free is left to fail the write.
-  if Disk.free_space(@lock.file) is :ok(free) and free - spare_bytes < batch.size() {
+  if Disk.free_space(@file_lock.file) is :ok(free) and free - spare_bytes < batch.size() {
     fail io.error(path, :full)
   }
 
