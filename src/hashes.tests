@@ -1,0 +1,93 @@
+// What a start makes of the files that it finds with delivered numbers.
+import file_details
+import io
+import system { FileTime }
+import server/scenarios { main_host, read_file, remove_file, wait }
+import ./site {
+  Billing, FakeBilling, at_site, billed, hub_rotates, hub_saves, hub_writes, reports,
+  start_collector, stop,
+}
+
+with scenarios, Billing = FakeBilling { latency: 10ms }
+
+const unchecked_report =
+  "batch 1 can't be checked against the one that was delivered, and is set aside as state/aside/1"
+
+fn run_once(options: Str = "") {
+  collector = start_collector(options)
+  wait(5s)
+  stop(collector)
+}
+
+fn run_on_empty_spool(options: Str = "") {
+  main_host().run_function(() => {
+    io.rename("spool", "unmounted")
+    io.make_folders("spool")
+  })
+
+  run_once(options)
+  main_host().run_function(() => {
+    io.remove("spool")
+    io.rename("unmounted", "spool")
+  })
+}
+
+fn date_from_now(name: Str, offset: Duration) {
+  main_host().run_function(() => {
+    time = FileTime.of(Clock.now() + offset)
+    file_details.set_times("spool/{name}", time, time)
+  })
+}
+
+fn names_in_aside() -> List<Text> { main_host().run_function(() => io.list_names("state/aside")) }
+
+test "a rotated file is judged by its bytes after a run without --rotated, whatever its time is" {
+  at_site(() => {
+    hub_writes([1])
+    run_once()
+    contents = each("readings A", "readings 1")
+    hub_saves("batch-1.dat", contents)
+    hub_rotates([1])
+    hub_writes([2])
+    run_once()
+    date_from_now("batch-1.dat.1", each(-365 * 24h, 1h))
+    run_once("--rotated .1")
+    expect billed() == [1, 2]
+    if contents == "readings 1" {
+      expect reports().is_empty() and names_in_aside().is_empty()
+    } else {
+      expect read_file("state/aside/1") == contents
+      expect reports()
+        == ["batch 1 arrived again after it was delivered, and is set aside as state/aside/1"]
+    }
+  })
+}
+
+test "a start on an empty spool forgets only the hashes that are more than 10,000 below the next" {
+  options = "--max-skip 20000 --gap-timeout 500ms"
+  at_site(() => {
+    hub_writes([1, 2, 10001])
+    run_once(options)
+    run_once(options)
+    expect reports().size == 1
+    run_on_empty_spool(options)
+    for _ in 0..2 {
+      run_once(options)
+      expect billed() == [1, 2, 10001] and names_in_aside() == ["1"]
+      expect reports()[1..] == [unchecked_report]
+    }
+  })
+}
+
+test "a start sets aside a file whose hash has been forgotten, whatever its name and its time" {
+  at_site(() => {
+    hub_writes([1])
+    run_once()
+    remove_file("state/sent/1")
+    date_from_now("batch-1.dat", each(-365 * 24h, 1h))
+    if each(true, false) { hub_rotates([1]) }
+    run_once("--rotated .1")
+    expect billed() == [1] and reports() == [unchecked_report]
+    expect read_file("state/aside/1") == "readings 1"
+  })
+}
