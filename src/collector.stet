@@ -126,6 +126,7 @@ pub fn run(settings: Settings) {
   claim never uses Store.enqueue except [intake.copy_out]
   claim never uses Commands.start_delivery except [Collector.deliver]
   claim never uses Store.dequeue except [Collector.record, Collector.apply, Intake.scan]
+  claim never uses Store.forget_fingerprint except [Intake.scan]
 
   // A run never starts afresh partway through, and starts no command that Commands doesn't know of.
   claim Collector.open.calls.size <= 1

@@ -112,6 +112,9 @@ pub fn Intake.trust_spool(self, state: Store, record: Ledger) {
 pub fn Intake.scan(edit self, state: Store, record: Ledger) {
   claim before Store.dequeue(_, number) { record.fate(number) is :delivered }
 
+  // Whatever a listing lacks, the files of the latest 10,000 numbers can still be checked.
+  claim before Store.forget_fingerprint(_, number) { record.next - number > 10_000 }
+
   folder = io.Folder.open_to_read(@spool)
   listed = @list(folder)
   queued = state.queued_numbers()
@@ -272,14 +275,12 @@ fn Intake.examine(
   }
 
   // A file that's new to this run is copied, unless it has the fingerprint of the batch that was
-  // sent. One with a new name isn't new if the run has dealt with it under another. And a rotated
-  // one is left alone if it may be that batch, and there's no fingerprint to compare.
+  // sent. One with a new name isn't new if the run has dealt with it under another.
   claim if succeeds and not (old @examined).has(name) {
     copy_out returned _
       or (last Store.has_fingerprint(_, compared, _) returned true and compared == number)
       or (number < record.next
         and any io.File.stat(_) returned stat { (old self).has_seen(number, stat) })
-      or (may_be_sent and Intake.is_past_checking returned true)
   }
 
   folder = io.Folder.open_to_read(@spool)

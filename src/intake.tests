@@ -361,3 +361,39 @@ test "a file that stays in the spool is billed, queued or set aside, heard of or
     if has_ending or not name.ends_with(".1") { expect kept.has(io.read_text("spool/{name}")) }
   }
 }
+
+// What a start is given, and what happens until the next one.
+data Run { has_ending: Bool, is_spool_empty: Bool, are_files_old: Bool, steps: FewSteps }
+type FewSteps = List<Step> where it.size <= 8
+type Runs = List<Run> where it.size <= 5
+
+fn Trial.start(edit self, run: Run) {
+  Fs.denied = []
+  long_ago = system.FileTime.from_seconds(0)
+  if run.are_files_old {
+    for name in io.list_names("spool") {
+      file_details.set_times("spool/{name}", long_ago, long_ago)
+    }
+  }
+
+  naming = Naming { ..@rig.intake.naming, rotated: if run.has_ending { ".1" } else { none } }
+  io.make_folders("empty")
+  @rig.intake = Intake.new(if run.is_spool_empty { "empty" } else { "spool" }, naming)
+  @rig.scan()
+}
+
+test "whatever earlier runs saw, a start sets aside all new readings, and no billed ones" (
+  runs: Runs,
+) {
+  var trial = Trial()
+  trial.run([:write(4), :scan, :deliver])
+  for run in runs {
+    trial.start(run)
+    if not run.is_spool_empty { trial.run(run.steps) }
+  }
+
+  trial.start(Run { has_ending: true, is_spool_empty: false, are_files_old: true, steps: [] })
+  expect not contents_in("state/aside").any(contents => trial.billed.has(contents))
+  kept = trial.billed + contents_in("state/queue") + contents_in("state/aside")
+  expect contents_in("spool").all(contents => kept.has(contents))
+}
