@@ -2,12 +2,7 @@
 
 ## Open questions
 
-- **What should a start do with a rotated file that has a delivered number, and no hash?** A run
-  without `--rotated` forgets a batch's hash once it's rotated, so the first start with the option
-  finds many of these. Setting them aside, as the ticket would, breaks rule 9 and invites billing
-  them twice. So one is set aside only if it was modified after `sent/` last changed, which shows that
-  it's new. An older one is left in the spool, and each start logs that it can't be checked. If that
-  one does hold other readings, the log is the only sign of them.
+None.
 
 ## Rules that must always hold
 
@@ -24,8 +19,9 @@
 7. A batch that has been collected isn't lost when the hub rotates it away.
 8. A batch whose command ended unclearly, or was running at a kill or a power cut, isn't sent again
    until a check or the operator says `undelivered`.
-9. A file found at startup is never taken for a delivered batch whose bytes differed, except at an
-   old state folder's first start. The delivered file itself, unchanged, is never set aside.
+9. A start never takes a file for a delivered batch without checking its bytes, except at an old
+   state folder's first start. The delivered file itself, unchanged, is never set aside while its
+   hash is kept.
 10. A decision (`settle`, `reject` or `discard`) that takes effect gets its line in reports.log
     before anything more is sent, even after a crash. One that doesn't take effect gets none. It
     exits with 0 only once it's saved and has its line.
@@ -64,11 +60,10 @@
   aside, and so is a batch below `--first`.
 - A new file with a delivered number is set aside. While the collector runs, a file counts as a new
   one if its size or its time changes, even by `touch`. At startup, only its bytes count.
-- A delivered batch's hash is forgotten when the spool is next listed without its number. After
-  that, even the same bytes are set aside, except as the open question says. A rotated name counts
-  as having the number only with `--rotated`.
-- If an old state folder's first start can't read a delivered file, its size and time stand in for
-  its hash. If it can't even look the file up, the start fails.
+- For keeping a hash, a rotated name counts as having its number only with `--rotated`.
+- If an old state folder's first start can't read a delivered file, that run knows it by its size and
+  time, and hashes it once it can. If it never can, the file has no hash at the next start, even if
+  an earlier release noted its size and time. If it can't even look the file up, the start fails.
 - A batch is set aside as `aside/N`, and other contents as `N.2` and so on. Until it's been
   reported, its name ends in `.unreported`. The collector never removes these, and a restart makes
   one again if its file is still in the spool. A rejected or discarded copy takes the first free

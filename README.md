@@ -35,10 +35,12 @@ The state folder has `state.json`, a copy of each waiting batch in `queue/`, lat
 discarded batches in `aside/`, and `reports.log`, which lists what was skipped, set aside, held or
 decided. `presence` is for `status`, and each `request-` file is a decision that's waiting.
 
-`sent/` has a hash of each delivered batch that's still in the spool. If a start finds a file with a
-delivered number and other bytes, as when the hub has begun its numbers again, it's set aside. The
-first start on an earlier release's folder trusts the files that it finds, and that release can't
-open the folder afterwards.
+`sent/` has a hash of each delivered batch. One is forgotten only when the spool is listed without its
+number, and that's more than 10,000 below the next. If a start finds a file with a delivered number
+and other bytes, as when the hub has begun its numbers again, it's set aside as having
+`arrived again`. If there's no hash, it's set aside too, and its report says `can't be checked`.
+A file's time doesn't count. The first start on a folder from before there were hashes trusts the
+files that it finds, and the release that made it can't open it afterwards.
 
 ## Rotated batches
 
@@ -54,9 +56,7 @@ delivered in its turn, or set aside if that has passed. The ending can't be empt
   `batch-21` is batch 21, so an ending like that finds nothing.
 
 The option isn't saved, so it can be added or dropped at any start. When it's added, rotated batches
-that were skipped earlier are set aside. Those that were delivered may have no hash left to check
-them by. A start leaves such a file alone and logs that, unless it was modified after `sent/` last
-changed, in which case it's new, and is set aside.
+that were skipped earlier are set aside. Those that were delivered are checked by their hashes.
 
 ## Gaps
 
@@ -168,9 +168,10 @@ the collector's user. Root can too, but what it creates while the collector is s
 - **Nothing is collected while a skip's report or the state file can't be saved,** or while a large
   batch is being copied or hashed. A start hashes every delivered batch that's still in the spool. A
   batch that's rotated away meanwhile is missed.
-- **With `--rotated`, a start goes by a file's time if its delivered number has no hash.** Other
-  readings in a rotated file that's older than `sent/` are only logged as left alone. If the spool's
-  clock is ahead of the state folder's, a delivered file may be set aside.
+- **A start sets aside even the delivered file itself if its hash has been forgotten.** So ask billing
+  before you import one that `can't be checked`. That takes a number more than 10,000 below the next,
+  or an earlier release, which forgot a hash as soon as the spool was listed without its number. The
+  first start with `--rotated` on such a folder may find many.
 - **If held batches fill the disk, the one that they wait for can't be copied.** Nothing moves until
   someone makes room, or the hub rotates it away and it's skipped.
 - **Copies don't keep a batch's permissions,** so their privacy rests on the state folder's mode or
@@ -229,12 +230,12 @@ Proved:
   number's copy. The copy stays until the batch is recorded as delivered, or a decision moves it to
   `aside/`.
 - A late batch is never queued. Setting it aside is only tested.
-- A batch's hash is taken before its command starts.
+- A batch's hash is taken before its command starts, and isn't forgotten while its number is within
+  10,000 of the next. Keeping it for longer while its file is in the spool is only tested.
 - The first time that a run reads a name in the spool, it passes over the file only if it takes it
   for one of these. Recognizing them is only tested.
-  - a file that matches the hash that's kept for its number
+  - a file whose bytes have just been hashed, and match a hash that's kept for its number
   - a file whose turn has passed, and that the run has dealt with under another name
-  - an old rotated file with no hash to check it by (see Limits)
 
 Checked on every call: one command runs at a time, a verdict is about the next batch, and a batch
 that has been tried isn't skipped.

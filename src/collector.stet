@@ -127,6 +127,7 @@ pub fn run(settings: Settings) {
   claim never uses Commands.start_delivery except [Collector.deliver]
   claim never uses Store.dequeue except [Collector.record, Collector.apply, Intake.scan]
   claim never uses Store.forget_fingerprint except [Intake.scan]
+  claim never uses Store.add_fingerprint except [Intake.examine]
 
   // A run never starts afresh partway through, and starts no command that Commands doesn't know of.
   claim Collector.open.calls.size <= 1

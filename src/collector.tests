@@ -87,17 +87,25 @@ test "an old state folder's first start goes by a sent batch's copy, or else tru
   expect io.list_names("state/aside").size == if has_copy { 1 } else { 0 }
 }
 
-test "a file that an old state folder's first start can't read is known by its size and time" {
+test "a file that an old state folder's first start can't read is trusted by that run alone" {
   make_used_folders()
   io.remove("state/queue/1")
   io.save("state/state.json", old_ledger)
   io.save("spool/batch-1.dat", "readings 1")
   file_details.chmod("spool/batch-1.dat", 0)
-  expect run_for(1s) == 0
-  file_details.chmod("spool/batch-1.dat", 0o644)
+  is_read_in_time = each(false, true)
+  (exit_code, _) = tasks.all(
+    () => run_for(if is_read_in_time { 30s } else { 1s }),
+    () => {
+      _ = tasks.sleep(5s)
+      file_details.chmod("spool/batch-1.dat", 0o644) catch e { panic("chmod failed: {e}") }
+    },
+  )
+
+  expect exit_code == 0 and not io.exists("state/aside/1")
   is_replaced = each(false, true)
   if is_replaced { io.save("spool/batch-1.dat", "readings A") }
-  expect run_for(1s) == 0 and io.exists("state/aside/1") == is_replaced
+  expect run_for(1s) == 0 and io.exists("state/aside/1") == (is_replaced or not is_read_in_time)
 }
 
 fn commands_run() -> List<Text> { Exec.calls.map(words => words.join(" ")) }

@@ -3,15 +3,15 @@ import codec
 import io
 import sha256 { Sha256 }
 
+const prefix = "sha256 "
+
 pub fn of_bytes(batch: io.File) -> Text {
   var hash = Sha256.new()
   batch.read_with(chunk => hash.add(chunk))
-  "sha256 {codec.hex(hash.digest())}"
+  "{prefix}{codec.hex(hash.digest())}"
 }
 
-// This stands in for `of_bytes` if a file has to be trusted, and can't be read.
-pub fn of_stat(stat: io.Stat) -> Text { "size {stat.size}, modified {stat.modified}" }
-
-pub fn has_match(lines: [u8], batch: io.File) -> Bool {
-  lines.split('\n').has(of_bytes(batch).bytes) or lines.split('\n').has(of_stat(batch.stat()).bytes)
+// An earlier release may have left a line with a file's size and time, which doesn't count.
+pub fn among(lines: [u8]) -> List<Text> {
+  lines.utf8_lossy().lines().filter(line => line.starts_with(prefix)).map(line => copy line)
 }

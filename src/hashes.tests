@@ -2,7 +2,7 @@
 import file_details
 import io
 import system { FileTime }
-import server/scenarios { main_host, read_file, remove_file, wait }
+import server/scenarios { main_host, read_file, remove_file, wait, write_file }
 import ./site {
   Billing, FakeBilling, at_site, billed, hub_rotates, hub_saves, hub_writes, reports,
   start_collector, stop,
@@ -89,5 +89,45 @@ test "a start sets aside a file whose hash has been forgotten, whatever its name
     run_once("--rotated .1")
     expect billed() == [1] and reports() == [unchecked_report]
     expect read_file("state/aside/1") == "readings 1"
+  })
+}
+
+test "the size and the time that an earlier release noted don't stand in for a hash" {
+  at_site(() => {
+    hub_writes([1])
+    run_once()
+    stat = main_host().run_function(() => io.stat("spool/batch-1.dat")) else panic("it's there")
+    write_file("state/sent/1", "size {stat.size}, modified {stat.modified}\n")
+    run_once()
+    expect reports() == [unchecked_report]
+  })
+}
+
+test "a file that can't be checked gets that report, even if it has to wait for reports.log" {
+  at_site(() => {
+    hub_writes([1])
+    run_once()
+    remove_file("state/sent/1")
+    main_host().run_function(() => io.make_folders("state/reports.log"))
+    _ = start_collector()
+    wait(5s)
+    main_host().run_function(() => io.remove("state/reports.log"))
+    wait(2m)
+    expect reports() == [unchecked_report]
+  })
+}
+
+test "a file that comes while the collector runs has arrived again, with or without a hash" {
+  at_site(() => {
+    hub_writes([1])
+    run_once()
+    hub_rotates([1])
+    if each(false, true) { remove_file("state/sent/1") }
+    _ = start_collector()
+    wait(5s)
+    hub_writes([1])
+    wait(5s)
+    expect reports()
+      == ["batch 1 arrived again after it was delivered, and is set aside as state/aside/1"]
   })
 }

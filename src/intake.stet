@@ -1,7 +1,7 @@
 // Copies finished batches out of the spool at once, so that the hub may rotate them away while they
 // wait for their turn. The spool itself is never changed.
 import io
-import system { FileTime }
+import system
 import tasks
 import unix
 import ./fingerprints
@@ -9,6 +9,9 @@ import ./gaps { Arrivals }
 import ./ledger { Discard, Ledger }
 import ./names { Naming, Number }
 import ./store { Store }
+
+// A batch's fingerprint outlasts its file while the next number is at most this far above it.
+const fingerprint_window = 10_000
 
 pub type Intake {
   spool: Path,
@@ -34,8 +37,9 @@ pub type Intake {
   seen: Map<Number, List<io.Stat>> = Map(),
   // And these numbers had a file with a final name that couldn't be read, so `seen` may lack it.
   missed: Set<Number> = Set(),
-  // A file that was modified after this isn't one that an earlier run delivered.
-  sent_by: FileTime? = none,
+  // The files that an old folder's first start trusted, but couldn't read. Only this run takes them
+  // for delivered ones, and it takes their fingerprints once it can.
+  trusted: Map<Number, List<io.Stat>> = Map(),
   has_scanned: Bool = false,
 }
 
@@ -86,25 +90,29 @@ fn Intake.list(self, folder: io.Folder) -> Set<Text> {
 
 // Makes up for the fingerprints that an earlier release didn't keep. Where a batch's copy is gone,
 // the files that have its number now are taken for it.
-pub fn Intake.trust_spool(self, state: Store, record: Ledger) {
+pub fn Intake.trust_spool(edit self, state: Store, record: Ledger) {
   proved require not record.has_fingerprints
 
   folder = io.Folder.open_to_read(@spool)
   var found = Map<Number, List<Text>>()
-  for (number, name) in @batches_among(folder.list_names()) {
+  for (number, listed) in @batches_among(@list(folder).keys()) {
     if not record.was_sent(number) { continue }
+    name = if @is_gone(listed) { @naming.rotation_of(listed) else continue } else { copy listed }
     stat = folder.stat(name) else continue
     line = fingerprints.of_bytes(folder.open(name)) catch e {
       if tasks.is_canceled() { fail e }
-      fingerprints.of_stat(stat)
+      @trusted.get_or_insert(number, []).push(stat)
+      continue
     }
 
-    found.get_or_insert(number, []).push(line)
+    found.get_or_insert(number, []).push_unique(line)
   }
 
   state.trust_fingerprints(found)
   for number in state.queued_numbers() {
-    if record.was_sent(number) { state.take_fingerprint(number) }
+    if not record.was_sent(number) { continue }
+    state.take_fingerprint(number)
+    _ = @trusted.swap_remove(number)
   }
 }
 
@@ -124,10 +132,7 @@ pub fn Intake.scan(edit self, state: Store, record: Ledger) {
   @maybe_sent = @maybe_sent.intersection(listed)
   @discarded = @discarded.intersection(listed)
   @outranked = @outranked.intersection(listed)
-  if not @has_scanned and @naming.rotated is not none {
-    @outranked = @outranked_among(listed)
-    @sent_by = state.fingerprints_changed_at()
-  }
+  if not @has_scanned and @naming.rotated is not none { @outranked = @outranked_among(listed) }
 
   batches = @batches_among(listed.keys())
   for (number, name) in batches {
@@ -153,12 +158,14 @@ pub fn Intake.scan(edit self, state: Store, record: Ledger) {
     if record.fate(number) is :delivered { @release(number, state) }
   }
 
-  // Once a batch has had its turn and left the spool, any file with its number is a new one.
+  // Once a batch has left the spool, a file that brings its number back in this run is a new one.
   present = Set.of(batches.map(((number, _)) => number))
   @seen.retain((number, _) => present.has(number))
   @missed = @missed.intersection(present)
   for number in state.fingerprinted_numbers() {
-    if number < record.next and not present.has(number) { state.forget_fingerprint(number) }
+    if record.next - number > fingerprint_window and not present.has(number) {
+      state.forget_fingerprint(number)
+    }
   }
 
   state.finish_setting_aside() catch e {
@@ -193,7 +200,7 @@ fn Intake.collect(edit self, name: Str, number: Number, state: Store, record: Le
   may_be_sent = @maybe_sent.swap_remove(name)
   @examine(name, number, may_be_sent, state, record) catch e {
     if @naming.is_final(name) { @missed.add(number) }
-    if e.reason is :is_folder | :not_file | :link {
+    if e.reason is :is_folder | :not_file | :link and not @is_regular_file(name) {
       return Log.line("{name} isn't a regular file, so it's ignored")
     }
 
@@ -227,25 +234,13 @@ fn Intake.may_be_missed(self, name: Str, number: Number, record: Ledger) -> Bool
   @missed.has(number) and not @naming.is_final(name) and record.fate(number) is :delivered
 }
 
-// A run with no rotated ending forgets a batch's fingerprint once it's rotated. Its file then can't
-// be told from any other that's old enough.
-fn Intake.is_past_checking(self, name: Str, number: Number, stat: io.Stat, state: Store) -> Bool {
-  claim if succeeds and result {
-    not @naming.is_final(name)
-      and @sent_by is some(time)
-      and not (stat.modified > time)
-      and last Store.is_fingerprinted(_, checked) returned false
-      and checked == number
-  }
-
-  not @naming.is_final(name)
-    and @sent_by is some(time)
-    and stat.modified <= time
-    and not state.is_fingerprinted(number)
-}
-
 fn Intake.is_gone(self, name: Str) -> Bool {
   not (io.exists("{@spool}/{name}") catch _ { true })
+}
+
+// The state folder can give the same errors as a file in the spool that's of the wrong kind.
+fn Intake.is_regular_file(self, name: Str) -> Bool {
+  (io.Folder.open_to_read(@spool).stat(name) catch _ { none })?.kind == :file
 }
 
 fn Intake.examine(
@@ -258,16 +253,16 @@ fn Intake.examine(
 ) {
   // Only a file with a batch's name is read, and it's copied under the number in that name.
   proved require @naming.number_of(name) == number
-  claim before copy_out(batch, copied, _, _, _) {
+  claim before copy_out(batch, copied, _, _, _, _) {
     copied == number
       and any io.Folder.open(_, path) returned opened { path == name and opened == batch }
   }
 
-  claim before copy_out(_, _, _, _, _) {
+  claim before copy_out(_, _, _, _, _, _) {
     last io.Folder.is_open_for_writing(_, name) returned is_open and is_open != true
   }
 
-  claim before copy_out(batch, _, is_discarded, _, _) {
+  claim before copy_out(batch, _, is_discarded, _, _, _) {
     last was_discarded(checked, checked_as, _) returned answer
       and checked == batch
       and checked_as == number
@@ -283,6 +278,9 @@ fn Intake.examine(
         and any io.File.stat(_) returned stat { (old self).has_seen(number, stat) })
   }
 
+  // It makes a fingerprint to match only for a file that an old folder's first start has trusted.
+  claim before Store.add_fingerprint(_, _, _) { (old @trusted).has(number) }
+
   folder = io.Folder.open_to_read(@spool)
   batch = folder.open(name)
   if folder.is_open_for_writing(name) == true { fail batch.error(:busy) }
@@ -297,21 +295,17 @@ fn Intake.examine(
     return
   }
 
-  if may_be_sent and @is_past_checking(name, number, stat, state) {
-    Log.line(
-      "{name} is left alone: batch {number} was delivered, and there's no hash to check it by"
-    )
-    @examined[name] = stat
-    return
+  // Nor is the file that a delivered copy was made from.
+  needs_check = may_be_sent or @may_be_missed(name, number, record)
+  if needs_check and @trusted.get(number) is some(stats) and stats.has(stat) {
+    state.add_fingerprint(number, batch)
   }
 
-  // Nor is the file that a delivered copy was made from.
-  was_sent =
-    (may_be_sent or @may_be_missed(name, number, record)) and state.has_fingerprint(number, batch)
-  if not was_sent {
+  if not (needs_check and state.has_fingerprint(number, batch)) {
+    is_unchecked = needs_check and not state.is_fingerprinted(number)
     is_discarded = was_discarded(batch, number, record)
     if is_discarded { @discarded.add(name) }
-    copy_out(batch, number, is_discarded, state, record)
+    copy_out(batch, number, is_discarded, is_unchecked, state, record)
   }
 
   @examined[name] = stat
@@ -332,7 +326,14 @@ fn was_discarded(batch: io.File, number: Number, record: Ledger) -> Bool {
     and record.discarded.has(Discard { number, fingerprint: fingerprints.of_bytes(batch) })
 }
 
-fn copy_out(batch: io.File, number: Number, is_discarded: Bool, state: Store, record: Ledger) {
+fn copy_out(
+  batch: io.File,
+  number: Number,
+  is_discarded: Bool,
+  is_unchecked: Bool,
+  state: Store,
+  record: Ledger,
+) {
   // A batch whose turn has passed, or that was discarded, is set aside and never queued.
   claim before Store.enqueue(_, queued, source) {
     queued == number and source == batch and number >= record.next and not is_discarded
@@ -350,6 +351,7 @@ fn copy_out(batch: io.File, number: Number, is_discarded: Bool, state: Store, re
       "differs from the one that's queued"
     }
     :skipped => "arrived after it was skipped"
+    :delivered if is_unchecked => "can't be checked against the one that was delivered"
     :delivered => "arrived again after it was delivered"
     :rejected => "was found after the operator gave up on that number"
     :before_first => "is before the first, which is {record.first}"

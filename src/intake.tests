@@ -1,5 +1,6 @@
 import file_details
 import io
+import json
 import system { FakeDisk, FakeLog }
 import tasks
 import unix
@@ -212,7 +213,7 @@ test "a file that's rotated away is forgotten, so a later one with its name is r
   expect files_in("aside") == "3 3.2"
 }
 
-test "a fingerprint is kept only while its batch is next, or a file has its number" {
+test "a fingerprint is kept while the next is within 10,000 of it, or a file has its number" {
   var rig = Rig(["b02", "b4"])
   rig.scan()
   rig.state.take_fingerprint(4)
@@ -221,9 +222,27 @@ test "a fingerprint is kept only while its batch is next, or a file has its numb
   expect files_in("sent") == "2 4"
   rig.record.start(4)
   rig.record.record_delivery(4)
+  rig.record.skip(Gap { first: 5, last: 10_003 })
+  rig.scan()
+  expect files_in("sent") == "2 4"
   io.remove("spool/b02")
   rig.scan()
+  expect files_in("sent") == "4"
+  rig.record.skip(Gap { first: 10_004, last: 10_004 })
+  rig.scan()
   expect files_in("sent") == ""
+}
+
+test "an old folder's first start trusts a file that gets its ending after it's listed" {
+  var rig = Rig(["b2.1"], ".1")
+  io.remove("state/sent/2")
+  record =
+    json.decode_saved<Ledger>(`{"first":2,"next":3,"attempt":"untried","skipped":[],"reported":0}`)
+
+  for _ in 0..2 { Fs.list.answer_next(:ok(["b2"])) }
+  rig.intake.trust_spool(rig.state, record)
+  rig.scan()
+  expect files_in("sent") == "2" and files_in("aside") == ""
 }
 
 test "if there's room for only some copies, the lowest numbers get it" {

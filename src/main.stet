@@ -45,6 +45,7 @@ claim never uses files except [
   store.Store.dequeue,
   store.Store.take_fingerprint,
   store.Store.trust_fingerprints,
+  store.Store.add_fingerprint,
   store.Store.forget_fingerprint,
   store.Store.set_aside,
   store.Store.free_aside_name,

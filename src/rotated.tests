@@ -201,7 +201,7 @@ test "a batch that's been collected stays the one to deliver, whichever name it 
   })
 }
 
-// Delivers 1 and 2, which are then rotated, and have their hashes forgotten.
+// Delivers 1 and 2, which are then rotated.
 fn run_without_option() {
   hub_writes([1, 2])
   collector = start_collector()
@@ -209,7 +209,7 @@ fn run_without_option() {
   hub_rotates([1, 2])
   wait(2m)
   stop(collector)
-  expect billed() == [1, 2] and names_in("state/sent").is_empty()
+  expect billed() == [1, 2] and names_in("state/sent") == ["1", "2"]
 }
 
 test "the option can be added and dropped, and the delivered files aren't set aside" {
@@ -222,15 +222,13 @@ test "the option can be added and dropped, and the delivered files aren't set as
       collector = start_collector(if has_option { "--rotated .1" } else { "" })
       wait(3m)
       stop(collector)
-      expect collector.stderr().count(`"batch-1.dat.1" is left alone`)
-        == if has_option { 1 } else { 0 }
     }
 
     expect billed() == [1, 2, 3, 4, 5, 6] and is_all_quiet()
   })
 }
 
-test "a start sets aside a rotated file that's newer than every delivery, even if it's read late" {
+test "a start sets aside a rotated file with other bytes, even if it's read late" {
   at_site(() => {
     run_without_option()
     hub_saves("batch-1.dat.1", "readings A")
@@ -248,7 +246,7 @@ test "a start sets aside a rotated file that's newer than every delivery, even i
   })
 }
 
-test "however old a file with other bytes is, it's set aside if it has a hash or a final name" {
+test "however old a file with other bytes is, it's set aside under either name" {
   at_site(() => {
     hub_saves("part", "readings A")
     hub_writes([1])

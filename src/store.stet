@@ -4,7 +4,7 @@ import error
 import file_changes
 import io
 import json
-import system { FileTime }
+import system
 import ./fingerprints
 import ./ledger { Ledger }
 import ./names { Number }
@@ -191,15 +191,35 @@ pub fn Store.trust_fingerprints(self, found: Map<Number, List<Text>>) {
   io.sync_tree(@sent())
 }
 
-pub fn Store.has_fingerprint(self, number: Number, batch: io.File) -> Bool {
-  lines = io.read(@sent_file(number)) catch io.Error { reason: :missing, .. } { return false }
-  fingerprints.has_match(lines, batch)
+// Notes one more of those, for a file that couldn't be read with the rest.
+pub fn Store.add_fingerprint(self, number: Number, batch: io.File) {
+  var lines = @fingerprints_of(number)
+  lines.push_unique(fingerprints.of_bytes(batch))
+  io.save(@sent_file(number), "{lines.join("\n")}\n")
 }
 
-pub fn Store.is_fingerprinted(self, number: Number) -> Bool { io.exists(@sent_file(number)) }
+pub fn Store.has_fingerprint(self, number: Number, batch: io.File) -> Bool {
+  // Only a file's bytes can make it match.
+  claim if succeeds and result {
+    last fingerprints.of_bytes(hashed) returned found
+      and hashed == batch
+      and last Store.fingerprints_of(_, noted_for) returned noted
+      and noted_for == number
+      and noted.has(found)
+  }
 
-// Every batch that's been delivered was written by this time, since its fingerprint came later.
-pub fn Store.fingerprints_changed_at(self) -> FileTime? { io.stat(@sent())?.modified }
+  noted = @fingerprints_of(number)
+  not noted.is_empty() and noted.has(fingerprints.of_bytes(batch))
+}
+
+pub fn Store.is_fingerprinted(self, number: Number) -> Bool {
+  not @fingerprints_of(number).is_empty()
+}
+
+fn Store.fingerprints_of(self, number: Number) -> List<Text> {
+  lines = io.read(@sent_file(number)) catch io.Error { reason: :missing, .. } { return [] }
+  fingerprints.among(lines)
+}
 
 // One that a power cut brings back is just forgotten again.
 pub fn Store.forget_fingerprint(self, number: Number) {

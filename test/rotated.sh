@@ -25,15 +25,15 @@ billed_up_to() { [ "$(cat billed)" = "$(seq "$1")" ]; }
 is_all_quiet() { [ ! -s state/reports.log ] && [ -z "$(ls state/aside)" ]; }
 await() { for _ in $(seq 1200); do "$@" && return; sleep 0.05; done; echo "never: $*"; false; }
 
-# Without the option, a delivered batch's hash is forgotten once it's rotated.
+# Without the option, a delivered batch's hash is kept even once it's rotated.
 hub 1 2
 start
 await billed_up_to 2
 stop
 rotate 1 2
 start
-await test ! -e state/sent/1 -a ! -e state/sent/2
 stop
+test -e state/sent/1 -a -e state/sent/2
 
 # With it, a backlog is delivered, though the hub is rotating it as the collector starts.
 hub $(seq 3 200)
@@ -55,8 +55,9 @@ stop
 is_all_quiet
 
 # A start sets aside only the file with new readings.
-sleep 0.1
 echo "other readings" > spool/batch-2.dat.1
+touch -d '1 year ago' spool/batch-2.dat.1
+touch -d '1 hour' spool/batch-1.dat.1
 hub 303
 start --rotated .1
 await billed_up_to 303
