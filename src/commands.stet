@@ -73,6 +73,9 @@ pub fn Commands.start_delivery(edit self, number: Number, file: Path, state: Sto
   proved require number > @sent_up_to
   claim @sent_up_to == number and not @is_clear
 
+  // The command finds its file whichever folder it changes to.
+  proved require file.display().starts_with("/")
+
   @is_clear = false
   @sent_up_to = proof_only(number)
   program = @programs.deliver.setting()

@@ -56,6 +56,7 @@ fn answer_check() -> u8 {
 // "line-before-N", reports.log has to have its text by now.
 fn import_batch() -> u8 {
   [file, number] = Env.args() else panic("the command gets a file and a number")
+  expect file.starts_with("/")
   if io.exists("line-before-{number}") {
     expect io.read_text("state/reports.log").contains(io.read_text("line-before-{number}"))
   }
