@@ -21,7 +21,7 @@ kill $!
 |-|-|-|
 | `--spool FOLDER` | | The hub's folder, which is only read |
 | `--state FOLDER` | | The collector's own folder. Keep it out of the hub's reach |
-| `--deliver PROGRAM` | | Run as `PROGRAM FILE NUMBER`, and exits with 0 once billing has the batch (see below for other codes). It mustn't change or remove FILE |
+| `--deliver PROGRAM` | | Run as `PROGRAM FILE NUMBER`, and exits with 0 once billing has the batch (see below for other codes). FILE is an absolute path, and it mustn't change or remove that |
 | `--check PROGRAM` | none | Run as `PROGRAM NUMBER`, and prints `delivered` or `undelivered` (see below) |
 | `--prefix`, `--suffix` | `batch-`, `.dat` | What surrounds the number in a batch's final name |
 | `--rotated ENDING` | none | What the hub adds to that name when it rotates a batch, as in `.1` (see below) |
@@ -237,8 +237,8 @@ Proved:
   - a file whose bytes have just been hashed, and match a hash that's kept for its number
   - a file whose turn has passed, and that the run has dealt with under another name
 
-Checked on every call: one command runs at a time, a verdict is about the next batch, and a batch
-that has been tried isn't skipped.
+Checked on every call: one command runs at a time, FILE is an absolute path, a verdict is about the
+next batch, and a batch that has been tried isn't skipped.
 
 Only tested:
 - That things happen at all: batches are found, copied before they're rotated away, delivered and
@@ -257,8 +257,8 @@ Only tested:
 - That a doubt, or a batch that's too far ahead, is reported once in each run.
 - That copies have the right bytes, that copies and reports outlast a power cut, and that the state
   folder's files have distinct names.
-- Reading the options and the digits in a name, building a command's arguments, collecting a check's
-  output, and that the locks really keep a second collector out.
+- Reading the options and the digits in a name, making FILE absolute, building a command's
+  arguments, collecting a check's output, and that the locks really keep a second collector out.
 
 The tests run the whole program through simulated kills, power cuts and disk faults, and compare it
 with a plain model through failing commands, rotations, restarts and decisions. The scripts in test/

@@ -459,7 +459,9 @@ fn Collector.deliver(edit self, number: Number) {
 
   // The command gets the copy that was made for its number.
   claim before Commands.start_delivery(_, sent, file, _) {
-    file.display() == (old @store).queued_file(sent).display()
+    last commands.absolute(queued) returned path
+      and path == file
+      and queued.display() == (old @store).queued_file(sent).display()
   }
 
   // Whoever records the delivery, and whenever, a later start can tell which file it came from.
@@ -476,11 +478,13 @@ fn Collector.deliver(edit self, number: Number) {
     return @pause(@settings.retry_delay)
   }
 
-  {
+  path = {
+    absolute = commands.absolute(file)
     @store.take_fingerprint(number)
 
     // This comes before the save, or `status` would take the batch to be in doubt for a moment.
     @presence.begin_sending(@store)
+    absolute
   } catch e {
     presence.end_attempt(@store)
     if not tasks.is_canceled() { Log.line("batch {number} can't be delivered yet: {e}") }
@@ -490,7 +494,7 @@ fn Collector.deliver(edit self, number: Number) {
   // If this run dies from here on, the next one knows that billing may have the batch.
   @ledger.start(number)
   @save()
-  @commands.start_delivery(number, file, @store)
+  @commands.start_delivery(number, path, @store)
 }
 
 fn Collector.resolve_doubt(edit self, number: Number) {

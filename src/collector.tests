@@ -119,7 +119,7 @@ test "each check's answer is read by itself" {
   // Together with the last answer, what the crashed check printed would be the opposite one.
   Exec.register_once("ask", Script { steps: [:stdout("un")], code: 1 })
   expect run_for(1m) == 0
-  expect commands_run() == ["import ./state/queue/1 1", "ask 1", "ask 1"]
+  expect commands_run() == ["import /here/state/queue/1 1", "ask 1", "ask 1"]
   expect Fs.files["state/state.json"].contains(`"next":2`)
 }
 
@@ -131,7 +131,7 @@ test "a check that prints nothing doesn't repeat the answer about an earlier bat
   Exec.register_once("ask", Script { steps: [:stdout("delivered")] })
   expect run_for(35s) == 0
   expect commands_run()
-    == ["import ./state/queue/1 1", "ask 1", "import ./state/queue/2 2", "ask 2", "ask 2"]
+    == ["import /here/state/queue/1 1", "ask 1", "import /here/state/queue/2 2", "ask 2", "ask 2"]
   expect Fs.files["state/state.json"].contains(`"next":2,"attempt":"started"`)
 }
 
@@ -227,11 +227,11 @@ test "no command starts while a process of the last one can't be killed, and col
       _ = tasks.sleep(20s)
       io.save("spool/batch-3.dat", "") catch e { panic("the hub failed: {e}") }
       _ = tasks.sleep(5s)
-      expect commands_run() == ["import ./state/queue/1 1"] and Fs.files.has("state/queue/3")
+      expect commands_run() == ["import /here/state/queue/1 1"] and Fs.files.has("state/queue/3")
     },
   )
 
-  expect commands_run() == ["import ./state/queue/1 1", "ask 1", "import ./state/queue/3 3"]
+  expect commands_run() == ["import /here/state/queue/1 1", "ask 1", "import /here/state/queue/3 3"]
 }
 
 type Small = Int where 1 <= it <= 8

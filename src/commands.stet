@@ -2,6 +2,7 @@
 import children
 import cli
 import exec
+import io
 import tasks
 import ./ledger { Verdict }
 import ./names { Number }
@@ -65,7 +66,7 @@ pub fn Commands.can_check(self) -> Bool { @programs.check is not none }
 pub fn Commands.is_idle(self) -> Bool { @running.is_empty() }
 
 // A command that can't be started ends like any other, by way of `next_ending`.
-pub fn Commands.start_delivery(edit self, number: Number, file: Path, state: Store) {
+pub fn Commands.start_delivery(edit self, number: Number, file: Str, state: Store) {
   require @is_idle()
   proved require @is_clear
 
@@ -74,13 +75,22 @@ pub fn Commands.start_delivery(edit self, number: Number, file: Path, state: Sto
   claim @sent_up_to == number and not @is_clear
 
   // The command finds its file whichever folder it changes to.
-  proved require file.display().starts_with("/")
+  proved require file.starts_with("/")
 
   @is_clear = false
   @sent_up_to = proof_only(number)
   program = @programs.deliver.setting()
   started = start("{program} {exec.any_argument(file)} {number}", :inherit, state)
   _ = @running.add((:deliver, number), started, @programs.timeout, exec.StopOptions { grace })
+}
+
+// A path that's absolute already stays as the operator wrote it.
+pub fn absolute(file: Path) -> Text {
+  claim if succeeds { result.starts_with("/") }
+
+  given = file.display()
+  path = if given.starts_with("/") { given } else { io.real_path(file) }
+  if path.starts_with("/") { path } else { fail io.error(file, :invalid) }
 }
 
 pub fn Commands.start_check(edit self, number: Number, state: Store) {

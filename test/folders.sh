@@ -6,8 +6,9 @@ trap 'echo "failed at line $LINENO, with --state $state"; cat log' ERR
 
 await() { for _ in $(seq 600); do "$@" && return; sleep 0.05; done; echo "never: $*"; false; }
 
-mkdir spool $'odd \xff name'
-ln -s $'odd \xff name' link
+odd=$'odd\t\xff name'
+mkdir spool "$odd"
+ln -s "$odd" link
 echo late > spool/batch-0.dat
 echo readings > spool/batch-1.dat
 cat > import <<'END'
@@ -19,7 +20,7 @@ cat "$1" | cat > "$top/billed"
 END
 chmod +x import
 
-for state in state ./a/../b/ link/state "$PWD/link/other"; do
+for state in state ./a/../b/ link/state "$PWD/$odd/absolute" "$PWD/link/other"; do
   rm -f log billed
   mkdir -p a
   "$PROGRAM" run --spool spool --state "$state" --deliver ./import 2> log &
@@ -28,7 +29,7 @@ for state in state ./a/../b/ link/state "$PWD/link/other"; do
   kill -TERM $collector
   wait $collector
   [ "$(cat billed)" = readings ]
-  grep -qF "set aside as ${state%/}/" "$state/reports.log"
+  [[ $state = /* ]] || grep -qF "set aside as ${state%/}/" "$state/reports.log"
 done
 
 # A path that's absolute already keeps its links.
