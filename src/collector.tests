@@ -212,6 +212,55 @@ test "however a command ends, nothing of it runs on beside another, or after a s
   expect Fs.files["state/state.json"].contains("\"next\":{next}")
 }
 
+// Which processes pass to the collector around one delivery. A stranger is one that no command
+// started, and it may have ended already.
+data Turn { stranger_before: Stranger?, stranger_during: Stranger?, has_leftover: Bool }
+type Stranger = running | ended
+type Turns = List<Turn> where it.size <= 5
+
+fn pass_stranger(pid: Int, stranger: Stranger?) -> List<Int> {
+  if stranger is none { return [] }
+  Exec.orphans.push(Orphan { pid, is_running: stranger == :running })
+  if stranger == :running { [pid] } else { [] }
+}
+
+fn leave_orphan(pid: Int) {
+  Exec.orphans.push(Orphan { pid, is_running: true, ignores_signals: true })
+  Exec.killed_leftovers.answer_next(true)
+}
+
+fn take_turns(turns: [Turn]) {
+  var spared = List<Int>(), killed = List<Int>()
+  for at, turn in turns {
+    pid = 9000 + 3 * at
+    _ = tasks.sleep(1s)
+    spared.append(pass_stranger(pid, turn.stranger_before))
+    io.save("spool/batch-{at + 1}.dat", "") catch e { panic("the hub failed: {e}") }
+    _ = tasks.sleep(500ms)
+    expect Exec.calls.size == at + 1
+    strangers = pass_stranger(pid + 1, turn.stranger_during)
+    if turn.has_leftover {
+      leave_orphan(pid + 2)
+      killed.append(strangers + [pid + 2])
+    } else {
+      spared.append(strangers)
+    }
+
+    _ = tasks.sleep(1s)
+    expect running_orphans() == spared
+    kills = Log.lines.filter(line => line.starts_with("killed process"))
+    expect kills.filter_map(line => (try line.cut(',').0.words().get(2)).to_int()) == killed
+  }
+}
+
+test "a stranger is killed only if it could be a command's leftover, and each kill is logged" (
+  turns: Turns,
+) {
+  io.make_folders("spool")
+  Exec.register("import", Script { steps: [:sleep(1s)] })
+  expect tasks.all(() => run_for(15s), () => take_turns(turns)).0 == 0
+}
+
 test "no command starts while a process of the last one can't be killed, and collecting goes on" {
   Env.arguments.push("--check=ask")
   Fs.files["spool/batch-1.dat"] = []
