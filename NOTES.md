@@ -35,6 +35,8 @@ None.
     collected. But a name that's a final name as it stands keeps that meaning.
 16. A collector whose `lock` or state folder has been removed or replaced starts no further command.
     Until it has ended, losing `lock` doesn't let another collector or a decision act as if it had.
+17. Whatever a command leaves running is killed, and no command starts until it has ended. A process
+    that no command started is neither killed nor waited for, unless the two can't be told apart.
 
 ## Other rules that a user would notice
 
@@ -78,8 +80,7 @@ None.
 - Decisions that wait are judged oldest first. `settle` and `reject` also wait for whatever the
   command left running. A decision also waits for a collector that's stopping, or copying a batch.
 - Retries never end, even if the command can't be started. A command that times out gets SIGTERM, and
-  SIGKILL 5 s later. Whatever a command leaves running is killed, and no command starts until it has
-  ended. So one that can't be killed, as under sudo, holds up deliveries.
+  SIGKILL 5 s later. A process of a command's that can't be killed, as under sudo, holds up deliveries.
 - An earlier release recorded a timeout or a crash as a plain failure. With no `--check`, a retry that
   it left pending still happens.
 - Copies leave 1 MiB of the state folder's disk free. A save that fails while running is retried.

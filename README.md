@@ -165,6 +165,11 @@ the collector's user. Root can too, but what it creates while the collector is s
   So removing it lets two run together if one is either of those.
 - **Anyone who may read the state folder can lock it,** as `flock state …` does, and so keep a
   collector from starting.
+- **A process that no command started can be taken for a command's leftover.** After
+  `./hub & exec spool-collector run …`, a hub that goes into the background becomes the collector's
+  child. If a command leaves anything running, times out or is killed, every process that
+  became the collector's child since that command began is killed, and the log says
+  `killed process N`. One that can't be killed is waited for. Leave out the `exec` to rule this out.
 - **Nothing is collected while a skip's report or the state file can't be saved,** or while a large
   batch is being copied or hashed. A start hashes every delivered batch that's still in the spool. A
   batch that's rotated away meanwhile is missed.
@@ -198,8 +203,10 @@ Proved:
   even if it failed in a run that had no check.
 - With no `--check`, a command's end allows a retry just when it certainly never started, or its
   exit code promises that billing has nothing. Any other failure leaves the batch in doubt.
-- A run starts no command until Linux says that nothing of its earlier commands is still running.
-  Each command is given both locks.
+- A run starts no command until the last one has exited and its `stet-exec` has said that it left
+  nothing, or else Linux says that the collector has no running children but those it has spared.
+  Clearing up never signals one of those. That it spares the right ones is only tested.
+- Each command is given both locks.
 - A command starts only once `lock` and the state folder have been seen to be the ones that the run
   locked. The state file is saved only once the folder has just been seen to be.
 - A decision does just what a waiting request asks. `settle` and `reject` apply only to the next

@@ -134,6 +134,9 @@ pub fn run(settings: Settings) {
   claim never uses Commands.new except [Collector.open]
   claim never uses exec.start except [Commands.start_delivery, Commands.start_check]
 
+  // Those two require that nothing of a command is running, so no leftover becomes a bystander.
+  claim never uses Orphans.spare_all except [Commands.start_delivery, Commands.start_check]
+
   watched = io.stat(settings.spool) else fail io.error(settings.spool, :missing)
 
   // The watch begins before the first scan, so that no batch can arrive unseen between the two.
@@ -517,6 +520,9 @@ fn Collector.record(edit self, ending: Ending) {
     last Store.save(_, saved) returned _ and saved.fate(number) is :delivered
   }
 
+  // This comes first, since a save may fail, or take long enough for bystanders to come.
+  @clear_up()
+
   number = ending.number
   match ending.verdict {
     some(:delivered) => {
@@ -538,7 +544,6 @@ fn Collector.record(edit self, ending: Ending) {
 
   @presence.end_sending()
   Log.line("{ending}")
-  @clear_up()
   if ending.verdict is none and not @commands.can_check() {
     @holds.report(:in_doubt(number), @store)
   }

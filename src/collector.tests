@@ -170,6 +170,12 @@ fn running_orphans() -> List<Int> {
   Exec.orphans.filter(orphan => orphan.is_running).map(orphan => orphan.pid)
 }
 
+// The supervisor says that the command left a process, but hasn't managed to kill it.
+fn leave_orphan(pid: Int) {
+  Exec.orphans.push(Orphan { pid, is_running: true, ignores_signals: true })
+  Exec.killed_leftovers.answer_next(true)
+}
+
 // Makes each command leave a process behind, until the task is canceled.
 fn leave_orphans(bystander: Int) {
   var commands = 0
@@ -177,7 +183,7 @@ fn leave_orphans(bystander: Int) {
     if Exec.calls.size == commands { continue }
     expect running_orphans() == [bystander]
     commands = Exec.calls.size
-    Exec.orphans.push(Orphan { pid: bystander + commands, is_running: true, ignores_signals: true })
+    leave_orphan(bystander + commands)
   }
 }
 
@@ -224,11 +230,6 @@ fn pass_stranger(pid: Int, stranger: Stranger?) -> List<Int> {
   if stranger == :running { [pid] } else { [] }
 }
 
-fn leave_orphan(pid: Int) {
-  Exec.orphans.push(Orphan { pid, is_running: true, ignores_signals: true })
-  Exec.killed_leftovers.answer_next(true)
-}
-
 fn take_turns(turns: [Turn]) {
   var spared = List<Int>(), killed = List<Int>()
   for at, turn in turns {
@@ -270,6 +271,8 @@ test "no command starts while a process of the last one can't be killed, and col
     () => run_for(45s),
     () => {
       _ = tasks.sleep(500ms)
+
+      Exec.killed_leftovers.answer_next(true)
 
       // That's enough for three tries to kill it, which take a second each.
       for _ in 0..300 { Exec.adopted.answer_next(:ok([9000])) }

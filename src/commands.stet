@@ -49,7 +49,7 @@ pub type Commands {
   pub readonly sent_up_to: ProofOnly<Int>,
 }
   claim every method except [next_ending, accept_undelivered] { @sent_up_to >= old @sent_up_to }
-  claim every method except [clear_up] {
+  claim every method except [clear_up, next_ending] {
     if @is_clear { old @is_clear }
   }
 
@@ -77,6 +77,7 @@ pub fn Commands.start_delivery(edit self, number: Number, file: Str, state: Stor
   // The command finds its file whichever folder it changes to.
   proved require file.starts_with("/")
 
+  @orphans.spare_all()
   @is_clear = false
   @sent_up_to = proof_only(number)
   program = @programs.deliver.setting()
@@ -102,6 +103,7 @@ pub fn Commands.start_check(edit self, number: Number, state: Store) {
   // Nothing that an earlier check printed is taken for this one's answer.
   claim @answer.is_empty() and not @is_clear
 
+  @orphans.spare_all()
   @is_clear = false
   program = @programs.check?.setting() else panic("`can_check` says that there's a program")
   started = start("{program} {number}", :pipe, state)
@@ -196,6 +198,13 @@ pub fn Commands.next_ending(edit self) -> Ending? {
     (ending.verdict == :undelivered) == has_left_nothing(ending.status)
   }
 
+  // Only a command that exited by itself, and that left nothing to be killed, needs no clearing up.
+  claim if @is_clear and not old @is_clear {
+    last children.Children<(Job, Number)>.next returned some(:exited(_, ended))
+      and ended.status is :exited(_)
+      and ended.complete
+  }
+
   // It takes the verdict `undelivered` on the latest batch to let that be sent again.
   claim @sent_up_to == old @sent_up_to
     or (result is some(ending)
@@ -220,6 +229,8 @@ pub fn Commands.next_ending(edit self) -> Ending? {
           if verdict == :undelivered and number == @sent_up_to { number - 1 } else { @sent_up_to },
         )
 
+        // Then whatever has passed to the collector meanwhile is somebody else's.
+        if ended.status is :exited(_) and ended.complete { @is_clear = true }
         return Ending { job, number, verdict, status: ended.status }
       }
       :error(_, _) | :writable(_) => {}

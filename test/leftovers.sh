@@ -37,6 +37,7 @@ await test -s importer
 kill -KILL "$(cat supervisor)"
 await grep -qs "batch 1 was delivered" log
 test ! -e "/proc/$(cat importer)"
+grep -q "killed process $(cat importer)," log
 touch release
 kill -TERM $collector
 wait $collector
