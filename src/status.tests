@@ -2,7 +2,9 @@ import io
 import server/scenarios {
   main_host, power_loss, remove_file, run_command, set_disk_fault, wait, write_file,
 }
-import ./site { Billing, FakeBilling, at_site, hub_writes, start_collector, status, stop }
+import ./site {
+  Billing, FakeBilling, at_site, billed, hub_writes, reports, start_collector, status, stop,
+}
 
 with scenarios, Billing = FakeBilling {}
 
@@ -104,6 +106,38 @@ test "a gap is unskippable only by the --max-skip of a collector that's running"
     wait(1s)
     expect status() == (0, "running / 1 missing / 5")
   })
+}
+
+fn make_folder(path: Path) { main_host().run_function(() => io.make_folders(path)) }
+fn remove_folder(path: Path) { main_host().run_function(() => io.remove(path)) }
+
+test "a batch that can't be copied, and a skip that can't be reported, each stall the collector" {
+  with Billing = FakeBilling { latency: 10ms } {
+    at_site(() => {
+      _ = start_collector("--gap-timeout 500ms --retry-delay 200ms")
+      wait(1s)
+      writer = main_host().run_function(() => {
+        file = io.open_to_write("spool/part")
+        file.add("readings 1")
+        io.rename("spool/part", "spool/batch-1.dat")
+        file
+      })
+
+      wait(1s)
+      expect status() == (3, "running / 1 stalled / none")
+      _ = take writer
+      wait(1s)
+      expect billed() == [1] and status() == (0, "running / 2 awaited / none")
+      make_folder("state/reports.log")
+      hub_writes([3])
+      wait(2s)
+      expect status() == (3, "running / 3 stalled / none")
+      remove_folder("state/reports.log")
+      wait(1s)
+      expect billed() == [1, 3] and status() == (0, "running / 4 awaited / none")
+      expect reports() == ["skipped batch 2, still missing after the gap timeout"]
+    })
+  }
 }
 
 test "a healthy collector raises no alarm, even halfway through a save" {
