@@ -1,9 +1,10 @@
+import file_details
 import io
 import server/scenarios {
   main_host, power_loss, remove_file, run_command, set_disk_fault, wait, write_file,
 }
 import ./site {
-  Billing, FakeBilling, at_site, billed, hub_writes, reports, start_collector, status, stop,
+  Billing, FakeBilling, at_site, billed, decide, hub_writes, reports, start_collector, status, stop,
 }
 
 with scenarios, Billing = FakeBilling {}
@@ -151,4 +152,72 @@ test "a healthy collector raises no alarm, even halfway through a save" {
       expect status().0 == 0
     }
   })
+}
+
+type Obstacle = reports_folder | locked_state | locked_queue | locked_sent
+type Steps = List<Step> where it.size <= 8
+
+// `discard` is of a stray that comes just before it.
+type Step = write(is_after_gap: Bool, is_readable: Bool) | block(Obstacle) | discard | repair
+
+fn set_mode(path: Path, mode: Int) {
+  main_host().run_function(() => file_details.chmod(path, mode))
+}
+
+fn block(obstacle: Obstacle) {
+  match obstacle {
+    :reports_folder => main_host().run_function(() => {
+      io.remove("state/reports.log") catch _ {}
+      io.make_folders("state/reports.log") catch _ {}  // The state folder may be locked.
+    })
+    :locked_state => set_mode("state", 0o555)
+    :locked_queue => set_mode("state/queue", 0o555)
+    :locked_sent => set_mode("state/sent", 0o555)
+  }
+}
+
+fn repair(written: [Int]) {
+  for number in written { set_mode("spool/batch-{number}.dat", 0o644) }
+  set_mode("state", 0o755)
+  set_mode("state/queue", 0o755)
+  set_mode("state/sent", 0o755)
+  remove_folder("state/reports.log")
+}
+
+test "whatever is in the way, status exits with 0 only if billing is keeping up" (steps: Steps) {
+  with Billing = FakeBilling { latency: 10ms } {
+    at_site(() => {
+      options = "--gap-timeout 1s --retry-delay 1s"
+      var collector = start_collector(options), written = List<Int>()
+      wait(1s)
+      for at, step in steps + [:repair] {
+        match step {
+          :write(is_after_gap, is_readable) => {
+            number = (written.last() else 0) + if is_after_gap { 2 } else { 1 }
+            write_file("spool/part", "readings {number}")
+            if not is_readable { set_mode("spool/part", 0) }
+            main_host().run_function(() => io.rename("spool/part", "spool/batch-{number}.dat"))
+            written.push(number)
+          }
+          :block(obstacle) => block(obstacle)
+          :discard => {
+            hub_writes([900000 + at])
+            wait(100ms)
+            _ = decide("discard {900000 + at}")
+          }
+          :repair => {
+            repair(written)
+            if collector.exit_code() is not none { collector = start_collector(options) }
+          }
+        }
+
+        wait(10s)
+        (exit_code, lines) = status()
+        expect exit_code == 3 or (exit_code == 0 and billed() == written)
+
+        // Nor does the alarm outlast its cause.
+        if step is :repair { expect billed() == written and not lines.contains("stalled") }
+      }
+    })
+  }
 }
