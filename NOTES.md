@@ -37,6 +37,7 @@ None.
     Until it has ended, losing `lock` doesn't let another collector or a decision act as if it had.
 17. Whatever a command leaves running is killed, and no command starts until it has ended. A process
     that no command started is neither killed nor waited for, unless the two can't be told apart.
+18. `status` never exits with 0 while the collector is stalled.
 
 ## Other rules that a user would notice
 

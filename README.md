@@ -110,7 +110,8 @@ These commands work whether the collector is running or stopped, and collecting 
     held: 6-8 12
 
 `held` lists the collected batches above the next. `status` only needs to read the state folder. It
-exits with 3 if the collector is `stopped`, with 1 for an error, and otherwise as this table says.
+exits with 3 if the collector is stopped or stalled, with 1 for an error, and otherwise as this table
+says.
 
 | The next batch is | Exit | |
 |-|-|-|
@@ -118,10 +119,15 @@ exits with 3 if the collector is `stopped`, with 1 for an error, and otherwise a
 | `resending` | 3 | The same, and it's been tried before |
 | `in doubt` | 3 | Billing may have it |
 | `failing` | 3 | It's been tried |
-| `ready` | 0 | It's been collected |
 | `unskippable` | 3 | The running collector's `--max-skip` forbids skipping its gap |
+| `stalled` | 3 | The running collector can't go on. This takes the place of the three below |
+| `ready` | 0 | It's been collected |
 | `missing` | 0 | Later batches are held |
 | `awaited` | 0 | Nothing is held |
+
+**A stall.** The next batch is in the spool but can't be copied, a report or the state can't be saved,
+or something that a command left running can't be killed. The log says which, and the collector goes
+on by itself once that's mended.
 
 **A doubt.** `status` says `next: 5 in doubt`. Ask billing whether it has the batch, and give one of
 these answers. The first also gets past a failing batch, once you've imported it by hand.
@@ -222,7 +228,7 @@ Proved:
 - No discard is forgotten, and a file isn't queued if its hash was discarded under its number.
   Moving a rejected or discarded copy to `aside/` replaces nothing there. It leaves the queue only by
   that move, or if a comparison says that `aside/` has its bytes. What a crash leaves is only tested.
-- `status` changes no file. What it prints is only tested.
+- `status` changes no file. What it prints, and that it learns of every stall, are only tested.
 - A gap is skipped only after a fresh look at the spool, never with a batch in it that's known to
   have arrived, and only once the whole `--gap-timeout` has passed since the latest arrival up to
   the batch above it. Finding what has arrived, and noting when that or a discard was, are only

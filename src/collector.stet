@@ -51,6 +51,8 @@ type Collector {
   scanned_at: MonotonicTime = MonotonicTime.distant_past(),
   // No command starts before this.
   paused_until: MonotonicTime? = none,
+  // Whether that's because the latest try to go on has failed.
+  is_held_up: Bool = false,
 }
   // The ledger never forgets a batch that billing may have, whichever run sent it.
   claim @ledger.sent_up_to() >= @commands.sent_up_to
@@ -212,6 +214,7 @@ fn Collector.serve(edit self, edit watch: file_watch.TreeWatch) {
     may_advance = @take_decisions()
     if Clock.monotonic() >= @next_scan() { @scan() }
     if may_advance and @commands.is_idle() and not tasks.is_canceled() { @advance() }
+    @presence.show_stalled(not may_advance or @is_held_up or @awaits_next_copy())
 
     time = @time_to_wait(Clock.monotonic(), may_advance)
     var changes = List<unix.Change>()
@@ -270,6 +273,15 @@ fn Collector.time_to_wait(self, now: MonotonicTime, may_advance: Bool) -> Durati
 }
 
 fn Collector.pause(edit self, time: Duration) { @paused_until = Clock.monotonic() + time }
+
+fn Collector.hold_up(edit self) {
+  @is_held_up = true
+  @pause(@settings.retry_delay)
+}
+
+fn Collector.awaits_next_copy(self) -> Bool {
+  Number.of(@ledger.next) is some(number) and @intake.awaits_copy(number, @store)
+}
 
 // Deals with every decision that can be judged now. Returns false if that has to be tried again,
 // which holds up the sequence but not the collecting.
@@ -343,13 +355,14 @@ fn Collector.advance(edit self) {
 
   if @paused_until is some(end) and Clock.monotonic() < end { return }
   @paused_until = none
+  @is_held_up = false
   if not @commands.is_clear {
     @clear_up()
 
     // A decision that was waiting for this goes first.
     if @commands.is_clear { return @pause(0s) }
     Log.line("deliveries are on hold until all that the last command started has ended")
-    return @pause(@settings.retry_delay)
+    return @hold_up()
   }
 
   if @ledger.attempt is :untried { @skip_expired_gap() }
@@ -491,8 +504,10 @@ fn Collector.deliver(edit self, number: Number) {
   } catch e {
     presence.end_attempt(@store)
     if not tasks.is_canceled() { Log.line("batch {number} can't be delivered yet: {e}") }
-    return @pause(@settings.retry_delay)
+    return @hold_up()
   }
+
+  @presence.show_stalled(false)
 
   // If this run dies from here on, the next one knows that billing may have the batch.
   @ledger.start(number)
@@ -572,12 +587,13 @@ fn Collector.persist(self, write: fn() fails io.Error) {
     tasks.uncanceled(forever, () => write()) catch e {
       if tasks.is_canceled() { fail e }
       @store.check_locks() catch io.Error(_) {}
+      @presence.show_unsaved(true)
       Log.line("the state can't be saved yet: {e}")
       if @ledger.attempt is not :started { @presence.end_sending() }
       _ = tasks.sleep(min(@settings.retry_delay, lock_check_interval))
       continue
     }
 
-    return
+    return @presence.show_unsaved(false)
   }
 }

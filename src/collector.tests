@@ -8,6 +8,7 @@ import system { Disks, FakeDisk, FakeEnv, FakeLog }
 import tasks
 import unix { FakeWatch }
 import ./main
+import ./status { Status }
 
 with Env = FakeEnv {
   vars: Map(),
@@ -260,6 +261,22 @@ test "a stranger is killed only if it could be a command's leftover, and each ki
   io.make_folders("spool")
   Exec.register("import", Script { steps: [:sleep(1s)] })
   expect tasks.all(() => run_for(15s), () => take_turns(turns)).0 == 0
+}
+
+test "a process that can't be killed stalls the next batch" {
+  for number in 1..=2 { Fs.files["spool/batch-{number}.dat"] = [] }
+  Exec.register("import", Script { steps: [:sleep(1s)] })
+  _ = tasks.all(
+    () => run_for(10s),
+    () => {
+      _ = tasks.sleep(500ms)
+      Exec.killed_leftovers.answer_next(true)
+      for _ in 0..200 { Exec.adopted.answer_next(:ok([9000])) }
+      _ = tasks.sleep(5s)
+      found = Status.read("state") catch e { panic("status failed: {e}") }
+      expect found.lines()[1] == "next: 2 stalled" and found.needs_attention()
+    },
+  )
 }
 
 test "no command starts while a process of the last one can't be killed, and collecting goes on" {

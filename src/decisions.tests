@@ -344,7 +344,7 @@ test "a new file that comes while a discard is owed its line isn't taken for the
     expect decide("discard 2") is none
     hub_writes([1, 2])
     wait(1s)
-    expect status() == (0, "running / 1 ready / 2")
+    expect status() == (3, "running / 1 stalled / 2")
     collector.signal(:kill)
     main_host().run_function(() => io.remove("state/reports.log"))
     _ = start_collector()

@@ -76,7 +76,7 @@ fn Intake.outranked_among(self, names: Set<Text>) -> Set<Text> {
 }
 
 // Whether a file with this number has been found, and none has been copied.
-fn Intake.awaits_copy(self, number: Number, state: Store) -> Bool {
+pub fn Intake.awaits_copy(self, number: Number, state: Store) -> Bool {
   @arrived.has(number) and not (io.exists(state.queued_file(number)) catch _ { false })
 }
 

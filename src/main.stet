@@ -36,7 +36,7 @@ claim never uses files except [
   requests.Posted.remove,
   requests.Request.answer,
   signs.raise,
-  signs.lower,
+  signs.show,
   store.Store.open,
   store.Store.open_if_free,
   store.Store.save,

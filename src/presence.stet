@@ -7,7 +7,7 @@ import ./store { Store }
 // A file that has the collector's `--max-skip` in it, and its signs on it.
 pub type Presence { file: io.File }
 
-pub data Sighting { max_skip: Int, is_sending: Bool }
+pub data Sighting { max_skip: Int, is_sending: Bool, is_stalled: Bool }
 
 fn file_in(top: Path) -> Path { "{top}/presence" }
 
@@ -29,6 +29,10 @@ pub fn Presence.begin_sending(self, state: Store) {
 
 pub fn Presence.end_sending(self) { signs.lower(@file.handle, :sending) }
 
+// The collector stalls either between two steps, or in the middle of one that it can't save.
+pub fn Presence.show_stalled(self, is_so: Bool) { signs.show(@file.handle, :stalled, is_so) }
+pub fn Presence.show_unsaved(self, is_so: Bool) { signs.show(@file.handle, :unsaved, is_so) }
+
 // Call this once all that the command started has ended too.
 pub fn end_attempt(state: Store) {
   signs.lower(state.folder_lock.file, :attempt)
@@ -49,8 +53,9 @@ pub fn is_attempt_running(top: Path) -> Bool {
 pub fn look(top: Path) -> Sighting? {
   file = io.open(file_in(top)) catch io.Error { reason: :missing, .. } { return none }
   is_sending = signs.is_raised(file.handle, :sending)
+  is_stalled = signs.is_raised(file.handle, :stalled) or signs.is_raised(file.handle, :unsaved)
   if not signs.is_raised(file.handle, :running) { return none }
   max_skip =
     file.read_all().trim().to_int() else fail error.other("{file_in(top).display()} is damaged")
-  Sighting { max_skip, is_sending }
+  Sighting { max_skip, is_sending, is_stalled }
 }

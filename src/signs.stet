@@ -5,13 +5,16 @@ import io
 import system { OpenFile }
 
 // Each has the byte at its position here, so add new ones at the end.
-pub type Sign = running | sending | attempt
+pub type Sign = running | sending | attempt | stalled | unsaved
 
 // The lock is a shared one, since anyone who may read the file could keep an exclusive one out.
 pub fn raise(file: OpenFile, sign: Sign) { set(file, sign, :shared) }
 
-pub fn lower(file: OpenFile, sign: Sign) {
-  set(file, sign, :unlock) catch e { Log.line("{e}") }
+pub fn lower(file: OpenFile, sign: Sign) { show(file, sign, false) }
+
+// A failure here is only logged.
+pub fn show(file: OpenFile, sign: Sign, is_up: Bool) {
+  set(file, sign, if is_up { :shared } else { :unlock }) catch e { Log.line("{e}") }
 }
 
 fn set(file: OpenFile, sign: Sign, mode: system.Lock) {

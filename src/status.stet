@@ -10,13 +10,20 @@ table Progress | words: Str    | needs_attention: Bool {
   resending    | "resending"   | true
   in_doubt     | "in doubt"    | true
   failing      | "failing"     | true
+  stalled      | "stalled"     | true
   ready        | "ready"       | false
   unskippable  | "unskippable" | true
   missing      | "missing"     | false
   awaited      | "awaited"     | false
 }
 
-pub type Status { is_running: Bool, next: Position, progress: Progress, held: List<Number> }
+pub type Status {
+  is_running: Bool,
+  is_stalled: Bool,
+  next: Position,
+  progress: Progress,
+  held: List<Number>,
+}
 
 pub fn Status.read(top: Path) -> Status {
   claim never uses files except [files.read]
@@ -34,14 +41,17 @@ pub fn Status.read(top: Path) -> Status {
 }
 
 fn Status.of(record: Ledger, queued: [Number], collector: Sighting?) -> Status {
-  // Monitoring hears of a stopped collector, and of a batch that's been tried and is waiting.
+  // Monitoring hears of a stopped or a stalled collector, and of a batch that's been tried and is
+  // waiting.
   claim if collector is none
+      or collector?.is_stalled == true
       or (record.attempt is not :untried and collector?.is_sending == false) {
     result.needs_attention()
   }
 
   held = queued.filter(number => number > record.next).sorted()
-  progress: Progress = match record.attempt {
+  is_stalled = collector?.is_stalled == true
+  var progress: Progress = match record.attempt {
     :started if collector?.is_sending != true => :in_doubt
     :started => if record.retries == 0 { :sending } else { :resending }
     :failed | :undelivered => :failing
@@ -53,10 +63,13 @@ fn Status.of(record: Ledger, queued: [Number], collector: Sighting?) -> Status {
     }
   }
 
-  Status { is_running: collector is not none, next: record.next, progress, held }
+  if is_stalled and progress is :ready | :missing | :awaited { progress = :stalled }
+  Status { is_running: collector is not none, is_stalled, next: record.next, progress, held }
 }
 
-pub fn Status.needs_attention(self) -> Bool { not @is_running or @progress.needs_attention }
+pub fn Status.needs_attention(self) -> Bool {
+  not @is_running or @is_stalled or @progress.needs_attention
+}
 
 pub fn Status.lines(self) -> List<Text> {
   [

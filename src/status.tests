@@ -141,6 +141,29 @@ test "a batch that can't be copied, and a skip that can't be reported, each stal
   }
 }
 
+test "a stall that begins during a command isn't hidden by it" {
+  at_site(() => {
+    hub_writes([1, 3])
+    _ = start_collector()
+    wait(500ms)
+    make_folder("state/reports.log")
+    expect decide("discard 3") is none and status() == (3, "running / 1 sending / none")
+    wait(2s)
+    expect status() == (3, "running / 2 stalled / none")
+  })
+}
+
+test "a later batch that can't be read, or a late one that can't be reported, is no stall" {
+  at_site(() => {
+    hub_writes([1, 3])
+    main_host().edit_disk(disk => disk.denied = ["spool/batch-3.dat"])
+    make_folder("state/reports.log")
+    _ = start_collector("--first 2")
+    wait(1m)
+    expect status() == (0, "running / 2 awaited / none")
+  })
+}
+
 test "a healthy collector raises no alarm, even halfway through a save" {
   at_site(() => {
     hub_writes([1, 2])
