@@ -81,15 +81,15 @@ None.
 - Decisions that wait are judged oldest first. `settle` and `reject` also wait for whatever the
   command left running. A decision also waits for a collector that's stopping, or copying a batch.
 - Retries never end, even if the command can't be started. A command that times out gets SIGTERM, and
-  SIGKILL 5 s later. A process of a command's that can't be killed, as under sudo, holds up deliveries.
+  SIGKILL 5 s later. A leftover that can't be killed, as under sudo, holds up deliveries.
 - An earlier release recorded a timeout or a crash as a plain failure. With no `--check`, a retry that
   it left pending still happens.
 - Copies leave 1 MiB of the state folder's disk free. A save that fails while running is retried.
   One that fails while stopping, or once `lock` is lost, is an error, and may leave a batch in doubt.
 - One collector uses a state folder at a time, and a second gives up after 5 s. A command that
-  outlives a killed collector keeps the next one out too, until it ends or closes descriptors 3 and
-  4. Meanwhile `status` says `stopped`, decisions wait, and `undelivered` is refused, unless the
-  command is a check.
+  outlives a killed collector keeps the next one out too, until it ends or closes its locks,
+  descriptors 3 and 4. Meanwhile `status` says `stopped`, decisions wait, and `undelivered` is
+  refused, unless the command is a check.
 - It exits with 0 when it's told to stop, with 2 for a bad option, and with 1 for an error, such as a
   spool that's missing or moved, or a state file that's lost or damaged. If another folder takes the
   spool's place, as when a link to it is changed, that may take a minute to notice.

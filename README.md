@@ -173,9 +173,10 @@ the collector's user. Root can too, but what it creates while the collector is s
   collector from starting.
 - **A process that no command started can be taken for a command's leftover.** After
   `./hub & exec spool-collector run …`, a hub that goes into the background becomes the collector's
-  child. If a command leaves anything running, times out or is killed, every process that
-  became the collector's child since that command began is killed, and the log says
-  `killed process N`. One that can't be killed is waited for. Leave out the `exec` to rule this out.
+  child. It's spared, unless that happens during a command that doesn't exit by itself, or that
+  leaves something running. Every process that became the collector's child during such a command is
+  killed, and the log says `killed process N`. One that can't be killed is waited for. Leave out the
+  `exec` to rule this out.
 - **Nothing is collected while a skip's report or the state file can't be saved,** or while a large
   batch is being copied or hashed. A start hashes every delivered batch that's still in the spool. A
   batch that's rotated away meanwhile is missed.

@@ -97,6 +97,8 @@ None of these lost a batch, or sent one twice.
 
 Each of these was seen, and README.md or NOTES.md allows it or doesn't say. The worst are first.
 
+Matters 1 to 4 have since been mended. README.md gives what's left of them as limits.
+
 1. **If `lock` is removed, as someone may do with one that looks stale, every batch can be billed
    twice.** A second collector started beside the first, both sent batches 1 to 5, and nothing was
    reported. The same happened when a backup took the state folder's place during a run. A collector
@@ -129,6 +131,8 @@ disk that stayed full. The second review's bugs weren't tried again.
 
 ### Bugs, worst first
 
+The first has since been fixed.
+
 1. **A delivery kills a process that no command started, such as the hub.** Start both from one
    script, as `./hub & exec spool-collector run …`, with a hub that sets itself up for 0.3 s, goes
    into the background, and writes six batches. Billing should get all six, since NOTES.md says only
@@ -149,6 +153,8 @@ disk that stayed full. The second review's bugs weren't tried again.
 ### For the owner to decide
 
 Each of these was seen, and README.md or NOTES.md allows it or doesn't say. The worst are first.
+
+Matters 1, 2 and 4 have since been mended.
 
 1. **One start on an empty spool, as before its disk is mounted, forgets every hash.** At the next
    start, on the real spool, each delivered file was set aside as having `arrived again`, which invites

@@ -127,6 +127,7 @@ pub fn Doorbell.wait(edit self) {
       return
     }
 
+    // A change that has no request's name is to the lock, or to the folder as a whole.
     changes = heard else return
     if changes.any(change => change.kind is :written or not change.name.starts_with(prefix)) {
       return
