@@ -76,6 +76,20 @@ test "a second collector waits for one that loses its lock while it's sending" {
   }
 }
 
+test "a collector that's waiting for the folder doesn't start on one that takes its place" {
+  at_site(() => {
+    hub_writes([1])
+    first = start_collector("--check ask")
+    wait(300ms)
+    second = start_collector("--check ask")
+    wait(10ms)
+    second.signal(:stop)
+    replace_folder()
+    second.signal(:cont)
+    expect first.wait_for_exit(5s) == 1 and second.wait_for_exit(5s) == 1 and billed() == [1]
+  })
+}
+
 test "a decision doesn't take a collector that has lost its lock for a stopped one" {
   at_site(() => {
     write_file("down", "")
@@ -179,9 +193,13 @@ test "whatever becomes of the lock, and whoever acts then, each batch is billed 
     for step in steps {
       match step {
         :lose(how) => lose_lock(how)
-        // A new folder has locks of its own, so this waits for those who had the old one.
+        // A copy is only fresh if nobody writes meanwhile. And it has locks of its own, so this
+        // waits for those who had the old folder.
         :swap_folder => {
+          wait(10ms)  // One that has just been started gets to open the old folder.
+          for collector in collectors { collector.signal(:stop) }
           replace_folder()
+          for collector in collectors { collector.signal(:cont) }
           for collector in collectors { expect collector.wait_for_exit(1m) == 1 }
         }
         :start => collectors.push(start_collector(options))

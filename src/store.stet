@@ -43,7 +43,8 @@ pub fn Store.open(top: Path) -> Store {
 pub fn Store.open_if_free(top: Path, wait: Duration = 0s) -> Store? {
   {
     // This comes first, so that nobody makes a new file while the one that was removed is held.
-    folder_lock = io.lock("{top}/", wait)
+    // The folder is opened just once, so that the wait can't end with a copy taking its place.
+    folder_lock = io.Folder.open_to_edit(top).lock(wait)
     Store { top, folder_lock, file_lock: io.lock(lock_file(top), wait) }
   } catch io.Error { reason: :busy, .. } {
     return none
