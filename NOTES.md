@@ -2,7 +2,10 @@
 
 ## Open questions
 
-None.
+- **Should a later start trust a file that an old state folder's first start couldn't read?** Its size
+  and time used to stand in for its hash for good. But only a first start may take a file without
+  checking its bytes. So now only that run trusts it, and hashes it once it can. If it never can, the
+  next start sets the file aside as one that `can't be checked`.
 
 ## Rules that must always hold
 
@@ -64,9 +67,8 @@ None.
 - A new file with a delivered number is set aside. While the collector runs, a file counts as a new
   one if its size or its time changes, even by `touch`. At startup, only its bytes count.
 - For keeping a hash, a rotated name counts as having its number only with `--rotated`.
-- If an old state folder's first start can't read a delivered file, that run knows it by its size and
-  time, and hashes it once it can. If it never can, the file has no hash at the next start, even if
-  an earlier release noted its size and time. If it can't even look the file up, the start fails.
+- If an old state folder's first start can't read a delivered file, it logs that, and that run knows
+  the file by its size and time. If it can't even look the file up, the start fails.
 - A batch is set aside as `aside/N`, and other contents as `N.2` and so on. Until it's been
   reported, its name ends in `.unreported`. The collector never removes these, and a restart makes
   one again if its file is still in the spool. A rejected or discarded copy takes the first free

@@ -183,7 +183,8 @@ the collector's user. Root can too, but what it creates while the collector is s
 - **A start sets aside even the delivered file itself if its hash has been forgotten.** So ask billing
   before you import one that `can't be checked`. That takes a number more than 10,000 below the next,
   or an earlier release, which forgot a hash as soon as the spool was listed without its number. The
-  first start with `--rotated` on such a folder may find many.
+  first start with `--rotated` on such a folder may find many. Nor is there a hash of a file that the
+  first run on a folder from before there were hashes could never read.
 - **If held batches fill the disk, the one that they wait for can't be copied.** Nothing moves until
   someone makes room, or the hub rotates it away and it's skipped.
 - **Copies don't keep a batch's permissions,** so their privacy rests on the state folder's mode or

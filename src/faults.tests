@@ -131,18 +131,35 @@ test "whatever fails, an old state folder's batches aren't set aside, and new fi
       )
     })
 
+    var first: scenarios.HostProcess? = none
     simulate(() => {
-      _ = start_collector()
+      first = start_collector()
       wait(1s)
     })
 
+    // The one exception is a file that the first start said it couldn't read, and never did.
+    power_loss()
+    is_upgraded = (read_file("state/state.json") else "").contains("has_fingerprints")
+    unhashed = [1, 2].filter(number => {
+      is_upgraded
+        and (first?.stderr() else "").contains("batch {number} can't be hashed yet")
+        and read_file("state/sent/{number}") is none
+    })
+
     recover("")
-    expect reports().is_empty()
+    expect reports() == unhashed.map(unchecked_report)
     power_loss()
     main_host().run_function(() => io.save("spool/batch-2.dat", "readings B"))
     recover("")
-    expect names_in_aside() == ["2"] and billed().is_empty()
+    new_name = if unhashed.has(2) { "2.2" } else { "2" }
+    expect names_in_aside() == unhashed.map(number => "{number}") + [new_name]
+    expect read_file("state/aside/{new_name}") == "readings B" and billed().is_empty()
   })
+}
+
+fn unchecked_report(number: Int) -> Text {
+  "batch {number} can't be checked against the one that was delivered, "
+    + "and is set aside as state/aside/{number}"
 }
 
 // Runs a decision through faults, with or without a collector, and returns its exit code.

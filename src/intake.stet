@@ -101,6 +101,7 @@ pub fn Intake.trust_spool(edit self, state: Store, record: Ledger) {
     stat = folder.stat(name) else continue
     line = fingerprints.of_bytes(folder.open(name)) catch e {
       if tasks.is_canceled() { fail e }
+      Log.line("batch {number} can't be hashed yet, so only this run trusts its file: {e}")
       @trusted.get_or_insert(number, []).push(stat)
       continue
     }
