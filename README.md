@@ -187,6 +187,16 @@ the collector's user. Root can too, but what it creates while the collector is s
   first run on a folder from before there were hashes could never read.
 - **If held batches fill the disk, the one that they wait for can't be copied.** Nothing moves until
   someone makes room, or the hub rotates it away and it's skipped.
+- **During a burst of arrivals, a batch that comes just after its timeout may be skipped,** though
+  it's in the spool. It's then set aside.
+- **A backlog with thousands of gaps takes minutes,** even though they time out together.
+- **A batch that's renamed before it's closed can wait a whole `--retry-delay`.**
+- **A command that can't start because its program is being overwritten leaves its batch in doubt.**
+- **Nothing is collected while a stop waits for its command,** and a second Ctrl-C leaves that batch
+  in doubt. `status` may say `stalled` for a moment during a stop.
+- **A replacement file with the old one's inode, size and time is noticed only at the next start.**
+- **If `aside/1` is removed and `aside/1.2` stays, a restart can set the latter's bytes aside again.**
+- **`tail -f` loses reports.log,** since some reports replace the file.
 - **Copies don't keep a batch's permissions,** so their privacy rests on the state folder's mode or
   the umask.
 - **An earlier release's collector can't be seen or steered.** It shows as `stopped`, and decisions
