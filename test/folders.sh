@@ -1,10 +1,6 @@
 #!/bin/bash
 # A command finds its file from any folder, however --state is spelled.
-set -e
-trap 'kill -KILL $collector 2>/dev/null || true' EXIT
-trap 'echo "failed at line $LINENO, with --state $state"; cat log' ERR
-
-await() { for _ in $(seq 600); do "$@" && return; sleep 0.05; done; echo "never: $*"; false; }
+. "$(dirname "$0")/helpers.bash"
 
 odd=$'odd\t\xff name'
 mkdir spool "$odd"
@@ -21,13 +17,13 @@ END
 chmod +x import
 
 for state in state ./a/../b/ link/state "$PWD/$odd/absolute" "$PWD/link/other"; do
+  trying="with --state $state"
   rm -f log billed
   mkdir -p a
   "$PROGRAM" run --spool spool --state "$state" --deliver ./import 2> log &
   collector=$!
-  await grep -qs "batch 1 was delivered" log
-  kill -TERM $collector
-  wait $collector
+  await logged "batch 1 was delivered"
+  stop
   [ "$(cat billed)" = readings ]
   [[ $state = /* ]] || grep -qF "set aside as ${state%/}/" "$state/reports.log"
 done

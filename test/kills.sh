@@ -1,8 +1,7 @@
 #!/bin/bash
 # Kills the collector again and again while a hub writes, and then gives it one large batch.
-set -e
-trap 'kill -KILL $collector $hub 2>/dev/null || true' EXIT
-trap 'echo "failed at line $LINENO"; tail log' ERR
+. "$(dirname "$0")/helpers.bash"
+trap 'kill_all $writer' EXIT
 
 count=300
 mkdir spool
@@ -11,41 +10,31 @@ cat > import <<'END'
 #!/bin/sh
 cmp -s "$1" "spool/batch-$2.dat" && echo "$2" >> billed
 END
-cat > ask <<'END'
-#!/bin/sh
-if grep -qx "$1" billed; then echo delivered; else echo undelivered; fi
-END
-chmod +x import ask
+chmod +x import
+make_check
 
-start() {
-  "$PROGRAM" run --spool spool --state state --deliver ./import --check ./ask 2>> log &
+# Unlike `start`, this doesn't wait, so a kill may come at any moment of a start.
+launch() {
+  "${run[@]}" --check ./ask 2>> log &
   collector=$!
 }
 
-for n in $(seq $count | shuf --random-source=<(yes)); do
-  echo "readings $n" > spool/part
-  mv spool/part "spool/batch-$n.dat"
-done &
-hub=$!
+hub $(seq $count | shuf --random-source=<(yes)) &
+writer=$!
 
 for round in $(seq 40); do
-  start
+  launch
   sleep "0.0$((round % 9 + 1))"
-  kill -KILL $collector
-  wait $collector 2>/dev/null || true
+  crash
 done
 
-wait $hub
-hub=
-start
+wait $writer
+writer=
+launch
 head -c 100M /dev/urandom > spool/part
 mv spool/part "spool/batch-$((count + 1)).dat"
-for _ in $(seq 900); do
-  grep -q "batch $((count + 1)) was delivered" log && break
-  sleep 0.1
-done
-
-kill -TERM $collector
-wait $collector
+patience=90
+await logged "batch $((count + 1)) was delivered"
+stop
 seq $((count + 1)) | cmp - billed
 [ -z "$(ls -A state/queue)$(ls -A state/aside)" ]

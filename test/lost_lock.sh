@@ -1,8 +1,7 @@
 #!/bin/bash
 # Takes `lock`, and then the state folder, away from a collector that's running.
-set -e
-trap 'touch release; kill -KILL $first $second 2>/dev/null || true' EXIT
-trap 'echo "failed at line $LINENO"; cat log' ERR
+. "$(dirname "$0")/helpers.bash"
+trap 'touch release; kill_all $first $second' EXIT
 
 mkdir spool
 touch billed commands
@@ -12,37 +11,28 @@ echo "$2" >> commands
 for _ in $(seq 1200); do [ -e release ] && break; sleep 0.05; done
 echo "$2" >> billed
 END
-cat > ask <<'END'
-#!/bin/sh
-if grep -qx "$1" billed; then echo delivered; else echo undelivered; fi
-END
-chmod +x import ask
+chmod +x import
+make_check
 
-run=("$PROGRAM" run --spool spool --state state --deliver ./import --check ./ask)
-hub() { echo "readings $1" > spool/part; mv spool/part "spool/batch-$1.dat"; }
-await() { for _ in $(seq 600); do "$@" && return; sleep 0.05; done; echo "never: $*"; false; }
-ran() { [ "$(xargs < commands)" = "$*" ]; }
 fails() {
   await test ! -e "/proc/$1"
-  status=0
-  wait "$1" || status=$?
-  [ $status = 1 ] && grep -q "$2 was removed or replaced" log
+  exits 1 wait "$1" && logged "$2 was removed or replaced"
 }
 
 # A second collector waits for the first one's command.
 hub 1
-"${run[@]}" 2>> log &
+"${run[@]}" --check ./ask 2>> log &
 first=$!
 await ran 1
 rm state/lock
-"${run[@]}" 2>> log &
+"${run[@]}" --check ./ask 2>> log &
 second=$!
 sleep 0.5
 ran 1
 touch release
 fails $first lock
 hub 2
-await grep -q "batch 2 was delivered" log
+await logged "batch 2 was delivered"
 
 cp -a state copy
 mv state moved
@@ -51,10 +41,8 @@ hub 3
 fails $second folder
 ran 1 2
 
-"${run[@]}" 2>> log &
-first=$!
-await grep -q "batch 3 was delivered" log
-kill -TERM $first
-wait $first
-[ "$(xargs < billed)" = "1 2 3" ]
+start --check ./ask
+await logged "batch 3 was delivered"
+stop
+billed 1 2 3
 test ! -e state/reports.log

@@ -1,11 +1,8 @@
 #!/bin/bash
 # Linux doesn't always tell a watch that another folder has taken the spool's place. A collector
 # that ran on would see no more renames, and would miss batches that are rotated between its scans.
-set -e
-trap 'kill -KILL $collector 2>/dev/null || true' EXIT
-trap 'echo "failed at line $LINENO"; cat log' ERR
-
-await() { for _ in $(seq 400); do "$@" && return; sleep 0.05; done; echo "never: $*"; false; }
+. "$(dirname "$0")/helpers.bash"
+patience=20
 
 mkdir -p hub/spool
 
@@ -13,7 +10,7 @@ mkdir -p hub/spool
 exec 3> hub/spool/batch-2.dat
 "$PROGRAM" run --spool hub/spool --state state --deliver true --retry-delay 100ms 2> log 3>&- &
 collector=$!
-await grep -qs "can't be collected yet" log
+await logged "can't be collected yet"
 
 mkdir -p new/spool
 ln hub/spool/batch-2.dat new/spool  # So the scans stay frequent, even if one is under way.
@@ -22,7 +19,5 @@ mv hub old
 mv new hub
 kill -CONT $collector
 
-await grep -q "the spool folder was moved or removed" log
-status=0
-wait $collector || status=$?
-[ $status = 1 ]
+await logged "the spool folder was moved or removed"
+exits 1 wait $collector

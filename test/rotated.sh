@@ -1,8 +1,8 @@
 #!/bin/bash
 # Runs the built program with --rotated, beside a hub that really renames its files.
-set -e
-trap 'kill -KILL $collector 2>/dev/null || true' EXIT
-trap 'echo "failed at line $LINENO"; tail log' ERR
+. "$(dirname "$0")/helpers.bash"
+patience=60
+run+=(--gap-timeout 200ms)
 
 mkdir spool
 touch billed
@@ -12,18 +12,9 @@ cat > import <<'END'
 END
 chmod +x import
 
-start() {
-  rm -f log
-  "$PROGRAM" run --spool spool --state state --deliver ./import --gap-timeout 200ms "$@" 2> log &
-  collector=$!
-  await grep -qs watching log
-}
-stop() { kill -TERM $collector; wait $collector; }
-hub() { for n; do echo "readings $n" > spool/part; mv spool/part "spool/batch-$n.dat"; done; }
 rotate() { for n; do mv "spool/batch-$n.dat" "spool/batch-$n.dat.1"; done; }
 billed_up_to() { [ "$(cat billed)" = "$(seq "$1")" ]; }
 is_all_quiet() { [ ! -s state/reports.log ] && [ -z "$(ls state/aside)" ]; }
-await() { for _ in $(seq 1200); do "$@" && return; sleep 0.05; done; echo "never: $*"; false; }
 
 # Without the option, a delivered batch's hash is kept even once it's rotated.
 hub 1 2

@@ -1,8 +1,7 @@
 #!/bin/bash
 # Runs the built program with real renames, commands and signals.
-set -e
-trap 'kill -KILL $collector 2>/dev/null || true' EXIT
-trap 'echo "failed at line $LINENO"; cat log' ERR
+. "$(dirname "$0")/helpers.bash"
+run+=(--retry-delay 100ms)
 
 mkdir spool
 touch billed
@@ -13,23 +12,8 @@ if [ -e down ]; then exit 1; fi
 [ "$(cat "$1")" = "readings $2" ] && echo "$2" >> billed
 while [ -e slow ]; do sleep 0.05; done
 END
-cat > ask <<'END'
-#!/bin/sh
-if grep -qx "$1" billed; then echo delivered; else echo undelivered; fi
-END
-chmod +x import ask
-
-start() {
-  "$PROGRAM" run --spool spool --state state --deliver ./import --retry-delay 100ms "$@" 2> log &
-  collector=$!
-  await logged watching
-}
-stop() { kill -TERM $collector; wait $collector; }
-crash() { kill -KILL $collector; wait $collector 2>/dev/null || true; }
-hub() { for n; do echo "readings $n" > spool/part; mv spool/part "spool/batch-$n.dat"; done; }
-billed() { [ "$(xargs < billed)" = "$*" ]; }
-logged() { grep -qs "$1" log; }
-await() { for _ in $(seq 600); do "$@" && return; sleep 0.05; done; echo "never: $*"; false; }
+chmod +x import
+make_check
 
 # Batches are held for a missing one, even once they've been rotated away.
 start
@@ -113,6 +97,4 @@ await billed 1 2 3 5 6 7 8 9 10
 
 # Losing the spool is an error.
 mv spool gone
-status=0
-wait $collector || status=$?
-[ $status = 1 ]
+exits 1 wait $collector

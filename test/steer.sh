@@ -1,8 +1,7 @@
 #!/bin/bash
 # Status and decisions, with real locks, watches and signals.
-set -e
-trap 'echo 1 > release; kill -KILL $collector $waiting 2>/dev/null || true' EXIT
-trap 'echo "failed at line $LINENO"; cat log' ERR
+. "$(dirname "$0")/helpers.bash"
+trap 'echo 1 > release; kill_all $waiting' EXIT
 
 # A socket's path couldn't be this long, and the watch has to follow the link.
 long=$(printf 'x%.0s' $(seq 200))
@@ -25,19 +24,7 @@ wait $!
 END
 chmod +x import
 
-start() {
-  "$PROGRAM" run --spool spool --state state --deliver ./import --retry-delay "$1" 2> log &
-  collector=$!
-}
-hub() { for n; do echo "readings $n" > spool/part; mv spool/part "spool/batch-$n.dat"; done; }
-await() { for _ in $(seq 600); do "$@" && return; sleep 0.05; done; echo "never: $*"; false; }
-ran() { [ "$(xargs < commands)" = "$*" ]; }
-says() { [ "$("$PROGRAM" status --state state | cut -d' ' -f2- | paste -sd/)" = "$1" ]; }
-exits() {
-  code=0
-  timeout -s KILL 20 "$PROGRAM" "${@:2}" --state state > /dev/null 2>> log || code=$?
-  [ $code = "$1" ]
-}
+decide() { timeout -s KILL 20 "$PROGRAM" "$@" --state state 2>> log; }
 begin() {
   rm -f said
   "$PROGRAM" "$@" --state state 2> said &
@@ -47,12 +34,11 @@ begin() {
 
 touch commands
 hub 1 2 3 4 900000
-start 1ms
+start --retry-delay 1ms
 await ran 1
-says "running/1 sending/2-4 900000"
-exits 0 status
-exits 1 settle 1 undelivered
-exits 0 discard 900000
+says 0 "running/1 sending/2-4 900000"
+exits 1 decide settle 1 undelivered
+decide discard 900000
 cmp spool/batch-900000.dat state/aside/900000
 
 # A reject that's killed is dropped, and one that waits is judged before the retry.
@@ -61,38 +47,34 @@ kill -KILL $waiting
 wait $waiting 2>/dev/null || true
 echo 1 > release
 await ran 1 1
-says "running/1 resending/2-4"
+says 3 "running/1 resending/2-4"
 begin reject 1
 echo 1 > release
 wait $waiting
 await ran 1 1 2
 
 echo 143 > release
-await says "running/2 in doubt/3-4"
-exits 3 status
-exits 0 settle 2 delivered
+await says 3 "running/2 in doubt/3-4"
+decide settle 2 delivered
 await ran 1 1 2 3
 
 # A command that outlives its collector is still waited for.
-kill -STOP $collector
-kill -KILL "$(cat supervisor)" $collector
-wait $collector 2>/dev/null || true
-says "stopped/3 in doubt/4"
-exits 1 settle 3 undelivered
+crash_with_supervisor
+says 3 "stopped/3 in doubt/4"
+exits 1 decide settle 3 undelivered
 begin reject 3
 echo 0 > release
 wait $waiting
-says "stopped/4 ready/none"
+says 3 "stopped/4 ready/none"
 
-start 1h
+start --retry-delay 1h
 echo 1 > release
-await says "running/4 failing/none"
-exits 0 settle 4 undelivered
+await says 3 "running/4 failing/none"
+decide settle 4 undelivered
 await ran 1 1 2 3 4 4
 echo 0 > release
-await says "running/5 awaited/none"
-kill -TERM $collector
-wait $collector
+await says 0 "running/5 awaited/none"
+stop
 
 cut -d' ' -f2- state/reports.log | diff - <(cat <<'END'
 the operator discarded batch 900000, which is set aside as state/aside/900000
