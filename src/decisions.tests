@@ -1,14 +1,14 @@
 import file_details
 import io
+import tasks
 import server/scenarios { main_host, read_file, remove_file, set_disk_fault, wait, write_file }
 import ./site {
-  Billing, FakeBilling, at_site, billed, decide, hub_writes, reports, start_collector,
-  start_decision, status, stop,
+  Billing, FakeBilling, at_site, billed, decide, doubt_report, hub_writes, names_in, reports,
+  start_collector, start_decision, status, stop,
 }
 
 with scenarios, Billing = FakeBilling {}
 
-const doubt_report = "batch 1 is in doubt, so deliveries are on hold until it's settled"
 const settled_report = "the operator settled batch 1 as delivered"
 
 // Billing has batch 1, whose command exited with 143, and batch 2 is held.
@@ -21,19 +21,17 @@ fn collector_in_doubt(options: Str = "") -> scenarios.HostProcess {
   collector
 }
 
-fn names_in(folder: Path) -> List<Text> { main_host().run_function(() => io.list_names(folder)) }
-
 test "a running collector acts on a settle at once, and a second one is refused" {
   at_site(() => {
     collector = collector_in_doubt()
     expect status() == (3, "running / 1 in doubt / 2")
-    expect decide("settle 1 delivered") == 0 and reports() == [doubt_report, settled_report]
+    expect decide("settle 1 delivered") == 0 and reports() == [doubt_report(1), settled_report]
     wait(100ms)
     expect status() == (0, "running / 2 sending / none")
     expect decide("settle 1 delivered") == 1
     wait(3s)
     expect billed() == [1, 2] and collector.exit_code() is none
-    expect reports() == [doubt_report, settled_report] and names_in("state/queue").is_empty()
+    expect reports() == [doubt_report(1), settled_report] and names_in("state/queue").is_empty()
     expect not names_in("state").any(name => name.starts_with("request"))
   })
 }
@@ -48,7 +46,8 @@ test "`undelivered` brings a retry at once, and a second doubt is reported too" 
     wait(100ms)
     expect status() == (3, "running / 1 resending / none")
     wait(6s)
-    expect reports() == [doubt_report, "the operator settled batch 1 as undelivered", doubt_report]
+    expect reports()
+      == [doubt_report(1), "the operator settled batch 1 as undelivered", doubt_report(1)]
   })
 }
 
@@ -100,7 +99,7 @@ test "`undelivered` doesn't apply to an attempt that began after it was given" {
     })
 
     wait(1m)
-    expect billed() == [1] and reports() == [doubt_report]
+    expect billed() == [1] and reports() == [doubt_report(1)]
   })
 }
 
@@ -111,7 +110,7 @@ test "of decisions that are given together, one takes effect" {
     all = List.filled_by(3, _ => start_decision("settle 1 delivered"))
     wait(1s)
     expect all.filter_map(process => process.exit_code()).sorted() == [0, 1, 1]
-    expect reports() == [doubt_report, settled_report]
+    expect reports() == [doubt_report(1), settled_report]
   })
 }
 
@@ -182,7 +181,7 @@ test "a reject waits for the command, and goes by how that ends" {
   at_site(() => {
     (switch, exit_code, expected) = each<(Str, Int, List<Text>)>(
       ("lossy", 0, [rejected_report]),
-      ("unclear", 0, [doubt_report, "{rejected_report} (billing may have it)"]),
+      ("unclear", 0, [doubt_report(1), "{rejected_report} (billing may have it)"]),
       ("neither", 1, []),
     )
 
@@ -257,7 +256,7 @@ test "a reject is refused if aside/ can't be made" {
     main_host().run_function(() => io.remove("state/aside"))
     write_file("state/aside", "")
     expect decide("reject 1") == 1
-    expect status() == (3, "running / 1 in doubt / 2") and reports() == [doubt_report]
+    expect status() == (3, "running / 1 in doubt / 2") and reports() == [doubt_report(1)]
   })
 }
 
@@ -379,7 +378,7 @@ test "someone who may only read the state folder gets its status, but can't make
     if each(false, true) { stop(collector) }
     main_host().run_function(() => file_details.chmod("state", 0o555))
     expect decide(each("settle 1 delivered", "reject 1", "discard 2")) == 1
-    expect status().1.ends_with(" / 1 in doubt / 2") and reports() == [doubt_report]
+    expect status().1.ends_with(" / 1 in doubt / 2") and reports() == [doubt_report(1)]
   })
 }
 

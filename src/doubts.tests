@@ -1,6 +1,9 @@
 import io
 import server/scenarios { main_host, read_file, remove_file, run_command, wait, write_file }
-import ./site { Billing, FakeBilling, at_site, billed, hub_writes, reports, start_collector, stop }
+import ./site {
+  Billing, FakeBilling, at_site, billed, decide, doubt_report, hub_writes, reports, start_collector,
+  stop,
+}
 
 with scenarios, Billing = FakeBilling {}
 
@@ -12,15 +15,11 @@ fn kill_during_first_delivery(after: Duration) {
   collector.signal(:kill)
 }
 
-const doubt_report = "batch 1 is in doubt, so deliveries are on hold until it's settled"
-
-fn run_settle(arguments: Str) -> Int { run_command("settle {arguments} --state state").exit_code }
-
 test "the operator's answer ends a doubt, and each batch is billed once" {
   at_site(() => {
     (time, verdict) = each((500ms, "undelivered"), (1500ms, "delivered"))
     kill_during_first_delivery(time)
-    expect run_settle("1 {verdict}") == 0
+    expect decide("settle 1 {verdict}") == 0
     _ = start_collector()
     wait(5s)
     expect billed() == [1, 2] and reports() == ["the operator settled batch 1 as {verdict}"]
@@ -31,7 +30,7 @@ test "a settled batch's file is told from a new one, even if the operator took i
   at_site(() => {
     kill_during_first_delivery(1500ms)
     if each(false, true) { remove_file("state/queue/1") }
-    expect run_settle("1 delivered") == 0
+    expect decide("settle 1 delivered") == 0
     is_replaced = each(false, true)
     if is_replaced { write_file("spool/batch-1.dat", "readings A") }
     for _ in 0..2 {
@@ -46,11 +45,11 @@ test "a settled batch's file is told from a new one, even if the operator took i
 
 test "only the batch in doubt can be settled, and only once" {
   at_site(() => {
-    expect run_settle("1 delivered") == 1
+    expect decide("settle 1 delivered") == 1
     kill_during_first_delivery(1500ms)
-    expect run_settle("2 delivered") == 1 and run_settle("1 maybe") == 2
-    expect run_settle("1 delivered") == 0
-    expect run_settle("1 undelivered") == 1 and run_settle("2 delivered") == 1
+    expect decide("settle 2 delivered") == 1 and decide("settle 1 maybe") == 2
+    expect decide("settle 1 delivered") == 0
+    expect decide("settle 1 undelivered") == 1 and decide("settle 2 delivered") == 1
   })
 }
 
@@ -62,7 +61,7 @@ test "a failing batch can be settled, whether or not the collector is running" {
     wait(1s)
     is_stopped = each(false, true)
     if is_stopped { stop(collector) }
-    expect run_settle("1 delivered") == 0
+    expect decide("settle 1 delivered", limit: 1s) == 0  // It may have to wait for the command.
     remove_file("down")
     if is_stopped { _ = start_collector() }
     wait(5s)
@@ -109,7 +108,7 @@ test "a check that's added while a batch is failing is asked before the retry" {
 test "the operator's `undelivered` is enough for a retry, even if the check can't answer" {
   at_site(() => {
     kill_during_first_delivery(500ms)
-    expect run_settle("1 undelivered") == 0
+    expect decide("settle 1 undelivered") == 0
     write_file("down", "")
     collector = start_collector("--check ask")
     wait(2s)
@@ -139,9 +138,9 @@ test "a command that reaches billing and then times out isn't run again" {
       wait(200ms)
       remove_file("lingering")
       wait(1800ms)
-      expect billed() == [1] and reports() == [doubt_report]
+      expect billed() == [1] and reports() == [doubt_report(1)]
       stop(first)
-      expect run_settle("1 delivered") == 0
+      expect decide("settle 1 delivered") == 0
       _ = start_collector(options)
       wait(2s)
       expect billed() == [1, 2]
@@ -156,10 +155,10 @@ test "a doubt that's left for the operator is reported at once, and once in each
     first = start_collector("--timeout 5s")
     wait(each(1s, 6s, 1h))  // The command may time out while the collector is stopping.
     stop(first)
-    expect reports() == [doubt_report]
+    expect reports() == [doubt_report(1)]
     _ = start_collector()
     wait(each(1s, 1h))
-    expect reports() == [doubt_report, doubt_report]
+    expect reports() == [doubt_report(1), doubt_report(1)]
   })
 }
 
@@ -174,7 +173,7 @@ test "a doubt that can't be reported yet doesn't stop the collecting, and is rep
     expect read_file("state/queue/3") == "readings 3"
     main_host().run_function(() => io.remove("state/reports.log"))
     wait(10s)
-    expect reports() == [doubt_report]
+    expect reports() == [doubt_report(1)]
   })
 }
 
@@ -199,9 +198,9 @@ test "a decision first writes the line that an earlier one is owed" {
   at_site(() => {
     kill_during_first_delivery(500ms)
     main_host().run_function(() => io.make_folders("state/reports.log"))
-    expect run_settle("1 undelivered") == 1
+    expect decide("settle 1 undelivered") == 1
     main_host().run_function(() => io.remove("state/reports.log"))
-    expect run_settle("1 delivered") == 0
+    expect decide("settle 1 delivered") == 0
     expect reports() == [
       "the operator settled batch 1 as undelivered",
       "the operator settled batch 1 as delivered",

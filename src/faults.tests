@@ -5,8 +5,8 @@ import server/scenarios {
   main_host, power_loss, read_file, remove_file, run_command, wait, write_file,
 }
 import ./site {
-  Billing, FakeBilling, at_site, billed, hub_rotates, hub_saves, hub_writes, reports,
-  start_collector, start_decision, status, stop,
+  Billing, FakeBilling, at_site, billed, hub_rotates, hub_saves, hub_writes, names_in, reports,
+  start_collector, start_decision, status, stop, unchecked_report,
 }
 
 with scenarios, Billing = FakeBilling {}
@@ -17,8 +17,6 @@ fn recover(options: Str) {
   _ = start_collector(options)
   wait(40s)
 }
-
-fn names_in_aside() -> List<Text> { main_host().run_function(() => io.list_names("state/aside")) }
 
 test "whatever fails, with a check, each batch is billed once or else skipped and reported" {
   options = "--check ask --gap-timeout 2s --retry-delay 1s"
@@ -33,7 +31,7 @@ test "whatever fails, with a check, each batch is billed once or else skipped an
     hub_writes([2, 4])
     wait(5s)
     expect billed() == [1, 3, 4] and read_file("state/aside/2") == "readings 2"
-    expect names_in_aside() == ["2"]
+    expect names_in("state/aside") == ["2"]
     expect reports().has("skipped batch 2, still missing after the gap timeout")
   })
 }
@@ -56,7 +54,7 @@ test "whatever fails, with no check, each batch is billed once when the operator
     }
 
     recover(options)
-    expect billed() == [1, 3] and names_in_aside().is_empty()
+    expect billed() == [1, 3] and names_in("state/aside").is_empty()
     expect reports().has("skipped batch 2, still missing after the gap timeout")
   })
 }
@@ -97,7 +95,7 @@ test "whatever fails, with --rotated, no rotated batch is skipped, and a final n
     hub_rotates([2])
     wait(1s)
     expect billed() == [1, 2] and not reports().any(line => line.starts_with("skipped"))
-    expect names_in_aside() == ["2"] and read_file("state/aside/2") == "old"
+    expect names_in("state/aside") == ["2"] and read_file("state/aside/2") == "old"
   })
 }
 
@@ -114,7 +112,7 @@ test "whatever fails, each batch in aside/ is listed in reports.log, even if it'
     is_rotated = each(false, true)
     if is_rotated { hub_rotates([1]) }
     recover(options)
-    names = names_in_aside()
+    names = names_in("state/aside")
     expect names == ["1"] or (is_rotated and names.is_empty())
     expect reports().any(line => line.ends_with("set aside as state/aside/1")) == (names == ["1"])
   })
@@ -152,14 +150,9 @@ test "whatever fails, an old state folder's batches aren't set aside, and new fi
     main_host().run_function(() => io.save("spool/batch-2.dat", "readings B"))
     recover("")
     new_name = if unhashed.has(2) { "2.2" } else { "2" }
-    expect names_in_aside() == unhashed.map(number => "{number}") + [new_name]
+    expect names_in("state/aside") == unhashed.map(number => "{number}") + [new_name]
     expect read_file("state/aside/{new_name}") == "readings B" and billed().is_empty()
   })
-}
-
-fn unchecked_report(number: Int) -> Text {
-  "batch {number} can't be checked against the one that was delivered, "
-    + "and is set aside as state/aside/{number}"
 }
 
 // Runs a decision through faults, with or without a collector, and returns its exit code.
@@ -191,7 +184,7 @@ test "whatever fails, a settle or a reject has its line before more is sent, or 
     expect has_line or exit_code != 0
     expect (status().1 == "running / 1 in doubt / 2") != has_line
     is_aside = has_line and words == "reject 1"
-    expect names_in_aside().size == if is_aside { 1 } else { 0 }
+    expect names_in("state/aside").size == if is_aside { 1 } else { 0 }
     if is_aside { expect read_file("state/aside/1") == "readings 1" }
     expect read_file("state/queue/1") == if has_line { none } else { "readings 1" }
   })
@@ -209,7 +202,7 @@ test "whatever fails, a discarded batch is set aside and reported, or else is st
     recover(options)
     has_line = reports().has("the operator discarded batch 2, which is set aside as state/aside/2")
     expect has_line or exit_code != 0
-    expect names_in_aside().size == if has_line { 1 } else { 0 }
+    expect names_in("state/aside").size == if has_line { 1 } else { 0 }
     expect read_file(if has_line { "state/aside/2" } else { "state/queue/2" }) == "readings 2"
     hub_writes([1])
     wait(5s)

@@ -4,14 +4,11 @@ import io
 import system { FileTime }
 import server/scenarios { main_host, read_file, remove_file, wait, write_file }
 import ./site {
-  Billing, FakeBilling, at_site, billed, hub_rotates, hub_saves, hub_writes, reports,
-  start_collector, stop,
+  Billing, FakeBilling, at_site, billed, hub_rotates, hub_saves, hub_writes, names_in, reports,
+  start_collector, stop, unchecked_report,
 }
 
 with scenarios, Billing = FakeBilling { latency: 10ms }
-
-const unchecked_report =
-  "batch 1 can't be checked against the one that was delivered, and is set aside as state/aside/1"
 
 fn run_once(options: Str = "") {
   collector = start_collector(options)
@@ -39,8 +36,6 @@ fn date_from_now(name: Str, offset: Duration) {
   })
 }
 
-fn names_in_aside() -> List<Text> { main_host().run_function(() => io.list_names("state/aside")) }
-
 test "a rotated file is judged by its bytes after a run without --rotated, whatever its time is" {
   at_site(() => {
     hub_writes([1])
@@ -54,7 +49,7 @@ test "a rotated file is judged by its bytes after a run without --rotated, whate
     run_once("--rotated .1")
     expect billed() == [1, 2]
     if contents == "readings 1" {
-      expect reports().is_empty() and names_in_aside().is_empty()
+      expect reports().is_empty() and names_in("state/aside").is_empty()
     } else {
       expect read_file("state/aside/1") == contents
       expect reports()
@@ -73,8 +68,8 @@ test "a start on an empty spool forgets only the hashes that are more than 10,00
     run_on_empty_spool(options)
     for _ in 0..2 {
       run_once(options)
-      expect billed() == [1, 2, 10001] and names_in_aside() == ["1"]
-      expect reports()[1..] == [unchecked_report]
+      expect billed() == [1, 2, 10001] and names_in("state/aside") == ["1"]
+      expect reports()[1..] == [unchecked_report(1)]
     }
   })
 }
@@ -87,7 +82,7 @@ test "a start sets aside a file whose hash has been forgotten, whatever its name
     date_from_now("batch-1.dat", each(-365 * 24h, 1h))
     if each(true, false) { hub_rotates([1]) }
     run_once("--rotated .1")
-    expect billed() == [1] and reports() == [unchecked_report]
+    expect billed() == [1] and reports() == [unchecked_report(1)]
     expect read_file("state/aside/1") == "readings 1"
   })
 }
@@ -99,7 +94,7 @@ test "the size and the time that an earlier release noted don't stand in for a h
     stat = main_host().run_function(() => io.stat("spool/batch-1.dat")) else panic("it's there")
     write_file("state/sent/1", "size {stat.size}, modified {stat.modified}\n")
     run_once()
-    expect reports() == [unchecked_report]
+    expect reports() == [unchecked_report(1)]
   })
 }
 
@@ -113,7 +108,7 @@ test "a file that can't be checked gets that report, even if it has to wait for 
     wait(5s)
     main_host().run_function(() => io.remove("state/reports.log"))
     wait(2m)
-    expect reports() == [unchecked_report]
+    expect reports() == [unchecked_report(1)]
   })
 }
 

@@ -5,7 +5,8 @@ import server/scenarios {
   write_file,
 }
 import ./site {
-  Billing, FakeBilling, at_site, billed, hub_rotates, hub_writes, reports, start_collector, stop,
+  Billing, FakeBilling, at_site, billed, hub_rotates, hub_writes, names_in, reports,
+  start_collector, stop,
 }
 
 with scenarios, Billing = FakeBilling {}
@@ -378,7 +379,7 @@ test "new readings that came under delivered numbers while the collector was dow
         "batch 1 arrived again after it was delivered, and is set aside as state/aside/1",
         "batch 2 arrived again after it was delivered, and is set aside as state/aside/2",
       ]
-      expect main_host().run_function(() => io.list_names("state/aside")) == ["1", "2"]
+      expect names_in("state/aside") == ["1", "2"]
     }
 
     expect read_file("state/aside/1") == "readings A"

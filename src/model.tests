@@ -3,8 +3,8 @@
 import io
 import server/scenarios { HostProcess, main_host, power_loss, remove_file, wait, write_file }
 import ./site {
-  Billing, FakeBilling, at_site, billed, hub_rotates, hub_writes, reports, start_collector,
-  start_decision, status,
+  Billing, FakeBilling, at_site, billed, decide, hub_rotates, hub_writes, names_in, reports,
+  start_collector, start_decision, status, stop,
 }
 
 // The model counts in minutes, beside which the collector's own work takes no time.
@@ -223,7 +223,7 @@ fn reported_skips() -> List<Int> {
 }
 
 fn numbers_in(folder: Path) -> Set<Int> {
-  Set.of(main_host().run_function(() => io.list_names(folder)).filter_map(name => name.to_int()))
+  Set.of(names_in(folder).filter_map(name => name.to_int()))
 }
 
 // The site and its model, which take each step together.

@@ -1,14 +1,7 @@
 import system { FakeDisk }
-import ./ledger { Ledger }
+import ./store { used_store }
 
 with Fs, Disk, FileInfo, FileControl = FakeDisk.new()
-
-fn used_store() -> Store {
-  io.make_folders("state")
-  state = Store.open("state")
-  state.save(Ledger.new(1))
-  state
-}
 
 fn decision_on(number: Number) -> Decision {
   Decision { number, choice: :settle(:delivered), retries: 0 }
@@ -37,7 +30,7 @@ test "a request whose maker has gone is dropped and cleared away" {
   if each(false, true) { posted.remove() } else { _ = take posted }
   expect waiting(state).is_empty()
   late[0].answer(state, :done)
-  expect io.list_names("state") == ["lock", "state.json"]
+  expect io.list_names("state") == ["aside", "lock", "queue", "sent", "state.json"]
 }
 
 test "an answer that was cut short is no answer, and can be given again" {

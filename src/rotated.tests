@@ -1,14 +1,12 @@
 // The whole program with --rotated.
 import io
-import server/scenarios { main_host, read_file, run_command, remove_file, wait, write_file }
+import server/scenarios { main_host, read_file, remove_file, run_command, wait, write_file }
 import ./site {
-  Billing, FakeBilling, at_site, billed, hub_rotates, hub_saves, hub_writes, reports, decide,
-  start_collector, status, stop,
+  Billing, FakeBilling, at_site, billed, decide, hub_rotates, hub_saves, hub_writes, names_in,
+  reports, start_collector, status, stop,
 }
 
 with scenarios, Billing = FakeBilling { latency: 10ms }
-
-fn names_in(folder: Path) -> List<Text> { main_host().run_function(() => io.list_names(folder)) }
 
 fn is_all_quiet() -> Bool { reports().is_empty() and names_in("state/aside").is_empty() }
 

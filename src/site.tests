@@ -105,6 +105,19 @@ pub fn reports() -> List<Text> {
   (read_file("state/reports.log") else "").lines().filter_map(line => copy line.cut(' ').1)
 }
 
+pub fn doubt_report(number: Int) -> Text {
+  "batch {number} is in doubt, so deliveries are on hold until it's settled"
+}
+
+pub fn unchecked_report(number: Int) -> Text {
+  "batch {number} can't be checked against the one that was delivered, "
+    + "and is set aside as state/aside/{number}"
+}
+
+pub fn names_in(folder: Path) -> List<Text> {
+  main_host().run_function(() => io.list_names(folder))
+}
+
 // The exit code of `status`, and its lines without their labels.
 pub fn status() -> (Int, Text) {
   result = run_command("status --state state")
@@ -113,5 +126,7 @@ pub fn status() -> (Int, Text) {
 
 pub fn start_decision(words: Str) -> HostProcess { start_command("{words} --state state") }
 
-// Returns its exit code, or none if it doesn't end at once.
-pub fn decide(words: Str) -> Int? { start_decision(words).wait_for_exit(200ms) }
+// Returns its exit code, or none if it doesn't end in time.
+pub fn decide(words: Str, limit: Duration = 200ms) -> Int? {
+  start_decision(words).wait_for_exit(limit)
+}

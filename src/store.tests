@@ -3,7 +3,7 @@ import system { FakeDisk, FakeLog }
 
 with Fs, Disk, FileInfo, FileControl = FakeDisk.new(), Log = FakeLog.new()
 
-fn used_store() -> Store {
+pub fn used_store() -> Store {
   io.make_folders("state")
   opened = Store.open("state")
   opened.save(Ledger.new(7))
