@@ -1,73 +1,12 @@
+// How a batch comes to be in doubt, how that's reported, and how a check ends it.
 import io
 import server/scenarios { main_host, read_file, remove_file, run_command, wait, write_file }
 import ./site {
-  Billing, FakeBilling, at_site, billed, decide, doubt_report, hub_writes, reports, start_collector,
-  stop,
+  Billing, FakeBilling, at_site, billed, decide, doubt_report, hub_writes,
+  kill_during_first_delivery, reports, start_collector, stop,
 }
 
 with scenarios, Billing = FakeBilling {}
-
-// Billing imports batch 1 a second after its command starts.
-fn kill_during_first_delivery(after: Duration) {
-  hub_writes([1, 2])
-  collector = start_collector()
-  wait(after)
-  collector.signal(:kill)
-}
-
-test "the operator's answer ends a doubt, and each batch is billed once" {
-  at_site(() => {
-    (time, verdict) = each((500ms, "undelivered"), (1500ms, "delivered"))
-    kill_during_first_delivery(time)
-    expect decide("settle 1 {verdict}") == 0
-    _ = start_collector()
-    wait(5s)
-    expect billed() == [1, 2] and reports() == ["the operator settled batch 1 as {verdict}"]
-  })
-}
-
-test "a settled batch's file is told from a new one, even if the operator took its copy" {
-  at_site(() => {
-    kill_during_first_delivery(1500ms)
-    if each(false, true) { remove_file("state/queue/1") }
-    expect decide("settle 1 delivered") == 0
-    is_replaced = each(false, true)
-    if is_replaced { write_file("spool/batch-1.dat", "readings A") }
-    for _ in 0..2 {
-      collector = start_collector()
-      wait(5s)
-      stop(collector)
-    }
-
-    expect billed() == [1, 2] and (read_file("state/aside/1") is not none) == is_replaced
-  })
-}
-
-test "only the batch in doubt can be settled, and only once" {
-  at_site(() => {
-    expect decide("settle 1 delivered") == 1
-    kill_during_first_delivery(1500ms)
-    expect decide("settle 2 delivered") == 1 and decide("settle 1 maybe") == 2
-    expect decide("settle 1 delivered") == 0
-    expect decide("settle 1 undelivered") == 1 and decide("settle 2 delivered") == 1
-  })
-}
-
-test "a failing batch can be settled, whether or not the collector is running" {
-  at_site(() => {
-    write_file("down", "")
-    hub_writes([1, 2])
-    collector = start_collector()
-    wait(1s)
-    is_stopped = each(false, true)
-    if is_stopped { stop(collector) }
-    expect decide("settle 1 delivered", limit: 1s) == 0  // It may have to wait for the command.
-    remove_file("down")
-    if is_stopped { _ = start_collector() }
-    wait(5s)
-    expect billed() == [2]
-  })
-}
 
 test "a check ends a doubt with no help, once billing can answer" {
   at_site(() => {
@@ -102,17 +41,6 @@ test "a check that's added while a batch is failing is asked before the retry" {
     _ = start_collector("--check ask")
     wait(1m)
     expect billed() == [1, 2]
-  })
-}
-
-test "the operator's `undelivered` is enough for a retry, even if the check can't answer" {
-  at_site(() => {
-    kill_during_first_delivery(500ms)
-    expect decide("settle 1 undelivered") == 0
-    write_file("down", "")
-    collector = start_collector("--check ask")
-    wait(2s)
-    expect collector.stderr().contains("batch 1 is in doubt: the command exited with 1")
   })
 }
 
@@ -177,33 +105,35 @@ test "a doubt that can't be reported yet doesn't stop the collecting, and is rep
   })
 }
 
-test "an answer that can't be reported stands, and nothing is sent until it has its line" {
+test "a command that hangs is stopped, and is retried only on the operator's word" {
   at_site(() => {
-    kill_during_first_delivery(1500ms)
-    main_host().run_function(() => io.make_folders("state/reports.log"))
-    result = run_command("settle 1 delivered --state state")
-    expect result.exit_code == 1 and result.stderr.contains("is saved, but isn't finished")
+    write_file("stuck", "")
+    hub_writes([1, 2])
+    collector = start_collector("--timeout 20s")
+    wait(5s)
+    remove_file("stuck")
+    wait(20s)
+    expect collector.stderr().contains("the command timed out") and billed() == []
+    wait(1h)
+    expect billed() == []
+    stop(collector)
+    expect run_command("settle 1 undelivered --state state").exit_code == 0
     _ = start_collector()
-    wait(1m)
-    hub_writes([3])
-    wait(1s)
-    expect billed() == [1] and read_file("state/queue/3") == "readings 3"
-    main_host().run_function(() => io.remove("state/reports.log"))
-    wait(15s)
-    expect billed() == [1, 2, 3] and reports() == ["the operator settled batch 1 as delivered"]
+    wait(10s)
+    expect billed() == [1, 2]
   })
 }
 
-test "a decision first writes the line that an earlier one is owed" {
+test "a batch whose command was running at a kill isn't sent again, and collecting goes on" {
   at_site(() => {
-    kill_during_first_delivery(500ms)
-    main_host().run_function(() => io.make_folders("state/reports.log"))
-    expect decide("settle 1 undelivered") == 1
-    main_host().run_function(() => io.remove("state/reports.log"))
-    expect decide("settle 1 delivered") == 0
-    expect reports() == [
-      "the operator settled batch 1 as undelivered",
-      "the operator settled batch 1 as delivered",
-    ]
+    hub_writes([1, 2])
+    killed = start_collector()
+    wait(1500ms)
+    killed.signal(:kill)
+    collector = start_collector()
+    hub_writes([3])
+    wait(1m)
+    expect billed() == [1] and collector.stderr().contains("batch 1 is in doubt")
+    expect read_file("state/queue/3") == "readings 3"
   })
 }

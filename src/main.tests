@@ -39,25 +39,6 @@ test "a failing batch is retried, and holds up the later ones even once they're 
   })
 }
 
-test "a command that hangs is stopped, and is retried only on the operator's word" {
-  at_site(() => {
-    write_file("stuck", "")
-    hub_writes([1, 2])
-    collector = start_collector("--timeout 20s")
-    wait(5s)
-    remove_file("stuck")
-    wait(20s)
-    expect collector.stderr().contains("the command timed out") and billed() == []
-    wait(1h)
-    expect billed() == []
-    stop(collector)
-    expect run_command("settle 1 undelivered --state state").exit_code == 0
-    _ = start_collector()
-    wait(10s)
-    expect billed() == [1, 2]
-  })
-}
-
 test "stopping at any moment repeats nothing and loses nothing" {
   at_site(() => {
     hub_writes([1, 2])
@@ -112,20 +93,6 @@ test "stopping on a full disk is an error, and the unrecorded batch isn't sent a
     second = start_collector()
     wait(1m)
     expect billed() == [1] and second.stderr().contains("batch 1 is in doubt")
-  })
-}
-
-test "a batch whose command was running at a kill isn't sent again, and collecting goes on" {
-  at_site(() => {
-    hub_writes([1, 2])
-    killed = start_collector()
-    wait(1500ms)
-    killed.signal(:kill)
-    collector = start_collector()
-    hub_writes([3])
-    wait(1m)
-    expect billed() == [1] and collector.stderr().contains("batch 1 is in doubt")
-    expect read_file("state/queue/3") == "readings 3"
   })
 }
 

@@ -2,7 +2,9 @@
 import io
 import system
 import tasks
-import server/scenarios { HostProcess, main_host, read_file, run_command, start_command }
+import server/scenarios {
+  HostProcess, main_host, read_file, remove_file, run_command, start_command, wait, write_file,
+}
 import ./main
 
 // Billing is on another machine, so no fault at the site makes it forget a batch.
@@ -105,6 +107,9 @@ pub fn reports() -> List<Text> {
   (read_file("state/reports.log") else "").lines().filter_map(line => copy line.cut(' ').1)
 }
 
+pub const settled_report = "the operator settled batch 1 as delivered"
+pub const rejected_report = "the operator rejected batch 1, which is set aside as state/aside/1"
+
 pub fn doubt_report(number: Int) -> Text {
   "batch {number} is in doubt, so deliveries are on hold until it's settled"
 }
@@ -129,4 +134,22 @@ pub fn start_decision(words: Str) -> HostProcess { start_command("{words} --stat
 // Returns its exit code, or none if it doesn't end in time.
 pub fn decide(words: Str, limit: Duration = 200ms) -> Int? {
   start_decision(words).wait_for_exit(limit)
+}
+
+// Billing imports batch 1 a second after its command starts.
+pub fn kill_during_first_delivery(after: Duration) {
+  hub_writes([1, 2])
+  collector = start_collector()
+  wait(after)
+  collector.signal(:kill)
+}
+
+// Billing has batch 1, whose command exited with 143, and batch 2 is held.
+pub fn collector_in_doubt(options: Str = "") -> HostProcess {
+  write_file("unclear", "")
+  hub_writes([1, 2])
+  collector = start_collector(options)
+  wait(2500ms)
+  remove_file("unclear")
+  collector
 }
