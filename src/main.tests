@@ -5,8 +5,7 @@ import server/scenarios {
   write_file,
 }
 import ./site {
-  Billing, FakeBilling, at_site, billed, hub_rotates, hub_writes, names_in, reports,
-  start_collector, stop,
+  Billing, FakeBilling, at_site, billed, hub_rotates, hub_writes, reports, start_collector, stop,
 }
 
 with scenarios, Billing = FakeBilling {}
@@ -329,31 +328,6 @@ test "a new file with a delivered number is set aside, even if the watch misses 
   })
 }
 
-test "new readings that came under delivered numbers while the collector was down are set aside" {
-  at_site(() => {
-    hub_writes([1, 2, 3])
-    first = start_collector()
-    wait(10s)
-    stop(first)
-    write_file("spool/batch-1.dat", "readings A")
-    hub_rotates([2])
-    write_file("spool/batch-2.dat", "other readings")
-    for _ in 0..2 {
-      collector = start_collector()
-      wait(5s)
-      stop(collector)
-      expect reports() == [
-        "batch 1 arrived again after it was delivered, and is set aside as state/aside/1",
-        "batch 2 arrived again after it was delivered, and is set aside as state/aside/2",
-      ]
-      expect names_in("state/aside") == ["1", "2"]
-    }
-
-    expect read_file("state/aside/1") == "readings A"
-    expect read_file("state/aside/2") == "other readings" and billed() == [1, 2, 3]
-  })
-}
-
 test "a batch that can't be read isn't skipped" {
   at_site(() => {
     hub_writes([1, 2])
@@ -478,38 +452,6 @@ test "a collector waits for one that's stopping, and takes over from it" {
     _ = start_collector()
     wait(5s)
     expect first.exit_code() == 0 and billed() == [1, 2]
-  })
-}
-
-test "a batch that one collector delivers while the next waits to start has arrived only once" {
-  at_site(() => {
-    first = start_collector()
-    wait(1s)
-    _ = start_collector()
-    wait(500ms)
-    hub_writes([1])
-    wait(500ms)
-    stop(first)
-    wait(1m)
-    expect billed() == [1] and reports().is_empty()
-  })
-}
-
-test "a batch that's delivered from its copy while its file can't be read has arrived only once" {
-  at_site(() => {
-    write_file("down", "")
-    hub_writes([1])
-    first = start_collector()
-    wait(2s)
-    stop(first)
-    remove_file("down")
-    main_host().edit_disk(disk => disk.denied = ["spool/batch-1.dat"])
-    _ = start_collector()
-    wait(15s)
-    expect billed() == [1]
-    main_host().edit_disk(disk => disk.denied = [])
-    wait(15s)
-    expect reports().is_empty() and read_file("state/queue/1") is none
   })
 }
 

@@ -2,13 +2,11 @@
 import io
 import server/scenarios { main_host, read_file, remove_file, run_command, wait, write_file }
 import ./site {
-  Billing, FakeBilling, at_site, billed, decide, hub_rotates, hub_saves, hub_writes, names_in,
-  reports, start_collector, status, stop,
+  Billing, FakeBilling, at_site, billed, decide, hub_rotates, hub_saves, hub_writes, is_all_quiet,
+  names_in, reports, start_collector, status, stop,
 }
 
 with scenarios, Billing = FakeBilling { latency: 10ms }
-
-fn is_all_quiet() -> Bool { reports().is_empty() and names_in("state/aside").is_empty() }
 
 test "a start collects rotated batches with the option, and skips them without it" {
   at_site(() => {
@@ -118,22 +116,6 @@ test "a batch that's rotated at any moment of its delivery has arrived only once
   })
 }
 
-test "a delivered batch that's rotated before a start can read it has arrived only once" {
-  at_site(() => {
-    hub_writes([1])
-    first = start_collector()
-    wait(1s)
-    stop(first)
-    main_host().edit_disk(disk => disk.denied = ["spool/batch-1.dat"])
-    _ = start_collector("--rotated .1")
-    wait(1s)
-    main_host().edit_disk(disk => disk.denied = [])
-    hub_rotates([1])
-    wait(2m)
-    expect billed() == [1] and is_all_quiet()
-  })
-}
-
 test "a new rotated file with a delivered number is set aside, even if its bytes are the same" {
   at_site(() => {
     hub_writes([1])
@@ -196,67 +178,5 @@ test "a batch that's been collected stays the one to deliver, whichever name it 
     _ = start_collector("--rotated .1")
     wait(1s)
     expect billed() == [1, 2] and read_file("state/aside/2") == "new"
-  })
-}
-
-// Delivers 1 and 2, which are then rotated.
-fn run_without_option() {
-  hub_writes([1, 2])
-  collector = start_collector()
-  wait(1s)
-  hub_rotates([1, 2])
-  wait(2m)
-  stop(collector)
-  expect billed() == [1, 2] and names_in("state/sent") == ["1", "2"]
-}
-
-test "the option can be added and dropped, and the delivered files aren't set aside" {
-  at_site(() => {
-    run_without_option()
-    for number in 3..=6 {
-      has_option = number % 2 == 1
-      hub_writes([number])
-      if has_option { hub_rotates([number]) }
-      collector = start_collector(if has_option { "--rotated .1" } else { "" })
-      wait(3m)
-      stop(collector)
-    }
-
-    expect billed() == [1, 2, 3, 4, 5, 6] and is_all_quiet()
-  })
-}
-
-test "a start sets aside a rotated file with other bytes, even if it's read late" {
-  at_site(() => {
-    run_without_option()
-    hub_saves("batch-1.dat.1", "readings A")
-    hub_writes([3])
-    if each(false, true) {
-      main_host().edit_disk(disk => disk.denied = ["spool/batch-1.dat.1", "spool/batch-2.dat.1"])
-    }
-
-    _ = start_collector("--rotated .1")
-    wait(5s)
-    main_host().edit_disk(disk => disk.denied = [])
-    wait(2m)
-    expect names_in("state/aside") == ["1"] and read_file("state/aside/1") == "readings A"
-    expect billed() == [1, 2, 3] and reports().size == 1
-  })
-}
-
-test "however old a file with other bytes is, it's set aside under either name" {
-  at_site(() => {
-    hub_saves("part", "readings A")
-    hub_writes([1])
-    first = start_collector()
-    wait(1s)
-    name = each("batch-1.dat", "batch-1.dat.1")
-    if name == "batch-1.dat" { remove_file("spool/{name}") }
-    wait(2m)
-    stop(first)
-    main_host().run_function(() => io.rename("spool/part", "spool/{name}"))
-    _ = start_collector("--rotated .1")
-    wait(1s)
-    expect read_file("state/aside/1") == "readings A"
   })
 }

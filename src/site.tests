@@ -123,6 +123,8 @@ pub fn names_in(folder: Path) -> List<Text> {
   main_host().run_function(() => io.list_names(folder))
 }
 
+pub fn is_all_quiet() -> Bool { reports().is_empty() and names_in("state/aside").is_empty() }
+
 // The exit code of `status`, and its lines without their labels.
 pub fn status() -> (Int, Text) {
   result = run_command("status --state state")
