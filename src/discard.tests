@@ -2,7 +2,7 @@
 import io
 import server/scenarios { main_host, read_file, remove_file, wait, write_file }
 import ./site {
-  Billing, FakeBilling, at_site, billed, decide, hub_writes, reports, start_collector,
+  Billing, FakeBilling, at_site, billed, decide, hub_saves, hub_writes, reports, start_collector,
   start_decision, status, stop,
 }
 
@@ -97,5 +97,24 @@ test "a new file that comes while a discard is owed its line isn't taken for the
     _ = start_collector()
     wait(10s)
     expect billed() == [1, 2] and read_file("state/aside/2") == "a stray"
+  })
+}
+
+test "a discard makes way for the rotated file that a start had set aside" {
+  at_site(() => {
+    hub_saves("batch-3.dat", "readings A")
+    hub_saves("batch-3.dat.1", "readings 3")
+    first = start_collector("--rotated .1")
+    wait(1s)
+    expect read_file("state/aside/3") == "readings 3"
+    expect decide("discard 3") == 0 and read_file("state/aside/3.2") == "readings A"
+    expect status() == (0, "running / 1 missing / 3")
+    hub_writes([1, 2])
+    wait(10s)
+    expect billed() == [1, 2, 3]
+    stop(first)
+    _ = start_collector("--rotated .1")
+    wait(2m)
+    expect reports().size == 2
   })
 }

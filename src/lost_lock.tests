@@ -5,8 +5,8 @@ import server/scenarios {
   HostProcess, main_host, read_file, remove_file, set_disk_fault, start_command, wait, write_file,
 }
 import ./site {
-  Billing, FakeBilling, at_site, billed, decide, hub_writes, reports, start_collector,
-  start_decision, status,
+  Billing, FakeBilling, at_site, billed, decide, hub_writes, rejected_report, reports,
+  start_collector, start_decision, status,
 }
 import ./store
 
@@ -101,7 +101,31 @@ test "a decision doesn't take a collector that has lost its lock for a stopped o
     waiting = start_decision("reject 1")
     expect waiting.wait_for_exit(300ms) is none and collector.wait_for_exit(1s) == 1
     expect waiting.wait_for_exit(1s) == 0
-    expect reports() == ["the operator rejected batch 1, which is set aside as state/aside/1"]
+    expect reports() == [rejected_report]
+  })
+}
+
+test "a decision that's given just as a pausing collector loses its lock takes effect" {
+  at_site(() => {
+    write_file("down", "")
+    hub_writes([1, 3])
+    collector = start_collector("--retry-delay 10m")
+    wait(5s)
+    lose_lock(:removed)
+    expect decide("reject 1") == 0 and collector.wait_for_exit(1s) == 1
+    expect reports() == [rejected_report] and status() == (3, "stopped / 2 missing / 3")
+  })
+}
+
+test "a collector whose folder is removed after a delivery says so, and doesn't make it again" {
+  at_site(() => {
+    hub_writes([1])
+    collector = start_collector()
+    wait(5s)
+    expect status() == (0, "running / 2 awaited / none")
+    main_host().run_function(() => io.remove_tree("state"))
+    expect collector.wait_for_exit(1m) == 1 and collector.stderr().contains("removed or replaced")
+    expect not main_host().run_function(() => io.exists("state")) and status().0 == 1
   })
 }
 

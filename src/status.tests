@@ -112,18 +112,21 @@ test "a gap is unskippable only by the --max-skip of a collector that's running"
 fn make_folder(path: Path) { main_host().run_function(() => io.make_folders(path)) }
 fn remove_folder(path: Path) { main_host().run_function(() => io.remove(path)) }
 
+fn rename_in_while_open(number: Int) -> io.File {
+  main_host().run_function(() => {
+    file = io.open_to_write("spool/part")
+    file.add("readings {number}")
+    io.rename("spool/part", "spool/batch-{number}.dat")
+    file
+  })
+}
+
 test "a batch that can't be copied, and a skip that can't be reported, each stall the collector" {
   with Billing = FakeBilling { latency: 10ms } {
     at_site(() => {
       _ = start_collector("--gap-timeout 500ms --retry-delay 200ms")
       wait(1s)
-      writer = main_host().run_function(() => {
-        file = io.open_to_write("spool/part")
-        file.add("readings 1")
-        io.rename("spool/part", "spool/batch-1.dat")
-        file
-      })
-
+      writer = rename_in_while_open(1)
       wait(1s)
       expect status() == (3, "running / 1 stalled / none")
       _ = take writer
@@ -137,6 +140,25 @@ test "a batch that can't be copied, and a skip that can't be reported, each stal
       wait(1s)
       expect billed() == [1, 3] and status() == (0, "running / 4 awaited / none")
       expect reports() == ["skipped batch 2, still missing after the gap timeout"]
+    })
+  }
+}
+
+test "a batch that can't be copied is a stall only once the gap below it has been skipped" {
+  with Billing = FakeBilling { latency: 10ms } {
+    at_site(() => {
+      collector = start_collector("--gap-timeout 1s --retry-delay 200ms")
+      wait(1s)
+      writer = rename_in_while_open(2)
+      wait(300ms)
+      expect status() == (0, "running / 1 awaited / none")
+      wait(1700ms)
+      expect reports() == ["skipped batch 1, still missing after the gap timeout"]
+      expect status() == (3, "running / 2 stalled / none")
+      expect billed() == [] and not collector.stderr().contains("the command")
+      _ = take writer
+      wait(1s)
+      expect billed() == [2] and status() == (0, "running / 3 awaited / none")
     })
   }
 }
