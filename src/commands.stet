@@ -3,6 +3,7 @@ import children
 import cli
 import exec
 import io
+import net
 import tasks
 import ./ledger { Verdict }
 import ./names { Number }
@@ -65,7 +66,6 @@ pub fn Commands.new(programs: Programs, orphans: Orphans, sent_up_to: ProofOnly<
 pub fn Commands.can_check(self) -> Bool { @programs.check is not none }
 pub fn Commands.is_idle(self) -> Bool { @running.is_empty() }
 
-// A command that can't be started ends like any other, by way of `next_ending`.
 pub fn Commands.start_delivery(edit self, number: Number, file: Str, state: Store) {
   require @is_idle()
   proved require @is_clear
@@ -77,21 +77,9 @@ pub fn Commands.start_delivery(edit self, number: Number, file: Str, state: Stor
   // The command finds its file whichever folder it changes to.
   proved require file.starts_with("/")
 
-  @orphans.spare_all()
-  @is_clear = false
   @sent_up_to = proof_only(number)
   program = @programs.deliver.setting()
-  started = start("{program} {exec.any_argument(file)} {number}", :inherit, state)
-  _ = @running.add((:deliver, number), started, @programs.timeout, exec.StopOptions { grace })
-}
-
-// A path that's absolute already stays as the operator wrote it.
-pub fn absolute(file: Path) -> Text {
-  claim if succeeds { result.starts_with("/") }
-
-  given = file.display()
-  path = if given.starts_with("/") { given } else { io.real_path(file) }
-  if path.starts_with("/") { path } else { fail io.error(file, :invalid) }
+  @launch(:deliver, number, "{program} {exec.any_argument(file)} {number}", state)
 }
 
 pub fn Commands.start_check(edit self, number: Number, state: Store) {
@@ -103,12 +91,17 @@ pub fn Commands.start_check(edit self, number: Number, state: Store) {
   // Nothing that an earlier check printed is taken for this one's answer.
   claim @answer.is_empty() and not @is_clear
 
+  @answer.clear()
+  program = @programs.check?.setting() else panic("`can_check` says that there's a program")
+  @launch(:check, number, "{program} {number}", state)
+}
+
+// A command that can't be started ends like any other, by way of `next_ending`.
+fn Commands.launch(edit self, job: Job, number: Number, command: Command, state: Store) {
   @orphans.spare_all()
   @is_clear = false
-  program = @programs.check?.setting() else panic("`can_check` says that there's a program")
-  started = start("{program} {number}", :pipe, state)
-  @answer.clear()
-  _ = @running.add((:check, number), started, @programs.timeout, exec.StopOptions { grace })
+  started = start(command, if job is :check { :pipe } else { :inherit }, state)
+  _ = @running.add((job, number), started, @programs.timeout, exec.StopOptions { grace })
 }
 
 fn start(command: Command, output: exec.Stdio, state: Store) -> exec.StartResult {
@@ -125,14 +118,8 @@ fn start(command: Command, output: exec.Stdio, state: Store) -> exec.StartResult
   // They've just been seen to be the ones that another collector would find.
   claim before exec.start(_, _) { last Store.check_locks returned _ }
 
-  shared_file = match Exec.from_file(state.file_lock.file, 0) {
-    :ok(conn) => conn
-    :failed(reason) => return :failed(reason)
-  }
-
-  shared_folder = match Exec.from_file(state.folder_lock.file, 0) {
-    :ok(conn) => conn
-    :failed(reason) => return :failed(reason)
+  (shared_file, shared_folder) = (share(state.file_lock), share(state.folder_lock)) catch reason {
+    return :failed(reason)
   }
 
   options = exec.Start {
@@ -149,6 +136,13 @@ fn start(command: Command, output: exec.Stdio, state: Store) -> exec.StartResult
     state.check_locks() catch _ { return :failed(:changed) }
     exec.start(command, options)
   })
+}
+
+fn share(lock: io.Lock) -> net.Conn {
+  match Exec.from_file(lock.file, 0) {
+    :ok(conn) => conn
+    :failed(reason) => fail reason
+  }
 }
 
 // Kills whatever the last command left running. No other can start until this has worked.
@@ -282,6 +276,15 @@ spec fn answered(status: exec.ExitStatus, output: [u8], word: Str) -> Bool {
 fn check_verdict(status: exec.ExitStatus, answer: [u8]) -> Verdict? {
   if status is not :exited(0) or answer.size > max_answer_bytes { return none }
   Verdict.from_name(try answer.trim().utf8())
+}
+
+// A path that's absolute already stays as the operator wrote it.
+pub fn absolute(file: Path) -> Text {
+  claim if succeeds { result.starts_with("/") }
+
+  given = file.display()
+  path = if given.starts_with("/") { given } else { io.real_path(file) }
+  if path.starts_with("/") { path } else { fail io.error(file, :invalid) }
 }
 
 fn describe(status: exec.ExitStatus) -> LogLine {
