@@ -14,6 +14,7 @@ import ./ledger { Gap, Ledger, Ruling, moves_on }
 import ./names { Naming, Number }
 import ./orphans { Orphans }
 import ./presence { Presence }
+import ./report_log
 import ./requests { Doorbell }
 import ./store { Store }
 
@@ -448,12 +449,12 @@ fn Collector.report_skips(edit self) {
   // The gap that's marked as reported is the one that the report has just named.
   claim before Ledger.record_report(record) {
     record.unreported() is some(gap)
-      and last Store.report(_, line) returned _
+      and last report_log.write(_, line) returned _
       and line == skip_report(gap)
   }
 
   while @ledger.unreported() is some(gap) {
-    @persist(() => @store.report(skip_report(gap)))
+    @persist(() => report_log.write(@store, skip_report(gap)))
     @ledger.record_report()
     @save()
   }

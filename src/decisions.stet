@@ -7,6 +7,7 @@ import tasks
 import ./ledger { Effect, Ledger, Ruling }
 import ./names { Number }
 import ./presence
+import ./report_log
 import ./requests { Answer, Choice, Decision, Posted }
 import ./store { Store }
 
@@ -225,14 +226,14 @@ pub fn do_duty(edit record: Ledger, state: Store) {
           and number == ruling.number
           and ruling.aside_name() == name
       } else {
-        last Store.report(_, line) returned _ and line == line_for(ruling, state)
+        last report_log.write(_, line) returned _ and line == line_for(ruling, state)
       }
   }
 
   ruling = record.unfinished() else return
   match (record.duty, ruling.aside_name()) {
     (some(:move_copy), some(name)) => state.move_aside(ruling.number, name)
-    else => state.report(line_for(ruling, state))
+    else => report_log.write(state, line_for(ruling, state))
   }
 
   record.record_duty()

@@ -1,6 +1,7 @@
 // Tells the operator about whatever holds a batch until they act, once in each run.
 import tasks
 import ./names { Number }
+import ./report_log
 import ./store { Store }
 
 pub type Hold = in_doubt(Number) | too_far_ahead(Number)
@@ -40,7 +41,7 @@ fn is_about(hold: Hold, number: Number) -> Bool {
 // A report that can't be written mustn't stop the collecting, so it's left for the next call.
 pub fn Holds.catch_up(edit self, state: Store) {
   while @unreported.first() is some(hold) {
-    tasks.uncanceled(forever, () => state.report(line_for(hold))) catch e {
+    tasks.uncanceled(forever, () => report_log.write(state, line_for(hold))) catch e {
       return Log.line("that can't be added to reports.log yet: {e}")
     }
 

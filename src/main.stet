@@ -10,6 +10,7 @@ import ./decisions
 import ./ledger { Verdict }
 import ./names { Naming, Number }
 import ./presence
+import ./report_log
 import ./requests { Choice }
 import ./signs
 import ./status { Status }
@@ -51,7 +52,7 @@ claim never uses files except [
   store.Store.free_aside_name,
   store.Store.move_aside,
   store.Store.finish_setting_aside,
-  store.Store.report,
+  report_log.write,
 ]
 
 // Only these answer a decision, and their claims say when.

@@ -8,6 +8,7 @@ import system
 import ./fingerprints
 import ./ledger { Ledger }
 import ./names { Number }
+import ./report_log
 
 // After a kill, the lock is held until the commands that were running have died too.
 const lock_wait = 5s
@@ -85,7 +86,6 @@ fn is_at(lock: io.Lock, path: Path) -> Bool {
 pub fn lock_file(top: Path) -> Path { "{top}/{lock_name}" }
 pub fn state_file(top: Path) -> Path { "{top}/state.json" }
 fn queue(top: Path) -> Path { "{top}/queue" }
-fn Store.reports_file(self) -> Path { "{@top}/reports.log" }
 fn Store.aside(self) -> Path { "{@top}/aside" }
 fn Store.sent(self) -> Path { "{@top}/sent" }
 fn Store.sent_file(self, number: Number) -> Path { "{@sent()}/{number}" }
@@ -293,25 +293,9 @@ pub fn Store.finish_setting_aside(self) {
 fn Store.report_aside(self, name: Str, line: LogLine) {
   claim before io.rename_new(_, _, _) { io.append_lines returned _ }
 
-  // These can come in bulk, so this is cheaper than `report`.
-  Log.line(line)
-  io.append_lines(@reports_file(), with_time(line))
+  report_log.append(self, line)
   io.rename_new(@unreported_file(name), @aside_file(name))
 }
-
-// Logs a line, and adds it to reports.log, which lasts even if nobody keeps the log. This writes a
-// new copy of the file, since after a failed sync even a successful append may not be durable.
-pub fn Store.report(self, line: LogLine) {
-  Log.line(line)
-  entry = with_time(line)
-  io.update(@reports_file(), contents => {
-    earlier = contents else []
-    is_torn = earlier.last() is some(byte) and byte != '\n'
-    concat([earlier, if is_torn { "\n" } else { "" }, entry])
-  })
-}
-
-fn with_time(line: LogLine) -> Text { "{Moment.from_seconds(Clock.now().seconds())} {line}\n" }
 
 fn Store.keep(self, batch: io.File, path: Path) -> Kept {
   // A copy is never replaced, and it's durable even if it was there already.
