@@ -14,6 +14,7 @@ import ./ledger { Gap, Ledger, Ruling, moves_on }
 import ./names { Naming, Number }
 import ./orphans { Orphans }
 import ./presence { Presence }
+import ./queue
 import ./report_log
 import ./requests { Doorbell }
 import ./store { Store }
@@ -126,9 +127,9 @@ pub fn run(settings: Settings) {
 
   // The same goes for making, sending and removing a copy.
   claim never uses intake.copy_out except [Intake.examine]
-  claim never uses Store.enqueue except [intake.copy_out]
+  claim never uses queue.add except [intake.copy_out]
   claim never uses Commands.start_delivery except [Collector.deliver]
-  claim never uses Store.dequeue except [Collector.record, Collector.apply, Intake.scan]
+  claim never uses queue.remove except [Collector.record, Collector.apply, Intake.scan]
   claim never uses Store.forget_fingerprint except [Intake.scan]
   claim never uses Store.add_fingerprint except [Intake.examine]
 
@@ -326,7 +327,7 @@ fn Collector.apply(edit self, ruling: Ruling) {
   proved require @commands.is_clear or ruling.effect is :discarded(_, _)
 
   claim if succeeds { last Store.save(_, saved) returned _ and saved == @ledger }
-  claim before Store.dequeue(_, number) {
+  claim before queue.remove(_, number) {
     last Store.save(_, saved) returned _ and saved.fate(number) is :delivered
   }
 
@@ -478,7 +479,7 @@ fn Collector.deliver(edit self, number: Number) {
   claim before Commands.start_delivery(_, sent, file, _) {
     last commands.absolute(queued) returned path
       and path == file
-      and queued.display() == (old @store).queued_file(sent).display()
+      and queued.display() == queue.file((old @store), sent).display()
   }
 
   // Whoever records the delivery, and whenever, a later start can tell which file it came from.
@@ -489,7 +490,7 @@ fn Collector.deliver(edit self, number: Number) {
 
   // A batch isn't marked as tried by a run that may no longer send it.
   @store.check_locks()
-  file = @store.queued_file(number)
+  file = queue.file(@store, number)
   if not io.exists(file) {
     Log.line("batch {number} can't be delivered until there's a copy of it in {file.display()}")
     return @pause(@settings.retry_delay)
@@ -532,7 +533,7 @@ fn Collector.record(edit self, ending: Ending) {
   claim if succeeds { all_done_are_below(@ledger.next) }
 
   // A copy is kept until its delivery has been saved.
-  claim before Store.dequeue(_, number) {
+  claim before queue.remove(_, number) {
     last Store.save(_, saved) returned _ and saved.fate(number) is :delivered
   }
 

@@ -4,9 +4,11 @@ import error
 import io
 import system
 import tasks
+import ./aside
 import ./ledger { Effect, Ledger, Ruling }
 import ./names { Number }
 import ./presence
+import ./queue
 import ./report_log
 import ./requests { Answer, Choice, Decision, Posted }
 import ./store { Store }
@@ -172,7 +174,7 @@ pub fn next_ruling(record: Ledger, state: Store, is_busy: Bool) -> Ruling? {
 
   for request in requests.waiting(state) {
     decision = request.decision
-    is_queued = io.exists(state.queued_file(decision.number))
+    is_queued = io.exists(queue.file(state, decision.number))
     if refusal(record, decision, is_queued) is some(reason) {
       request.answer(state, :refused(reason))
       continue
@@ -199,9 +201,9 @@ fn effect_of(decision: Decision, is_queued: Bool, record: Ledger, state: Store) 
     :settle(verdict) => :settled(verdict)
     :reject => :rejected(
       record.attempt is :started,
-      if is_queued { state.free_aside_name(number) } else { none },
+      if is_queued { aside.free_name(state, number) } else { none },
     )
-    :discard => :discarded(state.queued_fingerprint(number), state.free_aside_name(number))
+    :discard => :discarded(state.queued_fingerprint(number), aside.free_name(state, number))
   }
 }
 
@@ -222,7 +224,7 @@ pub fn do_duty(edit record: Ledger, state: Store) {
   claim before Ledger.record_duty(marked) {
     marked.ruling is some(ruling)
       and if marked.duty == :move_copy {
-        last Store.move_aside(_, number, name) returned _
+        last aside.move_from_queue(_, number, name) returned _
           and number == ruling.number
           and ruling.aside_name() == name
       } else {
@@ -232,7 +234,7 @@ pub fn do_duty(edit record: Ledger, state: Store) {
 
   ruling = record.unfinished() else return
   match (record.duty, ruling.aside_name()) {
-    (some(:move_copy), some(name)) => state.move_aside(ruling.number, name)
+    (some(:move_copy), some(name)) => aside.move_from_queue(state, ruling.number, name)
     else => report_log.write(state, line_for(ruling, state))
   }
 
@@ -242,7 +244,7 @@ pub fn do_duty(edit record: Ledger, state: Store) {
 fn line_for(ruling: Ruling, state: Store) -> LogLine {
   number = ruling.number
   place: LogLine = match ruling.aside_name() {
-    some(name) => "which is set aside as {state.aside_file(name).display()}"
+    some(name) => "which is set aside as {aside.file(state, name).display()}"
     none => "whose copy had been lost"
   }
 

@@ -4,10 +4,12 @@ import io
 import system
 import tasks
 import unix
+import ./aside
 import ./fingerprints
 import ./gaps { Arrivals }
 import ./ledger { Discard, Ledger }
 import ./names { Naming, Number }
+import ./queue
 import ./store { Store }
 
 // A batch's fingerprint outlasts its file while the next number is at most this far above it.
@@ -50,11 +52,11 @@ pub fn Intake.has_unread(self) -> Bool { not @unread.is_empty() }
 // Removes the copy of a delivered batch. A file with its number that has yet to be read may be the
 // same batch.
 pub fn Intake.release(edit self, delivered: Number, state: Store) {
-  claim before Store.dequeue(_, number) { number == delivered }
+  claim before queue.remove(_, number) { number == delivered }
 
   @arrived.swap_remove(delivered)
   @maybe_sent.extend(@unread.filter(name => @naming.number_of(name) == delivered).keys())
-  state.dequeue(delivered)
+  queue.remove(state, delivered)
 }
 
 // A number that has just been discarded gets a whole timeout before it's skipped.
@@ -77,7 +79,7 @@ fn Intake.outranked_among(self, names: Set<Text>) -> Set<Text> {
 
 // Whether a file with this number has been found, and none has been copied.
 pub fn Intake.awaits_copy(self, number: Number, state: Store) -> Bool {
-  @arrived.has(number) and not (io.exists(state.queued_file(number)) catch _ { false })
+  @arrived.has(number) and not (io.exists(queue.file(state, number)) catch _ { false })
 }
 
 // A listing may have neither name of a file that's renamed meanwhile. A batch gets its ending only
@@ -110,7 +112,7 @@ pub fn Intake.trust_spool(edit self, state: Store, record: Ledger) {
   }
 
   state.trust_fingerprints(found)
-  for number in state.queued_numbers() {
+  for number in queue.numbers(state) {
     if not record.was_sent(number) { continue }
     state.take_fingerprint(number)
     _ = @trusted.swap_remove(number)
@@ -119,14 +121,14 @@ pub fn Intake.trust_spool(edit self, state: Store, record: Ledger) {
 
 // Works out afresh what has arrived, from the queue and the spool.
 pub fn Intake.scan(edit self, state: Store, record: Ledger) {
-  claim before Store.dequeue(_, number) { record.fate(number) is :delivered }
+  claim before queue.remove(_, number) { record.fate(number) is :delivered }
 
   // Whatever a listing lacks, the files of the latest 10,000 numbers can still be checked.
   claim before Store.forget_fingerprint(_, number) { record.next - number > 10_000 }
 
   folder = io.Folder.open_to_read(@spool)
   listed = @list(folder)
-  queued = state.queued_numbers()
+  queued = queue.numbers(state)
   known = replace(edit @arrived, Set.of(queued.filter(number => number >= record.next)))
   @examined.retain((name, _) => listed.has(name))
   @unread = @unread.intersection(listed)
@@ -169,7 +171,7 @@ pub fn Intake.scan(edit self, state: Store, record: Ledger) {
     }
   }
 
-  state.finish_setting_aside() catch e {
+  aside.finish_reports(state) catch e {
     if not tasks.is_canceled() {
       Log.line("a batch that's set aside can't be reported yet: {e}")
     }
@@ -336,11 +338,11 @@ fn copy_out(
   record: Ledger,
 ) {
   // A batch whose turn has passed, or that was discarded, is set aside and never queued.
-  claim before Store.enqueue(_, queued, source) {
+  claim before queue.add(_, queued, source) {
     queued == number and source == batch and number >= record.next and not is_discarded
   }
 
-  claim if succeeds and (number < record.next or is_discarded) { Store.set_aside returned _ }
+  claim if succeeds and (number < record.next or is_discarded) { aside.add returned _ }
 
   // This file could be taken for the copy that's being moved, or take its name.
   if record.is_moving(number) { fail batch.error(:busy) }
@@ -348,7 +350,7 @@ fn copy_out(
   reason: LogLine = match record.fate(number) {
     :awaited if is_discarded => "has bytes that the operator took out of the queue"
     :awaited => {
-      if state.enqueue(number, batch) is not :different { return }
+      if queue.add(state, number, batch) is not :different { return }
       "differs from the one that's queued"
     }
     :skipped => "arrived after it was skipped"
@@ -358,5 +360,5 @@ fn copy_out(
     :before_first => "is before the first, which is {record.first}"
   }
 
-  _ = state.set_aside(number, batch, reason)
+  _ = aside.add(state, number, batch, reason)
 }

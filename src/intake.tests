@@ -324,7 +324,7 @@ fn Trial.add_ending(edit self, number: Int) {
 
 fn Trial.deliver(edit self) {
   number = @rig.record.next
-  file = @rig.state.queued_file(number)
+  file = queue.file(@rig.state, number)
   if not io.exists(file) { return }
   @billed.push(io.read_text(file))
   @rig.state.take_fingerprint(number)

@@ -4,12 +4,14 @@ import io
 import sockets
 import system
 import tasks
+import ./aside
 import ./collector
 import ./commands { Programs }
 import ./decisions
 import ./ledger { Verdict }
 import ./names { Naming, Number }
 import ./presence
+import ./queue
 import ./report_log
 import ./requests { Choice }
 import ./signs
@@ -42,16 +44,16 @@ claim never uses files except [
   store.Store.open_if_free,
   store.Store.save,
   store.Store.prepare_folders,
-  store.Store.enqueue,
-  store.Store.dequeue,
+  queue.add,
+  queue.remove,
   store.Store.take_fingerprint,
   store.Store.trust_fingerprints,
   store.Store.add_fingerprint,
   store.Store.forget_fingerprint,
-  store.Store.set_aside,
-  store.Store.free_aside_name,
-  store.Store.move_aside,
-  store.Store.finish_setting_aside,
+  aside.add,
+  aside.free_name,
+  aside.move_from_queue,
+  aside.finish_reports,
   report_log.write,
 ]
 

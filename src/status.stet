@@ -2,6 +2,7 @@
 import ./ledger { Ledger, Position }
 import ./names { Number }
 import ./presence { Sighting }
+import ./queue
 import ./store
 
 // The state of the next batch.
@@ -29,7 +30,7 @@ pub fn Status.read(top: Path) -> Status {
   claim never uses files except [files.read]
 
   loop {
-    queued = store.queued_numbers_in(top)
+    queued = queue.numbers_in(top)
     record = store.existing_ledger_in(top)
     collector = presence.look(top)
 
