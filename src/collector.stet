@@ -8,6 +8,7 @@ import unix
 import ./commands { Commands, Ending, Programs }
 import ./decisions
 import ./gaps { GapTimer }
+import ./hashes
 import ./holds { Holds }
 import ./intake { Intake }
 import ./ledger { Gap, Ledger, Ruling, moves_on }
@@ -130,8 +131,8 @@ pub fn run(settings: Settings) {
   claim never uses queue.add except [intake.copy_out]
   claim never uses Commands.start_delivery except [Collector.deliver]
   claim never uses queue.remove except [Collector.record, Collector.apply, Intake.scan]
-  claim never uses Store.forget_fingerprint except [Intake.scan]
-  claim never uses Store.add_fingerprint except [Intake.examine]
+  claim never uses hashes.forget except [Intake.scan]
+  claim never uses hashes.note_another except [Intake.examine]
 
   // A run never starts afresh partway through, and starts no command that Commands doesn't know of.
   claim Collector.open.calls.size <= 1
@@ -197,9 +198,9 @@ fn Collector.serve(edit self, edit watch: file_watch.TreeWatch) {
   claim before Commands.start_delivery(_, number, _, _) { is_saved_as_started(number) }
   claim before Commands.start_delivery(_, number, _, _) { all_done_are_below(number) }
 
-  if not @ledger.has_fingerprints {
+  if not @ledger.has_hashes {
     @intake.trust_spool(@store, @ledger)
-    @ledger.record_fingerprints()
+    @ledger.record_hashes()
     @save()
   }
 
@@ -483,7 +484,7 @@ fn Collector.deliver(edit self, number: Number) {
   }
 
   // Whoever records the delivery, and whenever, a later start can tell which file it came from.
-  claim before Commands.start_delivery(_, sent, _, _) { Store.take_fingerprint(_, sent) returned _ }
+  claim before Commands.start_delivery(_, sent, _, _) { hashes.note_copy(_, sent) returned _ }
 
   // Whoever finds this attempt in the ledger can tell whether it's still running.
   claim before Store.save(_, _) { Presence.begin_sending returned _ }
@@ -498,7 +499,7 @@ fn Collector.deliver(edit self, number: Number) {
 
   path = {
     absolute = commands.absolute(file)
-    @store.take_fingerprint(number)
+    hashes.note_copy(@store, number)
 
     // This comes before the save, or `status` would take the batch to be in doubt for a moment.
     @presence.begin_sending(@store)

@@ -5,6 +5,7 @@ import io
 import system
 import tasks
 import ./aside
+import ./hashes
 import ./ledger { Effect, Ledger, Ruling }
 import ./names { Number }
 import ./presence
@@ -203,7 +204,7 @@ fn effect_of(decision: Decision, is_queued: Bool, record: Ledger, state: Store) 
       record.attempt is :started,
       if is_queued { aside.free_name(state, number) } else { none },
     )
-    :discard => :discarded(state.queued_fingerprint(number), aside.free_name(state, number))
+    :discard => :discarded(hashes.of_copy(state, number), aside.free_name(state, number))
   }
 }
 

@@ -5,15 +5,15 @@ import system
 import tasks
 import unix
 import ./aside
-import ./fingerprints
 import ./gaps { Arrivals }
+import ./hashes
 import ./ledger { Discard, Ledger }
 import ./names { Naming, Number }
 import ./queue
 import ./store { Store }
 
-// A batch's fingerprint outlasts its file while the next number is at most this far above it.
-const fingerprint_window = 10_000
+// A batch's hash outlasts its file while the next number is at most this far above it.
+const hash_window = 10_000
 
 pub type Intake {
   spool: Path,
@@ -40,7 +40,7 @@ pub type Intake {
   // And these numbers had a file with a final name that couldn't be read, so `seen` may lack it.
   missed: Set<Number> = Set(),
   // The files that an old folder's first start trusted, but couldn't read. Only this run takes them
-  // for delivered ones, and it takes their fingerprints once it can.
+  // for delivered ones, and it takes their hashes once it can.
   trusted: Map<Number, List<io.Stat>> = Map(),
   has_scanned: Bool = false,
 }
@@ -90,10 +90,10 @@ fn Intake.list(self, folder: io.Folder) -> Set<Text> {
   listed
 }
 
-// Makes up for the fingerprints that an earlier release didn't keep. Where a batch's copy is gone,
+// Makes up for the hashes that an earlier release didn't keep. Where a batch's copy is gone,
 // the files that have its number now are taken for it.
 pub fn Intake.trust_spool(edit self, state: Store, record: Ledger) {
-  proved require not record.has_fingerprints
+  proved require not record.has_hashes
 
   folder = io.Folder.open_to_read(@spool)
   var found = Map<Number, List<Text>>()
@@ -101,7 +101,7 @@ pub fn Intake.trust_spool(edit self, state: Store, record: Ledger) {
     if not record.was_sent(number) { continue }
     name = if @is_gone(listed) { @naming.rotation_of(listed) else continue } else { copy listed }
     stat = folder.stat(name) else continue
-    line = fingerprints.of_bytes(folder.open(name)) catch e {
+    line = hashes.of_bytes(folder.open(name)) catch e {
       if tasks.is_canceled() { fail e }
       Log.line("batch {number} can't be hashed yet, so only this run trusts its file: {e}")
       @trusted.get_or_insert(number, []).push(stat)
@@ -111,10 +111,10 @@ pub fn Intake.trust_spool(edit self, state: Store, record: Ledger) {
     found.get_or_insert(number, []).push_unique(line)
   }
 
-  state.trust_fingerprints(found)
+  hashes.note_all(state, found)
   for number in queue.numbers(state) {
     if not record.was_sent(number) { continue }
-    state.take_fingerprint(number)
+    hashes.note_copy(state, number)
     _ = @trusted.swap_remove(number)
   }
 }
@@ -124,7 +124,7 @@ pub fn Intake.scan(edit self, state: Store, record: Ledger) {
   claim before queue.remove(_, number) { record.fate(number) is :delivered }
 
   // Whatever a listing lacks, the files of the latest 10,000 numbers can still be checked.
-  claim before Store.forget_fingerprint(_, number) { record.next - number > 10_000 }
+  claim before hashes.forget(_, number) { record.next - number > 10_000 }
 
   folder = io.Folder.open_to_read(@spool)
   listed = @list(folder)
@@ -165,9 +165,9 @@ pub fn Intake.scan(edit self, state: Store, record: Ledger) {
   present = Set.of(batches.map(((number, _)) => number))
   @seen.retain((number, _) => present.has(number))
   @missed = @missed.intersection(present)
-  for number in state.fingerprinted_numbers() {
-    if record.next - number > fingerprint_window and not present.has(number) {
-      state.forget_fingerprint(number)
+  for number in hashes.numbers(state) {
+    if record.next - number > hash_window and not present.has(number) {
+      hashes.forget(state, number)
     }
   }
 
@@ -272,17 +272,17 @@ fn Intake.examine(
       and is_discarded == answer
   }
 
-  // A file that's new to this run is copied, unless it has the fingerprint of the batch that was
+  // A file that's new to this run is copied, unless it has the hash of the batch that was
   // sent. One with a new name isn't new if the run has dealt with it under another.
   claim if succeeds and not (old @examined).has(name) {
     copy_out returned _
-      or (last Store.has_fingerprint(_, compared, _) returned true and compared == number)
+      or (last hashes.compare(_, compared, _) returned :same and compared == number)
       or (number < record.next
         and any io.File.stat(_) returned stat { (old self).has_seen(number, stat) })
   }
 
-  // It makes a fingerprint to match only for a file that an old folder's first start has trusted.
-  claim before Store.add_fingerprint(_, _, _) { (old @trusted).has(number) }
+  // It makes a hash to match only for a file that an old folder's first start has trusted.
+  claim before hashes.note_another(_, _, _) { (old @trusted).has(number) }
 
   folder = io.Folder.open_to_read(@spool)
   batch = folder.open(name)
@@ -301,11 +301,12 @@ fn Intake.examine(
   // Nor is the file that a delivered copy was made from.
   needs_check = may_be_sent or @may_be_missed(name, number, record)
   if needs_check and @trusted.get(number) is some(stats) and stats.has(stat) {
-    state.add_fingerprint(number, batch)
+    hashes.note_another(state, number, batch)
   }
 
-  if not (needs_check and state.has_fingerprint(number, batch)) {
-    is_unchecked = needs_check and not state.is_fingerprinted(number)
+  comparison = if needs_check { hashes.compare(state, number, batch) } else { :different }
+  if comparison is not :same {
+    is_unchecked = comparison is :unknown
     is_discarded = was_discarded(batch, number, record)
     if is_discarded { @discarded.add(name) }
     copy_out(batch, number, is_discarded, is_unchecked, state, record)
@@ -319,14 +320,14 @@ fn was_discarded(batch: io.File, number: Number, record: Ledger) -> Bool {
   claim if succeeds and not result {
     every discard in record.discarded {
       discard.number != number
-        or (last fingerprints.of_bytes(hashed) returned found
+        or (last hashes.of_bytes(hashed) returned found
           and hashed == batch
-          and found != discard.fingerprint)
+          and found != discard.hash)
     }
   }
 
   record.discarded.any(discard => discard.number == number)
-    and record.discarded.has(Discard { number, fingerprint: fingerprints.of_bytes(batch) })
+    and record.discarded.has(Discard { number, hash: hashes.of_bytes(batch) })
 }
 
 fn copy_out(

@@ -10,9 +10,9 @@ with Fs, Disk, FileInfo, FileControl = FakeDisk.new(), Log = FakeLog.new()
 
 type Rig { intake: Intake, state: Store, record: Ledger }
 
-fn fingerprint_of(contents: Str) -> Text {
+fn hash_of(contents: Str) -> Text {
   io.save("sample", contents)
-  fingerprints.of_bytes(io.open("sample"))
+  hashes.of_bytes(io.open("sample"))
 }
 
 // The sequence began at 2, which was delivered. 3 was skipped, and 4 is next.
@@ -27,7 +27,7 @@ fn Rig.new(names: [Str], rotated: Text? = none) -> Rig {
   record.skip(Gap { first: 3, last: 3 })
   state = Store.open("state")
   state.prepare_folders()
-  state.trust_fingerprints(Map.of_pairs([(2, [fingerprint_of("b2")])]))
+  hashes.note_all(state, Map.of_pairs([(2, [hash_of("b2")])]))
   Rig { intake: Intake.new("spool", Naming { prefix: "b", suffix: "", rotated }), state, record }
 }
 
@@ -88,7 +88,7 @@ test "a file isn't followed to a name that's another batch's" {
   expect rig.arrived() == [] and files_in("queue") == ""
 }
 
-test "a listing that misses a file as it gets its ending loses neither a batch nor a fingerprint" {
+test "a listing that misses a file as it gets its ending loses neither a batch nor a hash" {
   var rig = Rig(["b2.1", "b4.1"], ".1")
   io.save("spool/b2.1", "b2")
   listings: List<List<Text>> = each([[], ["b2.1", "b4.1"]], [["b2", "b4"], []])
@@ -213,10 +213,10 @@ test "a file that's rotated away is forgotten, so a later one with its name is r
   expect files_in("aside") == "3 3.2"
 }
 
-test "a fingerprint is kept while the next is within 10,000 of it, or a file has its number" {
+test "a hash is kept while the next is within 10,000 of it, or a file has its number" {
   var rig = Rig(["b02", "b4"])
   rig.scan()
-  rig.state.take_fingerprint(4)
+  hashes.note_copy(rig.state, 4)
   io.remove("spool/b4")
   rig.scan()
   expect files_in("sent") == "2 4"
@@ -327,7 +327,7 @@ fn Trial.deliver(edit self) {
   file = queue.file(@rig.state, number)
   if not io.exists(file) { return }
   @billed.push(io.read_text(file))
-  @rig.state.take_fingerprint(number)
+  hashes.note_copy(@rig.state, number)
   @rig.record.start(number)
   @rig.record.record_delivery(number)
   @rig.intake.release(number, @rig.state)

@@ -32,10 +32,12 @@ pub type Verdict = delivered | undelivered
 pub type Effect =
   | settled(Verdict)
   | rejected(was_in_doubt: Bool, aside_name: Text?)
-  | discarded(fingerprint: Text, aside_name: Text)
+  | discarded(hash: Text, aside_name: Text)
 
 // Bytes that are never to be queued under this number again.
-pub data Discard { number: Number, fingerprint: Text }
+pub data Discard { number: Number, hash: Text }
+
+pub Discard is Json { hash as "fingerprint" }
 
 // A decision that has been accepted, and the name of the request that brought it.
 pub data Ruling { request: Text, number: Number, effect: Effect }
@@ -58,8 +60,8 @@ pub type Ledger {
   pub readonly skipped: List<Gap>,
   // How many of the skipped gaps have been reported. A crash can come between the two.
   pub readonly reported: Size,
-  // Whether the folder has the fingerprints of what's been sent. An earlier release kept none.
-  pub readonly has_fingerprints: Bool = false,
+  // Whether the folder has the hashes of what's been sent. An earlier release kept none.
+  pub readonly has_hashes: Bool = false,
   // How many times the next batch has been started again. This tells one attempt from another.
   pub readonly retries: Int = 0,
   pub readonly rejected: List<Number> = [],
@@ -86,6 +88,7 @@ pub type Ledger {
 pub Ledger is Json {
   is_saved = true
   omits_defaults = true
+  has_hashes as "has_fingerprints"
 }
 
 // The sequence never goes back, no skip or discard is forgotten, and what became of a number never
@@ -104,7 +107,7 @@ pub spec fn differs_only_in_duty(one: Ledger, other: Ledger) -> Bool {
 }
 
 pub fn Ledger.new(first: Number) -> Ledger {
-  Ledger { first, next: first, attempt: :untried, skipped: [], reported: 0, has_fingerprints: true }
+  Ledger { first, next: first, attempt: :untried, skipped: [], reported: 0, has_hashes: true }
 }
 
 pub fn Ledger.fate(self, number: Number) -> Fate {
@@ -195,7 +198,7 @@ pub fn Ledger.record_report(edit self) {
   @reported += 1
 }
 
-pub fn Ledger.record_fingerprints(edit self) { @has_fingerprints = true }
+pub fn Ledger.record_hashes(edit self) { @has_hashes = true }
 
 pub fn Ledger.unfinished(self) -> Ruling? {
   claim (result is none) == (@duty is none)
@@ -233,7 +236,7 @@ pub fn Ledger.decide(edit self, take ruling: Ruling) {
     :settled(:undelivered) => @next == ruling.number and @attempt is :undelivered
     :rejected(_, _) =>
       @next == ruling.number + 1 and @attempt is :untried and @fate(ruling.number) is :rejected
-    :discarded(fingerprint, _) => @discarded.has(Discard { number: ruling.number, fingerprint })
+    :discarded(hash, _) => @discarded.has(Discard { number: ruling.number, hash })
       and @next == old @next
       and @attempt == old @attempt
   }
@@ -245,7 +248,7 @@ pub fn Ledger.decide(edit self, take ruling: Ruling) {
       @move_past(ruling.number)
       @rejected.push(ruling.number)
     }
-    :discarded(fingerprint, _) => @discarded.push(Discard { number: ruling.number, fingerprint })
+    :discarded(hash, _) => @discarded.push(Discard { number: ruling.number, hash })
   }
 
   @duty = if ruling.aside_name() is none { :report } else { :move_copy }

@@ -31,11 +31,21 @@ const saved =
 expect json.encode(sample()) == saved
 expect json.decode_saved<Ledger>(saved) == sample()
 
-test "an earlier release's ledger is read, and has no fingerprints" {
+test "an earlier release's ledger is read, and has no hashes" {
   var ledger = json.decode_saved<Ledger>(saved.replace(`,"has_fingerprints":true`, ""))
-  expect not ledger.has_fingerprints
-  ledger.record_fingerprints()
+  expect not ledger.has_hashes
+  ledger.record_hashes()
   expect ledger == sample()
+}
+
+test "a discard is saved under the names that earlier releases gave it" {
+  var ledger = sample()
+  ledger.decide(Ruling { request: "r", number: 12, effect: :discarded("sha256 00", "12") })
+  expected = saved.trim_suffix("}")
+    + `,"discarded":[{"number":12,"fingerprint":"sha256 00"}],`
+    + `"ruling":{"request":"r","number":12,"effect":{"discarded":["sha256 00","12"]}},`
+    + `"duty":"move_copy"}`
+  expect json.encode(ledger) == expected and json.decode_saved<Ledger>(expected) == ledger
 }
 
 test "a ledger that contradicts itself can't be read" {

@@ -8,6 +8,7 @@ import ./aside
 import ./collector
 import ./commands { Programs }
 import ./decisions
+import ./hashes
 import ./ledger { Verdict }
 import ./names { Naming, Number }
 import ./presence
@@ -46,10 +47,10 @@ claim never uses files except [
   store.Store.prepare_folders,
   queue.add,
   queue.remove,
-  store.Store.take_fingerprint,
-  store.Store.trust_fingerprints,
-  store.Store.add_fingerprint,
-  store.Store.forget_fingerprint,
+  hashes.note_copy,
+  hashes.note_all,
+  hashes.note_another,
+  hashes.forget,
   aside.add,
   aside.free_name,
   aside.move_from_queue,

@@ -1,14 +1,12 @@
-// The state folder: the ledger, the copies of batches, the fingerprints of those that were sent,
+// The state folder: the ledger, the copies of batches, the hashes of those that were sent,
 // and the reports. All that's added is durable when its call returns.
 import error
 import file_changes
 import io
 import json
 import system
-import ./fingerprints
 import ./ledger { Ledger }
 import ./names { Number }
-import ./queue
 
 // After a kill, the lock is held until the commands that were running have died too.
 const lock_wait = 5s
@@ -75,8 +73,7 @@ pub fn lock_file(top: Path) -> Path { "{top}/{lock_name}" }
 pub fn state_file(top: Path) -> Path { "{top}/state.json" }
 pub fn queue_folder(top: Path) -> Path { "{top}/queue" }
 pub fn Store.aside_folder(self) -> Path { "{@top}/aside" }
-fn Store.sent(self) -> Path { "{@top}/sent" }
-fn Store.sent_file(self, number: Number) -> Path { "{@sent()}/{number}" }
+pub fn Store.sent_folder(self) -> Path { "{@top}/sent" }
 
 pub fn Store.load(self) -> Ledger? { ledger_in(@top) }
 
@@ -126,7 +123,7 @@ pub fn Store.save(self, ledger: Ledger) {
 
 // Call this only once a ledger has been saved, since `load` takes the queue as a sign of one.
 pub fn Store.prepare_folders(self) {
-  for folder in [queue_folder(@top), @aside_folder(), @sent()] {
+  for folder in [queue_folder(@top), @aside_folder(), @sent_folder()] {
     io.make_folders(folder)
     _ = file_changes.remove_temps(folder)
 
@@ -136,61 +133,6 @@ pub fn Store.prepare_folders(self) {
   }
 }
 
-pub fn Store.fingerprinted_numbers(self) -> List<Number> { numbers_in(@sent()) }
-
 pub fn numbers_in(folder: Path) -> List<Number> {
   io.list_names(folder).filter_map(name => Number.of(try name.parse_digits(10)))
-}
-
-// Notes what's in a queued copy, in place of anything that was noted for its number before.
-pub fn Store.take_fingerprint(self, number: Number) {
-  io.save(@sent_file(number), "{@queued_fingerprint(number)}\n")
-}
-
-pub fn Store.queued_fingerprint(self, number: Number) -> Text {
-  fingerprints.of_bytes(io.open(queue.file(self, number)))
-}
-
-// Notes fingerprints that didn't come from copies. These come in bulk, so they share a sync.
-pub fn Store.trust_fingerprints(self, found: Map<Number, List<Text>>) {
-  for number, lines in found {
-    io.save(@sent_file(number), "{lines.join("\n")}\n", durable: false)
-  }
-
-  io.sync_tree(@sent())
-}
-
-// Notes one more of those, for a file that couldn't be read with the rest.
-pub fn Store.add_fingerprint(self, number: Number, batch: io.File) {
-  var lines = @fingerprints_of(number)
-  lines.push_unique(fingerprints.of_bytes(batch))
-  io.save(@sent_file(number), "{lines.join("\n")}\n")
-}
-
-pub fn Store.has_fingerprint(self, number: Number, batch: io.File) -> Bool {
-  // Only a file's bytes can make it match.
-  claim if succeeds and result {
-    last fingerprints.of_bytes(hashed) returned found
-      and hashed == batch
-      and last Store.fingerprints_of(_, noted_for) returned noted
-      and noted_for == number
-      and noted.has(found)
-  }
-
-  noted = @fingerprints_of(number)
-  not noted.is_empty() and noted.has(fingerprints.of_bytes(batch))
-}
-
-pub fn Store.is_fingerprinted(self, number: Number) -> Bool {
-  not @fingerprints_of(number).is_empty()
-}
-
-fn Store.fingerprints_of(self, number: Number) -> List<Text> {
-  lines = io.read(@sent_file(number)) catch io.Error { reason: :missing, .. } { return [] }
-  fingerprints.among(lines)
-}
-
-// One that a power cut brings back is just forgotten again.
-pub fn Store.forget_fingerprint(self, number: Number) {
-  io.remove(@sent_file(number), durable: false)
 }
