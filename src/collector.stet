@@ -18,6 +18,7 @@ import ./presence { Presence }
 import ./queue
 import ./report_log
 import ./requests { Doorbell }
+import ./state_file
 import ./store { Store }
 
 pub data Settings {
@@ -72,7 +73,7 @@ type Collector {
   }
 
 spec fn is_saved_as_started(number: Int) -> Bool {
-  last Store.save(_, saved) returned _ and saved.next == number and saved.attempt is :started
+  last state_file.save(_, saved) returned _ and saved.next == number and saved.attempt is :started
 }
 
 spec fn all_done_are_below(number: Int) -> Bool {
@@ -160,7 +161,7 @@ fn is_subfolder(_path: [u8], is_folder: Bool) -> Bool { is_folder }
 fn Collector.open(settings: Settings, watched: io.Stat) -> Collector {
   // A run takes over all that the state file says about earlier ones.
   claim if succeeds {
-    last Store.load returned found
+    last state_file.load returned found
       and result.ledger == (found else Ledger.new(settings.first))
       and result.commands.sent_up_to == result.ledger.sent_up_to()
       and result.timer.timeout == settings.gap_timeout
@@ -168,19 +169,19 @@ fn Collector.open(settings: Settings, watched: io.Stat) -> Collector {
       and result.settings.max_skip == settings.max_skip
   }
 
-  claim before Store.save(_, saved) {
-    last Store.load returned found and saved == (found else Ledger.new(settings.first))
+  claim before state_file.save(_, saved) {
+    last state_file.load returned found and saved == (found else Ledger.new(settings.first))
   }
 
-  claim if succeeds { Store.save returned _ }
+  claim if succeeds { state_file.save returned _ }
 
   io.make_folders(settings.state)
   opened = Store.open(settings.state)
-  loaded = opened.load() else Ledger.new(settings.first)
+  loaded = state_file.load(opened) else Ledger.new(settings.first)
   announced = Presence.announce(opened, settings.max_skip)
 
   // Even an old ledger is saved, since the run that wrote it may have died before it was durable.
-  opened.save(loaded)
+  state_file.save(opened, loaded)
   opened.prepare_folders()
   Collector {
     settings,
@@ -327,9 +328,12 @@ fn Collector.apply(edit self, ruling: Ruling) {
   // A batch isn't settled or rejected while anything of a command or a check is running.
   proved require @commands.is_clear or ruling.effect is :discarded(_, _)
 
-  claim if succeeds { last Store.save(_, saved) returned _ and saved == @ledger }
+  claim if succeeds {
+    last state_file.save(_, saved) returned _ and saved == @ledger
+  }
+
   claim before queue.remove(_, number) {
-    last Store.save(_, saved) returned _ and saved.fate(number) is :delivered
+    last state_file.save(_, saved) returned _ and saved.fate(number) is :delivered
   }
 
   if ruling.effect == :settled(:undelivered) { @commands.accept_undelivered(ruling.number) }
@@ -424,7 +428,7 @@ fn Collector.skip_expired_gap(edit self) {
   }
 
   claim before Collector.report_skips(collector) {
-    last Store.save(_, saved) returned _ and saved == collector.ledger
+    last state_file.save(_, saved) returned _ and saved == collector.ledger
   }
 
   if @expired_gap() is none { return }
@@ -487,7 +491,7 @@ fn Collector.deliver(edit self, number: Number) {
   claim before Commands.start_delivery(_, sent, _, _) { hashes.note_copy(_, sent) returned _ }
 
   // Whoever finds this attempt in the ledger can tell whether it's still running.
-  claim before Store.save(_, _) { Presence.begin_sending returned _ }
+  claim before state_file.save(_, _) { Presence.begin_sending returned _ }
 
   // A batch isn't marked as tried by a run that may no longer send it.
   @store.check_locks()
@@ -535,7 +539,7 @@ fn Collector.record(edit self, ending: Ending) {
 
   // A copy is kept until its delivery has been saved.
   claim before queue.remove(_, number) {
-    last Store.save(_, saved) returned _ and saved.fate(number) is :delivered
+    last state_file.save(_, saved) returned _ and saved.fate(number) is :delivered
   }
 
   // This comes first, since a save may fail, or take long enough for bystanders to come.
@@ -577,10 +581,12 @@ fn Collector.finish_command(edit self) {
 }
 
 fn Collector.save(self) {
-  claim before Store.save(_, saved) { saved == @ledger }
-  claim if succeeds { last Store.save(_, saved) returned _ and saved == @ledger }
+  claim before state_file.save(_, saved) { saved == @ledger }
+  claim if succeeds {
+    last state_file.save(_, saved) returned _ and saved == @ledger
+  }
 
-  @persist(() => @store.save(@ledger))
+  @persist(() => state_file.save(@store, @ledger))
 }
 
 // Exiting on a full disk could forget what a command did, so a write is tried until it works, the

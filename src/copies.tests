@@ -2,6 +2,7 @@ import system { FakeDisk, FakeLog }
 import ./aside
 import ./ledger { Ledger }
 import ./queue
+import ./state_file
 import ./store { file_of, used_store }
 
 with Fs, Disk, FileInfo, FileControl = FakeDisk.new(), Log = FakeLog.new()
@@ -73,5 +74,5 @@ test "copies leave room for the ledger" {
   batch = file_of("readings")
   Fs.free_bytes = spare_bytes
   expect queue.add(used, 7, batch) fails io.Error { reason: :full, .. }
-  used.save(Ledger.new(8))
+  state_file.save(used, Ledger.new(8))
 }

@@ -12,6 +12,7 @@ import ./presence
 import ./queue
 import ./report_log
 import ./requests { Answer, Choice, Decision, Posted }
+import ./state_file
 import ./store { Store }
 
 const poll_interval = 20ms
@@ -24,16 +25,15 @@ pub fn give(top: Path, number: Number, choice: Choice) -> Answer {
   // `undelivered` names the latest attempt, and goes on only if that attempt is then seen to be
   // over.
   claim before requests.post(_, decision) {
-    last store.existing_ledger_in returned found
+    last state_file.peek returned found
       and decision == Decision { number, choice, retries: found.retries }
       and if choice == :settle(:undelivered) {
-        found.is_waiting_on(number) and after store.existing_ledger_in returned _ {
-          presence.is_attempt_running returned false
-        }
+        found.is_waiting_on(number)
+          and after state_file.peek returned _ { presence.is_attempt_running returned false }
       }
   }
 
-  record = store.existing_ledger_in(top)
+  record = state_file.peek(top)
   decision = Decision { number, choice, retries: record.retries }
 
   // Only the judge looks at the queue, since a collector may be copying the batch just now.
@@ -73,8 +73,8 @@ fn stand_in(state: Store, posted: Posted) {
   claim never uses Ledger.record_duty except [do_duty]
 
   // No earlier batch's fate changes, and a skip that's owed a report is still owed one.
-  claim before Store.save(_, saved) {
-    last Store.load returned some(found)
+  claim before state_file.save(_, saved) {
+    last state_file.load returned some(found)
       and ledger.moves_on(found, saved)
       and saved.skipped == found.skipped
       and saved.reported == found.reported
@@ -82,12 +82,13 @@ fn stand_in(state: Store, posted: Posted) {
 
   // Nobody is told of a decision until it's been saved.
   claim before acknowledge(told, _) {
-    (last Store.load returned some(found) and told == found)
-      or (last Store.save(_, saved) returned _ and told == saved)
+    (last state_file.load returned some(found) and told == found)
+      or (last state_file.save(_, saved) returned _ and told == saved)
   }
 
   if posted.answer() is not none { return }
-  var record = state.load() else fail error.other("{state.top.display()} has no state file")
+  var record =
+    state_file.load(state) else fail error.other("{state.top.display()} has no state file")
   loop {
     finish(edit record, state, posted)
     acknowledge(record, state)
@@ -99,23 +100,23 @@ fn stand_in(state: Store, posted: Posted) {
 // Saves the latest decision, and does all that it calls for.
 fn finish(edit record: Ledger, state: Store, posted: Posted) {
   claim if succeeds { record.duty is none }
-  claim before do_duty(due, _) { last Store.save(_, saved) returned _ and saved == due }
-  claim before Store.save(_, saved) { ledger.differs_only_in_duty(saved, old record) }
+  claim before do_duty(due, _) { last state_file.save(_, saved) returned _ and saved == due }
+  claim before state_file.save(_, saved) { ledger.differs_only_in_duty(saved, old record) }
   claim if succeeds and old record.duty is not none {
-    last Store.save(_, saved) returned _ and saved == record
+    last state_file.save(_, saved) returned _ and saved == record
   }
 
   ruling = record.unfinished() else return
 
   // Even one that was loaded is saved, since whoever wrote it may have died before it was durable.
-  state.save(record)
+  state_file.save(state, record)
   while record.duty is not none {
     do_duty(edit record, state) catch e {
       which = if ruling.request == posted.name { "this" } else { "an earlier" }
       fail error.other("{system.unquoted_line(which)} decision is saved, but isn't finished: {e}")
     }
 
-    state.save(record)
+    state_file.save(state, record)
   }
 }
 

@@ -8,7 +8,7 @@ import ./site {
   Billing, FakeBilling, at_site, billed, decide, hub_writes, rejected_report, reports,
   start_collector, start_decision, status,
 }
-import ./store
+import ./state_file
 
 with scenarios, Billing = FakeBilling {}
 
@@ -247,7 +247,7 @@ test "whatever becomes of the lock, and whoever acts then, each batch is billed 
 }
 
 fn settle_truthfully() {
-  next = main_host().run_function(() => store.existing_ledger_in("state").next)
+  next = main_host().run_function(() => state_file.peek("state").next)
   verdict = if billed().has(next) { "delivered" } else { "undelivered" }
   _ = start_decision("settle {next} {verdict}").wait_for_exit(10s)
 }

@@ -16,6 +16,7 @@ import ./queue
 import ./report_log
 import ./requests { Choice }
 import ./signs
+import ./state_file
 import ./status { Status }
 import ./store
 
@@ -23,7 +24,7 @@ import ./store
 claim never uses programs except [collector.run]
 
 // And every save of the ledger is covered by the claims of one of these.
-claim never uses store.Store.save except [
+claim never uses state_file.save except [
   collector.Collector.open,
   collector.Collector.save,
   decisions.finish,
@@ -43,7 +44,7 @@ claim never uses files except [
   signs.show,
   store.Store.open,
   store.Store.open_if_free,
-  store.Store.save,
+  state_file.save,
   store.Store.prepare_folders,
   queue.add,
   queue.remove,

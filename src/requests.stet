@@ -8,6 +8,7 @@ import system
 import tasks
 import ./ledger { Verdict }
 import ./names { Number }
+import ./state_file
 import ./store { Store }
 
 const prefix = "request-"
@@ -35,7 +36,7 @@ pub fn post(top: Path, decision: Decision) -> Posted {
     path: Path = "{top}/{name}"
 
     // It gets the state file's owner and mode, so that the collector can answer one made by root.
-    file = io.create_new(path, replacing: store.state_file(top))
+    file = io.create_new(path, replacing: state_file.file_in(top))
 
     // Until it's locked, it may be cleared away as one that was left behind.
     if try_lock(file, :exclusive) and io.exists(path) {

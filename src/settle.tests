@@ -7,7 +7,7 @@ import ./site {
   kill_during_first_delivery, names_in, reports, settled_report, start_collector, start_decision,
   status, stop,
 }
-import ./store
+import ./state_file
 
 with scenarios, Billing = FakeBilling {}
 
@@ -117,7 +117,7 @@ test "`undelivered` doesn't apply to an attempt that began after it was given" {
 
     // The operator's process has looked at the ledger, and is slow to make its request.
     main_host().run_function(() => {
-      retries = store.existing_ledger_in("state").retries
+      retries = state_file.peek("state").retries
       _ = tasks.sleep(each(7s, 10s))
       posted =
         requests.post("state", Decision { number: 1, choice: :settle(:undelivered), retries })

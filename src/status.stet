@@ -3,7 +3,7 @@ import ./ledger { Ledger, Position }
 import ./names { Number }
 import ./presence { Sighting }
 import ./queue
-import ./store
+import ./state_file
 
 // The state of the next batch.
 table Progress | words: Str    | needs_attention: Bool {
@@ -31,11 +31,11 @@ pub fn Status.read(top: Path) -> Status {
 
   loop {
     queued = queue.numbers_in(top)
-    record = store.existing_ledger_in(top)
+    record = state_file.peek(top)
     collector = presence.look(top)
 
     // A command that has ended since the ledger was read would look like a doubt.
-    if record.attempt is not :started or store.existing_ledger_in(top) == record {
+    if record.attempt is not :started or state_file.peek(top) == record {
       return Status.of(record, queued.filter(number => not record.is_moving(number)), collector)
     }
   }

@@ -1,11 +1,9 @@
-// The state folder: the ledger, the copies of batches, the hashes of those that were sent,
-// and the reports. All that's added is durable when its call returns.
+// The state folder's locks and layout. Each of its parts has a module whose functions take a Store,
+// so only whoever holds the locks changes them. What they add is durable when their calls return.
 import error
 import file_changes
 import io
-import json
 import system
-import ./ledger { Ledger }
 import ./names { Number }
 
 // After a kill, the lock is held until the commands that were running have died too.
@@ -44,13 +42,16 @@ pub fn Store.check_locks(self) {
     was_seen_at(@folder_lock.file, @top) and was_seen_at(@file_lock.file, lock_file(@top))
   }
 
-  if not is_at(@folder_lock, @top) { fail error.other("the state folder was removed or replaced") }
+  if not @is_in_place() { fail error.other("the state folder was removed or replaced") }
   if not is_at(@file_lock, lock_file(@top)) {
     fail error.other("the state folder's lock was removed or replaced")
   }
 }
 
-spec fn was_seen_at(locked: system.OpenFile, path: Path) -> Bool {
+// Whether the folder's path still leads to the one that was locked.
+pub fn Store.is_in_place(self) -> Bool { is_at(@folder_lock, @top) }
+
+pub spec fn was_seen_at(locked: system.OpenFile, path: Path) -> Bool {
   any is_at(lock, named) returned true { lock.file == locked and named.display() == path.display() }
 }
 
@@ -70,58 +71,12 @@ fn is_at(lock: io.Lock, path: Path) -> Bool {
 }
 
 pub fn lock_file(top: Path) -> Path { "{top}/{lock_name}" }
-pub fn state_file(top: Path) -> Path { "{top}/state.json" }
 pub fn queue_folder(top: Path) -> Path { "{top}/queue" }
 pub fn Store.aside_folder(self) -> Path { "{@top}/aside" }
 pub fn Store.sent_folder(self) -> Path { "{@top}/sent" }
 
-pub fn Store.load(self) -> Ledger? { ledger_in(@top) }
-
-// This takes no lock, so a collector may have moved on by the time that it returns.
-pub fn existing_ledger_in(top: Path) -> Ledger {
-  ledger_in(top) else fail error.other("{top.display()} has no state file")
-}
-
-// Returns none for a new folder. Starting afresh in a used one would deliver its batches again.
-fn ledger_in(top: Path) -> Ledger? {
-  claim if succeeds and result is none {
-    io.read failed io.Error { reason: :missing, .. } and io.exists returned false
-  }
-
-  // It reads back what `save` wrote.
-  claim every ledger: Ledger {
-    every io.read(path, _) returned contents {
-      path.display() == state_file(top).display()
-        and if contents == "{json.encode(ledger)}\n".bytes { succeeds and result == ledger }
-    }
-  }
-
-  file = state_file(top)
-  saved = io.read(file) catch io.Error { reason: :missing, .. } {
-    if io.exists(queue_folder(top)) { fail error.other("{file.display()} has been lost") }
-    return none
-  }
-
-  json.decode_saved<Ledger>(saved) catch e { fail error.other("{file.display()} is damaged: {e}") }
-}
-
-pub fn Store.save(self, ledger: Ledger) {
-  claim before io.save(path, contents, durable) {
-    path.display() == state_file(@top).display()
-      and durable
-      and contents == "{json.encode(ledger)}\n".bytes
-  }
-
-  claim if succeeds { io.save returned _ }
-
-  // A folder that has taken this one's place may have a collector of its own, that's further on.
-  claim before io.save(_, _, _) { was_seen_at(@folder_lock.file, @top) }
-
-  if not is_at(@folder_lock, @top) { fail io.error(@top, :changed) }
-  io.save(state_file(@top), "{json.encode(ledger)}\n")
-}
-
-// Call this only once a ledger has been saved, since `load` takes the queue as a sign of one.
+// Call this only once a ledger has been saved, since `state_file.load` takes the queue as a sign of
+// one.
 pub fn Store.prepare_folders(self) {
   for folder in [queue_folder(@top), @aside_folder(), @sent_folder()] {
     io.make_folders(folder)
