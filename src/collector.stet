@@ -41,6 +41,17 @@ const lock_check_interval = 30s
 
 const reminder_interval = 10m
 
+// Why the collector can't go on. It keeps trying, and `status` says `stalled` meanwhile. A write
+// that fails in the middle of a step is a stall too, which lasts only as long as `persist` does.
+type Stall =
+  | decision      // A decision can't be judged, carried out or reported.
+  | leftovers     // Something that the last command left running can't be killed.
+  | copy_missing  // The next batch has been found, but has no copy.
+  | preparation   // What has to come before its command has failed, such as noting its hash.
+
+// No command starts until the pause is over. It has no stall if it's a normal wait, as for a retry.
+data Pause { until: MonotonicTime, stall: Stall? }
+
 type Collector {
   settings: Settings,
   // The folder that the spool's path led to when the watch began.
@@ -53,10 +64,9 @@ type Collector {
   commands: Commands,
   holds: Holds = Holds.new(),
   scanned_at: MonotonicTime = MonotonicTime.distant_past(),
-  // No command starts before this.
-  paused_until: MonotonicTime? = none,
-  // Whether that's because the latest try to go on has failed.
-  is_held_up: Bool = false,
+  pause: Pause? = none,
+  // What the latest step ran into.
+  stall: Stall? = none,
 }
   // The ledger never forgets a batch that billing may have, whichever run sent it.
   claim @ledger.sent_up_to() >= @commands.sent_up_to
@@ -215,24 +225,9 @@ fn Collector.serve(edit self, edit watch: file_watch.TreeWatch) {
     // Every skip has been reported before the loop goes on, even one that an earlier run made.
     invariant @ledger.unreported() is none
 
-    may_advance = @take_decisions()
-    if Clock.monotonic() >= @next_scan() { @scan() }
-    if may_advance and @commands.is_idle() and not tasks.is_canceled() { @advance() }
-    @presence.show_stalled(not may_advance or @is_held_up or @awaits_next_copy())
-
-    time = @time_to_wait(Clock.monotonic(), may_advance)
-    var changes = List<unix.Change>()
-    tasks.cancel_when_with(
-      edit @commands,
-      () => tasks.cancel_when_with(
-        edit doorbell,
-        () => {
-          changes = tasks.limit_waits(time, () => watch.next_skipping(is_subfolder)) else []
-        },
-        (edit bell) => bell.wait(),
-      ),
-      (edit running) => running.wait(),
-    )
+    stall = @step()
+    @set_stall(stall)
+    changes = @wait_for_news(edit watch, edit doorbell)
 
     // This comes before any copying, so that a kill has the least time to leave a batch in doubt.
     if @commands.next_ending() is some(ending) { @record(ending) }
@@ -242,6 +237,60 @@ fn Collector.serve(edit self, edit watch: file_watch.TreeWatch) {
       @intake.notice(change, @store, @ledger)
     }
   }
+}
+
+// Does all that's due, and returns what keeps the sequence from going on, if anything does.
+fn Collector.step(edit self) -> Stall? {
+  proved require @ledger.unreported() is none
+  claim before Commands.start_delivery(_, number, _, _) {
+    is_saved_as_started(number) and number >= old @ledger.next and all_done_are_below(number)
+  }
+
+  claim if succeeds { all_done_are_below(@ledger.next) }
+
+  stall = @take_decisions()
+  if Clock.monotonic() >= @next_scan() { @scan() }
+  if stall is not none { return stall }
+  if @commands.is_idle() and not tasks.is_canceled() { @advance() }
+  @pause?.stall else @copy_stall()
+}
+
+// This is found afresh at each step, so that it ends as soon as the copy has been made.
+fn Collector.copy_stall(self) -> Stall? {
+  number = try Number.of(@ledger.next)
+  if @intake.awaits_copy(number, @store) { :copy_missing } else { none }
+}
+
+fn Collector.set_stall(edit self, stall: Stall?) {
+  @stall = stall
+  @presence.show_stalled(stall is not none)
+}
+
+// Waits until the spool changes, the doorbell rings, the command has news or a timer is due.
+// Returns the spool's changes, since the next step finds out about the others for itself.
+fn Collector.wait_for_news(
+  edit self,
+  edit watch: file_watch.TreeWatch,
+  edit doorbell: Doorbell,
+) -> List<unix.Change> {
+  time = @time_to_wait(Clock.monotonic())
+  var changes = List<unix.Change>()
+
+  // Each `cancel_when_with` runs its last closure beside its first, and cancels the first when the
+  // last returns. It can lend the last only one value, so it takes two calls to add two waits.
+  tasks.cancel_when_with(
+    edit @commands,
+    () => tasks.cancel_when_with(
+      edit doorbell,
+      () => {
+        changes = tasks.limit_waits(time, () => watch.next_skipping(is_subfolder)) else []
+      },
+      (edit bell) => bell.wait(),
+    ),
+    (edit running) => running.wait(),
+  )
+
+  changes
 }
 
 fn lost_spool() -> error.Error { error.other("the spool folder was moved or removed") }
@@ -264,33 +313,27 @@ fn Collector.next_scan(self) -> MonotonicTime {
   @scanned_at + scan_interval
 }
 
-fn Collector.time_to_wait(self, now: MonotonicTime, may_advance: Bool) -> Duration {
+fn Collector.time_to_wait(self, now: MonotonicTime) -> Duration {
   var time = min(@next_scan() - now, lock_check_interval)
-  if may_advance {
-    if @paused_until is some(end) { time = min(time, end - now) }
-    if @timer.time_left(now) is some(left) { time = min(time, left) }
-  } else {
+  if @stall == :decision {
+    // Nothing else is tried until that has worked, so the other timers may be long overdue.
     time = min(time, @settings.retry_delay)
+  } else {
+    if @pause is some(pause) { time = min(time, pause.until - now) }
+    if @timer.time_left(now) is some(left) { time = min(time, left) }
   }
 
   max(time, 0s)
 }
 
-fn Collector.pause(edit self, time: Duration) { @paused_until = Clock.monotonic() + time }
-
-fn Collector.hold_up(edit self) {
-  @is_held_up = true
-  @pause(@settings.retry_delay)
+fn Collector.pause_for(edit self, time: Duration, stall: Stall? = none) {
+  @pause = Pause { until: Clock.monotonic() + time, stall }
 }
 
-fn Collector.awaits_next_copy(self) -> Bool {
-  Number.of(@ledger.next) is some(number) and @intake.awaits_copy(number, @store)
-}
-
-// Deals with every decision that can be judged now. Returns false if that has to be tried again,
+// Deals with every decision that can be judged now. Returns a stall if that has to be tried again,
 // which holds up the sequence but not the collecting.
-fn Collector.take_decisions(edit self) -> Bool {
-  claim if succeeds and result { @ledger.duty is none }
+fn Collector.take_decisions(edit self) -> Stall? {
+  claim if succeeds and result is none { @ledger.duty is none }
   claim if succeeds { all_done_are_below(@ledger.next) }
   claim before Ledger.decide(_, ruling) {
     last decisions.next_ruling returned some(due) and due == ruling
@@ -313,13 +356,13 @@ fn Collector.take_decisions(edit self) -> Bool {
       return put_off(e)
     }
 
-    @apply(found else return true)
+    @apply(found else return none)
   }
 }
 
-fn put_off(failure: io.Error) -> Bool {
+fn put_off(failure: io.Error) -> Stall {
   if not tasks.is_canceled() { Log.line("deliveries are on hold for a decision: {failure}") }
-  false
+  :decision
 }
 
 fn Collector.apply(edit self, ruling: Ruling) {
@@ -340,7 +383,7 @@ fn Collector.apply(edit self, ruling: Ruling) {
   @ledger.decide(ruling)
   @save()
   @holds.forget(ruling.number)
-  if ruling.effect is not :discarded(_, _) { @paused_until = none }
+  if ruling.effect is not :discarded(_, _) { @pause = none }
   if ruling.effect == :settled(:delivered) { @intake.release(ruling.number, @store) }
 }
 
@@ -360,16 +403,15 @@ fn Collector.advance(edit self) {
 
   claim if succeeds { all_done_are_below(@ledger.next) }
 
-  if @paused_until is some(end) and Clock.monotonic() < end { return }
-  @paused_until = none
-  @is_held_up = false
+  if @pause is some(pause) and Clock.monotonic() < pause.until { return }
+  @pause = none
   if not @commands.is_clear {
     @clear_up()
 
     // A decision that was waiting for this goes first.
-    if @commands.is_clear { return @pause(0s) }
+    if @commands.is_clear { return @pause_for(0s) }
     Log.line("deliveries are on hold until all that the last command started has ended")
-    return @hold_up()
+    return @pause_for(@settings.retry_delay, :leftovers)
   }
 
   if @ledger.attempt is :untried { @skip_expired_gap() }
@@ -498,7 +540,9 @@ fn Collector.deliver(edit self, number: Number) {
   file = queue.file(@store, number)
   if not io.exists(file) {
     Log.line("batch {number} can't be delivered until there's a copy of it in {file.display()}")
-    return @pause(@settings.retry_delay)
+
+    // The stall is left to `copy_stall`, since the copy may be made before this pause is over.
+    return @pause_for(@settings.retry_delay)
   }
 
   path = {
@@ -511,10 +555,11 @@ fn Collector.deliver(edit self, number: Number) {
   } catch e {
     presence.end_attempt(@store)
     if not tasks.is_canceled() { Log.line("batch {number} can't be delivered yet: {e}") }
-    return @hold_up()
+    return @pause_for(@settings.retry_delay, :preparation)
   }
 
-  @presence.show_stalled(false)
+  // This can't wait for the end of the step, or `status` would raise an alarm as it says `sending`.
+  @set_stall(none)
 
   // If this run dies from here on, the next one knows that billing may have the batch.
   @ledger.start(number)
@@ -530,7 +575,7 @@ fn Collector.resolve_doubt(edit self, number: Number) {
   @holds.report(:in_doubt(number), @store)
   Log.line("batch {number} is in doubt: it may have been delivered, so deliveries are on hold")
   Log.line("ask billing, and run `settle {number} delivered` or `undelivered`")
-  @pause(reminder_interval)
+  @pause_for(reminder_interval)
 }
 
 fn Collector.record(edit self, ending: Ending) {
@@ -559,9 +604,9 @@ fn Collector.record(edit self, ending: Ending) {
     some(:undelivered) => {
       @ledger.record_failure(number)
       @save()
-      @pause(@settings.retry_delay)
+      @pause_for(@settings.retry_delay)
     }
-    none => @pause(@settings.retry_delay)
+    none => @pause_for(@settings.retry_delay)
   }
 
   @presence.end_sending()
@@ -595,14 +640,18 @@ fn Collector.persist(self, write: fn() fails io.Error) {
   loop {
     tasks.uncanceled(forever, () => write()) catch e {
       if tasks.is_canceled() { fail e }
+
+      // A lost lock is an error.Error, and ends the run. An io.Error says only that the disk
+      // couldn't be asked, most likely for the reason that the write failed, so that's waited out
+      // too.
       @store.check_locks() catch io.Error(_) {}
-      @presence.show_unsaved(true)
+      @presence.show_stalled(true)
       Log.line("the state can't be saved yet: {e}")
       if @ledger.attempt is not :started { @presence.end_sending() }
       _ = tasks.sleep(min(@settings.retry_delay, lock_check_interval))
       continue
     }
 
-    return @presence.show_unsaved(false)
+    return @presence.show_stalled(@stall is not none)
   }
 }

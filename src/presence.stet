@@ -29,9 +29,7 @@ pub fn Presence.begin_sending(self, state: Store) {
 
 pub fn Presence.end_sending(self) { signs.lower(@file.handle, :sending) }
 
-// The collector stalls either between two steps, or in the middle of one that it can't save.
 pub fn Presence.show_stalled(self, is_so: Bool) { signs.show(@file.handle, :stalled, is_so) }
-pub fn Presence.show_unsaved(self, is_so: Bool) { signs.show(@file.handle, :unsaved, is_so) }
 
 // Call this once all that the command started has ended too.
 pub fn end_attempt(state: Store) {

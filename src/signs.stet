@@ -4,7 +4,8 @@
 import io
 import system { OpenFile }
 
-// Each has the byte at its position here, so add new ones at the end.
+// Each has the byte at its position here, so add new ones at the end. Only an earlier release
+// raises `unsaved`, which means `stalled`.
 pub type Sign = running | sending | attempt | stalled | unsaved
 
 // The lock is a shared one, since anyone who may read the file could keep an exclusive one out.

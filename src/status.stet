@@ -52,20 +52,23 @@ fn Status.of(record: Ledger, queued: [Number], collector: Sighting?) -> Status {
 
   held = queued.filter(number => number > record.next).sorted()
   is_stalled = collector?.is_stalled == true
-  var progress: Progress = match record.attempt {
+  is_ready = queued.any(number => number == record.next)
+  progress: Progress = match record.attempt {
     :started if collector?.is_sending != true => :in_doubt
     :started => if record.retries == 0 { :sending } else { :resending }
     :failed | :undelivered => :failing
-    :untried if queued.any(number => number == record.next) => :ready
-    :untried => match (held.first(), collector) {
-      (some(lowest), some(running)) if lowest - record.next > running.max_skip => :unskippable
-      (some(_), _) => :missing
-      (none, _) => :awaited
-    }
+    :untried if not is_ready and is_too_far(held, record.next, collector) => :unskippable
+    :untried if is_stalled => :stalled
+    :untried if is_ready => :ready
+    :untried => if held.is_empty() { :awaited } else { :missing }
   }
 
-  if is_stalled and progress is :ready | :missing | :awaited { progress = :stalled }
   Status { is_running: collector is not none, is_stalled, next: record.next, progress, held }
+}
+
+// Whether the running collector's `--max-skip` forbids skipping to the lowest batch that's held.
+fn is_too_far(held: [Number], next: Position, collector: Sighting?) -> Bool {
+  held.first() is some(lowest) and collector is some(running) and lowest - next > running.max_skip
 }
 
 pub fn Status.needs_attention(self) -> Bool {

@@ -3,8 +3,10 @@ import io
 import server/scenarios {
   main_host, power_loss, remove_file, run_command, set_disk_fault, wait, write_file,
 }
+import ./signs
 import ./site {
-  Billing, FakeBilling, at_site, billed, decide, hub_writes, reports, start_collector, status, stop,
+  Billing, FakeBilling, at_site, billed, decide, hub_writes, reports, start_collector,
+  start_decision, status, stop,
 }
 
 with scenarios, Billing = FakeBilling {}
@@ -183,6 +185,37 @@ test "a later batch that can't be read, or a late one that can't be reported, is
     _ = start_collector("--first 2")
     wait(1m)
     expect status() == (0, "running / 2 awaited / none")
+  })
+}
+
+test "a save that works doesn't hide a stall that has another cause" {
+  at_site(() => {
+    hub_writes([1, 3])
+    main_host().edit_disk(disk => disk.denied = ["spool/batch-1.dat"])
+    _ = start_collector()
+    wait(1s)
+    set_disk_fault(:slow(100ms))
+    discard = start_decision("discard 3")
+    for _ in 0..60 {
+      wait(50ms)
+      expect status().0 == 3
+    }
+
+    expect discard.wait_for_exit(10s) == 0
+  })
+}
+
+test "an earlier release's sign for a failed save is read as a stall" {
+  at_site(() => {
+    _ = start_collector()
+    wait(1s)
+    _raised = main_host().run_function(() => {
+      file = io.open("state/presence")
+      signs.raise(file.handle, :unsaved)
+      file
+    })
+
+    expect status() == (3, "running / 1 stalled / none")
   })
 }
 
