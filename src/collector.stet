@@ -20,6 +20,7 @@ import ./report_log
 import ./requests { Doorbell }
 import ./state_file
 import ./store { Store }
+import ./trust { Trust }
 
 pub data Settings {
   spool: Path,
@@ -143,7 +144,8 @@ pub fn run(settings: Settings) {
   claim never uses Commands.start_delivery except [Collector.deliver]
   claim never uses queue.remove except [Collector.record, Collector.apply, Intake.scan]
   claim never uses hashes.forget except [Intake.scan]
-  claim never uses hashes.note_another except [Intake.examine]
+  claim never uses hashes.note_another except [Trust.catch_up]
+  claim never uses Trust.catch_up except [Intake.examine]
 
   // A run never starts afresh partway through, and starts no command that Commands doesn't know of.
   claim Collector.open.calls.size <= 1

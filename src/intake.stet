@@ -10,14 +10,15 @@ import ./hashes
 import ./ledger { Discard, Ledger }
 import ./names { Naming, Number }
 import ./queue
+import ./spool { BatchFile, Spool }
 import ./store { Store }
+import ./trust { Trust }
 
 // A batch's hash outlasts its file while the next number is at most this far above it.
 const hash_window = 10_000
 
 pub type Intake {
-  spool: Path,
-  naming: Naming,
+  spool: Spool,
   // The awaited numbers that mustn't be skipped: those in the queue, and those in the spool that
   // couldn't be copied yet.
   pub readonly arrived: Set<Number> = Set(),
@@ -39,13 +40,11 @@ pub type Intake {
   seen: Map<Number, List<io.Stat>> = Map(),
   // And these numbers had a file with a final name that couldn't be read, so `seen` may lack it.
   missed: Set<Number> = Set(),
-  // The files that an old folder's first start trusted, but couldn't read. Only this run takes them
-  // for delivered ones, and it takes their hashes once it can.
-  trusted: Map<Number, List<io.Stat>> = Map(),
+  trust: Trust = Trust.of_nothing(),
   has_scanned: Bool = false,
 }
 
-pub fn Intake.new(spool: Path, naming: Naming) -> Intake { Intake { spool, naming } }
+pub fn Intake.new(path: Path, naming: Naming) -> Intake { Intake { spool: Spool { path, naming } } }
 
 pub fn Intake.has_unread(self) -> Bool { not @unread.is_empty() }
 
@@ -55,25 +54,19 @@ pub fn Intake.release(edit self, delivered: Number, state: Store) {
   claim before queue.remove(_, number) { number == delivered }
 
   @arrived.swap_remove(delivered)
-  @maybe_sent.extend(@unread.filter(name => @naming.number_of(name) == delivered).keys())
+  @maybe_sent.extend(@unread.filter(name => @spool.naming.number_of(name) == delivered).keys())
   queue.remove(state, delivered)
 }
 
 // A number that has just been discarded gets a whole timeout before it's skipped.
 pub fn Intake.note_discard(edit self, number: Number) { @arrivals.note(number, Clock.monotonic()) }
 
-// The oldest go first, since they're the next to be rotated away. A number's first copy is the one
-// that's delivered, so its outranked files go last.
-fn Intake.batches_among(self, names: [Text]) -> List<(Number, Text)> {
-  names
-    .filter_map(name => (try @naming.number_of(name), copy name))
-    .sorted_by(((number, name)) => (number, @outranked.has(name), name[..]))
-}
-
 fn Intake.outranked_among(self, names: Set<Text>) -> Set<Text> {
-  finals = Set.of(names.filter_map(name => @naming.final_number_of(name)))
+  finals = Set.of(names.filter_map(name => @spool.naming.final_number_of(name)))
   names.filter(name => {
-    not @naming.is_final(name) and @naming.number_of(name) is some(number) and finals.has(number)
+    not @spool.naming.is_final(name)
+      and @spool.naming.number_of(name) is some(number)
+      and finals.has(number)
   })
 }
 
@@ -82,41 +75,11 @@ pub fn Intake.awaits_copy(self, number: Number, state: Store) -> Bool {
   @arrived.has(number) and not (io.exists(queue.file(state, number)) catch _ { false })
 }
 
-// A listing may have neither name of a file that's renamed meanwhile. A batch gets its ending only
-// once, so one of two listings has it.
-fn Intake.list(self, folder: io.Folder) -> Set<Text> {
-  var listed = Set.of(folder.list_names())
-  if @naming.rotated is not none { listed.extend(folder.list_names()) }
-  listed
-}
-
-// Makes up for the hashes that an earlier release didn't keep. Where a batch's copy is gone,
-// the files that have its number now are taken for it.
+// Call this at an old state folder's first start, before anything else.
 pub fn Intake.trust_spool(edit self, state: Store, record: Ledger) {
   proved require not record.has_hashes
 
-  folder = io.Folder.open_to_read(@spool)
-  var found = Map<Number, List<Text>>()
-  for (number, listed) in @batches_among(@list(folder).keys()) {
-    if not record.was_sent(number) { continue }
-    name = if @is_gone(listed) { @naming.rotation_of(listed) else continue } else { copy listed }
-    stat = folder.stat(name) else continue
-    line = hashes.of_bytes(folder.open(name)) catch e {
-      if tasks.is_canceled() { fail e }
-      Log.line("batch {number} can't be hashed yet, so only this run trusts its file: {e}")
-      @trusted.get_or_insert(number, []).push(stat)
-      continue
-    }
-
-    found.get_or_insert(number, []).push_unique(line)
-  }
-
-  hashes.note_all(state, found)
-  for number in queue.numbers(state) {
-    if not record.was_sent(number) { continue }
-    hashes.note_copy(state, number)
-    _ = @trusted.swap_remove(number)
-  }
+  @trust = Trust.of_spool(@spool, state, record)
 }
 
 // Works out afresh what has arrived, from the queue and the spool.
@@ -126,8 +89,9 @@ pub fn Intake.scan(edit self, state: Store, record: Ledger) {
   // Whatever a listing lacks, the files of the latest 10,000 numbers can still be checked.
   claim before hashes.forget(_, number) { record.next - number > 10_000 }
 
-  folder = io.Folder.open_to_read(@spool)
-  listed = @list(folder)
+  folder = @spool.open()
+  listing = @spool.list(folder)
+  listed = listing.names
   queued = queue.numbers(state)
   known = replace(edit @arrived, Set.of(queued.filter(number => number >= record.next)))
   @examined.retain((name, _) => listed.has(name))
@@ -135,10 +99,13 @@ pub fn Intake.scan(edit self, state: Store, record: Ledger) {
   @maybe_sent = @maybe_sent.intersection(listed)
   @discarded = @discarded.intersection(listed)
   @outranked = @outranked.intersection(listed)
-  if not @has_scanned and @naming.rotated is not none { @outranked = @outranked_among(listed) }
+  if not @has_scanned and @spool.naming.rotated is not none {
+    @outranked = @outranked_among(listed)
+  }
 
-  batches = @batches_among(listed.keys())
-  for (number, name) in batches {
+  // A number's first copy is the one that's delivered, so its outranked files go last.
+  for file in listing.files.sorted_by(file => (file.number, @outranked.has(file.name))) {
+    BatchFile { number, name } = file
     if @outranked.has(name) and @awaits_copy(number, state) { continue }
     @outranked.swap_remove(name)
 
@@ -162,7 +129,7 @@ pub fn Intake.scan(edit self, state: Store, record: Ledger) {
   }
 
   // Once a batch has left the spool, a file that brings its number back in this run is a new one.
-  present = Set.of(batches.map(((number, _)) => number))
+  present = listing.numbers
   @seen.retain((number, _) => present.has(number))
   @missed = @missed.intersection(present)
   for number in hashes.numbers(state) {
@@ -183,10 +150,12 @@ pub fn Intake.notice(edit self, change: unix.Change, state: Store, record: Ledge
   if change.kind is :events_lost { return @scan(state, record) }
 
   name = system.decode_file_name(change.name)
-  number = @naming.number_of(name) else return
+  number = @spool.naming.number_of(name) else return
   if change.kind is :moved_here or (change.kind is :closed_after_write and @unread.has(name)) {
     // Only a scan takes a number's files in order.
-    if @outranked.any(other => @naming.number_of(other) == number) { return @scan(state, record) }
+    if @outranked.any(other => @spool.naming.number_of(other) == number) {
+      return @scan(state, record)
+    }
 
     is_known = @arrived.has(number)
     @collect(name, number, state, record)
@@ -196,27 +165,21 @@ pub fn Intake.notice(edit self, change: unix.Change, state: Store, record: Ledge
 
 // One file that can't be read mustn't keep the others from being copied, so this never fails.
 fn Intake.collect(edit self, name: Str, number: Number, state: Store, record: Ledger) {
-  proved require @naming.number_of(name) == number
+  proved require @spool.naming.number_of(name) == number
 
   @unread.swap_remove(name)
   @discarded.swap_remove(name)
   may_be_sent = @maybe_sent.swap_remove(name)
   @examine(name, number, may_be_sent, state, record) catch e {
-    if @naming.is_final(name) { @missed.add(number) }
-    if e.reason is :is_folder | :not_file | :link and not @is_regular_file(name) {
-      return Log.line("{name} isn't a regular file, so it's ignored")
-    }
-
-    if e.reason is :missing and @is_gone(name) {
+    if @spool.naming.is_final(name) { @missed.add(number) }
+    match @spool.explain(name, e) {
+      :not_a_file => return Log.line("{name} isn't a regular file, so it's ignored")
+      :gone => return Log.line("{name} was rotated away before it could be read")
       // This can't wait for news of the rename, since a skip may come first.
-      if @naming.rotation_of(name) is some(rotated) and not @is_gone(rotated) {
-        return @collect(rotated, number, state, record)
-      }
-
-      return Log.line("{name} was rotated away before it could be read")
+      :rotated_to(rotated) => return @collect(rotated, number, state, record)
+      :obstacle => if not tasks.is_canceled() { Log.line("{name} can't be collected yet: {e}") }
     }
 
-    if not tasks.is_canceled() { Log.line("{name} can't be collected yet: {e}") }
     @unread.add(name)
     if may_be_sent { @maybe_sent.add(name) }
   }
@@ -234,16 +197,7 @@ fn Intake.has_seen(self, number: Number, stat: io.Stat) -> Bool {
 
 // Whether this may be a delivered batch's own file, rotated before this run could read it.
 fn Intake.may_be_missed(self, name: Str, number: Number, record: Ledger) -> Bool {
-  @missed.has(number) and not @naming.is_final(name) and record.fate(number) is :delivered
-}
-
-fn Intake.is_gone(self, name: Str) -> Bool {
-  not (io.exists("{@spool}/{name}") catch _ { true })
-}
-
-// The state folder can give the same errors as a file in the spool that's of the wrong kind.
-fn Intake.is_regular_file(self, name: Str) -> Bool {
-  (io.Folder.open_to_read(@spool).stat(name) catch _ { none })?.kind == :file
+  @missed.has(number) and not @spool.naming.is_final(name) and record.fate(number) is :delivered
 }
 
 fn Intake.examine(
@@ -255,7 +209,7 @@ fn Intake.examine(
   record: Ledger,
 ) {
   // Only a file with a batch's name is read, and it's copied under the number in that name.
-  proved require @naming.number_of(name) == number
+  proved require @spool.naming.number_of(name) == number
   claim before copy_out(batch, copied, _, _, _, _) {
     copied == number
       and any io.Folder.open(_, path) returned opened { path == name and opened == batch }
@@ -281,10 +235,7 @@ fn Intake.examine(
         and any io.File.stat(_) returned stat { (old self).has_seen(number, stat) })
   }
 
-  // It makes a hash to match only for a file that an old folder's first start has trusted.
-  claim before hashes.note_another(_, _, _) { (old @trusted).has(number) }
-
-  folder = io.Folder.open_to_read(@spool)
+  folder = @spool.open()
   batch = folder.open(name)
   if folder.is_open_for_writing(name) == true { fail batch.error(:busy) }
 
@@ -300,10 +251,7 @@ fn Intake.examine(
 
   // Nor is the file that a delivered copy was made from.
   needs_check = may_be_sent or @may_be_missed(name, number, record)
-  if needs_check and @trusted.get(number) is some(stats) and stats.has(stat) {
-    hashes.note_another(state, number, batch)
-  }
-
+  if needs_check { @trust.catch_up(number, batch, stat, state) }
   comparison = if needs_check { hashes.compare(state, number, batch) } else { :different }
   if comparison is not :same {
     is_unchecked = comparison is :unknown
@@ -313,7 +261,7 @@ fn Intake.examine(
   }
 
   @examined[name] = stat
-  if @naming.rotated is not none { @seen.get_or_insert(number, []).push_unique(stat) }
+  if @spool.naming.rotated is not none { @seen.get_or_insert(number, []).push_unique(stat) }
 }
 
 fn was_discarded(batch: io.File, number: Number, record: Ledger) -> Bool {

@@ -300,7 +300,7 @@ fn Trial.take_step(edit self, step: Step) {
     :deliver => @deliver()
     // The new run's watch may have begun before the old run ended, so the renames stay.
     :restart => {
-      @rig.intake = Intake.new("spool", @rig.intake.naming)
+      @rig.intake = Intake.new("spool", @rig.intake.spool.naming)
       @rig.scan()
     }
   }
@@ -395,7 +395,7 @@ fn Trial.start(edit self, run: Run) {
     }
   }
 
-  naming = Naming { ..@rig.intake.naming, rotated: if run.has_ending { ".1" } else { none } }
+  naming = Naming { ..@rig.intake.spool.naming, rotated: if run.has_ending { ".1" } else { none } }
   io.make_folders("empty")
   @rig.intake = Intake.new(if run.is_spool_empty { "empty" } else { "spool" }, naming)
   @rig.scan()

@@ -3,11 +3,11 @@ import io
 import server/scenarios {
   main_host, power_loss, remove_file, run_command, set_disk_fault, wait, write_file,
 }
-import ./signs
 import ./site {
   Billing, FakeBilling, at_site, billed, decide, hub_writes, reports, start_collector,
   start_decision, status, stop,
 }
+import ./signs
 
 with scenarios, Billing = FakeBilling {}
 
