@@ -3,11 +3,15 @@
 import codec
 import io
 import sha256 { Sha256 }
+import ./ledger { Position }
 import ./names { Number }
 import ./queue
 import ./store { Store }
 
 const prefix = "sha256 "
+
+// A batch's hash outlasts its file while the next number is at most this far above it.
+const window = 10_000
 
 // How a file compares with the batch that was sent. It's `unknown` if no hash of that is kept.
 pub type Comparison = same | different | unknown
@@ -53,7 +57,11 @@ pub fn note_another(state: Store, number: Number, batch: io.File) {
   write(state, number, noted)
 }
 
-pub fn numbers(state: Store) -> List<Number> { store.numbers_in(state.sent_folder()) }
+pub fn forget_old(state: Store, next: Position, in_spool: Set<Number>) {
+  for number in store.numbers_in(state.sent_folder()) {
+    if next - number > window and not in_spool.has(number) { forget(state, number) }
+  }
+}
 
 // One that a power cut brings back is just forgotten again.
 pub fn forget(state: Store, number: Number) { io.remove(file(state, number), durable: false) }

@@ -5,17 +5,15 @@ import system
 import tasks
 import unix
 import ./aside
+import ./catalog { Catalog }
 import ./gaps { Arrivals }
 import ./hashes
 import ./ledger { Discard, Ledger }
 import ./names { Naming, Number }
 import ./queue
-import ./spool { BatchFile, Spool }
+import ./spool { BatchFile, Listing, Spool }
 import ./store { Store }
 import ./trust { Trust }
-
-// A batch's hash outlasts its file while the next number is at most this far above it.
-const hash_window = 10_000
 
 pub type Intake {
   spool: Spool,
@@ -24,51 +22,26 @@ pub type Intake {
   pub readonly arrived: Set<Number> = Set(),
   // When each joined them, or was discarded. So a late or a repeated file isn't an arrival.
   pub readonly arrivals: Arrivals = Arrivals.new(),
-  // The files in the spool that have been dealt with, as they were then.
-  examined: Map<Text, io.Stat> = Map(),
-  // Those that have to be tried again.
-  unread: Set<Text> = Set(),
-  // Those that may be the files that delivered batches came from, until they've been read.
-  maybe_sent: Set<Text> = Set(),
-  // Those that have been found to hold discarded bytes, so they don't count as batches.
-  discarded: Set<Text> = Set(),
-  // The rotated ones that the start found beside a final name of the same number, until that has
-  // had its chance to be copied.
-  outranked: Set<Text> = Set(),
-  // With a rotated ending, a file can come back under a second name. So for each number in the
-  // spool, these are the files that have been dealt with, under whichever name.
-  seen: Map<Number, List<io.Stat>> = Map(),
-  // And these numbers had a file with a final name that couldn't be read, so `seen` may lack it.
-  missed: Set<Number> = Set(),
+  catalog: Catalog = Catalog.new(),
   trust: Trust = Trust.of_nothing(),
   has_scanned: Bool = false,
 }
 
 pub fn Intake.new(path: Path, naming: Naming) -> Intake { Intake { spool: Spool { path, naming } } }
 
-pub fn Intake.has_unread(self) -> Bool { not @unread.is_empty() }
+pub fn Intake.has_unread(self) -> Bool { @catalog.has_retries() }
 
-// Removes the copy of a delivered batch. A file with its number that has yet to be read may be the
-// same batch.
+// Removes the copy of a delivered batch.
 pub fn Intake.release(edit self, delivered: Number, state: Store) {
   claim before queue.remove(_, number) { number == delivered }
 
   @arrived.swap_remove(delivered)
-  @maybe_sent.extend(@unread.filter(name => @spool.naming.number_of(name) == delivered).keys())
+  @catalog.note_delivery(delivered)
   queue.remove(state, delivered)
 }
 
 // A number that has just been discarded gets a whole timeout before it's skipped.
 pub fn Intake.note_discard(edit self, number: Number) { @arrivals.note(number, Clock.monotonic()) }
-
-fn Intake.outranked_among(self, names: Set<Text>) -> Set<Text> {
-  finals = Set.of(names.filter_map(name => @spool.naming.final_number_of(name)))
-  names.filter(name => {
-    not @spool.naming.is_final(name)
-      and @spool.naming.number_of(name) is some(number)
-      and finals.has(number)
-  })
-}
 
 // Whether a file with this number has been found, and none has been copied.
 pub fn Intake.awaits_copy(self, number: Number, state: Store) -> Bool {
@@ -82,7 +55,7 @@ pub fn Intake.trust_spool(edit self, state: Store, record: Ledger) {
   @trust = Trust.of_spool(@spool, state, record)
 }
 
-// Works out afresh what has arrived, from the queue and the spool.
+// Works out afresh what has arrived, from the queue and the spool, and then clears up.
 pub fn Intake.scan(edit self, state: Store, record: Ledger) {
   claim before queue.remove(_, number) { record.fate(number) is :delivered }
 
@@ -91,53 +64,74 @@ pub fn Intake.scan(edit self, state: Store, record: Ledger) {
 
   folder = @spool.open()
   listing = @spool.list(folder)
-  listed = listing.names
   queued = queue.numbers(state)
+  @catalog.keep_only(listing)
   known = replace(edit @arrived, Set.of(queued.filter(number => number >= record.next)))
-  @examined.retain((name, _) => listed.has(name))
-  @unread = @unread.intersection(listed)
-  @maybe_sent = @maybe_sent.intersection(listed)
-  @discarded = @discarded.intersection(listed)
-  @outranked = @outranked.intersection(listed)
-  if not @has_scanned and @spool.naming.rotated is not none {
-    @outranked = @outranked_among(listed)
-  }
-
-  // A number's first copy is the one that's delivered, so its outranked files go last.
-  for file in listing.files.sorted_by(file => (file.number, @outranked.has(file.name))) {
-    BatchFile { number, name } = file
-    if @outranked.has(name) and @awaits_copy(number, state) { continue }
-    @outranked.swap_remove(name)
-
-    // Delivered batches stay in the spool until they're rotated, so a start expects to find some.
-    if not @has_scanned and record.fate(number) is :delivered { @maybe_sent.add(name) }
-
-    found = folder.stat(name) catch _ { none }  // The next scan will look again.
-    is_examined = @examined.get(name) is some(stat) and (found is none or found == stat)
-    lacks_copy = @is_wanted(name, number, record) and not @arrived.has(number)
-    if not is_examined or lacks_copy or @unread.has(name) { @collect(name, number, state, record) }
+  for files in listing.files.chunks_by(file => file.number) {
+    @scan_number(files, folder, state, record)
   }
 
   @has_scanned = true
+  @time_arrivals(known, record)
+  @clear_up(queued, listing, state, record)
+}
+
+// Takes one number's files in order, since its first copy is the one that's delivered.
+fn Intake.scan_number(
+  edit self,
+  files: [BatchFile],
+  folder: io.Folder,
+  state: Store,
+  record: Ledger,
+) {
+  proved require every file in files { @spool.naming.number_of(file.name) == file.number }
+
+  if not @has_scanned and files.any(file => @is_final(file)) {
+    for file in files {
+      if not @is_final(file) { @catalog.set_outranked(file, true) }
+    }
+  }
+
+  for file in files {
+    if not @catalog.is_outranked(file) { @scan_file(file, folder, state, record) }
+  }
+
+  for file in files {
+    if not @catalog.is_outranked(file) or @awaits_copy(file.number, state) { continue }
+    @catalog.set_outranked(file, false)
+    @scan_file(file, folder, state, record)
+  }
+}
+
+// Collects a file, unless it's been dealt with as it is now.
+fn Intake.scan_file(edit self, file: BatchFile, folder: io.Folder, state: Store, record: Ledger) {
+  proved require @spool.naming.number_of(file.name) == file.number
+
+  found = folder.stat(file.name) catch _ { none }  // The next scan will look again.
+  is_examined = @catalog.examined(file) is some(stat) and (found is none or found == stat)
+  lacks_copy = not @arrived.has(file.number) and @is_wanted(file, record)
+  if is_examined and not lacks_copy and not @catalog.needs_retry(file) { return }
+
+  // Delivered batches stay in the spool until they're rotated, so a start expects to find some.
+  if not @has_scanned and record.fate(file.number) is :delivered { @catalog.note_maybe_sent(file) }
+  @collect(file, state, record)
+}
+
+// `known` is what had arrived before this scan.
+fn Intake.time_arrivals(edit self, known: Set<Number>, record: Ledger) {
   @arrivals.drop_below(record.next)
   now = Clock.monotonic()
   for number in @arrived.difference(known) { @arrivals.note(number, now) }
+}
 
-  // A crash, too, can come between recording a delivery and removing its copy.
+// Removes what's no longer needed, and finishes what a crash or a failure has cut short.
+fn Intake.clear_up(edit self, queued: [Number], listing: Listing, state: Store, record: Ledger) {
+  // A crash can come between recording a delivery and removing its copy.
   for number in queued {
     if record.fate(number) is :delivered { @release(number, state) }
   }
 
-  // Once a batch has left the spool, a file that brings its number back in this run is a new one.
-  present = listing.numbers
-  @seen.retain((number, _) => present.has(number))
-  @missed = @missed.intersection(present)
-  for number in hashes.numbers(state) {
-    if record.next - number > hash_window and not present.has(number) {
-      hashes.forget(state, number)
-    }
-  }
-
+  hashes.forget_old(state, record.next, listing.numbers)
   aside.finish_reports(state) catch e {
     if not tasks.is_canceled() {
       Log.line("a batch that's set aside can't be reported yet: {e}")
@@ -151,117 +145,119 @@ pub fn Intake.notice(edit self, change: unix.Change, state: Store, record: Ledge
 
   name = system.decode_file_name(change.name)
   number = @spool.naming.number_of(name) else return
-  if change.kind is :moved_here or (change.kind is :closed_after_write and @unread.has(name)) {
-    // Only a scan takes a number's files in order.
-    if @outranked.any(other => @spool.naming.number_of(other) == number) {
-      return @scan(state, record)
-    }
+  file = BatchFile { number, name }
+  is_retry = change.kind is :closed_after_write and @catalog.needs_retry(file)
+  if change.kind is not :moved_here and not is_retry { return }
 
-    is_known = @arrived.has(number)
-    @collect(name, number, state, record)
-    if not is_known and @arrived.has(number) { @arrivals.note(number, Clock.monotonic()) }
-  }
+  // Only a scan takes a number's files in order.
+  if @catalog.has_outranked(number) { return @scan(state, record) }
+
+  is_known = @arrived.has(number)
+  @collect(file, state, record)
+  if not is_known and @arrived.has(number) { @arrivals.note(number, Clock.monotonic()) }
 }
 
 // One file that can't be read mustn't keep the others from being copied, so this never fails.
-fn Intake.collect(edit self, name: Str, number: Number, state: Store, record: Ledger) {
-  proved require @spool.naming.number_of(name) == number
+fn Intake.collect(edit self, file: BatchFile, state: Store, record: Ledger) {
+  proved require @spool.naming.number_of(file.name) == file.number
 
-  @unread.swap_remove(name)
-  @discarded.swap_remove(name)
-  may_be_sent = @maybe_sent.swap_remove(name)
-  @examine(name, number, may_be_sent, state, record) catch e {
-    if @spool.naming.is_final(name) { @missed.add(number) }
-    match @spool.explain(name, e) {
-      :not_a_file => return Log.line("{name} isn't a regular file, so it's ignored")
-      :gone => return Log.line("{name} was rotated away before it could be read")
-      // This can't wait for news of the rename, since a skip may come first.
-      :rotated_to(rotated) => return @collect(rotated, number, state, record)
-      :obstacle => if not tasks.is_canceled() { Log.line("{name} can't be collected yet: {e}") }
+  @catalog.begin_try(file)
+  @examine(file, state, record) catch e { return @recover(file, e, state, record) }
+  @catalog.finish_try(file)
+  @count_arrival(file, record)
+}
+
+fn Intake.recover(edit self, file: BatchFile, failure: io.Error, state: Store, record: Ledger) {
+  proved require @spool.naming.number_of(file.name) == file.number
+
+  if @is_final(file) { @catalog.note_missed(file.number) }
+  mishap = @spool.explain(file.name, failure)
+  if mishap is not :obstacle { @catalog.finish_try(file) }
+  match mishap {
+    :not_a_file => Log.line("{file.name} isn't a regular file, so it's ignored")
+    :gone => Log.line("{file.name} was rotated away before it could be read")
+    // This can't wait for news of the rename, since a skip may come first.
+    :rotated_to(name) => @collect(BatchFile { number: file.number, name }, state, record)
+    :obstacle => {
+      if not tasks.is_canceled() { Log.line("{file.name} can't be collected yet: {failure}") }
+      @count_arrival(file, record)
     }
-
-    @unread.add(name)
-    if may_be_sent { @maybe_sent.add(name) }
   }
-
-  if @is_wanted(name, number, record) { @arrived.add(number) }
 }
 
-fn Intake.is_wanted(self, name: Str, number: Number, record: Ledger) -> Bool {
-  record.fate(number) is :awaited and not @discarded.has(name)
+fn Intake.count_arrival(edit self, file: BatchFile, record: Ledger) {
+  if @is_wanted(file, record) { @arrived.add(file.number) }
 }
 
-fn Intake.has_seen(self, number: Number, stat: io.Stat) -> Bool {
-  @seen.get(number) is some(stats) and stats.has(stat)
+fn Intake.is_wanted(self, file: BatchFile, record: Ledger) -> Bool {
+  record.fate(file.number) is :awaited and not @catalog.is_discarded(file)
 }
 
-// Whether this may be a delivered batch's own file, rotated before this run could read it.
-fn Intake.may_be_missed(self, name: Str, number: Number, record: Ledger) -> Bool {
-  @missed.has(number) and not @spool.naming.is_final(name) and record.fate(number) is :delivered
+fn Intake.is_final(self, file: BatchFile) -> Bool { @spool.naming.is_final(file.name) }
+
+// Whether this may be a delivered batch's own file, which this run has had no chance to read, under
+// this name or before it was rotated.
+fn Intake.may_be_sent(self, file: BatchFile) -> Bool {
+  @catalog.may_be_sent(file) or (@catalog.has_missed(file.number) and not @is_final(file))
 }
 
-fn Intake.examine(
-  edit self,
-  name: Str,
-  number: Number,
-  may_be_sent: Bool,
-  state: Store,
-  record: Ledger,
-) {
+fn Intake.examine(edit self, file: BatchFile, state: Store, record: Ledger) {
   // Only a file with a batch's name is read, and it's copied under the number in that name.
-  proved require @spool.naming.number_of(name) == number
+  proved require @spool.naming.number_of(file.name) == file.number
   claim before copy_out(batch, copied, _, _, _, _) {
-    copied == number
-      and any io.Folder.open(_, path) returned opened { path == name and opened == batch }
+    copied == file.number
+      and any io.Folder.open(_, path) returned opened { path == file.name and opened == batch }
   }
 
   claim before copy_out(_, _, _, _, _, _) {
-    last io.Folder.is_open_for_writing(_, name) returned is_open and is_open != true
+    last io.Folder.is_open_for_writing(_, asked) returned is_open
+      and asked == file.name
+      and is_open != true
   }
 
   claim before copy_out(batch, _, is_discarded, _, _, _) {
     last was_discarded(checked, checked_as, _) returned answer
       and checked == batch
-      and checked_as == number
+      and checked_as == file.number
       and is_discarded == answer
   }
 
   // A file that's new to this run is copied, unless it has the hash of the batch that was
   // sent. One with a new name isn't new if the run has dealt with it under another.
-  claim if succeeds and not (old @examined).has(name) {
+  claim if succeeds and (old @catalog).examined(file) is none {
     copy_out returned _
-      or (last hashes.compare(_, compared, _) returned :same and compared == number)
-      or (number < record.next
-        and any io.File.stat(_) returned stat { (old self).has_seen(number, stat) })
+      or (last hashes.compare(_, compared, _) returned :same and compared == file.number)
+      or (file.number < record.next
+        and any io.File.stat(_) returned stat { (old @catalog).has_seen(file.number, stat) })
   }
 
   folder = @spool.open()
-  batch = folder.open(name)
-  if folder.is_open_for_writing(name) == true { fail batch.error(:busy) }
+  batch = folder.open(file.name)
+  if folder.is_open_for_writing(file.name) == true { fail batch.error(:busy) }
 
   // A scan may find a file before its rename is reported. That isn't a second arrival.
   stat = batch.stat()
-  if record.fate(number) is not :awaited and @examined.get(name) == stat { return }
+  if record.fate(file.number) is not :awaited and @catalog.examined(file) == stat { return }
 
   // Nor is a rotation.
-  if record.fate(number) is not :awaited and @has_seen(number, stat) {
-    @examined[name] = stat
+  if record.fate(file.number) is not :awaited and @catalog.has_seen(file.number, stat) {
+    @catalog.note_examined(file, stat)
     return
   }
 
   // Nor is the file that a delivered copy was made from.
-  needs_check = may_be_sent or @may_be_missed(name, number, record)
-  if needs_check { @trust.catch_up(number, batch, stat, state) }
-  comparison = if needs_check { hashes.compare(state, number, batch) } else { :different }
+  needs_check = record.fate(file.number) is :delivered and @may_be_sent(file)
+  if needs_check { @trust.catch_up(file.number, batch, stat, state) }
+  comparison = if needs_check { hashes.compare(state, file.number, batch) } else { :different }
   if comparison is not :same {
     is_unchecked = comparison is :unknown
-    is_discarded = was_discarded(batch, number, record)
-    if is_discarded { @discarded.add(name) }
-    copy_out(batch, number, is_discarded, is_unchecked, state, record)
+    is_discarded = was_discarded(batch, file.number, record)
+    if is_discarded and file.number >= record.next { @catalog.note_discarded(file) }
+    copy_out(batch, file.number, is_discarded, is_unchecked, state, record)
   }
 
-  @examined[name] = stat
-  if @spool.naming.rotated is not none { @seen.get_or_insert(number, []).push_unique(stat) }
+  @catalog.note_examined(file, stat)
+  if @spool.naming.rotated is not none { @catalog.note_seen(file.number, stat) }
 }
 
 fn was_discarded(batch: io.File, number: Number, record: Ledger) -> Bool {
