@@ -15,6 +15,14 @@ import ./spool { BatchFile, Listing, Spool }
 import ./store { Store }
 import ./trust { Trust }
 
+// What a file turns out to be, once it's been opened.
+type Finding =
+  | wanted     // Its number is awaited.
+  | discarded  // So is this one's, but the operator has taken these bytes out of the queue.
+  | familiar   // Its turn has passed, and it's no second arrival.
+  | unchecked  // It may be the file that was sent, but there's no hash to tell by.
+  | late       // It's any other whose turn has passed.
+
 pub type Intake {
   spool: Spool,
   // The awaited numbers that mustn't be skipped: those in the queue, and those in the spool that
@@ -195,35 +203,32 @@ fn Intake.is_wanted(self, file: BatchFile, record: Ledger) -> Bool {
 
 fn Intake.is_final(self, file: BatchFile) -> Bool { @spool.naming.is_final(file.name) }
 
-// Whether this may be a delivered batch's own file, which this run has had no chance to read, under
-// this name or before it was rotated.
-fn Intake.may_be_sent(self, file: BatchFile) -> Bool {
-  @catalog.may_be_sent(file) or (@catalog.has_missed(file.number) and not @is_final(file))
-}
-
 fn Intake.examine(edit self, file: BatchFile, state: Store, record: Ledger) {
   // Only a file with a batch's name is read, and it's copied under the number in that name.
   proved require @spool.naming.number_of(file.name) == file.number
-  claim before copy_out(batch, copied, _, _, _, _) {
+  claim before copy_out(batch, copied, _, _, _) {
     copied == file.number
       and any io.Folder.open(_, path) returned opened { path == file.name and opened == batch }
   }
 
-  claim before copy_out(_, _, _, _, _, _) {
+  claim before copy_out(_, _, _, _, _) {
     last io.Folder.is_open_for_writing(_, asked) returned is_open
       and asked == file.name
       and is_open != true
   }
 
-  claim before copy_out(batch, _, is_discarded, _, _, _) {
-    last was_discarded(checked, checked_as, _) returned answer
-      and checked == batch
-      and checked_as == file.number
-      and is_discarded == answer
+  // A file whose number is awaited is wanted just when its bytes haven't been discarded.
+  claim before copy_out(batch, _, finding, _, _) {
+    if file.number >= record.next {
+      last was_discarded(checked, checked_as, _) returned answer
+        and checked == batch
+        and checked_as == file.number
+        and finding == if answer { :discarded } else { :wanted }
+    }
   }
 
-  // A file that's new to this run is copied, unless it has the hash of the batch that was
-  // sent. One with a new name isn't new if the run has dealt with it under another.
+  // A file that's new to this run is copied, unless it has the hash of the batch that was sent. One
+  // with a new name isn't new if the run has dealt with it under another.
   claim if succeeds and (old @catalog).examined(file) is none {
     copy_out returned _
       or (last hashes.compare(_, compared, _) returned :same and compared == file.number)
@@ -235,29 +240,47 @@ fn Intake.examine(edit self, file: BatchFile, state: Store, record: Ledger) {
   batch = folder.open(file.name)
   if folder.is_open_for_writing(file.name) == true { fail batch.error(:busy) }
 
-  // A scan may find a file before its rename is reported. That isn't a second arrival.
   stat = batch.stat()
-  if record.fate(file.number) is not :awaited and @catalog.examined(file) == stat { return }
-
-  // Nor is a rotation.
-  if record.fate(file.number) is not :awaited and @catalog.has_seen(file.number, stat) {
-    @catalog.note_examined(file, stat)
-    return
-  }
-
-  // Nor is the file that a delivered copy was made from.
-  needs_check = record.fate(file.number) is :delivered and @may_be_sent(file)
-  if needs_check { @trust.catch_up(file.number, batch, stat, state) }
-  comparison = if needs_check { hashes.compare(state, file.number, batch) } else { :different }
-  if comparison is not :same {
-    is_unchecked = comparison is :unknown
-    is_discarded = was_discarded(batch, file.number, record)
-    if is_discarded and file.number >= record.next { @catalog.note_discarded(file) }
-    copy_out(batch, file.number, is_discarded, is_unchecked, state, record)
-  }
-
+  finding = @identify(file, batch, stat, state, record)
+  if finding is :discarded { @catalog.note_discarded(file) }
+  if finding is not :familiar { copy_out(batch, file.number, finding, state, record) }
   @catalog.note_examined(file, stat)
   if @spool.naming.rotated is not none { @catalog.note_seen(file.number, stat) }
+}
+
+fn Intake.identify(
+  self,
+  file: BatchFile,
+  batch: io.File,
+  stat: io.Stat,
+  state: Store,
+  record: Ledger,
+) -> Finding {
+  claim if succeeds {
+    (result is :wanted | :discarded) == (file.number >= record.next)
+  }
+
+  fate = record.fate(file.number)
+  if fate is :awaited {
+    return if was_discarded(batch, file.number, record) { :discarded } else { :wanted }
+  }
+
+  // A scan may find a file before its rename is reported, and a rotation brings it back again.
+  if @catalog.examined(file) == stat or @catalog.has_seen(file.number, stat) { return :familiar }
+  if fate is not :delivered or not @may_be_sent(file) { return :late }
+
+  @trust.catch_up(file.number, batch, stat, state)
+  match hashes.compare(state, file.number, batch) {
+    :same => :familiar
+    :different => :late
+    :unknown => :unchecked
+  }
+}
+
+// Whether this may be a delivered batch's own file, which this run has had no chance to read, under
+// this name or before it was rotated.
+fn Intake.may_be_sent(self, file: BatchFile) -> Bool {
+  @catalog.may_be_sent(file) or (@catalog.has_missed(file.number) and not @is_final(file))
 }
 
 fn was_discarded(batch: io.File, number: Number, record: Ledger) -> Bool {
@@ -274,36 +297,33 @@ fn was_discarded(batch: io.File, number: Number, record: Ledger) -> Bool {
     and record.discarded.has(Discard { number, hash: hashes.of_bytes(batch) })
 }
 
-fn copy_out(
-  batch: io.File,
-  number: Number,
-  is_discarded: Bool,
-  is_unchecked: Bool,
-  state: Store,
-  record: Ledger,
-) {
+fn copy_out(batch: io.File, number: Number, finding: Finding, state: Store, record: Ledger) {
+  proved require finding is not :familiar
+  proved require (finding is :wanted | :discarded) == (number >= record.next)
+
   // A batch whose turn has passed, or that was discarded, is set aside and never queued.
   claim before queue.add(_, queued, source) {
-    queued == number and source == batch and number >= record.next and not is_discarded
+    queued == number and source == batch and number >= record.next and finding is :wanted
   }
 
-  claim if succeeds and (number < record.next or is_discarded) { aside.add returned _ }
+  claim if succeeds and (number < record.next or finding is :discarded) { aside.add returned _ }
 
   // This file could be taken for the copy that's being moved, or take its name.
   if record.is_moving(number) { fail batch.error(:busy) }
 
-  reason: LogLine = match record.fate(number) {
-    :awaited if is_discarded => "has bytes that the operator took out of the queue"
-    :awaited => {
-      if queue.add(state, number, batch) is not :different { return }
-      "differs from the one that's queued"
-    }
-    :skipped => "arrived after it was skipped"
-    :delivered if is_unchecked => "can't be checked against the one that was delivered"
-    :delivered => "arrived again after it was delivered"
-    :rejected => "was found after the operator gave up on that number"
-    :before_first => "is before the first, which is {record.first}"
-  }
+  if finding is :wanted and queue.add(state, number, batch) is not :different { return }
+  _ = aside.add(state, number, batch, reason_for(finding, number, record))
+}
 
-  _ = aside.add(state, number, batch, reason)
+// Says why a file is set aside.
+fn reason_for(finding: Finding, number: Number, record: Ledger) -> LogLine {
+  match (record.fate(number), finding) {
+    (:awaited, :discarded) => "has bytes that the operator took out of the queue"
+    (:awaited, _) => "differs from the one that's queued"
+    (:skipped, _) => "arrived after it was skipped"
+    (:delivered, :unchecked) => "can't be checked against the one that was delivered"
+    (:delivered, _) => "arrived again after it was delivered"
+    (:rejected, _) => "was found after the operator gave up on that number"
+    (:before_first, _) => "is before the first, which is {record.first}"
+  }
 }
