@@ -16,6 +16,8 @@ pub type Mishap = not_a_file | rotated_to(name: Text) | gone | obstacle
 pub fn Spool.open(self) -> io.Folder { io.Folder.open_to_read(@path) }
 
 pub fn Spool.list(self, folder: io.Folder) -> Listing {
+  claim if succeeds { every file in result.files { @naming.number_of(file.name) == file.number } }
+
   // A listing may have neither name of a file that's renamed meanwhile. A batch gets its ending
   // only once, so one of two listings has it.
   var listed = Set.of(folder.list_names())
