@@ -85,8 +85,7 @@ README.md's Limits say where these stop.
 
 ### Running
 
-- Retries never end, even if the command's program is missing or can't be run. A command that times
-  out gets SIGTERM, and SIGKILL 5 s later.
+- Retries never end. A command that times out gets SIGTERM, and SIGKILL 5 s later.
 - A save that fails while running is retried. One that fails while stopping, or once `lock` is lost,
   is an error, and may leave a batch in doubt.
 - One collector uses a state folder at a time, and a second gives up after 5 s. A command that
@@ -96,12 +95,3 @@ README.md's Limits say where these stop.
 - It exits with 0 when it's told to stop, with 2 for a bad option, and with 1 for an error, such as a
   spool that's missing or moved, or a state file that's lost or damaged. If another folder takes the
   spool's place, as when a link to it is changed, that may take a minute to notice.
-
-### Earlier releases
-
-- If an old state folder's first start can't read a delivered file, it logs that, and only that run
-  knows the file by its size and time. It hashes the file once it can. If it never can, the next start
-  sets the file aside as one that `can't be checked`. If it can't even look the file up, the start
-  fails.
-- An earlier release recorded a timeout or a crash as a plain failure. With no `--check`, a retry that
-  it left pending still happens.
