@@ -65,7 +65,12 @@ fn Catalog.change(edit self, file: BatchFile, update: fn(edit Entry)) {
 fn Catalog.standing(self, file: BatchFile) -> Standing { @find(file)?.standing else :finished }
 
 pub fn Catalog.has_retries(self) -> Bool { @retries > 0 }
-pub fn Catalog.needs_retry(self, file: BatchFile) -> Bool { @standing(file).needs_retry }
+
+// A scan asks this of every file, and usually the count saves looking it up.
+pub fn Catalog.needs_retry(self, file: BatchFile) -> Bool {
+  @has_retries() and @standing(file).needs_retry
+}
+
 pub fn Catalog.is_discarded(self, file: BatchFile) -> Bool { @standing(file).is_discarded }
 pub fn Catalog.may_be_sent(self, file: BatchFile) -> Bool { @standing(file) is :maybe_sent }
 pub fn Catalog.examined(self, file: BatchFile) -> io.Stat? { @find(file)?.examined }

@@ -26,7 +26,7 @@ const sample_names: List<Text> = ["1", "1.old", "2"]
 type Pick = Int where 0 <= it <= 2
 type Step = begin | maybe_sent | discarded | finish | deliver | remove
 
-test "there are retries just when some file needs one" (steps: List<(Step, Pick)>) {
+test "the count of retries is that of the files that need one" (steps: List<(Step, Pick)>) {
   var known = Catalog.new()
   for (step, pick) in steps {
     file = file_named(sample_names[pick])
@@ -39,6 +39,6 @@ test "there are retries just when some file needs one" (steps: List<(Step, Pick)
       :remove => known.keep_only(listing_of(sample_names.filter(name => name != file.name)))
     }
 
-    expect known.has_retries() == sample_names.any(name => known.needs_retry(file_named(name)))
+    expect known.retries == sample_names.count(name => known.standing(file_named(name)).needs_retry)
   }
 }

@@ -528,7 +528,7 @@ fn Collector.deliver(edit self, number: Number) {
   claim before Commands.start_delivery(_, sent, file, _) {
     last commands.absolute(queued) returned path
       and path == file
-      and queued.display() == queue.file((old @store), sent).display()
+      and queued.display() == queue.file(old @store, sent).display()
   }
 
   // Whoever records the delivery, and whenever, a later start can tell which file it came from.

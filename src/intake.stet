@@ -100,12 +100,17 @@ fn Intake.scan_number(
     }
   }
 
+  var outranked = List<BatchFile>()
   for file in files {
-    if not @catalog.is_outranked(file) { @scan_file(file, folder, state, record) }
+    if @catalog.is_outranked(file) {
+      outranked.push(file)
+    } else {
+      @scan_file(file, folder, state, record)
+    }
   }
 
-  for file in files {
-    if not @catalog.is_outranked(file) or @awaits_copy(file.number, state) { continue }
+  for file in outranked {
+    if @awaits_copy(file.number, state) { continue }
     @catalog.set_outranked(file, false)
     @scan_file(file, folder, state, record)
   }

@@ -16,17 +16,19 @@ pub type Mishap = not_a_file | rotated_to(name: Text) | gone | obstacle
 pub fn Spool.open(self) -> io.Folder { io.Folder.open_to_read(@path) }
 
 pub fn Spool.list(self, folder: io.Folder) -> Listing {
-  claim if succeeds { every file in result.files { @naming.number_of(file.name) == file.number } }
+  claim if succeeds {
+    every file in result.files { @naming.number_of(file.name) == file.number }
+  }
 
   // A listing may have neither name of a file that's renamed meanwhile. A batch gets its ending
   // only once, so one of two listings has it.
   var listed = Set.of(folder.list_names())
   if @naming.rotated is not none { listed.extend(folder.list_names()) }
 
-  files = listed
-    .filter_map(name => BatchFile { number: try @naming.number_of(name), name })
-    .sorted_by(file => (file.number, file.name[..]))
-  Listing { files, names: listed, numbers: Set.of(files.map(file => file.number)) }
+  var files = listed.filter_map(name => BatchFile { number: try @naming.number_of(name), name })
+  files.sort_by(file => (file.number, file.name[..]))
+  numbers = Set.of(files.map(file => file.number))
+  Listing { files, names: listed, numbers }
 }
 
 pub fn Spool.is_gone(self, name: Str) -> Bool {
