@@ -135,8 +135,8 @@ A gap of more than `--max-skip` numbers is never skipped. The batches above it s
 ones are delivered as usual. When it times out, reports.log says that the batch just above it is
 `too far ahead`, once in each run.
 
-- **If that batch is a stray,** `discard` it as shown above. Don't leave it: once the real numbers come
-  within `--max-skip` of it, a quiet spell is enough for those in between to be skipped.
+- **If that batch is a stray,** `discard` it. Don't leave it: once the real numbers come within
+  `--max-skip` of it, a quiet spell is enough for those in between to be skipped.
 - **If the hub really has jumped,** restart with a larger `--max-skip`, of at least the gap's size.
   The gap is skipped after another whole timeout.
 
@@ -188,17 +188,19 @@ The compiler has proved these rules of the code.
   never changes, and a batch that was delivered, skipped or rejected isn't sent.
 - **A batch is sent again only if a check or the operator says `undelivered`,** or, with no check, if
   its exit code promises that billing has nothing or Linux's error shows that it never started.
-- **No command starts until the last one has been found to leave nothing running,** and `lock` and the
-  state folder have been found in place. Telling leftovers from other processes is only tested.
+- **A run starts no command until its last one has been found to leave nothing running,** and `lock`
+  and the state folder have been found in place. Telling leftovers from other processes is only tested.
 - **A gap is skipped only after its whole timeout and a fresh look at the spool,** and never if it's
   larger than `--max-skip`, or has a batch that's known to have arrived. Nothing more is sent until
   it's been reported. Finding what has arrived, and noting when, are only tested.
 - **A batch is copied only from a file with its final name, or that name and the `--rotated` ending,**
   and not if Linux has just said that the file is open for writing. It's queued and sent under the
-  number in that name. A late batch, or one with discarded bytes, is never queued.
-- **A run passes over a file with a new name only if its bytes match a hash that's kept for its number,
-  or it's one that the run has dealt with, and its turn has passed.** Recognizing those is only tested.
-  A batch is hashed before it's sent, and the hashes of the latest 10,000 numbers are kept.
+  number in that name. A late batch, or a file whose hash was discarded under that number,
+  is never queued.
+- **The first time that a run reads a name, it passes over the file only if it takes it for an old
+  one.** Either its hash matches one that's kept for its number, or its turn has passed and the run has
+  dealt with it under another name. Recognizing those is only tested. A batch is hashed before it's
+  sent, and no hash is forgotten while its number is within 10,000 of the next.
 - **A decision does just what was asked, and only to a batch that it applies to.** It's answered as
   done, and sending goes on, only once any copy has been moved and it's been reported. The move
   replaces nothing in `aside/`. `undelivered` never applies to an attempt that was seen to be running
